@@ -1,0 +1,39 @@
+// The sequential probability ratio test.
+//
+// It asks of each sign-up which version it came from. If the versions are equally good, it came
+// from B as often as that day's visitors did. If B has the planned lift, it came from B somewhat
+// more often. The evidence is the logarithm of how much better the second story fits.
+//
+// Each day is weighed against its own traffic, so the test needs no guess at the usual sign-up
+// rate, and isn't fooled if that rate changes from day to day.
+import ./day { Day }
+import ./plan { Plan }
+
+// The evidence from one sign-up on each version. A's is negative, and B's is positive.
+pub data Weights { a: F64, b: F64 }
+
+// `share_b` is the fraction of the visitors who saw B.
+pub fn weights(plan: Plan, share_b: F64) -> Weights {
+  a = -(1.0 - share_b + share_b * plan.rate_ratio()).ln()
+  Weights { a, b: plan.rate_ratio().ln() + a }
+}
+
+pub fn of_day(plan: Plan, day: Day) -> F64 {
+  weight = weights(plan, F64(day.b.visitors) / F64(day.visitors()))
+  F64(day.a.signups) * weight.a + F64(day.b.signups) * weight.b
+}
+
+// The evidence so far, after each of these days.
+pub fn path(plan: Plan, days: [Day]) -> List<F64> {
+  claim result.size == days.size
+
+  var totals = List<F64>(), total = 0.0
+  for day in days {
+    total += of_day(plan, day)
+    totals.push(total)
+  }
+
+  totals
+}
+
+pub fn total(plan: Plan, days: [Day]) -> F64 { path(plan, days).last() else 0.0 }

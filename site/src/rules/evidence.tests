@@ -1,0 +1,79 @@
+import ./samples { day_of }
+
+const twenty = Plan { lift: 20 }
+
+test "a day's evidence matches the formula worked by hand" {
+  // 60 ln 1.2 − 110 ln 1.1
+  expect of_day(twenty, day_of(1, (1000, 50), (1000, 60))).is_near(0.455174, 1e-6)
+
+  // B had a quarter of the visitors: 20 ln 1.2 − 65 ln 1.05
+  expect of_day(twenty, day_of(1, (900, 45), (300, 20))).is_near(0.475070, 1e-6)
+}
+
+test "a day with no sign-ups, or with one version only, says nothing" {
+  expect of_day(twenty, day_of(1, (500, 0), (500, 0))) == 0.0
+  expect of_day(twenty, day_of(1, (500, 40), (0, 0))) == 0.0
+  expect of_day(twenty, day_of(1, (0, 0), (500, 40))) == 0.0
+}
+
+test "the path adds up the days" {
+  days = [day_of(1, (1000, 50), (1000, 60)), day_of(2, (1000, 50), (1000, 50))]
+  expect path(twenty, days).map(point => point.to_fixed(4)) == ["0.4552", "0.0402"]
+  expect total(twenty, days).to_fixed(4) == "0.0402"
+  expect total(twenty, []) == 0.0
+}
+
+test "the standard lines are at 20 to 1 for B and 10 to 1 against" {
+  expect twenty.upper_line().is_near(2.995732, 1e-6)
+  expect twenty.lower_line().is_near(-2.302585, 1e-6)
+}
+
+test "evidence is a finite number for any day" (any_plan: Plan, day: Day) {
+  expect of_day(any_plan, day).is_finite()
+}
+
+fn binomial(trials: Int, hits: Int, rate: F64) -> F64 {
+  var ways = 1.0
+  for i in 0..hits { ways *= F64(trials - i) / F64(i + 1) }
+  ways * rate.powi(hits) * (1.0 - rate).powi(trials - hits)
+}
+
+// Averages `value` over everything that could happen to these visitors at these sign-up rates.
+fn expected(visitors: (Int, Int), rates: (F64, F64), value: fn(Day) -> F64) -> F64 {
+  var sum = 0.0
+  for a in 0..=visitors.0 {
+    for b in 0..=visitors.1 {
+      chance = binomial(visitors.0, a, rates.0) * binomial(visitors.1, b, rates.1)
+      sum += chance * value(day_of(1, (visitors.0, a), (visitors.1, b)))
+    }
+  }
+
+  sum
+}
+
+type Few = Int where 1 <= it <= 25
+type Percent = Int where 0 <= it <= 100
+
+// These two are what Ville's inequality needs, and so what both promised risks rest on.
+test "on average, a day never favors a B that's no better" (
+  any_plan: Plan,
+  visitors: (Few, Few),
+  rate_a: Percent,
+  b_of_a: Percent,
+) {
+  rate = F64(rate_a) / 100.0
+  for rate_b in [rate, rate * F64(b_of_a) / 100.0] {
+    ratio = expected(visitors, (rate, rate_b), day => of_day(any_plan, day).exp())
+    expect ratio <= 1.0 + 1e-9
+  }
+}
+
+test "on average, a day never goes against a B that has the planned lift" (
+  any_plan: Plan,
+  visitors: (Few, Few),
+  rate_b: Percent,
+) {
+  rate = F64(rate_b) / 100.0
+  rates = (rate / (1.0 + F64(any_plan.lift) / 100.0), rate)
+  expect expected(visitors, rates, day => (-of_day(any_plan, day)).exp()) <= 1.0 + 1e-9
+}
