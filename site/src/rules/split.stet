@@ -1,0 +1,47 @@
+// Whether the visitors were split between the versions as planned. If they weren't, something such
+// as a bot, a cache or a broken redirect has picked who sees what, and the comparison is unfair.
+import ./day { Day, totals }
+import ./plan { Share }
+
+// These are limits on the chi-squared statistic. They're far stricter than the usual 5%, since the
+// split is checked every morning too. Chance passes the first about once in 2,000 checks, and the
+// second about once in 16,000.
+const overall_limit = 12
+const one_day_limit = 16
+
+fn is_uneven(a: Int, b: Int, share_b: Share, limit: Int) -> Bool {
+  visitors = i128(a) + b
+
+  // This is in hundredths of a visitor. Half a visitor is forgiven, since they only come whole.
+  gap = (100 * i128(b) - share_b * visitors).abs() - 50
+  gap > 0 and gap * gap > limit * share_b * (100 - share_b) * visitors
+}
+
+pub fn is_lopsided(day: Day, share_b: Share) -> Bool {
+  spec points_off = (100 * day.b.visitors - share_b * day.visitors()).abs()
+
+  // A day that's as close to the plan as whole visitors allow is never blamed.
+  claim if points_off <= 50 { not result }
+
+  // A day of 500 visitors or more is never let off if it's ten points from the plan.
+  claim if day.visitors() >= 500 and points_off >= 10 * day.visitors() { result }
+
+  is_uneven(day.a.visitors, day.b.visitors, share_b, one_day_limit)
+}
+
+pub fn is_uneven_overall(days: [Day], share_b: Share) -> Bool {
+  spec b = days.sum(day => day.b.visitors)
+  spec visitors = days.sum(day => day.a.visitors) + b
+  spec points_off = (100 * b - share_b * visitors).abs()
+
+  claim if points_off <= 50 { not result }
+  claim if visitors >= 500 and points_off >= 10 * visitors { result }
+
+  sums = totals(days)
+  is_uneven(sums.a.visitors, sums.b.visitors, share_b, overall_limit)
+}
+
+// Each day is checked too, since two bad days could cancel out and a long test could hide one.
+pub fn is_flagged(days: [Day], share_b: Share) -> Bool {
+  is_uneven_overall(days, share_b) or days.any(day => is_lopsided(day, share_b))
+}

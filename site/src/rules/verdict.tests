@@ -1,0 +1,60 @@
+import ./samples { day_of, same_days }
+
+const twenty = Plan { lift: 20 }
+
+test "a runaway result has to wait for the seventh day" {
+  expect judge(twenty, []) == :first_week
+  expect judge(twenty, same_days(6, (1000, 10), (1000, 200))) == :first_week
+  expect judge(twenty, same_days(7, (1000, 10), (1000, 200))) == :switch_to_b
+  expect judge(twenty, same_days(6, (1000, 200), (1000, 10))) == :first_week
+  expect judge(twenty, same_days(7, (1000, 200), (1000, 10))) == :keep_a
+}
+
+test "an excluded day doesn't count toward the week" {
+  var days = same_days(7, (1000, 10), (1000, 200))
+  days[2].excluded_for = "Outage"
+  expect judge(twenty, days) == :first_week
+}
+
+test "the test goes on until the path gets to a line" {
+  // Each of these days adds 0.2276, and the upper line is at 2.9957.
+  expect judge(twenty, same_days(13, (500, 25), (500, 30))) == :keep_going
+  expect judge(twenty, same_days(14, (500, 25), (500, 30))) == :switch_to_b
+
+  // Each of these takes off 0.2075, and the lower line is at −2.3026.
+  expect judge(twenty, same_days(11, (500, 25), (500, 25))) == :keep_going
+  expect judge(twenty, same_days(12, (500, 25), (500, 25))) == :keep_a
+}
+
+test "a flagged split holds back a winner until its day is excluded" {
+  var days = same_days(7, (1000, 10), (1000, 200))
+  days.push(day_of(8, (3000, 10), (1000, 200)))
+  expect judge(twenty, days) == :check_split
+  days[7].excluded_for = "A bot"
+  expect judge(twenty, days) == :switch_to_b
+  expect not rests_on_exclusions(twenty, days)
+}
+
+test "a winner that needs a day left out is marked as such" {
+  var days = same_days(14, (500, 25), (500, 30))
+  days.push(Day { ..day_of(15, (500, 40), (500, 20)), excluded_for: "I didn't like it" })
+  expect rests_on_exclusions(twenty, days)
+
+  days = same_days(12, (500, 25), (500, 25))
+  expect not rests_on_exclusions(twenty, days)
+  days.push(Day { ..day_of(13, (500, 20), (500, 40)), excluded_for: "I didn't like it" })
+  expect rests_on_exclusions(twenty, days)
+}
+
+test "B never wins with no more sign-ups than A from the same traffic" (
+  lift: plan.Lift,
+  caution: plan.Caution,
+  signups: List<(u8, u8)>,
+) {
+  var days = same_days(7, (300, 0), (300, 0))
+  for (x, y) in signups {
+    days.push(day_of(days.size + 1, (300, max(x, y)), (300, min(x, y))))
+  }
+
+  expect judge(Plan { lift, caution }, days) != :switch_to_b
+}
