@@ -1,0 +1,122 @@
+// One experiment, and the only ways in which it can change.
+import json { Json }
+import time { Date }
+import ./day { Day }
+import ./plan { Plan }
+import ./verdict { Verdict }
+
+// What the experiment and its two versions are called. These can be changed at any time.
+pub data Labels { name: Text, a: Text, b: Text }
+
+pub data Ending { date: Date, takeaway: Text }
+
+pub type Refusal =
+  | plan_is_fixed
+  | finished
+  | nothing_entered
+  | not_over(Date)
+  | already_entered(Date)
+  | no_such_day
+  | no_such_experiment
+
+// The verdict isn't stored, so not even a saved file can have a winner that the days don't support.
+pub type Experiment {
+  pub readonly labels: Labels,
+  pub readonly plan: Plan,
+  pub readonly days: List<Day> = [],
+  pub readonly ending: Ending? = none,
+}
+  // The days are in order, and no date is there twice.
+  claim every i in 1..@days.size { @days[i - 1].date < @days[i].date }
+  claim every method { keeps_its_word(old self, self) }
+
+pub Experiment is Json
+
+// The stopping lines come from the plan alone, and that's fixed once the first day is entered. No
+// day can be erased to free it again, and a finished experiment keeps its figures for good.
+pub fn keeps_its_word(was: Experiment, now: Experiment) -> Bool {
+  (was.days.is_empty() or now.plan == was.plan)
+    and now.days.size >= was.days.size
+    and (was.ending is none or (now.ending == was.ending and now.days == was.days))
+}
+
+pub fn Experiment.new(take labels: Labels, plan: Plan) -> Experiment { Experiment { labels, plan } }
+
+pub fn Experiment.is_running(self) -> Bool { @ending is none }
+
+pub fn Experiment.counted_days(self) -> List<Day> { day.counted(@days) }
+
+pub fn Experiment.verdict(self) -> Verdict { verdict.judge(@plan, @days) }
+
+pub fn Experiment.has_day(self, date: Date) -> Bool { @days.any(day => day.date == date) }
+
+pub fn Experiment.rename(edit self, take labels: Labels) { @labels = labels }
+
+pub fn Experiment.replan(edit self, plan: Plan) {
+  claim succeeds == (old @days.is_empty() or plan == old @plan)
+  claim if succeeds { @plan == plan }
+
+  if not @days.is_empty() and plan != @plan { fail Refusal.plan_is_fixed }
+  @plan = plan
+}
+
+// Only a day that's over can be entered, so a week can't be filled in ahead of time.
+pub fn Experiment.add_day(edit self, take entry: Day, today: Date) {
+  claim succeeds == (old @is_running() and entry.date < today and not old @has_day(entry.date))
+  claim if fails { identical(self, old self) }
+  claim if succeeds { is_permutation(@days, old @days + [entry]) }
+
+  if not @is_running() { fail Refusal.finished }
+  if not (entry.date < today) { fail Refusal.not_over(entry.date) }
+  if @has_day(entry.date) { fail Refusal.already_entered(entry.date) }
+  insert_in_order(edit @days, entry)
+}
+
+fn insert_in_order(edit days: List<Day>, take entry: Day) {
+  position = days.find_where(day => entry.date < day.date) else days.size
+  days.insert(position, entry)
+}
+
+// Replaces the date and the figures of the day at `date`. If it was excluded, it stays so.
+pub fn Experiment.correct_day(edit self, date: Date, entry: Day, today: Date) {
+  claim if fails { identical(self, old self) }
+  claim @days.size == old @days.size
+  claim if succeeds { entry.date < today }
+  claim every other in old @days { other.date == date or @days.has(other) }
+
+  position = @position_to_change(date)
+  if not (entry.date < today) { fail Refusal.not_over(entry.date) }
+  if entry.date != date and @has_day(entry.date) { fail Refusal.already_entered(entry.date) }
+  was = @days.remove(position)
+  insert_in_order(edit @days, Day { ..entry, excluded_for: was.excluded_for })
+}
+
+// Excludes the day for a reason, or with none counts it again.
+pub fn Experiment.set_exclusion(edit self, date: Date, reason: Text?) {
+  claim succeeds == (old @is_running() and old @has_day(date))
+  claim if fails { identical(self, old self) }
+  claim @days.size == old @days.size
+  claim if succeeds {
+    every i, was in old @days {
+      @days[i] == if was.date == date { Day { ..was, excluded_for: reason } } else { was }
+    }
+  }
+
+  position = @position_to_change(date)
+  @days[position].excluded_for = reason
+}
+
+fn Experiment.position_to_change(self, date: Date) -> Size {
+  if not @is_running() { fail Refusal.finished }
+  @days.find_where(day => day.date == date) else fail Refusal.no_such_day
+}
+
+// She can finish at any point, but that doesn't change the verdict, so it can't make a winner.
+pub fn Experiment.finish(edit self, take ending: Ending) {
+  claim succeeds == (old @is_running() and not old @days.is_empty())
+  claim @verdict() == old @verdict()
+
+  if not @is_running() { fail Refusal.finished }
+  if @days.is_empty() { fail Refusal.nothing_entered }
+  @ending = ending
+}

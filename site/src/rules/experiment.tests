@@ -1,0 +1,55 @@
+import ./samples { day_of, march }
+
+fn with_days(numbers: [Int]) -> Experiment {
+  var made = Experiment(Labels { name: "Headline", a: "Old", b: "New" }, Plan { lift: 20 })
+  for number in numbers { made.add_day(day_of(number, (100, 5), (100, 6)), march(30)) }
+  made
+}
+
+test "the plan can change until the first day is entered" {
+  var headline = with_days([])
+  headline.replan(Plan { lift: 10 })
+  headline.add_day(day_of(1, (100, 5), (100, 6)), march(2))
+  expect headline.replan(Plan { lift: 20 }) fails :plan_is_fixed
+  expect headline.replan(Plan { lift: 10, caution: :quick }) fails :plan_is_fixed
+
+  headline.set_exclusion(march(1), "To free the plan")
+  expect headline.replan(Plan { lift: 20 }) fails :plan_is_fixed
+}
+
+test "days are kept in order, once each, and only when they're over" {
+  var headline = with_days([3, 1, 2])
+  expect headline.days.map(entry => entry.date.day) == [1, 2, 3]
+  expect headline.add_day(day_of(2, (1, 0), (1, 0)), march(5)) fails :already_entered(_)
+  expect headline.add_day(day_of(5, (1, 0), (1, 0)), march(5)) fails :not_over(_)
+}
+
+test "a correction can move a day, and keeps it excluded" {
+  var headline = with_days([1, 2, 3])
+  headline.set_exclusion(march(1), "Outage")
+  headline.correct_day(march(1), day_of(4, (70, 7), (80, 8)), march(9))
+  expect headline.days.map(entry => entry.date.day) == [2, 3, 4]
+  expect headline.days[2] == Day { ..day_of(4, (70, 7), (80, 8)), excluded_for: "Outage" }
+
+  entry = day_of(3, (1, 0), (1, 0))
+  expect headline.correct_day(march(2), entry, march(9)) fails :already_entered(_)
+  expect headline.correct_day(march(3), entry, march(3)) fails :not_over(_)
+  expect headline.correct_day(march(8), entry, march(9)) fails :no_such_day
+}
+
+test "a finished experiment takes no more changes to its days" {
+  var headline = with_days([1])
+  ending = Ending { date: march(2), takeaway: "" }
+  headline.finish(ending)
+  expect headline.add_day(day_of(2, (1, 0), (1, 0)), march(9)) fails :finished
+  expect headline.correct_day(march(1), day_of(1, (1, 0), (1, 0)), march(9)) fails :finished
+  expect headline.set_exclusion(march(1), "Outage") fails :finished
+  expect headline.finish(ending) fails :finished
+}
+
+test "a saved experiment is read back, unless it breaks a rule" {
+  saved = json.encode(with_days([1, 2]))
+  expect json.try_decode<Experiment>(saved) == with_days([1, 2])
+  expect json.try_decode<Experiment>(saved.replace("2027-03-02", "2027-03-01")) is none
+  expect json.try_decode<Experiment>(saved.replace(`"signups":6`, `"signups":101`)) is none
+}
