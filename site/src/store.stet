@@ -1,0 +1,40 @@
+// The diary, as it's saved in this browser, and today's date.
+import locale
+import page
+import storage
+import time { Date }
+import ./rules/diary { Change, Diary }
+import ./rules/experiment { Experiment }
+
+// Weeks of entries can't be typed again, so they go in the area that outlasts a crash.
+live saved = storage.slot("diary", Diary(), area: :unsent)
+
+pub data Listed { key id: Text, experiment: Experiment }
+
+pub live all = @saved.value.experiments.map((id, experiment) => Listed { id, experiment })
+pub live running = @all.filter(it => it.experiment.is_running())
+
+pub var today = local_today()
+
+fn local_today() -> Date { locale.local_date(Clock.now()) else time.date(Clock.now()) }
+
+// The tab may well stay open from one morning to the next.
+task follow_the_date {
+  loop {
+    await sleep(30s)
+    @today = local_today()
+  }
+}
+
+// Returns the new experiment's id.
+pub fn start(added: Experiment) -> Text {
+  id = page.uuid()
+  if not @saved.change(it => it.add(id, added)) { panic("a new id was already taken") }
+  id
+}
+
+pub fn apply(id: Str, change: Change) {
+  date = local_today()
+  @today = date
+  @saved.change(it => it.apply(id, change, date))
+}

@@ -1,0 +1,9 @@
+// One experiment, whether it's running or finished.
+import ../rules/experiment { Experiment }
+import ./plan_summary { PlanSummary }
+
+pub view ExperimentScreen(id: Str, experiment: Experiment) {
+  <title>"{experiment.labels.name} · Test Diary"</title>
+  <header><h1>{experiment.labels.name}</h1></header>
+  <div class="card"><PlanSummary plan={experiment.plan}/></div>
+}
