@@ -34,3 +34,16 @@ h2 { font: 700 1.3rem var(--font-heading) }
 
 .version-a { --version: var(--version-a) }
 .version-b { --version: var(--version-b) }
+
+/* The A or the B, in a square of its color. */
+.letter {
+  display: inline-grid;
+  place-items: center;
+  flex: none;
+  width: 1.35rem;
+  height: 1.35rem;
+  border-radius: 5px;
+  font-size: 0.8rem;
+  color: var(--card);
+  background: var(--version);
+}

@@ -1,0 +1,89 @@
+// The card that asks for the next day's figures.
+import icons { Icon }
+import time { Date }
+import widgets/toasts
+import ../rules/calendar
+import ../rules/experiment { Experiment }
+import ../rules/figures { Figures }
+import ../store
+import ../words
+import ./day_form { DayForm }
+
+pub view MorningEntry(id: Str, experiment: Experiment) {
+  var date: Date? = none
+  var typed = Figures {}
+  var is_filling_in = false
+
+  live due = calendar.due(experiment.days, store.today)
+  live suggested = if @is_filling_in {
+    calendar.latest_missing(experiment.days, store.today)
+  } else {
+    @due
+  }
+
+  live is_untouched = @typed == Figures {}
+
+  // The date moves on after an entry and at midnight, but never under figures that she's typing.
+  task suggest_date {
+    restart on @suggested, experiment.days.size
+
+    if @is_untouched { @date = @suggested }
+  }
+
+  fn clear() {
+    @typed = Figures {}
+    @date = @suggested
+  }
+
+  fn saved(entered: Date) {
+    clear()
+    Window.focus_match(".entry .tally input", 0)
+    toasts.show("{words.weekday_and_date(entered)} is in the diary.", kind: :success, duration: 3s)
+  }
+
+  <section class="card stack entry" aria-label="Enter a day" tabindex="-1">
+    if @suggested is none and @is_untouched {
+      <div class="empty">
+        <Icon name={icons.coffee}/>
+        <h2>"You're up to date"</h2>
+        <p>"Come back tomorrow morning with today's figures."</p>
+        <button on.click={@is_filling_in = true}>"Add an earlier day"</button>
+      </div>
+    } else {
+      <h2>{heading(@date, store.today)}</h2>
+      <DayForm
+        id={id}
+        labels={experiment.labels}
+        date={edit @date}
+        typed={edit @typed}
+        on.saved={saved(value)}
+      >
+        <button class="primary">"Add day"</button>
+        if @is_filling_in {
+          <button
+            type="button"
+            class="ghost"
+            on.click={
+              @is_filling_in = false
+              clear()
+            }
+          >
+            "Close"
+          </button>
+        }
+      </DayForm>
+      if experiment.days.is_empty() {
+        <small class="muted">"The first day fixes the plan and its stopping lines."</small>
+      }
+    }
+  </section>
+}
+
+fn heading(date: Date?, today: Date) -> Text {
+  chosen = date else return "A day's figures"
+  match time.days_between(chosen, today) {
+    1 => "Yesterday's figures"
+    ago if ago > 1 => "{words.weekday_and_date(chosen)}, {words.days(ago)} ago"
+    else => words.weekday_and_date(chosen)
+  }
+}
