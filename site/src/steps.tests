@@ -1,5 +1,11 @@
 // Steps that several page tests take. In a test, today is Monday, March 1, 2027.
+import json
 import test_tabs { BrowserTab, open_tab }
+import ./rules/day { Count, Day }
+import ./rules/diary { Diary }
+import ./rules/experiment { Experiment, Labels }
+import ./rules/plan { Plan }
+import ./rules/samples
 
 // Starts an experiment with the usual plan: a 20% lift, an even split and standard caution.
 pub fn start_experiment(tab: BrowserTab, name: Str) {
@@ -28,4 +34,25 @@ pub fn enter_day(tab: BrowserTab, number: Int, a: (Int, Int), b: (Int, Int)) {
   tab.type("Date", "2027-02-{number.zero_pad(2)}")
   type_figures(tab, a, b)
   tab.click("Add day")
+}
+
+pub fn february(number: Int, a: (Count, Count), b: (Count, Count)) -> Day {
+  samples.day_of(number - 28, a, b)
+}
+
+// The same figures on each day from February 1.
+pub fn steady(count: Int, a: (Count, Count), b: (Count, Count)) -> List<Day> {
+  List.filled_by(count, i => february(i + 1, a, b))
+}
+
+// Opens the page on a saved experiment that has these days.
+pub fn open_days(days: [Day], planned: Plan = Plan { lift: 20 }) -> BrowserTab {
+  var saved = Diary()
+  expect saved.add("one", Experiment(Labels { name: "Headline", a: "Long", b: "Short" }, planned))
+  saved.apply("one", :add_days(days), samples.march(1))
+
+  tab = open_tab("/")
+  tab.store(:unsent, "diary", json.encode(saved))
+  tab.reload()
+  tab
 }

@@ -43,3 +43,43 @@ pub fn mistake(made: Mistake) -> Text {
 pub fn rate(fraction: F64?) -> Text {
   if fraction is some(known) { "{(known * 100.0).to_fixed(2)}%" } else { "–" }
 }
+
+// B's part of the visitors.
+pub fn share(a: Int, b: Int) -> Text {
+  if a + b == 0 { "–" } else { "{(100.0 * F64(b) / F64(a + b)).to_fixed(1)}%" }
+}
+
+pub fn lift(fraction: F64?) -> Text {
+  percent = 100.0 * (fraction else return "–")
+  size = percent.abs().to_fixed(1)
+  if size == "0.0" { "0.0%" } else if percent > 0.0 { "+{size}%" } else { "−{size}%" }
+}
+
+// Evidence as odds. They're rounded down, so that 19.97 isn't shown as if it were on the line
+// at 20.
+pub fn odds(evidence: F64) -> Text {
+  ratio = evidence.abs().exp()
+  if ratio < 1.1 { return "even" }
+
+  size = if ratio > 10_000.0 {
+    "over 10,000"
+  } else if ratio >= 10.0 {
+    ratio.floor().to_int_clamped().with_commas()
+  } else {
+    ((ratio * 10.0).floor() / 10.0).to_fixed(1)
+  }
+
+  "{size} to 1 {if evidence > 0.0 { "for" } else { "against" }} B"
+}
+
+test "odds are rounded down, and say whose side they're on" {
+  expect odds(0.05) == "even"
+  expect odds(F64(2.49).ln()) == "2.4 to 1 for B"
+  expect odds(F64(19.97).ln()) == "19 to 1 for B"
+  expect odds(-F64(1234.5).ln()) == "1,234 to 1 against B"
+  expect odds(1e6) == "over 10,000 to 1 for B"
+}
+
+test "a lift has a sign unless it rounds to nothing" {
+  expect [lift(0.2), lift(-0.031), lift(-0.0001), lift(none)] == ["+20.0%", "−3.1%", "0.0%", "–"]
+}

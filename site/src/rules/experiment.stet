@@ -2,6 +2,7 @@
 import json { Json }
 import time { Date }
 import ./day { Day }
+import ./evidence
 import ./plan { Plan }
 import ./verdict { Verdict }
 
@@ -45,6 +46,10 @@ pub fn Experiment.new(take labels: Labels, plan: Plan) -> Experiment { Experimen
 pub fn Experiment.is_running(self) -> Bool { @ending is none }
 
 pub fn Experiment.counted_days(self) -> List<Day> { day.counted(@days) }
+
+pub fn Experiment.totals(self) -> day.Totals { day.totals(@counted_days()) }
+
+pub fn Experiment.evidence(self) -> F64 { evidence.total(@plan, @counted_days()) }
 
 pub fn Experiment.verdict(self) -> Verdict { verdict.judge(@plan, @days) }
 

@@ -1,0 +1,73 @@
+// Puts the verdict into words.
+import locale
+import ./rules/experiment { Experiment }
+import ./rules/forecast
+import ./rules/split
+import ./rules/verdict { full_week }
+import ./words
+
+pub data Advice { headline: Text, detail: Text }
+
+pub fn on(trial: Experiment) -> Advice {
+  if trial.days.is_empty() {
+    return Advice {
+      headline: "Ready for the first day",
+      detail: "Put both versions live, and enter their figures each morning.",
+    }
+  }
+
+  (headline, detail) = match trial.verdict() {
+    :check_split => ("Check the traffic split", split_warning(trial))
+    :first_week => ("Keep going", first_week(trial))
+    :keep_going => ("Keep going", "The path is between the lines. {outlook(trial)}")
+    :switch_to_b => ("Stop and switch to B", why_b(trial))
+    :keep_a => ("Stop and keep A", why_a(trial))
+  }
+
+  Advice { headline, detail: detail.trim() }
+}
+
+fn split_warning(trial: Experiment) -> Text {
+  planned = trial.plan.share_b
+  totals = trial.totals()
+  lopsided = trial.counted_days().filter(day => split.is_lopsided(day, planned))
+  symptom = match lopsided[..] {
+    [] => "B has had {words.share(totals.a.visitors, totals.b.visitors)} of all visitors"
+    [day] => "On {words.short_date(day.date)}, B had {words.share(day.a.visitors, day.b.visitors)} of the visitors"
+    [_, _] | [_, _, _] =>
+      "The split was lopsided on {locale.list(lopsided.map(day => words.short_date(day.date)))}"
+    else => "The split was lopsided on {lopsided.size} days"
+  }
+
+  "{symptom}, and chance can't explain that if B is meant to get {planned}%. "
+    + "Look for a typo, a bot or a broken redirect, then correct or exclude the days that it touched. "
+    + "No winner is declared until then."
+}
+
+fn first_week(trial: Experiment) -> Text {
+  left = (full_week - trial.counted_days().size).with_noun("more day", "more days")
+  if trial.plan.lower_line() < trial.evidence() < trial.plan.upper_line() {
+    "The first week needs {left}. {outlook(trial)}"
+  } else {
+    "The path is past a line, but no winner is declared before a full week, since weekends and "
+      + "weekdays bring different people. That needs {left}."
+  }
+}
+
+fn outlook(trial: Experiment) -> Text {
+  ahead = forecast.after(trial.plan, trial.counted_days()) else return ""
+  "At this pace a verdict would take {words.rough_days(ahead.if_better)} if B is "
+    + "{trial.plan.lift}% better, or {words.rough_days(ahead.if_same)} if they're the same."
+}
+
+fn why_b(trial: Experiment) -> Text {
+  "“{trial.labels.b}” beat “{trial.labels.a}”. A page that's no better would get this far in at "
+    + "most 1 test in {trial.plan.caution.false_win_odds}. Expect a somewhat smaller gain than the "
+    + "one measured, since winners tend to have been lucky too."
+}
+
+fn why_a(trial: Experiment) -> Text {
+  "“{trial.labels.b}” doesn't bring the {trial.plan.lift}% you were looking for. A page that did "
+    + "would fall this far in at most 1 test in {trial.plan.caution.miss_odds}. It may still be as "
+    + "good as A, or a little better."
+}

@@ -1,0 +1,87 @@
+import test_tabs { BrowserTab, css }
+import ../rules/day { Day }
+import ../rules/plan { Plan }
+import ../steps { enter_day, february, open_days, steady }
+
+with test_tabs
+
+fn headline(tab: BrowserTab) -> Text { tab.texts(css(".verdict h2")).join("") }
+
+fn detail(tab: BrowserTab) -> Text { tab.texts(css(".verdict [role=status] p")).join("") }
+
+fn gates(tab: BrowserTab) -> List<Text> { tab.texts(css(".gates .figure")) }
+
+fn gates_met(tab: BrowserTab) -> List<Text> { tab.texts(css(".gates [data-mark=met] b")) }
+
+test "a new diary waits for everything" {
+  tab = open_days([])
+  expect headline(tab) == "Ready for the first day"
+  expect gates(tab) == ["0 of 7 days", "no visitors yet", "even"]
+  expect gates_met(tab).is_empty()
+}
+
+test "a runaway result is only declared on the seventh day" {
+  tab = open_days(steady(6, (1000, 30), (1000, 60)))
+  expect headline(tab) == "Keep going"
+  expect detail(tab).starts_with("The path is past a line, but no winner")
+  expect detail(tab).ends_with("That needs 1 more day.")
+  expect gates_met(tab) == ["A fair split", "A line reached"]
+
+  enter_day(tab, 7, (1000, 30), (1000, 60))
+  expect headline(tab) == "Stop and switch to B"
+  expect detail(tab).starts_with("“Short” beat “Long”.") and detail(tab).contains("1 test in 20.")
+  expect gates_met(tab).size == 3
+}
+
+test "between the lines, it says how long is left" {
+  // Thirteen days at 0.2276 make 2.9586, and e to that power is 19.27.
+  tab = open_days(steady(13, (500, 25), (500, 30)))
+  expect headline(tab) == "Keep going"
+  expect gates(tab) == ["13 days counted", "50.0% saw B", "19 to 1 for B"]
+  expect gates_met(tab) == ["A full week", "A fair split"]
+  expect detail(tab)
+    .ends_with("about 1 day if B is 20% better, or about 24 days if they're the same.")
+}
+
+test "two equal pages end with A kept" {
+  // Twelve days at −0.2075 make −2.4896, which is 12.06 to 1.
+  tab = open_days(steady(12, (500, 25), (500, 25)))
+  expect headline(tab) == "Stop and keep A"
+  expect gates(tab)[2] == "12 to 1 against B"
+  expect detail(tab).contains("1 test in 10.")
+}
+
+test "a lopsided day takes back a winner, and is named" {
+  tab = open_days(steady(7, (1000, 30), (1000, 60)))
+  enter_day(tab, 8, (3000, 30), (1000, 60))
+  expect headline(tab) == "Check the traffic split"
+  expect detail(tab).starts_with("On Feb 8, B had 25.0% of the visitors")
+  expect gates(tab)[1] == "flagged"
+
+  enter_day(tab, 9, (1000, 30), (3000, 60))
+  expect detail(tab).starts_with("The split was lopsided on Feb 8 and Feb 9")
+}
+
+test "a slow drift is flagged, unless it's what she planned" {
+  days = steady(9, (550, 20), (450, 20))
+  expect detail(open_days(days)).starts_with("B has had 45.0% of all visitors")
+  expect headline(open_days(days, planned: Plan { lift: 20, share_b: 45 })) == "Keep going"
+}
+
+test "she's warned when a winner rests on an excluded day" {
+  days = steady(14, (500, 25), (500, 30))
+  expect not open_days(days).is_visible(css(".verdict .warning"))
+  unwanted = Day { ..february(15, (500, 40), (500, 20)), excluded_for: "A bad day" }
+  expect open_days(days + [unwanted]).is_visible(css(".verdict .warning"))
+}
+
+test "the scoreboard adds up the counted days of each version" {
+  outage = Day { ..february(2, (900, 90), (700, 7)), excluded_for: "Outage" }
+  tab = open_days([february(1, (1000, 40), (1050, 60)), outage, february(3, (200, 8), (200, 5))])
+  expect tab.texts(css(".scores dd")) == [
+    "4.00%", "48 of 1,200 signed up",
+    "5.20%", "65 of 1,250 signed up",
+    "+30.0%", "The bar was set at +20%",
+  ]
+  expect gates(tab)[..2] == ["2 of 7 days", "51.0% saw B"]
+}
