@@ -47,3 +47,6 @@ h2 { font: 700 1.3rem var(--font-heading) }
   color: var(--card);
   background: var(--version);
 }
+
+/* Cards are spaced by their own gaps. */
+section.card > * { margin-top: 0 }

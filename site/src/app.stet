@@ -4,6 +4,7 @@ import icons { Icon }
 import router
 import site
 import widgets/toasts
+import widgets/tooltips
 import ./store
 import ./views/experiment_screen { ExperimentScreen }
 import ./views/plan_form { PlanForm }
@@ -40,6 +41,7 @@ view Page() {
       }
     </main>
     <toasts.ToastList/>
+    <tooltips.Tooltips delay={50ms}/>
   </div>
 }
 

@@ -37,3 +37,25 @@ pub fn path(plan: Plan, days: [Day]) -> List<F64> {
 }
 
 pub fn total(plan: Plan, days: [Day]) -> F64 { path(plan, days).last() else 0.0 }
+
+// A day, and where the path was after it.
+pub data Step { day: Day, so_far: F64 }
+
+// The path with the excluded days put back as level steps, for the chart and the log.
+pub fn steps(plan: Plan, days: [Day]) -> List<Step> {
+  claim result.size == days.size
+  claim every i, step in result { step.day == days[i] }
+
+  // An excluded day never moves the path.
+  claim every i in 1..days.size {
+    days[i].is_counted() or identical(result[i].so_far, result[i - 1].so_far)
+  }
+
+  var found = List<Step>(), so_far = 0.0
+  for day in days {
+    if day.is_counted() { so_far += of_day(plan, day) }
+    found.push(Step { day, so_far })
+  }
+
+  found
+}

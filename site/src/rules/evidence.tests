@@ -77,3 +77,7 @@ test "on average, a day never goes against a B that has the planned lift" (
   rates = (rate / (1.0 + F64(any_plan.lift) / 100.0), rate)
   expect expected(visitors, rates, day => (-of_day(any_plan, day)).exp()) <= 1.0 + 1e-9
 }
+
+test "the drawn path ends at the evidence that's judged" (any_plan: Plan, days: List<Day>) {
+  expect (steps(any_plan, days).last()?.so_far else 0.0) == total(any_plan, day.counted(days))
+}

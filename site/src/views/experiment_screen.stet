@@ -1,5 +1,6 @@
 // One experiment, whether it's running or finished.
 import ../rules/experiment { Experiment }
+import ./chart { Chart, Legend }
 import ./morning_entry { MorningEntry }
 import ./plan_summary { PlanSummary }
 import ./scoreboard { Scoreboard }
@@ -7,11 +8,23 @@ import ./verdict_banner { VerdictBanner }
 
 pub view ExperimentScreen(id: Str, experiment: Experiment) {
   <title>"{experiment.labels.name} · Test Diary"</title>
-  <header><h1>{experiment.labels.name}</h1></header>
-  <VerdictBanner experiment={experiment}/>
-  <div class="with-aside">
-    <div class="card"><PlanSummary plan={experiment.plan}/></div>
-    <MorningEntry id={id} experiment={experiment}/>
+  <div class="experiment">
+    <header><h1>{experiment.labels.name}</h1></header>
+    <VerdictBanner experiment={experiment}/>
+    <div class="with-aside">
+      <section class="card evidence">
+        <div class="row">
+          <h2>"Is B {experiment.plan.lift}% better, or no better?"</h2>
+          <Legend plan={experiment.plan} days={experiment.days}/>
+        </div>
+        <Chart plan={experiment.plan} days={experiment.days}/>
+      </section>
+      <MorningEntry id={id} experiment={experiment}/>
+    </div>
+    if not experiment.days.is_empty() { <Scoreboard experiment={experiment}/> }
+    <section class="card stack">
+      <h2>"The stopping lines"</h2>
+      <PlanSummary plan={experiment.plan}/>
+    </section>
   </div>
-  if not experiment.days.is_empty() { <Scoreboard experiment={experiment}/> }
 }

@@ -13,7 +13,7 @@
 .verdict[data-verdict=switch_to_b] { --tone: var(--version-b) }
 .verdict[data-verdict=keep_a] { --tone: var(--version-a) }
 
-.advice { display: grid; gap: 0.75rem; justify-items: start }
+.advice { display: grid; margin: 0; gap: 0.75rem; justify-items: start }
 h2 { margin: 0 0 0.25rem; font-size: 1.75rem; line-height: 1.15; color: var(--tone) }
 p { margin: 0; overflow-wrap: anywhere }
 

@@ -1,0 +1,49 @@
+import test_tabs { BrowserTab, css, role, wait }
+import ../rules/day { Day }
+import ../rules/plan { Plan }
+import ../steps { february, open_days, steady }
+
+with test_tabs
+
+fn style(tab: BrowserTab, selector: Str) -> Text {
+  tab.attribute(css(selector), "style") else panic("it has no style")
+}
+
+// The lines are at 2.9957 and −2.3026, and a quarter of the gap is added above and below. So the
+// chart runs from 4.3203 down to −3.6272, and one unit of evidence is 12.583% of its height.
+test "the path and the lines are drawn to one scale" {
+  tab = open_days([
+    february(1, (1000, 50), (1000, 60)),  // +0.4552
+    Day { ..february(2, (1000, 0), (1000, 90)), excluded_for: "A's form was broken" },
+    february(3, (1000, 60), (1000, 50)),  // −1.3680
+  ])
+  expect style(tab, ".upper").contains("height: 16.7%")
+  expect style(tab, ".even").contains("top: 54.4%")
+  expect style(tab, ".lower").contains("top: 83.3%")
+  expect tab.attribute(css("polyline"), "points") == "0,54.4 9.1,48.6 18.2,48.6 27.3,65.8"
+  expect style(tab, ".latest").contains("left: 27.3%")
+  expect style(tab, ".latest").contains("top: 65.8%")
+  expect tab.texts(css(".chart .date")) == ["Feb 1", "Feb 3"]
+
+  // The excluded day makes the first week eight entries long, out of room for eleven.
+  expect style(tab, ".week").contains("width: 72.7%")
+  expect tab.attribute(css(".dot.excluded"), "data-tip") == "Tuesday, Feb 2: excluded"
+  expect tab.texts(css(".legend span")) == ["excluded"]
+
+  tab.hover(css(".latest"))
+  wait(1s)
+  expect tab.texts(role(:tooltip)) == ["Wednesday, Feb 3: 2.4 to 1 against B"]
+}
+
+test "the lines are labeled from the plan" {
+  tab = open_days([], planned: Plan { lift: 15, caution: :careful })
+  expect tab.texts(css(".zone")) == ["Switch to B 100 to 1 for", "Keep A 20 to 1 against"]
+  expect tab.texts(css(".evidence h2")) == ["Is B 15% better, or no better?"]
+}
+
+test "a lopsided day is marked, and one far off the chart is pinned to its edge" {
+  tab = open_days(steady(2, (500, 25), (500, 30)) + [february(3, (9000, 25), (1000, 900))])
+  expect tab.count(css(".dot.lopsided")) == 1
+  expect style(tab, ".dot.lopsided.above").contains("top: 2%")
+  expect tab.texts(css(".legend span")) == ["lopsided split"]
+}

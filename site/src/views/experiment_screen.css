@@ -1,0 +1,5 @@
+.experiment { display: grid; grid-template-columns: minmax(0, 1fr); gap: 1.25rem }
+header { margin: 0 }
+
+.evidence { display: flex; flex-direction: column; gap: 0.75rem }
+.evidence .row { justify-content: space-between }
