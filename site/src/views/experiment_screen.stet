@@ -1,6 +1,7 @@
 // One experiment, whether it's running or finished.
 import ../rules/experiment { Experiment }
 import ./chart { Chart, Legend }
+import ./log { Log }
 import ./morning_entry { MorningEntry }
 import ./plan_summary { PlanSummary }
 import ./scoreboard { Scoreboard }
@@ -22,6 +23,10 @@ pub view ExperimentScreen(id: Str, experiment: Experiment) {
       <MorningEntry id={id} experiment={experiment}/>
     </div>
     if not experiment.days.is_empty() { <Scoreboard experiment={experiment}/> }
+    <section class="card stack">
+      <h2>"Day by day"</h2>
+      <Log id={id} experiment={experiment}/>
+    </section>
     <section class="card stack">
       <h2>"The stopping lines"</h2>
       <PlanSummary plan={experiment.plan}/>
