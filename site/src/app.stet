@@ -11,12 +11,15 @@ import ./views/plan_form { PlanForm }
 
 const config = site.Config { base: "./" }
 
-type Screen = home | new | experiment(Text)
+type Screen = home | new | experiment(Text) | plan(Text)
 
 live screen = chosen_screen(router.query("experiment"), router.query("show"))
 
 fn chosen_screen(id: Text?, show: Text?) -> Screen {
-  if id is some(chosen) { return :experiment(chosen) }
+  if id is some(chosen) {
+    return if show == "plan" { :plan(chosen) } else { :experiment(chosen) }
+  }
+
   if show == "new" { :new } else { :home }
 }
 
@@ -37,7 +40,8 @@ view Page() {
       match @screen {
         :home => <Home/>
         :new => <NewExperiment/>
-        :experiment(id) => <ChosenExperiment id={id}/>
+        :experiment(id) => <Chosen id={id} shows_plan={false}/>
+        :plan(id) => <Chosen id={id} shows_plan={true}/>
       }
     </main>
     <toasts.ToastList/>
@@ -62,15 +66,23 @@ view NewExperiment() {
   <PlanForm/>
 }
 
-view ChosenExperiment(id: Str) {
-  if store.all.first_where(it => it.id == id) is some(found) {
-    <ExperimentScreen key={found.id} id={found.id} experiment={found.experiment}/>
-  } else {
-    <title>"Not found · Test Diary"</title>
-    <div class="empty">
-      <h1>"That experiment isn't here"</h1>
-      <p>"It was deleted, or it's kept in another browser."</p>
-      <a class="button" href="?">"Back to the diary"</a>
-    </div>
+view Chosen(id: Str, shows_plan: Bool) {
+  match store.all.first_where(it => it.id == id) {
+    some(found) if shows_plan => {
+      <title>"Edit {found.experiment.labels.name} · Test Diary"</title>
+      <h1>"Edit the experiment"</h1>
+      <PlanForm key={found.id} revises={found}/>
+    }
+    some(found) => <ExperimentScreen key={found.id} id={found.id} experiment={found.experiment}/>
+    none => <NotFound/>
   }
+}
+
+view NotFound() {
+  <title>"Not found · Test Diary"</title>
+  <div class="empty">
+    <h1>"That experiment isn't here"</h1>
+    <p>"It was deleted, or it's kept in another browser."</p>
+    <a class="button" href="?">"Back to the diary"</a>
+  </div>
 }

@@ -10,7 +10,11 @@ pub fn weekday_and_date(date: Date) -> Text { "{locale.date(date, :weekday)}, {s
 
 // The year is only given if it isn't this one, which also shows up a slip in typing it.
 pub fn diary_date(date: Date, today: Date) -> Text {
-  if date.year == today.year { weekday_and_date(date) } else { "{weekday_and_date(date)}, {date.year}" }
+  if date.year == today.year {
+    weekday_and_date(date)
+  } else {
+    "{weekday_and_date(date)}, {date.year}"
+  }
 }
 
 pub fn days(count: Int) -> Text { count.with_noun("day", "days") }

@@ -2,4 +2,4 @@
 header { margin: 0 }
 
 .evidence { display: flex; flex-direction: column; gap: 0.75rem }
-.evidence .row { justify-content: space-between }
+.card > .row { justify-content: space-between }

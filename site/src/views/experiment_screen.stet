@@ -1,4 +1,5 @@
 // One experiment, whether it's running or finished.
+import icons { Icon }
 import ../rules/experiment { Experiment }
 import ./chart { Chart, Legend }
 import ./log { Log }
@@ -27,9 +28,25 @@ pub view ExperimentScreen(id: Str, experiment: Experiment) {
       <h2>"Day by day"</h2>
       <Log id={id} experiment={experiment}/>
     </section>
-    <section class="card stack">
-      <h2>"The stopping lines"</h2>
-      <PlanSummary plan={experiment.plan}/>
-    </section>
+    <PlanCard id={id} experiment={experiment}/>
   </div>
+}
+
+view PlanCard(id: Str, experiment: Experiment) {
+  planned = experiment.plan
+
+  <section class="card stack plan">
+    <div class="row">
+      <h2>"The plan"</h2>
+      if experiment.days.is_empty() {
+        <a href="?experiment={id}&show=plan">"Change the plan"</a>
+      } else {
+        <span class="badge"><Icon name={icons.lock}/>"Fixed since the first day"</span>
+      }
+    </div>
+    <p>
+      "Look for an improvement of {planned.lift}%, with {planned.share_b}% of the visitors seeing B."
+    </p>
+    <PlanSummary plan={planned}/>
+  </section>
 }

@@ -1,5 +1,5 @@
 form { max-width: none; gap: 1.25rem }
-aside { align-self: start }
+form, aside { align-self: start }
 
 .pair { display: grid; grid-template-columns: repeat(auto-fit, minmax(13rem, 1fr)); gap: 1rem }
 .lift { max-width: 7rem }

@@ -1,23 +1,33 @@
-// The form that starts an experiment.
+// The form that starts an experiment, or changes its names and its plan.
 import router
 import unicode
 import ../rules/experiment { Experiment, Labels }
+import ../rules/figures
 import ../rules/forecast
-import ../rules/plan { Caution, Lift, Plan, Share }
+import ../rules/plan { Caution, Lift, Plan }
 import ../store
 import ../words
 import ./plan_summary { PlanSummary }
 
+const usual_plan = Plan { lift: 20 }
 const slow_days = 60
 
-pub view PlanForm() {
-  var labels = Labels { name: "", a: "", b: "" }
-  var lift = "20"
-  var share_b: Share = 50
-  var caution = Caution.standard
+// With `revises`, the form changes that experiment, and otherwise it starts a new one.
+pub view PlanForm(revises: store.Listed? = none) {
+  var labels = revises?.experiment.labels else Labels { name: "", a: "", b: "" }
+  var lift = "{(revises?.experiment.plan else usual_plan).lift}"
+  var share_b = (revises?.experiment.plan else usual_plan).share_b
+  var caution = (revises?.experiment.plan else usual_plan).caution
+  var signups_a_day = "50"
   var problem: Text? = none
 
-  live planned = read_lift(@lift).map(it => Plan { lift: it, share_b: @share_b, caution: @caution })
+  // This can come true while the form is open, if another tab enters the first day.
+  live is_fixed = revises is some(it) and not it.experiment.days.is_empty()
+  live planned: Plan? = if @is_fixed {
+    revises?.experiment.plan
+  } else {
+    read_lift(@lift).map(it => Plan { lift: it, share_b: @share_b, caution: @caution })
+  }
 
   fn submit() {
     tidy = tidied(@labels)
@@ -25,8 +35,7 @@ pub view PlanForm() {
       @problem = "Give the experiment a name."
       Window.focus("name")
     } else if @planned is some(plan) {
-      id = store.start(Experiment(tidy, plan))
-      router.push("?experiment={id}")
+      save(revises?.id, tidy, plan) catch refusal { @problem = words.refusal(refusal) }
     } else {
       @problem = "The improvement has to be a whole percentage from 1 to 300."
       Window.focus("lift")
@@ -36,18 +45,50 @@ pub view PlanForm() {
   <div class="with-aside">
     <form class="card" on.submit={submit()} on.input={@problem = none}>
       <LabelFields labels={edit @labels}/>
-      <LiftField lift={edit @lift}/>
-      <CautionField caution={edit @caution}/>
-      <label>
-        "Planned traffic split: {@share_b}% to B, {100 - @share_b}% to A"
-        <input type="range" id="share" min="10" max="90" step="5" value={edit @share_b}/>
-        <small>"An even split is the quickest."</small>
-      </label>
+      if @is_fixed {
+        <p class="alert fixed">
+          "The rest of the plan was fixed when you entered the first day. To test with other lines, start a new experiment."
+        </p>
+      } else {
+        <LiftField lift={edit @lift}/>
+        <CautionField caution={edit @caution}/>
+        <label>
+          "Planned traffic split: {@share_b}% to B, {100 - @share_b}% to A"
+          <input type="range" id="share" min="10" max="90" step="5" value={edit @share_b}/>
+          <small>"An even split is the quickest."</small>
+        </label>
+      }
       if @problem is some(message) { <p class="alert danger" role="alert">{message}</p> }
-      <footer><button class="primary">"Start the diary"</button></footer>
+      <footer>
+        if revises is some(it) {
+          <a class="button ghost" href="?experiment={it.id}">"Cancel"</a>
+          <button class="primary">"Save"</button>
+        } else {
+          <button class="primary">"Start the diary"</button>
+        }
+      </footer>
     </form>
-    <Preview planned={@planned}/>
+    <aside class="card stack">
+      <h2>"Your stopping lines"</h2>
+      if @planned is some(plan) {
+        <PlanSummary plan={plan}/>
+        if not @is_fixed {
+          <Outlook plan={plan} signups_a_day={edit @signups_a_day}/>
+        }
+      } else {
+        <p class="muted">"State the smallest improvement worth having to see them."</p>
+      }
+    </aside>
   </div>
+}
+
+fn save(revised_id: Text?, labels: Labels, plan: Plan) {
+  if revised_id is some(id) {
+    store.apply(id, :revise(labels, plan))
+    router.push("?experiment={id}")
+  } else {
+    router.push("?experiment={store.start(Experiment(labels, plan))}")
+  }
 }
 
 fn read_lift(typed: Str) -> Lift? {
@@ -115,25 +156,15 @@ view CautionField(edit caution: Caution) {
   </fieldset>
 }
 
-view Preview(planned: Plan?) {
-  var signups_a_day = "50"
-
-  <aside class="card stack">
-    <h2>"Your stopping lines"</h2>
-    if planned is some(plan) {
-      <PlanSummary plan={plan}/>
-      <p class="muted">"They're fixed once you enter the first day."</p>
-      <h2>"How long will it take?"</h2>
-      <label>
-        "Sign-ups on a usual day"
-        <input id="usual" inputmode="numeric" value={edit @signups_a_day}/>
-        <small>"Both versions together. It's only used for this estimate."</small>
-      </label>
-      if @signups_a_day.trim().to_int() is some(usual) { <Estimate plan={plan} usual={usual}/> }
-    } else {
-      <p class="muted">"State the smallest improvement worth having to see them."</p>
-    }
-  </aside>
+view Outlook(plan: Plan, edit signups_a_day: Text) {
+  <p class="muted">"They're fixed once you enter the first day."</p>
+  <h2>"How long will it take?"</h2>
+  <label>
+    "Sign-ups on a usual day"
+    <input id="usual" inputmode="numeric" value={edit @signups_a_day}/>
+    <small>"Both versions together. It's only used for this estimate."</small>
+  </label>
+  if figures.read_count(@signups_a_day) is some(usual) { <Estimate plan={plan} usual={usual}/> }
 }
 
 view Estimate(plan: Plan, usual: Int) {

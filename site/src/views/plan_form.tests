@@ -1,4 +1,5 @@
 import test_tabs { css, open_tab, role }
+import ../steps { enter_day, open_experiment }
 
 with test_tabs
 
@@ -37,4 +38,37 @@ test "an experiment needs a name and a sensible improvement" {
   tab.type(css("#lift"), "300")
   tab.click("Start the diary")
   expect tab.texts(css("h1")) == ["Headline"]
+}
+
+test "the plan can be changed before the first day" {
+  tab = open_experiment()
+  tab.click("Change the plan")
+  expect tab.value("What are you testing?") == "Headline"
+  tab.type(css("#lift"), "35")
+  tab.type(css("#share"), "30")
+  tab.click("Quick")
+  tab.click("Save")
+  expect tab.is_visible("Look for an improvement of 35%, with 30% of the visitors seeing B.")
+  expect tab.texts(css(".plan-summary dt"))
+    == ["Switch to B at 10 to 1", "Keep A at 5 to 1 against"]
+
+  tab.click("Change the plan")
+  expect (tab.value(css("#lift")), tab.value(css("#share"))) == ("35", "30")
+  expect tab.is_checked("Quick")
+}
+
+test "a first day in another tab fixes the plan under an open form, but not the names" {
+  tab = open_experiment()
+  tab.click("Change the plan")
+  tab.type("What are you testing?", "Renamed")
+  tab.type(css("#lift"), "5")
+  tab.click("Quick")
+
+  enter_day(open_tab("/"), 28, (100, 5), (100, 5))
+  expect tab.is_visible(css(".fixed")) and not tab.is_visible(css("#lift"))
+  tab.click("Save")
+  expect tab.texts(css("h1")) == ["Renamed"]
+  expect tab.is_visible("Look for an improvement of 20%, with 50% of the visitors seeing B.")
+  expect tab.is_visible("Switch to B at 20 to 1")
+  expect tab.is_visible("Fixed since the first day") and not tab.is_visible("Change the plan")
 }
