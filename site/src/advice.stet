@@ -3,7 +3,7 @@ import locale
 import ./rules/experiment { Experiment }
 import ./rules/forecast
 import ./rules/split
-import ./rules/verdict { full_week }
+import ./rules/verdict { Verdict, full_week }
 import ./words
 
 pub data Advice { headline: Text, detail: Text }
@@ -16,6 +16,8 @@ pub fn on(trial: Experiment) -> Advice {
     }
   }
 
+  if not trial.is_running() { return looking_back(trial) }
+
   (headline, detail) = match trial.verdict() {
     :check_split => ("Check the traffic split", split_warning(trial))
     :first_week => ("Keep going", first_week(trial))
@@ -25,6 +27,25 @@ pub fn on(trial: Experiment) -> Advice {
   }
 
   Advice { headline, detail: detail.trim() }
+}
+
+// How a finished experiment came out, in a word or two.
+pub table outcome(reached: Verdict) -> Str {
+  :switch_to_b => "B won"
+  :keep_a      => "A was kept"
+  else         => "No verdict"
+}
+
+fn looking_back(trial: Experiment) -> Advice {
+  detail: Text = match trial.verdict() {
+    :check_split => "It ended with the traffic split flagged, so its figures can't be trusted."
+    :first_week => "It ended before a full week had been counted."
+    :keep_going => "It ended with the path between the lines, so it shows nothing either way."
+    :switch_to_b => why_b(trial)
+    :keep_a => why_a(trial)
+  }
+
+  Advice { headline: outcome(trial.verdict()), detail }
 }
 
 fn split_warning(trial: Experiment) -> Text {

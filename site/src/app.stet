@@ -3,6 +3,7 @@
 import icons { Icon }
 import router
 import site
+import widgets/dialog
 import widgets/toasts
 import widgets/tooltips
 import ./store
@@ -10,6 +11,9 @@ import ./views/experiment_screen { ExperimentScreen }
 import ./views/plan_form { PlanForm }
 
 const config = site.Config { base: "./" }
+
+// Nothing on any screen can delete an experiment without a yes.
+claim before store.delete(_) { dialog.confirm returned true }
 
 type Screen = home | new | experiment(Text) | plan(Text)
 
@@ -44,6 +48,7 @@ view Page() {
         :plan(id) => <Chosen id={id} shows_plan={true}/>
       }
     </main>
+    <dialog.ConfirmDialog/>
     <toasts.ToastList/>
     <tooltips.Tooltips delay={50ms}/>
   </div>

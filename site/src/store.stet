@@ -38,3 +38,5 @@ pub fn apply(id: Str, change: Change) {
   @today = date
   @saved.change(it => it.apply(id, change, date))
 }
+
+pub fn delete(id: Str) { @saved.change(it => it.delete(id)) }

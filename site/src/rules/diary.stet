@@ -2,7 +2,7 @@
 import json { Json }
 import time { Date }
 import ./day { Day }
-import ./experiment { Ending, Experiment, Labels, Refusal, keeps_its_word }
+import ./experiment { Experiment, Labels, Refusal, keeps_its_word }
 import ./plan { Plan }
 
 pub type Change =
@@ -12,6 +12,7 @@ pub type Change =
   | exclude_day(date: Date, reason: Text)
   | count_day(Date)
   | finish(takeaway: Text)
+  | note(takeaway: Text)
 
 // The experiments are by id, in the order that they were added.
 pub type Diary { pub readonly experiments: Map<Text, Experiment> = Map() }
@@ -66,7 +67,11 @@ fn changed(was: Experiment, change: Change, today: Date) -> Experiment {
     :correct_day(date, entry) => now.correct_day(date, entry, today)
     :exclude_day(date, reason) => now.set_exclusion(date, reason)
     :count_day(date) => now.set_exclusion(date, none)
-    :finish(takeaway) => now.finish(Ending { date: today, takeaway })
+    :finish(takeaway) => {
+      now.finish(today)
+      now.note(takeaway)
+    }
+    :note(takeaway) => now.note(takeaway)
   }
 
   now

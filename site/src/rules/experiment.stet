@@ -9,8 +9,6 @@ import ./verdict { Verdict }
 // What the experiment and its two versions are called. These can be changed at any time.
 pub data Labels { name: Text, a: Text, b: Text }
 
-pub data Ending { date: Date, takeaway: Text }
-
 pub type Refusal =
   | plan_is_fixed
   | finished
@@ -25,7 +23,8 @@ pub type Experiment {
   pub readonly labels: Labels,
   pub readonly plan: Plan,
   pub readonly days: List<Day> = [],
-  pub readonly ending: Ending? = none,
+  pub readonly finished_on: Date? = none,
+  pub readonly takeaway: Text = "",
 }
   // The days are in order, and no date is there twice.
   claim every i in 1..@days.size { @days[i - 1].date < @days[i].date }
@@ -38,12 +37,12 @@ pub Experiment is Json
 pub fn keeps_its_word(was: Experiment, now: Experiment) -> Bool {
   (was.days.is_empty() or now.plan == was.plan)
     and now.days.size >= was.days.size
-    and (was.ending is none or (now.ending == was.ending and now.days == was.days))
+    and (was.finished_on is none or (now.finished_on == was.finished_on and now.days == was.days))
 }
 
 pub fn Experiment.new(take labels: Labels, plan: Plan) -> Experiment { Experiment { labels, plan } }
 
-pub fn Experiment.is_running(self) -> Bool { @ending is none }
+pub fn Experiment.is_running(self) -> Bool { @finished_on is none }
 
 pub fn Experiment.counted_days(self) -> List<Day> { day.counted(@days) }
 
@@ -56,6 +55,8 @@ pub fn Experiment.verdict(self) -> Verdict { verdict.judge(@plan, @days) }
 pub fn Experiment.has_day(self, date: Date) -> Bool { @days.any(day => day.date == date) }
 
 pub fn Experiment.rename(edit self, take labels: Labels) { @labels = labels }
+
+pub fn Experiment.note(edit self, take takeaway: Text) { @takeaway = takeaway }
 
 pub fn Experiment.replan(edit self, plan: Plan) {
   claim succeeds == (old @days.is_empty() or plan == old @plan)
@@ -117,11 +118,11 @@ fn Experiment.position_to_change(self, date: Date) -> Size {
 }
 
 // She can finish at any point, but that doesn't change the verdict, so it can't make a winner.
-pub fn Experiment.finish(edit self, take ending: Ending) {
+pub fn Experiment.finish(edit self, today: Date) {
   claim succeeds == (old @is_running() and not old @days.is_empty())
   claim @verdict() == old @verdict()
 
   if not @is_running() { fail Refusal.finished }
   if @days.is_empty() { fail Refusal.nothing_entered }
-  @ending = ending
+  @finished_on = today
 }

@@ -39,12 +39,11 @@ test "a correction can move a day, and keeps it excluded" {
 
 test "a finished experiment takes no more changes to its days" {
   var headline = with_days([1])
-  ending = Ending { date: march(2), takeaway: "" }
-  headline.finish(ending)
+  headline.finish(march(2))
   expect headline.add_day(day_of(2, (1, 0), (1, 0)), march(9)) fails :finished
   expect headline.correct_day(march(1), day_of(1, (1, 0), (1, 0)), march(9)) fails :finished
   expect headline.set_exclusion(march(1), "Outage") fails :finished
-  expect headline.finish(ending) fails :finished
+  expect headline.finish(march(3)) fails :finished
 }
 
 test "a saved experiment is read back, unless it breaks a rule" {

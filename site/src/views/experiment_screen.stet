@@ -2,6 +2,8 @@
 import icons { Icon }
 import ../rules/experiment { Experiment }
 import ./chart { Chart, Legend }
+import ./experiment_header { ExperimentHeader }
+import ./finishing { FinishDialog, Takeaway }
 import ./log { Log }
 import ./morning_entry { MorningEntry }
 import ./plan_summary { PlanSummary }
@@ -9,10 +11,12 @@ import ./scoreboard { Scoreboard }
 import ./verdict_banner { VerdictBanner }
 
 pub view ExperimentScreen(id: Str, experiment: Experiment) {
+  var is_finishing = false
+
   <title>"{experiment.labels.name} · Test Diary"</title>
   <div class="experiment">
-    <header><h1>{experiment.labels.name}</h1></header>
-    <VerdictBanner experiment={experiment}/>
+    <ExperimentHeader id={id} experiment={experiment} on.finish={@is_finishing = true}/>
+    <VerdictBanner experiment={experiment} on.finish={@is_finishing = true}/>
     <div class="with-aside">
       <section class="card evidence">
         <div class="row">
@@ -21,7 +25,11 @@ pub view ExperimentScreen(id: Str, experiment: Experiment) {
         </div>
         <Chart plan={experiment.plan} days={experiment.days}/>
       </section>
-      <MorningEntry id={id} experiment={experiment}/>
+      if experiment.is_running() {
+        <MorningEntry id={id} experiment={experiment}/>
+      } else {
+        <Takeaway id={id} takeaway={experiment.takeaway}/>
+      }
     </div>
     if not experiment.days.is_empty() { <Scoreboard experiment={experiment}/> }
     <section class="card stack">
@@ -30,6 +38,9 @@ pub view ExperimentScreen(id: Str, experiment: Experiment) {
     </section>
     <PlanCard id={id} experiment={experiment}/>
   </div>
+  if @is_finishing and experiment.is_running() {
+    <FinishDialog id={id} reached={experiment.verdict()} on.close={@is_finishing = false}/>
+  }
 }
 
 view PlanCard(id: Str, experiment: Experiment) {

@@ -5,7 +5,7 @@ import ../rules/experiment { Experiment }
 import ../rules/verdict { full_week }
 import ../words
 
-pub view VerdictBanner(experiment: Experiment) {
+pub view VerdictBanner(experiment: Experiment, on.finish) {
   live said = advice.on(experiment)
 
   <section class="verdict card" data-verdict={experiment.verdict().name} aria-label="Verdict">
@@ -18,6 +18,9 @@ pub view VerdictBanner(experiment: Experiment) {
         <p class="alert warning">
           "With the excluded days counted, the path wouldn't be past this line. Be sure of your reasons for leaving them out."
         </p>
+      }
+      if experiment.is_running() and experiment.verdict().names_winner() {
+        <button class="primary" on.click={on.finish()}>"Finish and file it"</button>
       }
     </div>
     <Gates experiment={experiment}/>
