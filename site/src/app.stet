@@ -6,25 +6,42 @@ import site
 import widgets/dialog
 import widgets/toasts
 import widgets/tooltips
-import ./store
-import ./views/experiment_screen { ExperimentScreen }
+import ./store { Listed }
+import ./views/history { History }
 import ./views/plan_form { PlanForm }
+import ./views/switcher { Switcher }
 
 const config = site.Config { base: "./" }
 
 // Nothing on any screen can delete an experiment without a yes.
 claim before store.delete(_) { dialog.confirm returned true }
 
-type Screen = home | new | experiment(Text) | plan(Text)
+type Screen = new | history | experiment(Listed) | plan(Listed) | not_found
 
-live screen = chosen_screen(router.query("experiment"), router.query("show"))
+live screen = choose(router.query("experiment"), router.query("show"), store.all)
 
-fn chosen_screen(id: Text?, show: Text?) -> Screen {
-  if id is some(chosen) {
-    return if show == "plan" { :plan(chosen) } else { :experiment(chosen) }
+fn choose(id: Text?, show: Text?, all: [Listed]) -> Screen {
+  if id is some(wanted) {
+    found = all.first_where(it => it.id == wanted) else return :not_found
+    return if show == "plan" { :plan(found) } else { :experiment(found) }
   }
 
-  if show == "new" { :new } else { :home }
+  if show == "new" { return :new }
+  if show == "history" { return :history }
+  if all.last_where(it => it.experiment.is_running()) is some(newest) {
+    :experiment(newest)
+  } else {
+    :new
+  }
+}
+
+type Section = morning | history | new
+
+live section: Section = match @screen {
+  :new => :new
+  :history => :history
+  :experiment(it) | :plan(it) if not it.experiment.is_running() => :history
+  else => :morning
 }
 
 view Page() {
@@ -32,34 +49,30 @@ view Page() {
     <header>
       <a class="brand" href="?"><Icon name={icons.notebook_pen}/>"Landing Page Test Diary"</a>
       <nav>
-        <a href="?" aria-current={if @screen == :home { "page" }}>
+        <a href="?" aria-current={if @section == :morning { "page" }}>
           <Icon name={icons.sunrise}/>"This morning"
         </a>
-        <a href="?show=new" aria-current={if @screen == :new { "page" }}>
-          <Icon name={icons.plus}/>"New experiment"
+        <a href="?show=history" aria-current={if @section == :history { "page" }}>
+          <Icon name={icons.library}/>"History"
+        </a>
+        <a href="?show=new" aria-current={if @section == :new { "page" }}>
+          <Icon name={icons.plus}/>"New"
         </a>
       </nav>
     </header>
     <main class="flow">
       match @screen {
-        :home => <Home/>
         :new => <NewExperiment/>
-        :experiment(id) => <Chosen id={id} shows_plan={false}/>
-        :plan(id) => <Chosen id={id} shows_plan={true}/>
+        :history => <History/>
+        :experiment(shown) => <Switcher shown={shown}/>
+        :plan(shown) => <EditExperiment shown={shown}/>
+        :not_found => <NotFound/>
       }
     </main>
     <dialog.ConfirmDialog/>
     <toasts.ToastList/>
     <tooltips.Tooltips delay={50ms}/>
   </div>
-}
-
-view Home() {
-  if store.running.last() is some(newest) {
-    <ExperimentScreen key={newest.id} id={newest.id} experiment={newest.experiment}/>
-  } else {
-    <NewExperiment/>
-  }
 }
 
 view NewExperiment() {
@@ -71,16 +84,10 @@ view NewExperiment() {
   <PlanForm/>
 }
 
-view Chosen(id: Str, shows_plan: Bool) {
-  match store.all.first_where(it => it.id == id) {
-    some(found) if shows_plan => {
-      <title>"Edit {found.experiment.labels.name} · Test Diary"</title>
-      <h1>"Edit the experiment"</h1>
-      <PlanForm key={found.id} revises={found}/>
-    }
-    some(found) => <ExperimentScreen key={found.id} id={found.id} experiment={found.experiment}/>
-    none => <NotFound/>
-  }
+view EditExperiment(shown: Listed) {
+  <title>"Edit {shown.experiment.labels.name} · Test Diary"</title>
+  <h1>"Edit the experiment"</h1>
+  <PlanForm key={shown.id} revises={shown}/>
 }
 
 view NotFound() {

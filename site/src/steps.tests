@@ -50,7 +50,10 @@ pub fn open_days(days: [Day], planned: Plan = Plan { lift: 20 }) -> BrowserTab {
   var saved = Diary()
   expect saved.add("one", Experiment(Labels { name: "Headline", a: "Long", b: "Short" }, planned))
   saved.apply("one", :add_days(days), samples.march(1))
+  open_diary(saved)
+}
 
+pub fn open_diary(saved: Diary) -> BrowserTab {
   tab = open_tab("/")
   tab.store(:unsent, "diary", json.encode(saved))
   tab.reload()

@@ -13,6 +13,7 @@ pub data Listed { key id: Text, experiment: Experiment }
 
 pub live all = @saved.value.experiments.map((id, experiment) => Listed { id, experiment })
 pub live running = @all.filter(it => it.experiment.is_running())
+pub live finished = @all.filter(it => not it.experiment.is_running())
 
 pub var today = local_today()
 

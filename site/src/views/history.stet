@@ -1,0 +1,105 @@
+// The finished experiments.
+import fields
+import icons { Icon }
+import locale
+import time { Date }
+import extra/data_table
+import ../advice
+import ../plot
+import ../rules/verdict { Verdict }
+import ../store { Listed }
+import ../words
+
+data Row {
+  id: Text,
+  name: Text,
+  takeaway: Text,
+  outcome: Verdict,
+  measured: F64?,
+  planned: Int,
+  days: Int,
+  finished: Date?,
+}
+
+Row is fields.Fields
+
+fn Row.of(listed: Listed) -> Row {
+  trial = listed.experiment
+  Row {
+    id: listed.id,
+    name: trial.labels.name,
+    takeaway: trial.takeaway,
+    outcome: trial.verdict(),
+    measured: trial.totals().lift(),
+    planned: trial.plan.lift,
+    days: trial.counted_days().size,
+    finished: trial.finished_on,
+  }
+}
+
+pub view History() {
+  live rows = store.finished.reversed().map(it => Row.of(it))
+  live columns = [
+    data_table.column("name", "Experiment"),
+    data_table.column("outcome", "Outcome"),
+    data_table.column("path", "Path", sortable: false, has_data: false),
+    data_table.column("measured", "B against A", numeric: true),
+    data_table.column("planned", "Looked for", numeric: true),
+    data_table.column("days", "Days", numeric: true),
+    data_table.column("finished", "Finished", numeric: true),
+  ]
+  live table = data_table.table(@rows, row => row.id, @columns, default_sort: "-finished")
+
+  <title>"History · Test Diary"</title>
+  <hgroup>
+    <h1>"History"</h1>
+    if not @rows.is_empty() { <p>{tally(@rows)}</p> }
+  </hgroup>
+  if @rows.is_empty() {
+    <div class="empty">
+      <Icon name={icons.library}/>
+      <h2>"Nothing has finished yet"</h2>
+      <p>"Each experiment that you finish is kept here, with its path and what you learned."</p>
+    </div>
+  } else {
+    <section class="card">
+      <data_table.Table table={@table} label="Finished experiments">
+        view cell(row, field) { <Cell row={row} field={field}/> }
+      </data_table.Table>
+      if @table.page_count > 1 { <data_table.Footer table={@table}/> }
+    </section>
+  }
+}
+
+fn tally(rows: [Row]) -> Text {
+  won = rows.count(row => row.outcome == :switch_to_b)
+  kept = rows.count(row => row.outcome == :keep_a)
+  "{rows.size} finished: B won {won}, A was kept in {kept}, and {rows.size - won - kept} had no verdict."
+}
+
+view Cell(row: Row, field: Str) {
+  match field {
+    "name" => <span class="name">
+      <a class="row-link" href="?experiment={row.id}">{row.name}</a>
+      if not row.takeaway.is_empty() { <small>{row.takeaway}</small> }
+    </span>
+    "outcome" => <span class="outcome" data-verdict={row.outcome.name}>
+      {advice.outcome(row.outcome)}
+    </span>
+    "path" => for it in store.finished if it.id == row.id { <Sparkline listed={it}/> }
+    "measured" => <span class="measured">{words.lift(row.measured)}</span>
+    "planned" => <span class="planned">"+{row.planned}%"</span>
+    "days" => <span class="days">"{row.days}"</span>
+    else => if row.finished is some(date) { <span class="finished">{locale.date(date)}</span> }
+  }
+}
+
+view Sparkline(listed: Listed) {
+  drawn = plot.of(listed.experiment.plan, listed.experiment.days)
+
+  <svg viewBox="0 0 100 100" preserveAspectRatio="none" aria-hidden="true">
+    <rect class="version-b" width="100" height={drawn.upper_y}/>
+    <rect class="version-a" y={drawn.lower_y} width="100" height={100.0 - drawn.lower_y}/>
+    <polyline points={drawn.polyline()}/>
+  </svg>
+}

@@ -1,0 +1,48 @@
+import test_tabs { css, open_tab }
+import ../rules/day { Day }
+import ../rules/diary { Diary }
+import ../rules/experiment { Experiment, Labels }
+import ../rules/plan { Plan }
+import ../rules/samples { march }
+import ../steps { february, open_diary, steady }
+
+with test_tabs
+
+// It's finished `ago` days before today, or with none it's still running.
+fn file(edit saved: Diary, name: Str, lift: plan.Lift, days: [Day], ago: Int?) {
+  expect saved.add(name, Experiment(Labels { name, a: "Old", b: "New" }, Plan { lift }))
+  saved.apply(name, :add_days(days), march(1))
+  if ago is some(count) {
+    saved.apply(name, :finish("Note on {name}"), march(1 - count))
+  }
+}
+
+test "the history has each finished experiment, latest first" {
+  var saved = Diary()
+  outage = Day { ..february(8, (1000, 90), (1000, 0)), excluded_for: "Outage" }
+  file(edit saved, "Video", 30, steady(9, (1000, 50), (1000, 45)), 2)
+  file(edit saved, "Headline", 20, steady(7, (1000, 40), (1000, 60)) + [outage], 10)
+  file(edit saved, "Running", 20, steady(7, (1000, 40), (1000, 60)), none)
+  file(edit saved, "Color", 10, steady(3, (100, 0), (100, 1)), 5)
+  file(edit saved, "Price", 25, steady(8, (1000, 50), (1000, 50)), 6)
+  tab = open_diary(saved)
+  tab.click("History")
+
+  expect tab.is_visible("4 finished: B won 1, A was kept in 2, and 1 had no verdict.")
+  expect tab.texts(css(".name a")) == ["Video", "Color", "Price", "Headline"]
+  expect tab.texts(css(".outcome")) == ["A was kept", "No verdict", "A was kept", "B won"]
+  expect tab.texts(css(".measured")) == ["−10.0%", "–", "0.0%", "+50.0%"]
+  expect tab.texts(css(".planned")) == ["+30%", "+10%", "+25%", "+20%"]
+  expect tab.texts(css(".days")) == ["9", "3", "8", "7"]
+  expect tab.texts(css(".finished"))[0] == "Feb 27, 2027"
+
+  // A row's small path is the one on its own chart.
+  small_path = tab.attribute(css("tbody tr:last-child polyline"), "points")
+  tab.click("Headline")
+  expect tab.texts(css("blockquote")) == ["Note on Headline"]
+  expect tab.attribute(css(".chart polyline"), "points") == small_path
+}
+
+test "an empty history says what it's for" {
+  expect open_tab("/?show=history").is_visible("Nothing has finished yet")
+}
