@@ -1,0 +1,88 @@
+// Reads rows that were copied from a spreadsheet. Each has a date, A's visitors and sign-ups, and
+// then B's.
+import csv
+import time { Date }
+import ./day { Day }
+import ./figures { Figures, Mistake, TypedTally }
+import ./typed_date
+
+// A day that's in the diary or isn't over is passed by, so that the whole sheet can be pasted
+// every morning.
+pub type Outcome =
+  | new(Day)
+  | known(Date)
+  | differs(Date)
+  | not_over(Date)
+  | wrong_columns
+  | no_date
+  | repeated(Date)
+  | mistaken(Mistake)
+
+pub fn Outcome.is_problem(self) -> Bool {
+  self is :wrong_columns | :no_date | :repeated(_) | :mistaken(_)
+}
+
+pub data Line { key number: Int, outcome: Outcome }
+
+pub data Context { days: List<Day>, today: Date, is_day_first: Bool }
+
+pub fn read(text: Str, context: Context) -> List<Line> {
+  var lines = List<Line>(), seen = Set<Date>()
+  for i, line in text.lines() {
+    row = cells(line)
+    if row.is_empty() or (lines.is_empty() and is_heading(row, context)) { continue }
+    lines.push(Line { number: i + 1, outcome: read_row(row, context, edit seen) })
+  }
+
+  lines
+}
+
+fn is_heading(row: [Text], context: Context) -> Bool {
+  row.all(
+    cell => figures.read_count(cell) is none and typed_date.read(cell, context.is_day_first) is none
+  )
+}
+
+fn read_row(row: [Text], context: Context, edit seen: Set<Date>) -> Outcome {
+  if row.size != 5 { return :wrong_columns }
+  date = typed_date.read(row[0], context.is_day_first) else return :no_date
+  if seen.has(date) { return :repeated(date) }
+  seen.add(date)
+  if not (date < context.today) { return :not_over(date) }
+
+  entry = figures_in(row[1..]).read(date) catch mistake { return :mistaken(mistake) }
+  match context.days.first_where(it => it.date == date) {
+    none => :new(entry)
+    some(kept) if kept.a == entry.a and kept.b == entry.b => :known(date)
+    some(_) => :differs(date)
+  }
+}
+
+pub fn new_days(lines: [Line]) -> List<Day> {
+  lines.filter_map(line => if line.outcome is :new(entry) { some(entry) } else { none })
+}
+
+// The figures, if the text is just four counts: in a row, or with a line for each version.
+pub fn four_figures(text: Str) -> Figures? {
+  row = text.lines().flat_map(line => cells(line))
+  if row.size != 4 or row.any(cell => figures.read_count(cell) is none) { return none }
+  figures_in(row)
+}
+
+fn figures_in(row: [Text]) -> Figures {
+  require row.size == 4
+
+  Figures {
+    a: TypedTally { visitors: row[0], signups: row[1] },
+    b: TypedTally { visitors: row[2], signups: row[3] },
+  }
+}
+
+// A line that isn't valid CSV counts as one cell, and so is reported for its columns.
+fn cells(line: Str) -> List<Text> {
+  separator: csv.Separator = if line.has('\t') { '\t' } else if line.has(';') { ';' } else { ',' }
+  rows = csv.rows(line, separator) catch _ { return [line] }
+  var row: List<Text> = (rows.first() else return []).map(cell => cell.trim())
+  while row.last() == "" { row.pop() }
+  row
+}

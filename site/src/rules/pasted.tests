@@ -1,0 +1,36 @@
+import ./samples { day_of, march }
+
+fn outcomes(text: Str) -> List<Outcome> {
+  days: List<Day> = [day_of(1, (100, 5), (110, 6))]
+  read(text, Context { days, today: march(9), is_day_first: false }).map(line => line.outcome)
+}
+
+test "tabs, commas and semicolons all separate cells, and a heading is skipped" {
+  wanted = Outcome.new(day_of(2, (1204, 50), (1190, 61)))
+  expect outcomes("Day\tv1\ts1\tv2\ts2\r\n3/2/2027\t1,204\t50\t1,190\t61\t\r\n\r\n") == [wanted]
+  expect outcomes(`"Mar 2, 2027","1,204",50,1190,61`) == [wanted]
+  expect outcomes("2.3.2027; 1.204; 50; 1.190; 61") == [wanted]
+}
+
+test "days that are known or not over are passed by" {
+  expect outcomes("2027-03-01,100,5,110,6") == [:known(march(1))]
+  expect outcomes("2027-03-01,100,5,110,7") == [:differs(march(1))]
+  expect outcomes("2027-03-09,0,0,0,0") == [:not_over(march(9))]
+}
+
+test "a row that can't be read is a problem, even if it's the first" {
+  expect outcomes("2027-03-02,1,204,50,1190,61") == [:wrong_columns]
+  expect outcomes("Tuesday,100,5,100,5") == [:no_date]
+  expect outcomes("2027-03-02,5,100,100,5") == [:mistaken(:too_many_signups(:a))]
+  expect outcomes("2027-03-02,9,1,9,1\n2027-03-02,9,2,9,2")[1] == :repeated(march(2))
+}
+
+test "four figures may be in a row or in a square" {
+  wanted = Figures.of(day_of(1, (100, 5), (110, 6)))
+  expect four_figures("100\t5\t110\t6") == wanted
+  expect four_figures("100\t5\n110\t6\n") == wanted
+  expect four_figures("1,204") is none
+  expect four_figures("A\t100\t5\tB") is none
+}
+
+test "no text makes it panic" (text: Text) { _ = (outcomes(text), four_figures(text)) }
