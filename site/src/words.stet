@@ -1,6 +1,7 @@
 // How figures and refusals are put into words.
 import locale
 import time { Date }
+import ./rules/day { Tally }
 import ./rules/experiment { Refusal }
 import ./rules/figures { Mistake, Version }
 
@@ -48,6 +49,8 @@ pub fn mistake(made: Mistake) -> Text {
     :no_visitors => "Neither version had a visitor, so leave this day out."
   }
 }
+
+pub fn tally(of: Tally) -> Text { "{of.signups.with_commas()} of {of.visitors.with_commas()}" }
 
 pub fn rate(fraction: F64?) -> Text {
   if fraction is some(known) { "{(known * 100.0).to_fixed(2)}%" } else { "–" }

@@ -4,6 +4,7 @@ import ../rules/day { Day }
 import ../rules/diary { Change }
 import ../rules/experiment { Labels }
 import ../rules/figures { Figures, TypedTally, Version }
+import ../rules/pasted
 import ../store
 import ../words
 
@@ -39,7 +40,15 @@ pub view DayForm(
     on.saved(chosen)
   }
 
-  <form on.submit={submit()} on.input={@problem = none}>
+  <form
+    on.submit={submit()}
+    on.input={@problem = none}
+    on.paste={
+      @typed = pasted.four_figures(event.text) else return
+      @problem = none
+      event.prevent_default()
+    }
+  >
     <label class="date">"Date" <input type="date" value={edit @date}/></label>
     <TallyFields version={:a} label={labels.a} typed={edit @typed.a}/>
     <TallyFields version={:b} label={labels.b} typed={edit @typed.b}/>

@@ -6,12 +6,14 @@ import ./experiment_header { ExperimentHeader }
 import ./finishing { FinishDialog, Takeaway }
 import ./log { Log }
 import ./morning_entry { MorningEntry }
+import ./paste_dialog { PasteDialog }
 import ./plan_summary { PlanSummary }
 import ./scoreboard { Scoreboard }
 import ./verdict_banner { VerdictBanner }
 
 pub view ExperimentScreen(id: Str, experiment: Experiment) {
   var is_finishing = false
+  var is_pasting = false
 
   <title>"{experiment.labels.name} · Test Diary"</title>
   <div class="experiment">
@@ -33,11 +35,21 @@ pub view ExperimentScreen(id: Str, experiment: Experiment) {
     </div>
     if not experiment.days.is_empty() { <Scoreboard experiment={experiment}/> }
     <section class="card stack">
-      <h2>"Day by day"</h2>
+      <div class="row">
+        <h2>"Day by day"</h2>
+        if experiment.is_running() {
+          <button on.click={@is_pasting = true}>
+            <Icon name={icons.clipboard_paste}/>"Paste several days"
+          </button>
+        }
+      </div>
       <Log id={id} experiment={experiment}/>
     </section>
     <PlanCard id={id} experiment={experiment}/>
   </div>
+  if @is_pasting and experiment.is_running() {
+    <PasteDialog id={id} experiment={experiment} on.close={@is_pasting = false}/>
+  }
   if @is_finishing and experiment.is_running() {
     <FinishDialog id={id} reached={experiment.verdict()} on.close={@is_finishing = false}/>
   }

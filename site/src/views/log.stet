@@ -126,7 +126,7 @@ view Cell(row: Row, field: Str) {
 view TallyText(tally: Tally) {
   rate = day.Total { visitors: tally.visitors, signups: tally.signups }.rate()
 
-  "{tally.signups.with_commas()} of {tally.visitors.with_commas()} "
+  "{words.tally(tally)} "
   <span class="rate">{words.rate(rate)}</span>
 }
 

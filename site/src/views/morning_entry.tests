@@ -91,3 +91,11 @@ test "two tabs can't both enter yesterday" {
   other.click("Add day")
   expect other.texts(role(:alert)) == ["Feb 28 is already in the diary."]
 }
+
+test "four figures that are pasted into one field fill them all" {
+  tab = open_experiment()
+  tab.paste("A visitors", "1,204\t50\t1,190\t61")
+  tab.click("Add day")
+  expect tab.texts(css(".scores dd", showing: "signed up"))
+    == ["50 of 1,204 signed up", "61 of 1,190 signed up"]
+}

@@ -1,0 +1,80 @@
+// Adds several days at once, after showing how each row was read.
+import locale
+import widgets/dialog
+import widgets/toasts
+import ../rules/experiment { Experiment }
+import ../rules/pasted { Context, Outcome }
+import ../store
+import ../words
+
+pub view PasteDialog(id: Str, experiment: Experiment, on.close) {
+  var text = ""
+  var is_day_first = not locale.is_month_first()
+
+  live context = Context { days: experiment.days, today: store.today, is_day_first: @is_day_first }
+  live lines = pasted.read(@text, @context)
+  live new_days = pasted.new_days(@lines)
+  live problems = @lines.filter(line => line.outcome.is_problem())
+
+  fn submit() {
+    count = @new_days.size
+    store.apply(id, :add_days(@new_days)) catch refusal {
+      toasts.show(words.refusal(refusal), kind: :error)
+      return
+    }
+
+    toasts.show("Added {words.days(count)}.", kind: :success, duration: 3s)
+    on.close()
+  }
+
+  <dialog.AlertDialog class="paste" aria-label="Paste from a spreadsheet" on.close={on.close()}>
+    <h2>"Paste from a spreadsheet"</h2>
+    <form on.submit={submit()}>
+      <p class="muted">
+        "Copy five columns: the date, A's visitors, A's sign-ups, B's visitors and B's sign-ups. Days that are already in the diary are left as they are."
+      </p>
+      <textarea
+        aria-label="Rows"
+        rows="5"
+        wrap="off"
+        placeholder="2027-01-04, 640, 25, 652, 31"
+        value={edit @text}
+      ></textarea>
+      if @text.has('/') {
+        <label>
+          <input type="checkbox" checked={edit @is_day_first}/>"Dates have the day first"
+        </label>
+      }
+      // A problem could be lost among the good rows, so those wait until there are none.
+      <ol class="lines" aria-label="How the rows were read">
+        for line in if @problems.is_empty() { @lines } else { @problems } {
+          <li class.danger={line.outcome.is_problem()} class.muted={is_passed_by(line.outcome)}>
+            <small>"Row {line.number}"</small>
+            <span>{describe(line.outcome)}</span>
+          </li>
+        }
+      </ol>
+      <div class="row">
+        <button class="primary" disabled={@new_days.is_empty() or not @problems.is_empty()}>
+          if @new_days.is_empty() { "Add days" } else { "Add {words.days(@new_days.size)}" }
+        </button>
+        <button type="button" class="ghost" on.click={on.close()}>"Cancel"</button>
+      </div>
+    </form>
+  </dialog.AlertDialog>
+}
+
+fn is_passed_by(outcome: Outcome) -> Bool { outcome is :known(_) | :not_over(_) }
+
+fn describe(outcome: Outcome) -> Text {
+  match outcome {
+    :new(day) => "{locale.date(day.date)}: A {words.tally(day.a)}, B {words.tally(day.b)}"
+    :known(date) => "{locale.date(date)} is already in the diary."
+    :differs(date) => "{locale.date(date)} has other figures in the diary, and keeps them."
+    :not_over(date) => "{locale.date(date)} isn't over yet, so it's left out."
+    :wrong_columns => "This row doesn't have five columns."
+    :no_date => "This row doesn't start with a date that can be read."
+    :repeated(date) => "{locale.date(date)} is here twice."
+    :mistaken(mistake) => words.mistake(mistake)
+  }
+}

@@ -1,0 +1,52 @@
+import test_tabs { css, role }
+import ../steps { open_days, steady }
+
+with test_tabs
+
+test "pasting the whole sheet adds only the new days" {
+  tab = open_days(steady(2, (100, 5), (100, 6)))
+  tab.click("Paste several days")
+  tab.type(
+    "Rows",
+    """
+      Date,A,A sign-ups,B,B sign-ups
+      2027-02-01,100,5,100,6
+      2027-02-02,999,5,100,6
+      2027-02-04,300,20,310,30
+      2027-02-03,200,10,190,12
+      2027-03-01,7,0,9,1
+      """,
+  )
+  expect tab.texts(css(".lines span")) == [
+    "Feb 1, 2027 is already in the diary.",
+    "Feb 2, 2027 has other figures in the diary, and keeps them.",
+    "Feb 4, 2027: A 20 of 300, B 30 of 310",
+    "Feb 3, 2027: A 10 of 200, B 12 of 190",
+    "Mar 1, 2027 isn't over yet, so it's left out.",
+  ]
+  tab.click("Add 2 days")
+  expect not tab.is_visible(css("dialog"))
+  expect tab.texts(css(".scores dd", showing: "signed up"))
+    == ["40 of 700 signed up", "54 of 700 signed up"]
+  expect tab.value("Date") == "2027-02-05"
+}
+
+test "one bad row holds back the rest, and is pointed out" {
+  tab = open_days([])
+  tab.click("Paste several days")
+  expect tab.is_disabled("Add days")
+  tab.type("Rows", "2027-02-01,100,5,100,6\n\n2027-02-02,100,5,6,100")
+  expect tab.texts(css(".lines small")) == ["Row 3"]
+  expect tab.texts(css(".lines span")) == ["B has more sign-ups than visitors."]
+  expect tab.is_disabled("Add 1 day")
+}
+
+test "she can say that the day comes first" {
+  tab = open_days([])
+  tab.click("Paste several days")
+  tab.type("Rows", "1/2/2027,100,5,100,6")
+  expect tab.has_text(css(".lines"), "Jan 2, 2027")
+  tab.click(role(:checkbox))
+  tab.click("Add 1 day")
+  expect tab.texts(css(".day")) == ["Monday, Feb 1"]
+}
