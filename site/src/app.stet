@@ -7,6 +7,7 @@ import widgets/dialog
 import widgets/toasts
 import widgets/tooltips
 import ./store { Listed }
+import ./views/backup { StorageTrouble }
 import ./views/history { History }
 import ./views/plan_form { PlanForm }
 import ./views/switcher { Switcher }
@@ -61,6 +62,7 @@ view Page() {
       </nav>
     </header>
     <main class="flow">
+      <StorageTrouble/>
       match @screen {
         :new => <NewExperiment/>
         :history => <History/>
@@ -87,7 +89,7 @@ view NewExperiment() {
 view EditExperiment(shown: Listed) {
   <title>"Edit {shown.experiment.labels.name} · Test Diary"</title>
   <h1>"Edit the experiment"</h1>
-  <PlanForm key={shown.id} revises={shown}/>
+  <PlanForm key={shown.id} revises={copy shown}/>
 }
 
 view NotFound() {

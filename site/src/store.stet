@@ -6,12 +6,18 @@ import time { Date }
 import ./rules/diary { Change, Diary }
 import ./rules/experiment { Experiment }
 
+const storage_key = "diary"
+
 // Weeks of entries can't be typed again, so they go in the area that outlasts a crash.
-live saved = storage.slot("diary", Diary(), area: :unsent)
+live saved = storage.slot(storage_key, Diary(), area: :unsent, shows_notice: false)
+
+pub live whole = @saved.value
+pub live has_save_failed = @saved.has_failed
+pub live is_unreadable = @saved.is_unreadable
 
 pub data Listed { key id: Text, experiment: Experiment }
 
-pub live all = @saved.value.experiments.map((id, experiment) => Listed { id, experiment })
+pub live all = @whole.experiments.map((id, experiment) => Listed { id, experiment })
 pub live running = @all.filter(it => it.experiment.is_running())
 pub live finished = @all.filter(it => not it.experiment.is_running())
 
@@ -41,3 +47,8 @@ pub fn apply(id: Str, change: Change) {
 }
 
 pub fn delete(id: Str) { @saved.change(it => it.delete(id)) }
+
+// Returns how many experiments were added.
+pub fn restore(backup: Diary) -> Int { @saved.change(it => it.restore(backup)) }
+
+pub fn saved_text() -> Text? { Storage.get(:unsent, storage_key) }

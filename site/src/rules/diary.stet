@@ -15,7 +15,7 @@ pub type Change =
   | note(takeaway: Text)
 
 // The experiments are by id, in the order that they were added.
-pub type Diary { pub readonly experiments: Map<Text, Experiment> = Map() }
+pub type Diary { pub readonly experiments: Map<Text, Experiment> }
   // Short of being deleted, no experiment can be swapped for one with other lines.
   claim every method {
     every id, was in old @experiments {
@@ -25,7 +25,7 @@ pub type Diary { pub readonly experiments: Map<Text, Experiment> = Map() }
 
 pub Diary is Json
 
-pub fn Diary.new() -> Diary { Diary {} }
+pub fn Diary.new() -> Diary { Diary { experiments: Map() } }
 
 // Returns false, and adds nothing, if the id is taken.
 pub fn Diary.add(edit self, id: Str, take added: Experiment) -> Bool {
@@ -36,6 +36,20 @@ pub fn Diary.add(edit self, id: Str, take added: Experiment) -> Bool {
   if @experiments.has(id) { return false }
   @experiments[id] = added
   true
+}
+
+// Adds the backup's experiments that aren't here, and returns how many. Those that are here stay as
+// they are, or an old backup would erase days and free a plan.
+pub fn Diary.restore(edit self, backup: Diary) -> Int {
+  claim every id, was in old @experiments { @experiments.get(id) == was }
+  claim every id, _ in backup.experiments { @experiments.has(id) }
+
+  var added = 0
+  for id, found in backup.experiments {
+    if @add(id, found) { added += 1 }
+  }
+
+  added
 }
 
 pub fn Diary.delete(edit self, id: Str) {

@@ -7,6 +7,7 @@ import widgets/menus
 import ../rules/experiment { Experiment }
 import ../store
 import ../words
+import ./backup
 
 pub view ExperimentHeader(id: Str, experiment: Experiment, on.finish) {
   <header>
@@ -21,6 +22,9 @@ pub view ExperimentHeader(id: Str, experiment: Experiment, on.finish) {
       <menus.Menu aria-label="More" class="icon">
         view label() { <Icon name={icons.ellipsis}/> }
         <menus.MenuLink href="?experiment={id}&show=plan">"Edit"</menus.MenuLink>
+        <menus.MenuItem on.click={backup.download_days(experiment)}>
+          "Download as CSV"
+        </menus.MenuItem>
         <menus.MenuItem class="danger" on.click={ask_to_delete(id, experiment.labels.name)}>
           "Delete"
         </menus.MenuItem>

@@ -9,6 +9,7 @@ import ../plot
 import ../rules/verdict { Verdict }
 import ../store { Listed }
 import ../words
+import ./backup { Backup }
 
 data Row {
   id: Text,
@@ -69,6 +70,7 @@ pub view History() {
       if @table.page_count > 1 { <data_table.Footer table={@table}/> }
     </section>
   }
+  <Backup/>
 }
 
 fn tally(rows: [Row]) -> Text {

@@ -38,6 +38,7 @@ pub view MorningEntry(id: Str, experiment: Experiment) {
   fn saved(entered: Date) {
     clear()
     Window.focus_match(".entry .tally input", 0)
+    if store.has_save_failed { return }
     toasts.show("{words.weekday_and_date(entered)} is in the diary.", kind: :success, duration: 3s)
   }
 

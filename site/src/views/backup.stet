@@ -1,0 +1,91 @@
+// Getting the diary out of this browser, and back into one.
+import browser
+import csv
+import icons { Icon }
+import json
+import uploads
+import widgets/toasts
+import ../rules/diary { Diary }
+import ../rules/experiment { Experiment }
+import ../store
+
+pub view Backup() {
+  <section class="card stack">
+    <h2>"Keep a copy"</h2>
+    <p class="muted">
+      "The diary is kept in this browser alone, and clearing the browser's data would erase it. Restoring a backup adds the experiments that are missing here, and changes no others."
+    </p>
+    <div class="row">
+      <button disabled={store.all.is_empty()} on.click={download_backup()}>
+        <Icon name={icons.download}/>"Download a backup"
+      </button>
+      <uploads.FileButton
+        accept=".json,application/json"
+        multiple={false}
+        on.files={for file in value { restore(file) }}
+      >
+        <Icon name={icons.upload}/>"Restore a backup"
+      </uploads.FileButton>
+    </div>
+  </section>
+}
+
+pub view StorageTrouble() {
+  if store.has_save_failed {
+    <p class="alert danger row" role="alert">
+      "This browser couldn't save your latest changes, so they'll be lost when you close the tab."
+      <button on.click={download_backup()}>"Download them"</button>
+    </p>
+  } else if store.is_unreadable {
+    <p class="alert danger row" role="alert">
+      "The diary that's saved in this browser can't be read. Download it before you start afresh."
+      <button on.click={download_unreadable()}>"Download it"</button>
+    </p>
+  }
+}
+
+fn download_unreadable() {
+  download(store.saved_text() else return, "unreadable-diary.json")
+}
+
+fn download(text: Str, name: Str) { Files.download(File([text], name)) }
+
+fn download_backup() {
+  download(json.encode(store.whole), "test-diary-{store.today}.json")
+}
+
+action restore(file: File) {
+  queue if running
+
+  text = await Files.read_text(file)
+  found = json.try_decode<Diary>(text else "") else {
+    toasts.show("That file isn't a backup of this diary.", kind: :error)
+    return
+  }
+
+  added = store.restore(found)
+  restored = "Restored {added.with_noun("experiment", "experiments")}."
+  match found.experiments.size - added {
+    0 => toasts.show(restored, kind: :success)
+    kept => toasts.show(
+      "{restored} Left {kept} that {if kept == 1 { "was" } else { "were" }} already here."
+    )
+  }
+}
+
+pub fn download_days(trial: Experiment) {
+  var sheet = csv.Writer.for_people(',')
+  sheet.write_row(["Date", "A visitors", "A sign-ups", "B visitors", "B sign-ups", "Excluded for"])
+  for day in trial.days {
+    sheet.write_cell("{day.date}")
+    for count in [day.a.visitors, day.a.signups, day.b.visitors, day.b.signups] {
+      sheet.write_cell("{count}")
+    }
+
+    sheet.write_cell(day.excluded_for else "")
+    sheet.end_row()
+  }
+
+  // Excel needs the byte-order mark to read the text as UTF-8.
+  download("\u{feff}{sheet.take_text()}", "{trial.labels.name}.csv")
+}

@@ -1,0 +1,74 @@
+import test_tabs { BrowserTab, css, open_tab }
+import ../rules/day { Day }
+import ../steps { enter_day, february, open_days, steady }
+
+with test_tabs
+
+fn take_backup(tab: BrowserTab) -> Text {
+  tab.click("History")
+  tab.click("Download a backup")
+  tab.downloads()[0].text()
+}
+
+fn restore_from(tab: BrowserTab, text: Str) {
+  tab.click("History")
+  tab.add_file("backup.json", "application/json", text.bytes)
+  tab.type(css("input[type=file]"), "backup.json")
+}
+
+test "a backup moves the diary to another browser" {
+  text = take_backup(open_days(steady(3, (100, 5), (100, 6))))
+  phone = open_tab("/", browser: "phone")
+  restore_from(phone, text)
+  expect phone.is_visible("Restored 1 experiment.")
+  phone.click("This morning")
+  expect phone.is_visible("18 of 300 signed up")
+}
+
+test "a backup from before the first day doesn't free the plan" {
+  tab = open_days([])
+  text = take_backup(tab)
+  tab.click("This morning")
+  enter_day(tab, 28, (100, 5), (100, 6))
+  restore_from(tab, text)
+  expect tab.is_visible("Restored 0 experiments. Left 1 that was already here.")
+  tab.click("This morning")
+  expect tab.is_visible("Fixed since the first day")
+}
+
+test "any other file is refused" {
+  for text in ["", "\{}", `{"name":"package"}`] {
+    tab = open_tab("/")
+    restore_from(tab, text)
+    expect tab.is_visible("That file isn't a backup of this diary.")
+  }
+}
+
+test "an experiment's days can be downloaded for a spreadsheet" {
+  outage = Day { ..february(2, (900, 90), (700, 7)), excluded_for: "=Outage, all day" }
+  tab = open_days([february(1, (1000, 40), (1050, 60)), outage])
+  tab.click("More")
+  tab.click("Download as CSV")
+  expect tab.downloads()[0].name == "Headline.csv"
+  expect tab.downloads()[0].text().lines()[1..]
+    == ["2027-02-01,1000,40,1050,60,", `2027-02-02,900,90,700,7,"'=Outage, all day"`]
+}
+
+test "a damaged diary is reported, and can be rescued" {
+  tab = open_tab("/")
+  tab.store(:unsent, "diary", `{"experiments":`)
+  tab.reload()
+  tab.click("Download it")
+  expect tab.downloads()[0].text() == `{"experiments":`
+}
+
+test "a day that couldn't be saved is reported, and can be rescued" {
+  tab = open_days([])
+  enter_day(tab, 27, (100, 5), (100, 6))
+  expect tab.is_visible("Saturday, Feb 27 is in the diary.")
+  tab.set_storage_full(true)
+  enter_day(tab, 28, (100, 5), (100, 6))
+  expect not tab.is_visible("Sunday, Feb 28 is in the diary.")
+  tab.click("Download them")
+  expect tab.downloads()[0].text().contains("2027-02-28")
+}
