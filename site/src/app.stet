@@ -8,6 +8,7 @@ import widgets/toasts
 import widgets/tooltips
 import ./store { Listed }
 import ./views/backup { StorageTrouble }
+import ./views/explainer { Explainer }
 import ./views/history { History }
 import ./views/plan_form { PlanForm }
 import ./views/switcher { Switcher }
@@ -17,7 +18,7 @@ const config = site.Config { base: "./" }
 // Nothing on any screen can delete an experiment without a yes.
 claim before store.delete(_) { dialog.confirm returned true }
 
-type Screen = new | history | experiment(Listed) | plan(Listed) | not_found
+type Screen = new | history | explainer | experiment(Listed) | plan(Listed) | not_found
 
 live screen = choose(router.query("experiment"), router.query("show"), store.all)
 
@@ -29,6 +30,7 @@ fn choose(id: Text?, show: Text?, all: [Listed]) -> Screen {
 
   if show == "new" { return :new }
   if show == "history" { return :history }
+  if show == "how" { return :explainer }
   if all.last_where(it => it.experiment.is_running()) is some(newest) {
     :experiment(newest)
   } else {
@@ -36,11 +38,12 @@ fn choose(id: Text?, show: Text?, all: [Listed]) -> Screen {
   }
 }
 
-type Section = morning | history | new
+type Section = morning | history | explainer | new
 
 live section: Section = match @screen {
   :new => :new
   :history => :history
+  :explainer => :explainer
   :experiment(it) | :plan(it) if not it.experiment.is_running() => :history
   else => :morning
 }
@@ -56,6 +59,9 @@ view Page() {
         <a href="?show=history" aria-current={if @section == :history { "page" }}>
           <Icon name={icons.library}/>"History"
         </a>
+        <a href="?show=how" aria-current={if @section == :explainer { "page" }}>
+          <Icon name={icons.lightbulb}/>"How it works"
+        </a>
         <a href="?show=new" aria-current={if @section == :new { "page" }}>
           <Icon name={icons.plus}/>"New"
         </a>
@@ -66,6 +72,7 @@ view Page() {
       match @screen {
         :new => <NewExperiment/>
         :history => <History/>
+        :explainer => <Explainer/>
         :experiment(shown) => <Switcher shown={shown}/>
         :plan(shown) => <EditExperiment shown={shown}/>
         :not_found => <NotFound/>
