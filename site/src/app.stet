@@ -12,13 +12,14 @@ import ./views/explainer { Explainer }
 import ./views/history { History }
 import ./views/plan_form { PlanForm }
 import ./views/switcher { Switcher }
+import ./views/welcome { Welcome }
 
 const config = site.Config { base: "./" }
 
 // Nothing on any screen can delete an experiment without a yes.
 claim before store.delete(_) { dialog.confirm returned true }
 
-type Screen = new | history | explainer | experiment(Listed) | plan(Listed) | not_found
+type Screen = welcome | new | history | explainer | experiment(Listed) | plan(Listed) | not_found
 
 live screen = choose(router.query("experiment"), router.query("show"), store.all)
 
@@ -34,7 +35,7 @@ fn choose(id: Text?, show: Text?, all: [Listed]) -> Screen {
   if all.last_where(it => it.experiment.is_running()) is some(newest) {
     :experiment(newest)
   } else {
-    :new
+    :welcome
   }
 }
 
@@ -70,6 +71,7 @@ view Page() {
     <main class="flow">
       <StorageTrouble/>
       match @screen {
+        :welcome => <Welcome/>
         :new => <NewExperiment/>
         :history => <History/>
         :explainer => <Explainer/>

@@ -4,6 +4,7 @@ import page
 import storage
 import time { Date }
 import ./rules/diary { Change, Diary }
+import ./rules/example
 import ./rules/experiment { Experiment }
 
 const storage_key = "diary"
@@ -38,6 +39,12 @@ pub fn start(added: Experiment) -> Text {
   id = page.uuid()
   if not @saved.change(it => it.add(id, added)) { panic("a new id was already taken") }
   id
+}
+
+// Does nothing if the example is already there.
+pub fn add_example() {
+  made = example.unfinished(@today)
+  _ = @saved.change(it => it.add(example.id, made))
 }
 
 pub fn apply(id: Str, change: Change) {

@@ -1,5 +1,6 @@
 // One experiment, whether it's running or finished.
 import icons { Icon }
+import ../rules/example
 import ../rules/experiment { Experiment }
 import ./chart { Chart, Legend }
 import ./experiment_header { ExperimentHeader }
@@ -10,6 +11,7 @@ import ./paste_dialog { PasteDialog }
 import ./plan_summary { PlanSummary }
 import ./scoreboard { Scoreboard }
 import ./verdict_banner { VerdictBanner }
+import ./welcome { ExampleHint }
 
 pub view ExperimentScreen(id: Str, experiment: Experiment) {
   var is_finishing = false
@@ -18,6 +20,9 @@ pub view ExperimentScreen(id: Str, experiment: Experiment) {
   <title>"{experiment.labels.name} · Test Diary"</title>
   <div class="experiment">
     <ExperimentHeader id={id} experiment={experiment} on.finish={@is_finishing = true}/>
+    if id == example.id and experiment.is_running() and not experiment.verdict().names_winner() {
+      <ExampleHint/>
+    }
     <VerdictBanner experiment={experiment} on.finish={@is_finishing = true}/>
     <div class="with-aside">
       <section class="card evidence">
