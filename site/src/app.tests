@@ -1,5 +1,5 @@
 import test_tabs { css, open_tab }
-import ./steps { open_experiment }
+import ./steps { open_days, open_experiment, start_experiment, steady }
 
 with test_tabs
 
@@ -13,4 +13,48 @@ test "the page opens on the running experiment the next morning" {
 test "a link to an experiment that isn't here says so" {
   tab = open_tab("/?experiment=gone")
   expect tab.is_visible("That experiment isn't here")
+}
+
+test "every screen fits a phone, even with long names and huge counts" {
+  tab = open_days(steady(8, (900_000_000, 80_000_000), (900_000_000, 99_000_000)))
+  tab.resize(360, 700)
+  tab.visit("/?experiment=one&show=plan")
+  tab.type("What are you testing?", "W".repeat(80))
+  tab.type("Version B, the challenger", "W".repeat(40))
+  tab.click("Save")
+  tab.click("Finish")
+  tab.type("What did you learn?", "W".repeat(200))
+  tab.click("File it")
+  for query in ["", "experiment=one", "show=history", "show=how", "show=new"] {
+    tab.visit("/?{query}")
+    expect not tab.overflows_horizontally(css("html"))
+  }
+
+  start_experiment(tab, "W".repeat(80))
+  start_experiment(tab, "Pricing")
+  expect not tab.overflows_horizontally(css("html"))
+}
+
+test "a new screen starts at its top" {
+  tab = open_experiment()
+  tab.resize(360, 700)
+  tab.click("Change the plan")
+  expect tab.bounding_box(css("h1")).y > 0.0
+  tab.click("Save")
+  expect tab.bounding_box(css("h1")).y > 0.0
+}
+
+test "Back returns to the screen before" {
+  tab = open_experiment()
+  tab.click("History")
+  tab.back()
+  expect tab.texts(css("h1")) == ["Headline"]
+}
+
+test "clicking and typing at random never breaks the page" {
+  set_time_limit(120s)
+  tab = open_days(steady(8, (500, 25), (500, 40)))
+  tab.run_random_steps(150)
+  tab.visit("/")
+  expect tab.count(css("h1")) == 1
 }
