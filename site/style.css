@@ -49,4 +49,6 @@ h2 { font: 700 1.3rem var(--font-heading) }
 }
 
 /* Cards are spaced by their own gaps. */
-section.card > * { margin-top: 0 }
+section.card > :not(dialog) { margin-top: 0 }
+main.flow > section.card { margin-top: 1.25rem }
+p.alert { max-width: none }

@@ -63,6 +63,11 @@ fn split_warning(trial: Experiment) -> Text {
   "{symptom}, and chance can't explain that if B is meant to get {planned}%. "
     + "Look for a typo, a bot or a broken redirect, then correct or exclude the days that it touched. "
     + "No winner is declared until then."
+    + if lopsided.size == 1 and trial.days.size > 1 {
+      ""
+    } else {
+      " If you meant this split, it needs a new experiment with that in its plan."
+    }
 }
 
 fn first_week(trial: Experiment) -> Text {
@@ -77,7 +82,7 @@ fn first_week(trial: Experiment) -> Text {
 
 fn outlook(trial: Experiment) -> Text {
   ahead = forecast.after(trial.plan, trial.counted_days()) else return ""
-  "At this pace a verdict would take {words.rough_days(ahead.if_better)} if B is "
+  "At this pace, a verdict is {words.rough_days(ahead.if_better)} away if B is "
     + "{trial.plan.lift}% better, or {words.rough_days(ahead.if_same)} if they're the same."
 }
 

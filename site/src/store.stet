@@ -10,7 +10,7 @@ import ./rules/experiment { Experiment }
 const storage_key = "diary"
 
 // Weeks of entries can't be typed again, so they go in the area that outlasts a crash.
-live saved = storage.slot(storage_key, Diary(), area: :unsent, shows_notice: false)
+live saved = storage.slot(storage_key, Diary(), area: :unsent)
 
 pub live whole = @saved.value
 pub live has_save_failed = @saved.has_failed

@@ -49,7 +49,7 @@ pub view DayForm(
       event.prevent_default()
     }
   >
-    <label class="date">"Date" <input type="date" value={edit @date}/></label>
+    <label>"Date" <input type="date" value={edit @date}/></label>
     <TallyFields version={:a} label={labels.a} typed={edit @typed.a}/>
     <TallyFields version={:b} label={labels.b} typed={edit @typed.b}/>
     if @problem is some(message) { <p class="alert danger" role="alert">{message}</p> }

@@ -3,6 +3,7 @@ import icons { Icon }
 import locale
 import router
 import widgets/dialog
+import widgets/floating
 import widgets/menus
 import ../rules/experiment { Experiment }
 import ../store
@@ -19,7 +20,7 @@ pub view ExperimentHeader(id: Str, experiment: Experiment, on.finish) {
       if experiment.is_running() and not experiment.days.is_empty() {
         <button on.click={on.finish()}><Icon name={icons.flag}/>"Finish"</button>
       }
-      <menus.Menu aria-label="More" class="icon">
+      <menus.Menu aria-label="More" class="icon" placement={floating.Placement { align: :end }}>
         view label() { <Icon name={icons.ellipsis}/> }
         <menus.MenuLink href="?experiment={id}&show=plan">"Edit"</menus.MenuLink>
         <menus.MenuItem on.click={backup.download_days(experiment)}>

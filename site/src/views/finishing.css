@@ -1,4 +1,6 @@
 blockquote {
+  padding: 0;
+  border: 0;
   margin: 0;
   font: italic 1.15rem / 1.5 var(--font-heading);
   color: var(--foreground);

@@ -76,7 +76,13 @@ pub view History() {
 fn tally(rows: [Row]) -> Text {
   won = rows.count(row => row.outcome == :switch_to_b)
   kept = rows.count(row => row.outcome == :keep_a)
-  "{rows.size} finished: B won {won}, A was kept in {kept}, and {rows.size - won - kept} had no verdict."
+  undecided = rows.size - won - kept
+
+  var parts = List<Text>()
+  if won > 0 { parts.push("{won} won by B") }
+  if kept > 0 { parts.push("{kept} that kept A") }
+  if undecided > 0 { parts.push("{undecided} with no verdict") }
+  "{rows.size.with_noun("finished experiment", "finished experiments")}: {locale.list(parts)}."
 }
 
 view Cell(row: Row, field: Str) {

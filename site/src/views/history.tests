@@ -28,7 +28,7 @@ test "the history has each finished experiment, latest first" {
   tab = open_diary(saved)
   tab.click("History")
 
-  expect tab.is_visible("4 finished: B won 1, A was kept in 2, and 1 had no verdict.")
+  expect tab.is_visible("4 finished experiments: 1 won by B, 2 that kept A, and 1 with no verdict.")
   expect tab.texts(css(".name a")) == ["Video", "Color", "Price", "Headline"]
   expect tab.texts(css(".outcome")) == ["A was kept", "No verdict", "A was kept", "B won"]
   expect tab.texts(css(".measured")) == ["−10.0%", "–", "0.0%", "+50.0%"]

@@ -47,7 +47,11 @@ pub view MorningEntry(id: Str, experiment: Experiment) {
       <div class="empty">
         <Icon name={icons.coffee}/>
         <h2>"You're up to date"</h2>
-        <p>"Come back tomorrow morning with today's figures."</p>
+        if experiment.verdict().names_winner() {
+          <p>"You have a verdict, so there's no need for more days."</p>
+        } else {
+          <p>"Come back tomorrow morning with today's figures."</p>
+        }
         <button on.click={@is_filling_in = true}>"Add an earlier day"</button>
       </div>
     } else {

@@ -13,6 +13,8 @@ pub view PasteDialog(id: Str, experiment: Experiment, on.close) {
 
   live context = Context { days: experiment.days, today: store.today, is_day_first: @is_day_first }
   live lines = pasted.read(@text, @context)
+  live is_order_unclear =
+    @lines != pasted.read(@text, Context { ..@context, is_day_first: not @is_day_first })
   live new_days = pasted.new_days(@lines)
   live problems = @lines.filter(line => line.outcome.is_problem())
 
@@ -40,7 +42,7 @@ pub view PasteDialog(id: Str, experiment: Experiment, on.close) {
         placeholder="2027-01-04, 640, 25, 652, 31"
         value={edit @text}
       ></textarea>
-      if @text.has('/') {
+      if @is_order_unclear {
         <label>
           <input type="checkbox" checked={edit @is_day_first}/>"Dates have the day first"
         </label>
@@ -60,6 +62,9 @@ pub view PasteDialog(id: Str, experiment: Experiment, on.close) {
         </button>
         <button type="button" class="ghost" on.click={on.close()}>"Cancel"</button>
       </div>
+      if experiment.days.is_empty() {
+        <small class="muted">"The first day fixes the plan and its stopping lines."</small>
+      }
     </form>
   </dialog.AlertDialog>
 }

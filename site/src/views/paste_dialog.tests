@@ -44,7 +44,9 @@ test "one bad row holds back the rest, and is pointed out" {
 test "she can say that the day comes first" {
   tab = open_days([])
   tab.click("Paste several days")
-  tab.type("Rows", "1/2/2027,100,5,100,6")
+  tab.type("Rows", "2027/1/2,100,5,100,6")
+  expect not tab.is_visible(role(:checkbox))
+  tab.type("Rows", "1-2-2027,100,5,100,6")
   expect tab.has_text(css(".lines"), "Jan 2, 2027")
   tab.click(role(:checkbox))
   tab.click("Add 1 day")

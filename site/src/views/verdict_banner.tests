@@ -40,7 +40,7 @@ test "between the lines, it says how long is left" {
   expect gates(tab) == ["13 days counted", "50.0% saw B", "19 to 1 for B"]
   expect gates_met(tab) == ["A full week", "A fair split"]
   expect detail(tab)
-    .ends_with("about 1 day if B is 20% better, or about 24 days if they're the same.")
+    .ends_with("about 1 day away if B is 20% better, or about 24 days if they're the same.")
 }
 
 test "two equal pages end with A kept" {
@@ -65,6 +65,7 @@ test "a lopsided day takes back a winner, and is named" {
 test "a slow drift is flagged, unless it's what she planned" {
   days = steady(9, (550, 20), (450, 20))
   expect detail(open_days(days)).starts_with("B has had 45.0% of all visitors")
+  expect detail(open_days(days)).ends_with("it needs a new experiment with that in its plan.")
   expect headline(open_days(days, planned: Plan { lift: 20, share_b: 45 })) == "Keep going"
 }
 

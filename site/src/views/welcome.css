@@ -17,7 +17,7 @@ figcaption b { font: 700 1.15rem var(--font-heading); color: var(--foreground) }
 .routine h2 { margin: 0.4rem 0 0.25rem }
 .routine p { margin: 0; color: var(--muted-foreground) }
 
-.hint { max-width: none; margin: 0 }
+.hint { margin: 0 }
 
 @media (max-width: 58rem) {
   .hero, .routine { grid-template-columns: minmax(0, 1fr) }
