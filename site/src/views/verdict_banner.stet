@@ -2,6 +2,7 @@
 import icons { Icon }
 import ../advice
 import ../rules/experiment { Experiment }
+import ../rules/typos
 import ../rules/verdict { full_week }
 import ../words
 
@@ -19,12 +20,23 @@ pub view VerdictBanner(experiment: Experiment, on.finish) {
           "With the excluded days counted, the path wouldn't be past this line. Be sure of your reasons for leaving them out."
         </p>
       }
+      if experiment.is_running() { <TypoWarning experiment={experiment}/> }
       if experiment.is_running() and experiment.verdict().names_winner() {
         <button class="primary" on.click={on.finish()}>"Finish and file it"</button>
       }
     </div>
     <Gates experiment={experiment}/>
   </section>
+}
+
+view TypoWarning(experiment: Experiment) {
+  suspects = typos.suspects(experiment.counted_days())
+  latest = suspects.max_by(it => it.date.day_number()) else return
+
+  <p class="alert warning typo">
+    "{words.letter(latest.version)}'s {words.tally(latest.tally)} on {words.short_date(latest.date)} is far from its usual rate. Check it for a typo."
+    if suspects.size > 1 { " That's one of {suspects.size} such figures." }
+  </p>
 }
 
 type Mark = met | waiting | broken

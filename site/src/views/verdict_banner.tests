@@ -86,3 +86,15 @@ test "the scoreboard adds up the counted days of each version" {
   ]
   expect gates(tab)[..2] == ["2 of 7 days", "51.0% saw B"]
 }
+
+test "a win that comes from a slipped digit is queried until it's corrected" {
+  tab = open_days(steady(7, (500, 25), (500, 27)))
+  enter_day(tab, 8, (500, 25), (500, 270))
+  expect tab.texts(css(".typo"))
+    == ["B's 270 of 500 on Feb 8 is far from its usual rate. Check it for a typo."]
+
+  tab.click("Correct Feb 8")
+  tab.type(css("dialog [aria-label='B sign-ups']"), "27")
+  tab.click("Save the correction")
+  expect headline(tab) == "Keep going" and not tab.is_visible(css(".typo"))
+}

@@ -1,0 +1,18 @@
+import ./samples { day_of, march, same_days }
+
+fn found(days: [Day]) -> List<(Date, Version)> { suspects(days).map(it => (it.date, it.version)) }
+
+test "a digit too many or too few is suspect, and the other days aren't" {
+  usual = same_days(2, (1000, 41), (1000, 45))
+  expect found(usual + [day_of(3, (1000, 41), (1000, 450))]) == [(march(3), :b)]
+  expect found(usual + [day_of(3, (1000, 4), (1000, 45))]) == [(march(3), :a)]
+}
+
+test "a busy day, a small number's swing and a version with no visitors aren't suspect" {
+  expect found(same_days(4, (1000, 41), (1000, 45)) + [day_of(5, (9000, 380), (0, 0))]).is_empty()
+  expect found(same_days(4, (50, 0), (50, 1)) + [day_of(5, (50, 4), (50, 7))]).is_empty()
+}
+
+test "two days are too few to tell" {
+  expect found([day_of(1, (1000, 41), (1000, 45)), day_of(2, (1000, 41), (1000, 450))]).is_empty()
+}
