@@ -46,7 +46,17 @@ pub fn Experiment.is_running(self) -> Bool { @finished_on is none }
 
 pub fn Experiment.counted_days(self) -> List<Day> { day.counted(@days) }
 
-pub fn Experiment.totals(self) -> day.Totals { day.totals(@counted_days()) }
+pub fn Experiment.totals(self) -> day.Totals {
+  // Both versions are added up over the very same days.
+  spec kept = @days.filter(it => it.excluded_for is none)
+
+  claim result.a.visitors == kept.sum(it => it.a.visitors)
+  claim result.b.visitors == kept.sum(it => it.b.visitors)
+  claim result.a.signups == kept.sum(it => it.a.signups)
+  claim result.b.signups == kept.sum(it => it.b.signups)
+
+  day.totals(@counted_days())
+}
 
 pub fn Experiment.evidence(self) -> F64 { evidence.total(@plan, @counted_days()) }
 

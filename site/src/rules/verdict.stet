@@ -21,6 +21,14 @@ pub fn judge(plan: Plan, days: [Day]) -> Verdict {
   claim if result is :switch_to_b | :keep_a { is_allowed }
   claim (result == :check_split) == is_flagged
 
+  // However the flag is worked out, no winner rests on a busy day that was ten points off the plan.
+  claim if result is :switch_to_b | :keep_a {
+    every day in kept {
+      visitors = day.a.visitors + day.b.visitors
+      visitors < 500 or (100 * day.b.visitors - plan.share_b * visitors).abs() < 10 * visitors
+    }
+  }
+
   // Apart from that, there's a winner just when the path is on or past a line.
   claim (result == :switch_to_b) == (is_allowed and so_far >= plan.upper_line())
   claim (result == :keep_a)
