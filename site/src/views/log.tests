@@ -1,4 +1,5 @@
 import test_tabs { BrowserTab, css, open_tab, role }
+import ../rules/plan { Plan }
 import ../steps { february, open_days, steady }
 
 with test_tabs
@@ -102,4 +103,11 @@ test "a long log is shown a page at a time" {
 test "a day from another year says so" {
   tab = open_days([february(-31, (100, 5), (100, 5)), february(-30, (100, 5), (100, 5))])
   expect tab.texts(css(".day")) == ["Friday, Jan 1", "Thursday, Dec 31, 2026"]
+}
+
+test "under an uneven plan, it's the even day that's lopsided, in the log and on the chart" {
+  days = steady(2, (800, 40), (200, 10)) + [february(3, (500, 25), (500, 25))]
+  tab = open_days(days, planned: Plan { lift: 20, share_b: 20 })
+  expect tab.texts(css(".share")) == ["lopsided 50.0%", "20.0%", "20.0%"]
+  expect (tab.count(css(".dot.lopsided")), tab.count(css(".dot.lopsided.latest"))) == (1, 1)
 }

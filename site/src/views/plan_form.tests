@@ -72,3 +72,14 @@ test "a first day in another tab fixes the plan under an open form, but not the 
   expect tab.is_visible("Switch to B at 20 to 1")
   expect tab.is_visible("Fixed since the first day") and not tab.is_visible("Change the plan")
 }
+
+test "each version's name stays with its letter" {
+  tab = open_tab("/?show=new")
+  tab.type("What are you testing?", "Headline")
+  tab.type("Version A, the one you have", " Long ")
+  tab.type("Version B, the challenger", "Short")
+  tab.click("Start the diary")
+  expect tab.texts(css(".tally p span")) == ["Long", "Short"]
+  enter_day(tab, 28, (100, 5), (100, 6))
+  expect tab.texts(css(".scores dt")) == ["A Long", "B Short", "B against A"]
+}

@@ -98,3 +98,15 @@ test "a win that comes from a slipped digit is queried until it's corrected" {
   tab.click("Save the correction")
   expect headline(tab) == "Keep going" and not tab.is_visible(css(".typo"))
 }
+
+test "an excluded day has no part in anything that the banner says" {
+  wild = Day { ..february(5, (3000, 25), (500, 300)), excluded_for: "Everything" }
+  tab = open_days(steady(4, (500, 25), (500, 30)) + [wild])
+  expect gates(tab) == ["4 of 7 days", "50.0% saw B", "2.4 to 1 for B"]
+  expect detail(tab)
+    == "The first week needs 3 more days. At this pace, a verdict is about 10 days away if B is 20% better, or about 15 days if they're the same."
+  expect not tab.is_visible(css(".typo"))
+
+  enter_day(tab, 6, (100, 5), (400, 24))
+  expect detail(tab).starts_with("On Feb 6, B had 80.0% of the visitors")
+}
