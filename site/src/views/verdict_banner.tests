@@ -9,6 +9,8 @@ fn headline(tab: BrowserTab) -> Text { tab.texts(css(".verdict h2")).join("") }
 
 fn detail(tab: BrowserTab) -> Text { tab.texts(css(".verdict [role=status] p")).join("") }
 
+fn b_against_a(tab: BrowserTab) -> Text { tab.texts(css(".scores .figure"))[2] }
+
 fn gates(tab: BrowserTab) -> List<Text> { tab.texts(css(".gates .figure")) }
 
 fn gates_met(tab: BrowserTab) -> List<Text> { tab.texts(css(".gates [data-mark=met] b")) }
@@ -49,6 +51,66 @@ test "two equal pages end with A kept" {
   expect headline(tab) == "Stop and keep A"
   expect gates(tab)[2] == "12 to 1 against B"
   expect detail(tab).contains("1 test in 10.")
+}
+
+test "the advice to keep A ends with what was measured, before and after it's filed" {
+  advice =
+    "“Short” doesn't bring the 20% you were looking for. A page that did would fall this far "
+      + "in at most 1 test in 10. B's sign-up rate was 50.0% lower than A's."
+  tab = open_days(steady(7, (600, 30), (600, 15)))
+  expect (headline(tab), detail(tab), b_against_a(tab)) == ("Stop and keep A", advice, "−50.0%")
+
+  tab.click("Finish and file it")
+  tab.click("File it")
+  expect (headline(tab), detail(tab), b_against_a(tab)) == ("A was kept", advice, "−50.0%")
+
+  tab.click("History")
+  expect tab.texts(css(".measured")) == ["−50.0%"]
+}
+
+test "the advice to keep A says lower, higher or about the same, as B against A does" {
+  left_out = Day { ..february(8, (600, 0), (600, 60)), excluded_for: "A's form was broken" }
+  for (days, figure, comparison) in [
+    (steady(7, (600, 10), (600, 0)), "−100.0%", "100.0% lower than"),
+    (steady(7, (2000, 80), (2000, 80)), "0.0%", "about the same as"),
+    (steady(7, (50_000, 2000), (50_000, 2180)), "+9.0%", "9.0% higher than"),
+    (steady(7, (600, 30), (600, 15)) + [left_out], "−50.0%", "50.0% lower than"),
+
+    // These differ by 0.04% and by 0.06%, on each side of where the figure rounds to nothing.
+    (steady(7, (90_000, 5000), (90_000, 4998)), "0.0%", "about the same as"),
+    (steady(7, (90_000, 5000), (90_000, 5002)), "0.0%", "about the same as"),
+    (steady(7, (90_000, 5000), (90_000, 4997)), "−0.1%", "0.1% lower than"),
+    (steady(7, (90_000, 5000), (90_000, 5003)), "+0.1%", "0.1% higher than"),
+  ] {
+    tab = open_days(days)
+    expect (headline(tab), b_against_a(tab)) == ("Stop and keep A", figure)
+    expect detail(tab).ends_with("1 test in 10. B's sign-up rate was {comparison} A's.")
+  }
+}
+
+test "the advice to switch says to expect a smaller gain, even if A had no sign-ups" {
+  for (a_signups, figure) in [(20, "+60.0%"), (0, "–")] {
+    tab = open_days(steady(7, (600, a_signups), (600, 32)))
+    expect (headline(tab), b_against_a(tab)) == ("Stop and switch to B", figure)
+    expect detail(tab)
+      == "“Short” beat “Long”. A page that's no better would get this far in at most 1 test in 20. Expect a somewhat smaller gain than the one measured, since winners tend to have been lucky too."
+  }
+}
+
+// B does better on every day, but has most of its visitors on the days when few sign up.
+test "the advice to switch doesn't speak of a measured gain when the totals show a loss" {
+  tab = open_days(List.filled_by(8, i => {
+    if i % 2 == 0 {
+      february(i + 1, (60, 54), (30, 30))
+    } else {
+      february(i + 1, (30, 0), (60, 18))
+    }
+  }))
+
+  expect (headline(tab), b_against_a(tab)) == ("Stop and switch to B", "−11.1%")
+  expect detail(tab).ends_with(
+    "1 test in 20. It won day by day, but the totals show no gain. B's sign-up rate was 11.1% lower than A's."
+  )
 }
 
 test "a lopsided day takes back a winner, and is named" {
