@@ -1,0 +1,75 @@
+import ./rules/day { Day }
+import ./rules/experiment { Labels }
+import ./rules/plan { Plan }
+import ./rules/samples { day_of, march }
+
+type Percent = Int where 0 <= it <= 100
+type Visitors = Int where 30 <= it <= 100_000
+type Tilt = Int where 0 <= it <= 30
+
+// Two kinds of day take turns. A has `tilt` more visitors on the first and B on the second, so the
+// split is fair, and yet the totals can point the other way from the days. Each pair of rates is
+// A's and then B's.
+data Traffic {
+  visitors: Visitors,
+  tilt: Tilt,
+  first: (Percent, Percent),
+  second: (Percent, Percent),
+}
+
+fn Traffic.day(self, number: Int) -> Day {
+  (few, many) = (@visitors, @visitors + @tilt)
+  (a, b, rates) = if number % 2 == 1 { (many, few, @first) } else { (few, many, @second) }
+  day_of(number, (a, a * rates.0 / 100), (b, b * rates.1 / 100))
+}
+
+// The sentence that goes with a figure such as "−50.0%".
+fn sentence_for(figure: Str) -> Text {
+  if figure.strip_prefix("−") is some(size) { return "B's sign-up rate was {size} lower than A's." }
+  if figure.strip_prefix("+") is some(size) {
+    return "B's sign-up rate was {size} higher than A's."
+  }
+
+  expect figure == "0.0%"
+  "B's sign-up rate was about the same as A's."
+}
+
+fn expect_agreement(trial: Experiment) {
+  figure = words.lift(trial.totals().lift())
+  said = on(trial).detail
+  if trial.verdict() == :keep_a or said.contains("sign-up rate") {
+    expect said.ends_with(sentence_for(figure))
+  }
+
+  // There's no figure for B's gain over an A that had no sign-ups, but it's still a gain.
+  if said.contains("smaller gain") {
+    expect figure.starts_with("+") or trial.totals().a.signups == 0
+  }
+}
+
+fn expect_agreement_throughout(planned: Plan, traffic: Traffic) {
+  var trial = Experiment(Labels { name: "Headline", a: "Long", b: "Short" }, planned)
+  for number in 1..=14 {
+    trial.add_day(traffic.day(number), march(15))
+    expect_agreement(trial)
+  }
+
+  trial.finish(march(15))
+  expect_agreement(trial)
+}
+
+test "what the advice says of B's rate agrees with B against A" (planned: Plan, traffic: Traffic) {
+  expect_agreement_throughout(Plan { ..planned, share_b: 50 }, traffic)
+}
+
+test "the advice agrees with B against A even where the days and the totals don't" {
+  rates: List<Percent> = [0, 10, 30, 90, 100]
+  traffic = Traffic {
+    visitors: 30,
+    tilt: 30,
+    first: (each(rates), each(rates)),
+    second: (each(rates), each(rates)),
+  }
+
+  expect_agreement_throughout(Plan { lift: 20 }, traffic)
+}
