@@ -88,12 +88,22 @@ fn outlook(trial: Experiment) -> Text {
 
 fn why_b(trial: Experiment) -> Text {
   "“{trial.labels.b}” beat “{trial.labels.a}”. A page that's no better would get this far in at "
-    + "most 1 test in {trial.plan.caution.false_win_odds}. Expect a somewhat smaller gain than the "
-    + "one measured, since winners tend to have been lucky too."
+    + "most 1 test in {trial.plan.caution.false_win_odds}. {gain_to_expect(trial)}"
+}
+
+// Each day is weighed against its own traffic. So B can win with totals that show no gain, if it
+// had more of its visitors on the days when few people signed up.
+fn gain_to_expect(trial: Experiment) -> Text {
+  if trial.totals().lift().map(it => words.gap(it)) is some(gap) and gap is not :higher(_) {
+    "The test compares them day by day, but the totals show no gain. {gap.sentence()}"
+  } else {
+    "Expect a somewhat smaller gain than the one measured, since winners tend to have been lucky too."
+  }
 }
 
 fn why_a(trial: Experiment) -> Text {
+  lift = trial.totals().lift() else panic("the path only falls when A has sign-ups and B visitors")
   "“{trial.labels.b}” doesn't bring the {trial.plan.lift}% you were looking for. A page that did "
-    + "would fall this far in at most 1 test in {trial.plan.caution.miss_odds}. It may still be as "
-    + "good as A, or a little better."
+    + "would fall this far in at most 1 test in {trial.plan.caution.miss_odds}. "
+    + words.gap(lift).sentence()
 }

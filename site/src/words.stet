@@ -61,10 +61,29 @@ pub fn share(a: Int, b: Int) -> Text {
   if a + b == 0 { "–" } else { "{(100.0 * F64(b) / F64(a + b)).to_fixed(1)}%" }
 }
 
+// B's sign-up rate against A's, rounded as it's shown. The figure and the sentence both come from
+// this, so that they agree.
+pub type Gap = higher(Text) | lower(Text) | level
+
+pub fn gap(fraction: F64) -> Gap {
+  size = "{(100.0 * fraction).abs().to_fixed(1)}%"
+  if size == "0.0%" { :level } else if fraction > 0.0 { :higher(size) } else { :lower(size) }
+}
+
+pub fn Gap.sentence(self) -> Text {
+  match self {
+    :higher(size) => "B's sign-up rate was {size} higher than A's."
+    :lower(size) => "B's sign-up rate was {size} lower than A's."
+    :level => "B's sign-up rate was about the same as A's."
+  }
+}
+
 pub fn lift(fraction: F64?) -> Text {
-  percent = 100.0 * (fraction else return "–")
-  size = percent.abs().to_fixed(1)
-  if size == "0.0" { "0.0%" } else if percent > 0.0 { "+{size}%" } else { "−{size}%" }
+  match gap(fraction else return "–") {
+    :higher(size) => "+{size}"
+    :lower(size) => "−{size}"
+    :level => "0.0%"
+  }
 }
 
 // Evidence as odds. They're rounded down, so that 19.97 isn't shown as if it were on the line

@@ -109,7 +109,7 @@ test "the advice to switch doesn't speak of a measured gain when the totals show
 
   expect (headline(tab), b_against_a(tab)) == ("Stop and switch to B", "−11.1%")
   expect detail(tab).ends_with(
-    "1 test in 20. It won day by day, but the totals show no gain. B's sign-up rate was 11.1% lower than A's."
+    "1 test in 20. The test compares them day by day, but the totals show no gain. B's sign-up rate was 11.1% lower than A's."
   )
 }
 
