@@ -43,6 +43,37 @@ test "the history has each finished experiment, latest first" {
   expect tab.attribute(css(".chart polyline"), "points") == small_path
 }
 
+test "an experiment that ended with its split flagged says so in place of a gain" {
+  var saved = Diary()
+  bot = Day { ..february(4, (900, 20), (470, 60)), excluded_for: "A bot" }
+  file(edit saved, "Flagged", 20, steady(3, (900, 20), (470, 60)), 1)
+  file(edit saved, "Early", 20, steady(3, (600, 20), (600, 32)), 2)
+  file(edit saved, "Mended", 20, steady(3, (600, 20), (600, 22)) + [bot], 3)
+  file(edit saved, "No sign-ups", 20, steady(3, (900, 0), (470, 60)), 4)
+  tab = open_diary(saved)
+  tab.click("History")
+
+  expect tab.texts(css(".outcome")) == List.filled(4, Text("No verdict"))
+  expect tab.texts(css(".measured")) == ["split flagged", "+60.0%", "+10.0%", "split flagged"]
+  expect not tab.screen().contains("474.5")
+}
+
+test "a flagged experiment sorts with those that have no figure" {
+  var saved = Diary()
+  file(edit saved, "Flagged gain", 20, steady(3, (900, 20), (470, 60)), 1)
+  file(edit saved, "Gain", 20, steady(3, (600, 20), (600, 32)), 2)
+  file(edit saved, "No figure", 20, steady(3, (600, 0), (600, 1)), 3)
+  file(edit saved, "Loss", 20, steady(3, (600, 30), (600, 15)), 4)
+  file(edit saved, "Flagged loss", 20, steady(3, (900, 90), (470, 1)), 5)
+  tab = open_diary(saved)
+  tab.click("History")
+
+  tab.click("B against A")
+  expect tab.texts(css(".measured")) == ["−50.0%", "+60.0%", "split flagged", "–", "split flagged"]
+  tab.click("B against A")
+  expect tab.texts(css(".measured")) == ["+60.0%", "−50.0%", "split flagged", "–", "split flagged"]
+}
+
 test "an empty history says what it's for" {
   expect open_tab("/?show=history").is_visible("Nothing has finished yet")
 }
