@@ -6,12 +6,13 @@ import time { Date }
 import extra/data_table
 import ../advice
 import ../plot
+import ../rules/split
 import ../rules/verdict { Verdict }
 import ../store { Listed }
 import ../words
 import ./backup { Backup }
 
-data Row {
+type Row {
   id: Text,
   name: Text,
   takeaway: Text,
@@ -21,10 +22,18 @@ data Row {
   days: Int,
   finished: Date?,
 }
+  // A flagged split's figures can't be trusted, so its row has no gain or loss to show or sort by.
+  claim @outcome != :check_split or @measured is none
 
 Row is fields.Fields
 
 fn Row.of(listed: Listed) -> Row {
+  spec ended = listed.experiment
+  spec is_flagged = split.is_flagged(ended.counted_days(), ended.plan.share_b)
+
+  claim (result.outcome == :check_split) == is_flagged
+  claim is_flagged or identical(result.measured, ended.totals().lift())
+
   trial = listed.experiment
   Row {
     id: listed.id,
