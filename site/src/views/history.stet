@@ -35,12 +35,13 @@ fn Row.of(listed: Listed) -> Row {
   claim is_flagged or identical(result.measured, ended.totals().lift())
 
   trial = listed.experiment
+  outcome = trial.verdict()
   Row {
     id: listed.id,
     name: trial.labels.name,
     takeaway: trial.takeaway,
-    outcome: trial.verdict(),
-    measured: trial.totals().lift(),
+    outcome,
+    measured: if outcome == :check_split { none } else { trial.totals().lift() },
     planned: trial.plan.lift,
     days: trial.counted_days().size,
     finished: trial.finished_on,
@@ -104,7 +105,9 @@ view Cell(row: Row, field: Str) {
       {advice.outcome(row.outcome)}
     </span>
     "path" => for it in store.finished if it.id == row.id { <Sparkline listed={it}/> }
-    "measured" => <span class="measured">{words.lift(row.measured)}</span>
+    "measured" => <span class="measured">
+      if row.outcome == :check_split { "split flagged" } else { {words.lift(row.measured)} }
+    </span>
     "planned" => <span class="planned">"+{row.planned}%"</span>
     "days" => <span class="days">"{row.days}"</span>
     else => if row.finished is some(date) { <span class="finished">{locale.date(date)}</span> }
