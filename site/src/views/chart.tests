@@ -47,3 +47,17 @@ test "a lopsided day is marked, and one far off the chart is pinned to its edge"
   expect style(tab, ".dot.lopsided.above").contains("top: 2%")
   expect tab.texts(css(".legend span")) == ["lopsided split"]
 }
+
+test "a path that falls through the lower line doesn't run through its label" {
+  tab = open_days(steady(7, (600, 30), (600, 15)))
+  tab.resize(each(1280, 360), 900)
+  label = tab.bounding_box(css(".lower span"))
+  expect not tab.bounding_boxes(css(".dot")).any(dot => dot.overlaps(label))
+  expect not tab.bounding_box(css(".chart polyline")).overlaps(label)
+}
+
+test "on a phone, the first week's words don't run into the upper line's label" {
+  tab = open_days(steady(7, (600, 30), (600, 15)))
+  tab.resize(360, 900)
+  expect not tab.bounding_box(css(".week span")).overlaps(tab.bounding_box(css(".upper span")))
+}
