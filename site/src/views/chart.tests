@@ -1,4 +1,4 @@
-import test_tabs { BrowserTab, css, role, wait }
+import test_tabs { BrowserTab, css, open_tab, role, wait }
 import ../rules/day { Day }
 import ../rules/plan { Plan }
 import ../steps { february, open_days, steady }
@@ -60,4 +60,49 @@ test "on a phone, the first week's words don't run into the upper line's label" 
   tab = open_days(steady(7, (600, 30), (600, 15)))
   tab.resize(360, 900)
   expect not tab.bounding_box(css(".week span")).overlaps(tab.bounding_box(css(".upper span")))
+}
+
+// Neither label is cut off, or has anything else over it.
+fn expect_clear_labels(tab: BrowserTab) {
+  card = tab.bounding_box(css(".card:has(.chart)"))
+  labels = tab.bounding_boxes(css(".zone span"))
+  others = tab.bounding_boxes(css(".chart :is(svg, .dot, .date, .week, .week span, .even span)"))
+    + tab.bounding_boxes(css(".card:has(.chart) > :not(.chart)"))
+  expect labels.size == 2
+  for label in labels {
+    expect card.x < label.x and label.x + label.width < card.x + card.width
+    expect card.y < label.y and label.y + label.height < card.y + card.height
+    expect others.filter(other => other.overlaps(label)) == []
+  }
+}
+
+type Signups = Int where 0 <= it <= 100
+type DailySignups = List<(Signups, Signups)> where it.size <= 60
+
+test "both lines' labels are clear wherever the path goes" (planned: Plan, signups: DailySignups) {
+  set_time_limit(120s)
+  days = List.filled_by(signups.size, i => february(-i, (100, signups[i].0), (100, signups[i].1)))
+  tab = open_days(days, planned: planned)
+  for width in [320, 1280] {
+    tab.resize(width, 900)
+    expect_clear_labels(tab)
+  }
+}
+
+test "the labels are clear of a path that's pinned to both edges, and on the welcome screen" {
+  // The first two days swing from one edge to the other, close to the left, where the labels are.
+  swing = [february(-29, (900, 0), (900, 300)), february(-28, (900, 900), (900, 0))]
+  tab = open_days(swing + steady(28, (900, 30), (900, 30)), planned: Plan {
+    lift: 20,
+    caution: :careful,
+  })
+
+  expect tab.count(css(".dot.above")) > 0 and tab.count(css(".dot.below")) > 0
+  welcome = open_tab("/", browser: "another")
+  for shown in [tab, welcome] {
+    for width in [320, 1280] {
+      shown.resize(width, 900)
+      expect_clear_labels(shown)
+    }
+  }
 }
