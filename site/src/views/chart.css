@@ -1,10 +1,11 @@
 .chart {
   --grid: color-mix(in srgb, var(--foreground) 4%, transparent);
+  --label-strip: 2.1rem;
   container-type: inline-size;
   position: relative;
   flex: 1;
   min-height: 17rem;
-  margin-bottom: 1.4rem;
+  margin-bottom: calc(var(--label-strip) + 1.4rem);
   font-size: 0.8rem;
   color: var(--muted-foreground);
   background:
@@ -13,15 +14,26 @@
   print-color-adjust: exact;
 }
 
+/* This has to outrank the rule by which a card takes away its children's top margins. */
+:global(.card) > .chart { margin-top: var(--label-strip) }
+
 .chart > *, .zone span, .week span, .even span { position: absolute }
 
 .zone { left: 0; right: 0; color: var(--version); background: color-mix(in srgb, var(--version) 12%, transparent) }
-.zone span { left: 0.6rem; white-space: nowrap }
-.zone b { margin-right: 0.25rem; font-size: 0.9rem }
 .upper { top: 0; border-bottom: 2px solid }
-.upper span { bottom: 0.25rem }
 .lower { bottom: 0; border-top: 2px solid }
-.lower span { top: 0.25rem }
+
+/* The path can go anywhere in the chart, so each zone runs on past its edge, and is labeled there. */
+.zone::before { content: ""; position: absolute; width: 100%; height: var(--label-strip); background: inherit }
+.upper::before { bottom: 100% }
+.lower::before { top: 100% }
+.zone span { left: 0.6rem; line-height: 1.1rem; white-space: nowrap }
+.upper span { bottom: calc(100% + 0.6rem) }
+.lower span { top: calc(100% + 0.6rem) }
+.zone b { margin-right: 0.25rem; font-size: 0.9rem }
+
+/* A sample of the line shows that the odds are the line's, and not the edge's. */
+.zone span::before { content: ""; display: inline-block; width: 1.1rem; margin-right: 0.4rem; border-top: 2px solid; vertical-align: middle }
 
 .even { left: 0; right: 0; border-top: 1px dashed var(--input) }
 .even span { right: 0.4rem; top: 0 }
@@ -64,7 +76,7 @@ polyline {
 .dot.above::before { border-radius: 0; rotate: none; clip-path: polygon(50% 0, 100% 100%, 0 100%) }
 .dot.below::before { border-radius: 0; rotate: none; clip-path: polygon(0 0, 100% 0, 50% 100%) }
 
-.date { top: calc(100% + 0.3rem); translate: -50% 0; white-space: nowrap }
+.date { top: calc(100% + var(--label-strip) + 0.3rem); translate: -50% 0; white-space: nowrap }
 
 @container (max-width: 28rem) {
   .date:nth-child(even of .date) { display: none }

@@ -89,6 +89,12 @@ test "both lines' labels are clear wherever the path goes" (planned: Plan, signu
   }
 }
 
+test "the labels are clear before the first day" {
+  tab = open_days([])
+  tab.resize(each(320, 1280), 900)
+  expect_clear_labels(tab)
+}
+
 test "the labels are clear of a path that's pinned to both edges, and on the welcome screen" {
   // The first two days swing from one edge to the other, close to the left, where the labels are.
   swing = [february(-29, (900, 0), (900, 300)), february(-28, (900, 900), (900, 0))]
