@@ -1,6 +1,7 @@
+import random
 import test_tabs { BrowserTab, css, open_tab, role, wait }
 import ../rules/day { Day }
-import ../rules/plan { Plan }
+import ../rules/plan { Caution, Plan }
 import ../steps { february, open_days, steady }
 
 with test_tabs
@@ -76,12 +77,17 @@ fn expect_clear_labels(tab: BrowserTab) {
   }
 }
 
-type Signups = Int where 0 <= it <= 100
-type DailySignups = List<(Signups, Signups)> where it.size <= 60
-
-test "both lines' labels are clear wherever the path goes" (planned: Plan, signups: DailySignups) {
+// A run takes over a second in Chromium, so this draws from a few seeds and has no parameters.
+test "both lines' labels are clear wherever the path goes" {
   set_time_limit(120s)
-  days = List.filled_by(signups.size, i => february(-i, (100, signups[i].0), (100, signups[i].1)))
+  var rng = random.new(each(0..24))
+  planned = Plan { lift: 1 + rng.below(300), caution: Caution.all[rng.below(Caution.all.size)] }
+  most_signups = 1 + rng.below(100)
+  var days = List<Day>()
+  for i in 0..rng.below(61) {
+    days.push(february(-i, (100, rng.below(most_signups)), (100, rng.below(most_signups))))
+  }
+
   tab = open_days(days, planned: planned)
   for width in [320, 1280] {
     tab.resize(width, 900)
