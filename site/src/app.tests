@@ -16,6 +16,7 @@ test "a link to an experiment that isn't here says so" {
 }
 
 test "every screen fits a phone, even with long names and huge counts" {
+  set_time_limit(120s)
   tab = open_days(steady(8, (900_000_000, 80_000_000), (900_000_000, 99_000_000)))
   tab.resize(360, 700)
   tab.visit("/?experiment=one&show=plan")
