@@ -22,6 +22,42 @@ pub fn Plan.rate_ratio(self) -> F64 { 1.0 + F64(@lift) / 100.0 }
 // Evidence is the logarithm of a likelihood ratio. By Ville's inequality, the chance that such a
 // ratio ever gets to n in favor of the wrong answer is at most 1/n, however often it's looked at.
 // Wald's usual lines are a little closer together, but only keep those risks approximately.
-pub fn Plan.upper_line(self) -> F64 { F64(@caution.false_win_odds).ln() }
+pub fn Plan.upper_line(self) -> F64 {
+  claim match @caution {
+    :quick => is_height(result, ln_10)
+    :standard => is_height(result, ln_20)
+    :careful => is_height(result, ln_100)
+  }
 
-pub fn Plan.lower_line(self) -> F64 { -F64(@caution.miss_odds).ln() }
+  prove is_height(F64(10).ln(), ln_10) and is_height(F64(20).ln(), ln_20)
+  prove is_height(F64(100).ln(), ln_100)
+  F64(@caution.false_win_odds).ln()
+}
+
+pub fn Plan.lower_line(self) -> F64 {
+  claim match @caution {
+    :quick => is_height(result, -ln_5)
+    :standard => is_height(result, -ln_10)
+    :careful => is_height(result, -ln_20)
+  }
+
+  prove is_height(-F64(5).ln(), -ln_5) and is_height(-F64(10).ln(), -ln_10)
+  prove is_height(-F64(20).ln(), -ln_20)
+  -F64(@caution.miss_odds).ln()
+}
+
+// These are from a table of logarithms, so the claims share nothing with the code.
+const ln_5 = 1.609437912434
+const ln_10 = 2.302585092994
+const ln_20 = 2.995732273554
+const ln_100 = 4.605170185988
+
+spec fn is_height(line: F64, wanted: F64) -> Bool { wanted - 1e-12 < line < wanted + 1e-12 }
+
+// The odds that the page prints beside each line are the ones that it's drawn at.
+claim Caution.quick.false_win_odds == 10 and Caution.quick.miss_odds == 5
+claim Caution.standard.false_win_odds == 20 and Caution.standard.miss_odds == 10
+claim Caution.careful.false_win_odds == 100 and Caution.careful.miss_odds == 20
+
+// Even odds are between the lines, so no evidence is past both.
+claim every plan: Plan { plan.lower_line() < 0.0 < plan.upper_line() }
