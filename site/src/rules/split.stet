@@ -9,16 +9,48 @@ import ./plan { Share }
 const overall_limit = 12
 const one_day_limit = 16
 
+// Pearson's statistic with Yates's correction, as a textbook has it: the sum, over both versions,
+// of (|seen − expected| − ½)² ÷ expected. The counts are in hundredths and the fractions are
+// cleared, so nothing is rounded.
+pub spec fn chi_squared_exceeds(a: Int, b: Int, share_b: Int, limit: Int) -> Bool {
+  expected_a = (100 - share_b) * (a + b)
+  expected_b = share_b * (a + b)
+  off_a = max((100 * a - expected_a).abs() - 50, 0)
+  off_b = max((100 * b - expected_b).abs() - 50, 0)
+  off_a * off_a * expected_b + off_b * off_b * expected_a > 100 * limit * expected_a * expected_b
+}
+
+// What the README calls a flagged split, for the days that are counted.
+pub spec fn is_past_a_limit(days: [Day], share_b: Int) -> Bool {
+  (a, b) = (days.sum(day => day.a.visitors), days.sum(day => day.b.visitors))
+  chi_squared_exceeds(a, b, share_b, 12) or any day in days {
+    chi_squared_exceeds(day.a.visitors, day.b.visitors, share_b, 16)
+  }
+}
+
 fn is_uneven(a: Int, b: Int, share_b: Share, limit: Int) -> Bool {
+  claim if a >= 0 and b >= 0 and limit >= 0 { result == chi_squared_exceeds(a, b, share_b, limit) }
+  claim if a + b >= 500
+      and (100 * b - share_b * (a + b)).abs() >= 10 * (a + b)
+      and 0 <= limit <= 16 {
+    result
+  }
+
   visitors = i128(a) + b
 
   // This is in hundredths of a visitor. Half a visitor is forgiven, since they only come whole.
   gap = (100 * i128(b) - share_b * visitors).abs() - 50
+
+  // These keep the proof about ten points short.
+  prove share_b * (100 - share_b) <= 2500
+  prove if visitors >= 500 and gap >= 9 * visitors { gap * gap > 40_000 * visitors }
   gap > 0 and gap * gap > limit * share_b * (100 - share_b) * visitors
 }
 
 pub fn is_lopsided(day: Day, share_b: Share) -> Bool {
   spec points_off = (100 * day.b.visitors - share_b * day.visitors()).abs()
+
+  claim result == chi_squared_exceeds(day.a.visitors, day.b.visitors, share_b, 16)
 
   // A day that's as close to the plan as whole visitors allow is never blamed.
   claim if points_off <= 50 { not result }
@@ -34,6 +66,7 @@ pub fn is_uneven_overall(days: [Day], share_b: Share) -> Bool {
   spec visitors = days.sum(day => day.a.visitors) + b
   spec points_off = (100 * b - share_b * visitors).abs()
 
+  claim result == chi_squared_exceeds(visitors - b, b, share_b, 12)
   claim if points_off <= 50 { not result }
   claim if visitors >= 500 and points_off >= 10 * visitors { result }
 
@@ -43,6 +76,7 @@ pub fn is_uneven_overall(days: [Day], share_b: Share) -> Bool {
 
 // Each day is checked too, since two bad days could cancel out and a long test could hide one.
 pub fn is_flagged(days: [Day], share_b: Share) -> Bool {
+  claim result == is_past_a_limit(days, share_b)
   claim if is_uneven_overall(days, share_b) { result }
   claim every day in days { not is_lopsided(day, share_b) or result }
 
