@@ -23,9 +23,16 @@ pub fn of_day(plan: Plan, day: Day) -> F64 {
   F64(day.a.signups) * weight.a + F64(day.b.signups) * weight.b
 }
 
+// What evidence is, for the claims: each of these days once, added up from the first.
+pub spec fn added_up(plan: Plan, days: [Day]) -> F64 {
+  last = days.last() else return 0.0
+  added_up(plan, days[..days.size - 1]) + of_day(plan, last)
+}
+
 // The evidence so far, after each of these days.
 pub fn path(plan: Plan, days: [Day]) -> List<F64> {
   claim result.size == days.size
+  claim every i, so_far in result { identical(so_far, added_up(plan, days[..=i])) }
 
   var totals = List<F64>(), total = 0.0
   for day in days {
@@ -36,7 +43,11 @@ pub fn path(plan: Plan, days: [Day]) -> List<F64> {
   totals
 }
 
-pub fn total(plan: Plan, days: [Day]) -> F64 { path(plan, days).last() else 0.0 }
+pub fn total(plan: Plan, days: [Day]) -> F64 {
+  claim identical(result, added_up(plan, days))
+
+  path(plan, days).last() else 0.0
+}
 
 // A day, and where the path was after it.
 pub data Step { day: Day, so_far: F64 }
@@ -46,13 +57,27 @@ pub fn steps(plan: Plan, days: [Day]) -> List<Step> {
   claim result.size == days.size
   claim every i, step in result { step.day == days[i] }
 
-  // An excluded day never moves the path.
-  claim every i in 1..days.size {
-    days[i].is_counted() or identical(result[i].so_far, result[i - 1].so_far)
+  // Each step is at the evidence of the days that were counted by then.
+  claim every i, step in result {
+    identical(step.so_far, added_up(plan, days[..=i].filter(day => day.excluded_for is none)))
+  }
+
+  // The path ends at the evidence that the verdict goes by.
+  claim identical(
+    result.last()?.so_far else 0.0,
+    added_up(plan, days.filter(day => day.excluded_for is none)),
+  )
+
+  // An excluded day never moves the path, which starts at even odds.
+  claim every i, day in days {
+    day.excluded_for is none
+      or identical(result[i].so_far, if i == 0 { 0.0 } else { result[i - 1].so_far })
   }
 
   var found = List<Step>(), so_far = 0.0
-  for day in days {
+  for at, day in days {
+    invariant identical(so_far, added_up(plan, days[..at].filter(it => it.excluded_for is none)))
+
     if day.is_counted() { so_far += of_day(plan, day) }
     found.push(Step { day, so_far })
   }
