@@ -4,6 +4,7 @@ import time { Date }
 import ./day { Day }
 import ./evidence
 import ./plan { Plan }
+import ./split
 import ./verdict { Verdict }
 
 // What the experiment and its two versions are called. These can be changed at any time.
@@ -44,7 +45,11 @@ pub fn Experiment.new(take labels: Labels, plan: Plan) -> Experiment { Experimen
 
 pub fn Experiment.is_running(self) -> Bool { @finished_on is none }
 
-pub fn Experiment.counted_days(self) -> List<Day> { day.counted(@days) }
+pub fn Experiment.counted_days(self) -> List<Day> {
+  claim identical(result, @days.filter(it => it.excluded_for is none))
+
+  day.counted(@days)
+}
 
 pub fn Experiment.totals(self) -> day.Totals {
   // Both versions are added up over the very same days.
@@ -58,9 +63,30 @@ pub fn Experiment.totals(self) -> day.Totals {
   day.totals(@counted_days())
 }
 
-pub fn Experiment.evidence(self) -> F64 { evidence.total(@plan, @counted_days()) }
+pub fn Experiment.evidence(self) -> F64 {
+  // It's over the counted days alone, and it's where the chart and the log end.
+  claim identical(result, evidence.added_up(@plan, @days.filter(it => it.excluded_for is none)))
+  claim identical(result, evidence.steps(@plan, @days).last()?.so_far else 0.0)
 
-pub fn Experiment.verdict(self) -> Verdict { verdict.judge(@plan, @days) }
+  evidence.total(@plan, @counted_days())
+}
+
+// This is the verdict that the page shows, whether the experiment is running or finished.
+pub fn Experiment.verdict(self) -> Verdict {
+  spec kept = @days.filter(it => it.excluded_for is none)
+  spec is_flagged = split.is_past_a_limit(kept, @plan.share_b)
+  spec is_allowed = kept.size >= 7 and not is_flagged
+
+  claim result == verdict.judge(@plan, @days)
+
+  // No winner is declared before a full week, or while the traffic split is flagged.
+  claim (result == :check_split) == is_flagged
+  claim (result == :first_week) == (kept.size < 7 and not is_flagged)
+  claim (result == :switch_to_b) == (is_allowed and @evidence() >= @plan.upper_line())
+  claim (result == :keep_a) == (is_allowed and @evidence() <= @plan.lower_line())
+
+  verdict.judge(@plan, @days)
+}
 
 pub fn Experiment.has_day(self, date: Date) -> Bool { @days.any(day => day.date == date) }
 

@@ -9,7 +9,11 @@ pub const full_week = 7
 pub type Verdict = check_split | first_week | keep_going | switch_to_b | keep_a
 
 // Keeping A is a result as much as switching is, so the same rules hold for both.
-pub fn Verdict.names_winner(self) -> Bool { self is :switch_to_b | :keep_a }
+pub fn Verdict.names_winner(self) -> Bool {
+  claim result == (self is not :check_split | :first_week | :keep_going)
+
+  self is :switch_to_b | :keep_a
+}
 
 pub fn judge(plan: Plan, days: [Day]) -> Verdict {
   spec kept = days.filter(day => day.excluded_for is none)
@@ -20,6 +24,7 @@ pub fn judge(plan: Plan, days: [Day]) -> Verdict {
   // No winner is declared before a full week, or while the traffic split is flagged.
   claim if result is :switch_to_b | :keep_a { is_allowed }
   claim (result == :check_split) == is_flagged
+  claim (result == :first_week) == (kept.size < 7 and not is_flagged)
 
   // However the flag is worked out, no winner rests on a busy day that was ten points off the plan.
   claim if result is :switch_to_b | :keep_a {
@@ -31,8 +36,7 @@ pub fn judge(plan: Plan, days: [Day]) -> Verdict {
 
   // Apart from that, there's a winner just when the path is on or past a line.
   claim (result == :switch_to_b) == (is_allowed and so_far >= plan.upper_line())
-  claim (result == :keep_a)
-    == (is_allowed and so_far <= plan.lower_line() and not (so_far >= plan.upper_line()))
+  claim (result == :keep_a) == (is_allowed and so_far <= plan.lower_line())
 
   judge_counted(plan, counted(days))
 }
@@ -50,6 +54,16 @@ fn judge_counted(plan: Plan, days: [Day]) -> Verdict {
 // Whether the winner would go, or change, if the path counted the excluded days too. Leaving days
 // out until a line is crossed would be another way to make a false winner.
 pub fn rests_on_exclusions(plan: Plan, days: [Day]) -> Bool {
+  spec with_all = evidence.added_up(plan, days)
+
+  claim if judge(plan, days) == :switch_to_b { result == (with_all < plan.upper_line()) }
+  claim if judge(plan, days) == :keep_a { result == (with_all > plan.lower_line()) }
+
+  // She's never warned about a winner that she doesn't have, or days that she didn't exclude.
+  claim if result {
+    judge(plan, days).names_winner() and any day in days { not day.is_counted() }
+  }
+
   match judge(plan, days) {
     :switch_to_b => evidence.total(plan, days) < plan.upper_line()
     :keep_a => evidence.total(plan, days) > plan.lower_line()
