@@ -41,7 +41,19 @@ pub fn keeps_its_word(was: Experiment, now: Experiment) -> Bool {
     and (was.finished_on is none or (now.finished_on == was.finished_on and now.days == was.days))
 }
 
-pub fn Experiment.new(take labels: Labels, plan: Plan) -> Experiment { Experiment { labels, plan } }
+pub spec fn differs_only_in_days(was: Experiment, now: Experiment) -> Bool {
+  now.labels == was.labels
+    and now.plan == was.plan
+    and now.finished_on == was.finished_on
+    and now.takeaway == was.takeaway
+}
+
+pub fn Experiment.new(take labels: Labels, plan: Plan) -> Experiment {
+  claim result.labels == labels and result.plan == plan
+  claim result.days.is_empty() and result.is_running()
+
+  Experiment { labels, plan }
+}
 
 pub fn Experiment.is_running(self) -> Bool { @finished_on is none }
 
@@ -88,15 +100,28 @@ pub fn Experiment.verdict(self) -> Verdict {
   verdict.judge(@plan, @days)
 }
 
-pub fn Experiment.has_day(self, date: Date) -> Bool { @days.any(day => day.date == date) }
+pub fn Experiment.has_day(self, date: Date) -> Bool {
+  claim result == @days.map(day => day.date).has(date)
 
-pub fn Experiment.rename(edit self, take labels: Labels) { @labels = labels }
+  @days.any(day => day.date == date)
+}
 
-pub fn Experiment.note(edit self, take takeaway: Text) { @takeaway = takeaway }
+pub fn Experiment.rename(edit self, take labels: Labels) {
+  claim identical(self, Experiment { ..old self, labels })
+
+  @labels = labels
+}
+
+pub fn Experiment.note(edit self, take takeaway: Text) {
+  claim identical(self, Experiment { ..old self, takeaway })
+
+  @takeaway = takeaway
+}
 
 pub fn Experiment.replan(edit self, plan: Plan) {
   claim succeeds == (old @days.is_empty() or plan == old @plan)
-  claim if succeeds { @plan == plan }
+  claim if fails { identical(self, old self) }
+  claim if succeeds { identical(self, Experiment { ..old self, plan }) }
 
   if not @days.is_empty() and plan != @plan { fail Refusal.plan_is_fixed }
   @plan = plan
@@ -107,6 +132,7 @@ pub fn Experiment.add_day(edit self, take entry: Day, today: Date) {
   claim succeeds == (old @is_running() and entry.date < today and not old @has_day(entry.date))
   claim if fails { identical(self, old self) }
   claim if succeeds { is_permutation(@days, old @days + [entry]) }
+  claim differs_only_in_days(old self, self)
 
   if not @is_running() { fail Refusal.finished }
   if not (entry.date < today) { fail Refusal.not_over(entry.date) }
@@ -115,37 +141,60 @@ pub fn Experiment.add_day(edit self, take entry: Day, today: Date) {
 }
 
 fn insert_in_order(edit days: List<Day>, take entry: Day) {
+  claim days.has(entry) and every day in old days { days.has(day) }
+
   position = days.find_where(day => entry.date < day.date) else days.size
   days.insert(position, entry)
 }
 
 // Replaces the date and the figures of the day at `date`. If it was excluded, it stays so.
 pub fn Experiment.correct_day(edit self, date: Date, entry: Day, today: Date) {
+  claim succeeds == (old self).can_correct(date, entry.date, today)
   claim if fails { identical(self, old self) }
-  claim @days.size == old @days.size
-  claim if succeeds { entry.date < today }
-  claim every other in old @days { other.date == date or @days.has(other) }
+  claim if succeeds { is_corrected(old @days, @days, date, entry) }
+  claim differs_only_in_days(old self, self)
 
   position = @position_to_change(date)
   if not (entry.date < today) { fail Refusal.not_over(entry.date) }
   if entry.date != date and @has_day(entry.date) { fail Refusal.already_entered(entry.date) }
+  prove every i, day in @days { i == position or day.date != date }
   was = @days.remove(position)
+  prove every day in old @days {
+    if day.date == date { day == was } else { @days.has(day) }
+  }
+
   insert_in_order(edit @days, Day { ..entry, excluded_for: was.excluded_for })
+}
+
+// A day that's there may keep its date or move to a free one, which has to be over.
+pub spec fn Experiment.can_correct(self, from: Date, to: Date, today: Date) -> Bool {
+  @is_running() and @has_day(from) and to < today and (to == from or not @has_day(to))
+}
+
+// The day that was at `date` has the entry's date and figures, and is excluded just if it was
+// before. The other days are all still there, and no more have come.
+pub spec fn is_corrected(was: [Day], now: [Day], date: Date, entry: Day) -> Bool {
+  now.size == was.size and every day in was {
+    now.has(if day.date == date { Day { ..entry, excluded_for: day.excluded_for } } else { day })
+  }
 }
 
 // Excludes the day for a reason, or with none counts it again.
 pub fn Experiment.set_exclusion(edit self, date: Date, reason: Text?) {
   claim succeeds == (old @is_running() and old @has_day(date))
   claim if fails { identical(self, old self) }
-  claim @days.size == old @days.size
-  claim if succeeds {
-    every i, was in old @days {
-      @days[i] == if was.date == date { Day { ..was, excluded_for: reason } } else { was }
-    }
-  }
+  claim if succeeds { has_exclusion_set(old @days, @days, date, reason) }
+  claim differs_only_in_days(old self, self)
 
   position = @position_to_change(date)
   @days[position].excluded_for = reason
+}
+
+// The day at `date` has this exclusion, and every figure and every other day is as it was.
+pub spec fn has_exclusion_set(was: [Day], now: [Day], date: Date, reason: Text?) -> Bool {
+  now.size == was.size and every i, day in was {
+    now[i] == if day.date == date { Day { ..day, excluded_for: reason } } else { day }
+  }
 }
 
 fn Experiment.position_to_change(self, date: Date) -> Size {
@@ -156,6 +205,12 @@ fn Experiment.position_to_change(self, date: Date) -> Size {
 // She can finish at any point, but that doesn't change the verdict, so it can't make a winner.
 pub fn Experiment.finish(edit self, today: Date) {
   claim succeeds == (old @is_running() and not old @days.is_empty())
+  claim if fails { identical(self, old self) }
+  claim if succeeds {
+    identical(self, Experiment { ..old self, finished_on: today })
+  }
+
+  claim if succeeds { not @is_running() }
   claim @verdict() == old @verdict()
 
   if not @is_running() { fail Refusal.finished }
