@@ -2,7 +2,7 @@
 import json { Json }
 import time { Date }
 import ./day { Day }
-import ./experiment { Experiment, Labels, Refusal, keeps_its_word }
+import ./experiment { Experiment, Labels, Refusal, differs_only_in_days, keeps_its_word }
 import ./plan { Plan }
 
 pub type Change =
@@ -32,6 +32,7 @@ pub fn Diary.add(edit self, id: Str, take added: Experiment) -> Bool {
   claim result == not old @experiments.has(id)
   claim if result { @experiments.get(id) == added }
   claim every other, was in old @experiments { @experiments.get(other) == was }
+  claim @experiments.size == old @experiments.size + if result { 1 } else { 0 }
 
   if @experiments.has(id) { return false }
   @experiments[id] = added
@@ -43,6 +44,11 @@ pub fn Diary.add(edit self, id: Str, take added: Experiment) -> Bool {
 pub fn Diary.restore(edit self, backup: Diary) -> Int {
   claim every id, was in old @experiments { @experiments.get(id) == was }
   claim every id, _ in backup.experiments { @experiments.has(id) }
+  claim every id, now in @experiments {
+    (old @experiments).has(id) or backup.experiments.get(id) == now
+  }
+
+  claim result == @experiments.size - old @experiments.size
 
   var added = 0
   for id, found in backup.experiments {
@@ -55,20 +61,77 @@ pub fn Diary.restore(edit self, backup: Diary) -> Int {
 pub fn Diary.delete(edit self, id: Str) {
   claim not @experiments.has(id)
   claim every other, was in old @experiments { other == id or @experiments.get(other) == was }
+  claim every other, _ in @experiments { (old @experiments).has(other) }
 
   @experiments.retain((other, _) => other != id)
 }
 
 // A change is made whole or not at all, so a paste with one bad day adds none.
 pub fn Diary.apply(edit self, id: Str, change: Change, today: Date) {
+  claim succeeds == ((old @experiments).get(id) is some(was) and is_allowed(was, change, today))
+  claim if succeeds {
+    is_made((old @experiments)[id], @experiments[id], change, today)
+  }
+
   claim if fails { identical(self, old self) }
+  claim @experiments.size == old @experiments.size
   claim every other, was in old @experiments { other == id or @experiments.get(other) == was }
 
   was = @experiments.get(id) else fail Refusal.no_such_experiment
   @experiments[id] = changed(was, change, today)
 }
 
+// Every change that this allows is accepted, and no other.
+pub spec fn is_allowed(was: Experiment, change: Change, today: Date) -> Bool {
+  match change {
+    :revise(_, plan) => was.days.is_empty() or plan == was.plan
+    :add_days(days) => can_add(was, days, today)
+    :correct_day(date, entry) => was.can_correct(date, entry.date, today)
+    :exclude_day(date, _) | :count_day(date) => was.is_running() and was.has_day(date)
+    :finish(_) => was.is_running() and not was.days.is_empty()
+    :note(_) => true
+  }
+}
+
+// Each day is over, and its date is neither in the experiment nor earlier among these.
+pub spec fn can_add(was: Experiment, days: [Day], today: Date) -> Bool {
+  every i, entry in days {
+    was.is_running()
+      and entry.date < today
+      and not was.has_day(entry.date)
+      and every earlier in 0..i { days[earlier].date != entry.date }
+  }
+}
+
+// The change has done what it names, and nothing else.
+pub spec fn is_made(was: Experiment, now: Experiment, change: Change, today: Date) -> Bool {
+  match change {
+    :revise(labels, plan) => now.labels == labels
+      and now.plan == plan
+      and now.days == was.days
+      and now.finished_on == was.finished_on
+      and now.takeaway == was.takeaway
+    :add_days(days) => differs_only_in_days(was, now) and is_permutation(now.days, was.days + days)
+    :correct_day(date, entry) =>
+      differs_only_in_days(was, now) and experiment.is_corrected(was.days, now.days, date, entry)
+    :exclude_day(date, reason) => differs_only_in_days(was, now)
+      and experiment.has_exclusion_set(was.days, now.days, date, reason)
+    :count_day(date) => differs_only_in_days(was, now)
+      and experiment.has_exclusion_set(was.days, now.days, date, none)
+    :finish(takeaway) =>
+      has_same_test(was, now) and now.finished_on == today and now.takeaway == takeaway
+    :note(takeaway) =>
+      has_same_test(was, now) and now.finished_on == was.finished_on and now.takeaway == takeaway
+  }
+}
+
+spec fn has_same_test(was: Experiment, now: Experiment) -> Bool {
+  now.labels == was.labels and now.plan == was.plan and now.days == was.days
+}
+
 fn changed(was: Experiment, change: Change, today: Date) -> Experiment {
+  claim succeeds == is_allowed(was, change, today)
+  claim if succeeds { is_made(was, result, change, today) }
   claim if succeeds { keeps_its_word(was, result) }
 
   var now = was
@@ -77,7 +140,12 @@ fn changed(was: Experiment, change: Change, today: Date) -> Experiment {
       now.replan(plan)
       now.rename(labels)
     }
-    :add_days(days) => for entry in days { now.add_day(entry, today) }
+    :add_days(days) => for at, entry in days {
+      invariant differs_only_in_days(was, now) and is_permutation(now.days, was.days + days[..at])
+      invariant can_add(was, days[..at], today)
+
+      now.add_day(entry, today)
+    }
     :correct_day(date, entry) => now.correct_day(date, entry, today)
     :exclude_day(date, reason) => now.set_exclusion(date, reason)
     :count_day(date) => now.set_exclusion(date, none)
