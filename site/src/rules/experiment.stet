@@ -41,6 +41,24 @@ pub fn keeps_its_word(was: Experiment, now: Experiment) -> Bool {
     and (was.finished_on is none or (now.finished_on == was.finished_on and now.days == was.days))
 }
 
+// The type's claims and the diary's all go through keeps_its_word, so this says what it has to rule
+// out: a line that moves under the path, or a verdict that changes after it's filed.
+pub proof fn word_is_enough(was: Experiment, now: Experiment) {
+  require keeps_its_word(was, now)
+
+  claim if was.days.size > 0 {
+    now.days.size > 0
+      and now.plan.lift == was.plan.lift
+      and now.plan.share_b == was.plan.share_b
+      and identical(now.plan.upper_line(), was.plan.upper_line())
+      and identical(now.plan.lower_line(), was.plan.lower_line())
+  }
+
+  claim if was.finished_on is not none {
+    now.finished_on is not none and now.days == was.days and now.verdict() == was.verdict()
+  }
+}
+
 pub spec fn differs_only_in_days(was: Experiment, now: Experiment) -> Bool {
   now.labels == was.labels
     and now.plan == was.plan
