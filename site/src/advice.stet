@@ -102,6 +102,10 @@ fn gain_to_expect(trial: Experiment) -> Text {
 }
 
 fn why_a(trial: Experiment) -> Text {
+  proved require trial.verdict() == :keep_a
+
+  claim never panics
+
   lift = trial.totals().lift() else panic("the path only falls when A has sign-ups and B visitors")
   "“{trial.labels.b}” doesn't bring the {trial.plan.lift}% you were looking for. A page that did "
     + "would fall this far in at most 1 test in {trial.plan.caution.miss_odds}. "

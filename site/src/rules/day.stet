@@ -41,6 +41,8 @@ pub fn totals(days: [Day]) -> Totals {
 
 // How much higher B's sign-up rate is than A's, as a fraction of A's.
 pub fn Totals.lift(self) -> F64? {
+  claim (result is none) == (@a.signups == 0 or @a.visitors == 0 or @b.visitors == 0)
+
   if @a.signups == 0 { return none }
   (try @b.rate()) / (try @a.rate()) - 1.0
 }

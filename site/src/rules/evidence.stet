@@ -14,17 +14,33 @@ pub data Weights { a: F64, b: F64 }
 
 // `share_b` is the fraction of the visitors who saw B.
 pub fn weights(plan: Plan, share_b: F64) -> Weights {
+  claim not (result.b < 0.0)
+  claim if share_b == 0.0 { result.a == 0.0 }
+
+  prove 1.0 <= plan.rate_ratio() <= 5.0
+  prove F64(1).ln() == 0.0
+  prove if share_b == 0.0 { identical(1.0 - share_b + share_b * plan.rate_ratio(), 1.0) }
   a = -(1.0 - share_b + share_b * plan.rate_ratio()).ln()
-  Weights { a, b: plan.rate_ratio().ln() + a }
+
+  // The sum is never negative, but only `max` lets the prover know that, since it can't follow
+  // `ln`.
+  Weights { a, b: max(0.0, plan.rate_ratio().ln() + a) }
 }
 
 pub fn of_day(plan: Plan, day: Day) -> F64 {
+  claim if result < 0.0 { day.a.signups > 0 and day.b.visitors > 0 }
+
   weight = weights(plan, F64(day.b.visitors) / F64(day.visitors()))
   F64(day.a.signups) * weight.a + F64(day.b.signups) * weight.b
 }
 
 // What evidence is, for the claims: each of these days once, added up from the first.
 pub spec fn added_up(plan: Plan, days: [Day]) -> F64 {
+  // The path only falls when A has sign-ups and B has visitors.
+  claim if result < 0.0 {
+    days.sum(day => day.a.signups) > 0 and days.sum(day => day.b.visitors) > 0
+  }
+
   last = days.last() else return 0.0
   added_up(plan, days[..days.size - 1]) + of_day(plan, last)
 }

@@ -32,6 +32,18 @@ test "evidence is a finite number for any day" (any_plan: Plan, day: Day) {
   expect of_day(any_plan, day).is_finite()
 }
 
+// The weight is smallest when nearly everyone saw B.
+test "B's weight is never negative of itself, so the floor under it changes nothing" {
+  for lift in 1..=300 {
+    ratio = 1.0 + F64(lift) / 100.0
+    for visitors_a in [0, 1, 2, 1000, 1_000_000_000] {
+      share_b = 1e9 / F64(1_000_000_000 + visitors_a)
+      expect weights(Plan { lift }, share_b).b
+        == ratio.ln() - (1.0 - share_b + share_b * ratio).ln()
+    }
+  }
+}
+
 fn binomial(trials: Int, hits: Int, rate: F64) -> F64 {
   var ways = 1.0
   for i in 0..hits { ways *= F64(trials - i) / F64(i + 1) }

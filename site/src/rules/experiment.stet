@@ -85,11 +85,13 @@ pub fn Experiment.totals(self) -> day.Totals {
   // Both versions are added up over the very same days.
   spec kept = @days.filter(it => it.excluded_for is none)
 
+  claim never panics
   claim result.a.visitors == kept.sum(it => it.a.visitors)
   claim result.b.visitors == kept.sum(it => it.b.visitors)
   claim result.a.signups == kept.sum(it => it.a.signups)
   claim result.b.signups == kept.sum(it => it.b.signups)
 
+  proof calendar_runs_out(@days)
   day.totals(@counted_days())
 }
 
@@ -107,6 +109,7 @@ pub fn Experiment.verdict(self) -> Verdict {
   spec is_flagged = split.is_past_a_limit(kept, @plan.share_b)
   spec is_allowed = kept.size >= 7 and not is_flagged
 
+  claim never panics
   claim result == verdict.judge(@plan, @days)
 
   // No winner is declared before a full week, or while the traffic split is flagged.
@@ -115,6 +118,10 @@ pub fn Experiment.verdict(self) -> Verdict {
   claim (result == :switch_to_b) == (is_allowed and @evidence() >= @plan.upper_line())
   claim (result == :keep_a) == (is_allowed and @evidence() <= @plan.lower_line())
 
+  // Advice to keep A always has a "B against A" figure to end with.
+  claim if result == :keep_a { @totals().lift() is not none }
+
+  proof calendar_runs_out(@days)
   verdict.judge(@plan, @days)
 }
 
@@ -234,4 +241,24 @@ pub fn Experiment.finish(edit self, today: Date) {
   if not @is_running() { fail Refusal.finished }
   if @days.is_empty() { fail Refusal.nothing_entered }
   @finished_on = today
+}
+
+// There are only so many dates, which is why no total can overflow.
+proof fn calendar_runs_out(days: [Day]) {
+  require every i in 1..days.size { days[i - 1].date < days[i].date }
+
+  claim days.size <= 4_000_000
+
+  if days.size > 0 { comes_after_the_others(days, days.size - 1) }
+}
+
+proof fn comes_after_the_others(days: [Day], position: Int) {
+  require every i in 1..days.size { days[i - 1].date < days[i].date }
+  require 0 <= position < days.size
+
+  spec date = days[position].date
+
+  claim position <= 372 * date.year + 31 * date.month + date.day
+
+  if position > 0 { comes_after_the_others(days, position - 1) }
 }
