@@ -9,6 +9,30 @@ import ./words
 pub data Advice { headline: Text, detail: Text }
 
 pub fn on(trial: Experiment) -> Advice {
+  spec reached = trial.verdict()
+  spec is_running = trial.finished_on is none
+
+  // The headline names a winner just when the verdict does, and it's the same one.
+  claim (result.headline == "Stop and switch to B") == (is_running and reached == :switch_to_b)
+  claim (result.headline == "Stop and keep A") == (is_running and reached == :keep_a)
+  claim (result.headline == "B won") == (not is_running and reached == :switch_to_b)
+  claim (result.headline == "A was kept") == (not is_running and reached == :keep_a)
+  claim (result.headline == "Check the traffic split")
+    == (is_running and not trial.days.is_empty() and reached == :check_split)
+  claim if reached is :first_week | :keep_going {
+    result.headline is "Ready for the first day" | "Keep going" | "No verdict"
+  }
+
+  // Advice to keep A ends with the "B against A" figure in words.
+  claim if reached == :keep_a {
+    trial.totals().lift() is some(lift) and result.detail.ends_with(words.gap(lift).sentence())
+  }
+
+  // So does advice to switch, if that figure shows no gain.
+  claim if reached == :switch_to_b and trial.totals().lift() is some(lift) {
+    words.gap(lift) is :higher(_) or result.detail.ends_with(words.gap(lift).sentence())
+  }
+
   if trial.days.is_empty() {
     return Advice {
       headline: "Ready for the first day",
@@ -21,12 +45,12 @@ pub fn on(trial: Experiment) -> Advice {
   (headline, detail) = match trial.verdict() {
     :check_split => ("Check the traffic split", split_warning(trial))
     :first_week => ("Keep going", first_week(trial))
-    :keep_going => ("Keep going", "The path is between the lines. {outlook(trial)}")
+    :keep_going => ("Keep going", with_outlook("The path is between the lines.", trial))
     :switch_to_b => ("Stop and switch to B", why_b(trial))
     :keep_a => ("Stop and keep A", why_a(trial))
   }
 
-  Advice { headline, detail: detail.trim() }
+  Advice { headline, detail }
 }
 
 // How a finished experiment came out, in a word or two.
@@ -73,16 +97,16 @@ fn split_warning(trial: Experiment) -> Text {
 fn first_week(trial: Experiment) -> Text {
   left = (full_week - trial.counted_days().size).with_noun("more day", "more days")
   if trial.plan.lower_line() < trial.evidence() < trial.plan.upper_line() {
-    "The first week needs {left}. {outlook(trial)}"
+    with_outlook("The first week needs {left}.", trial)
   } else {
     "The path is past a line, but no winner is declared before a full week, since weekends and "
       + "weekdays bring different people. That needs {left}."
   }
 }
 
-fn outlook(trial: Experiment) -> Text {
-  ahead = forecast.after(trial.plan, trial.counted_days()) else return ""
-  "At this pace, a verdict is {words.rough_days(ahead.if_better)} away if B is "
+fn with_outlook(opening: Str, trial: Experiment) -> Text {
+  ahead = forecast.after(trial.plan, trial.counted_days()) else return opening
+  "{opening} At this pace, a verdict is {words.rough_days(ahead.if_better)} away if B is "
     + "{trial.plan.lift}% better, or {words.rough_days(ahead.if_same)} if they're the same."
 }
 
@@ -105,6 +129,7 @@ fn why_a(trial: Experiment) -> Text {
   proved require trial.verdict() == :keep_a
 
   claim never panics
+  claim trial.totals().lift() is some(lift) and result.ends_with(words.gap(lift).sentence())
 
   lift = trial.totals().lift() else panic("the path only falls when A has sign-ups and B visitors")
   "“{trial.labels.b}” doesn't bring the {trial.plan.lift}% you were looking for. A page that did "

@@ -73,3 +73,19 @@ test "the advice agrees with B against A even where the days and the totals don'
 
   expect_agreement_throughout(Plan { lift: 20 }, traffic)
 }
+
+test "with no sign-ups there's no forecast, and no winner however long it runs" {
+  var trial = Experiment(Labels { name: "Headline", a: "Long", b: "Short" }, Plan { lift: 20 })
+  trial.add_day(day_of(1, (500, 0), (500, 0)), march(99))
+  expect on(trial) == Advice { headline: "Keep going", detail: "The first week needs 6 more days." }
+
+  for number in 2..=60 { trial.add_day(day_of(number, (500, 0), (500, 0)), march(99)) }
+  expect on(trial) == Advice { headline: "Keep going", detail: "The path is between the lines." }
+}
+
+test "more than three lopsided days are counted, and not listed" {
+  var trial = Experiment(Labels { name: "Headline", a: "Long", b: "Short" }, Plan { lift: 20 })
+  for number in 1..=4 { trial.add_day(day_of(number, (900, 9), (100, 1)), march(9)) }
+  trial.add_day(day_of(5, (500, 5), (500, 5)), march(9))
+  expect on(trial).detail.starts_with("The split was lopsided on 4 days, and chance can't")
+}

@@ -31,6 +31,7 @@ fn Row.of(listed: Listed) -> Row {
   spec ended = listed.experiment
   spec is_flagged = split.is_flagged(ended.counted_days(), ended.plan.share_b)
 
+  claim result.outcome == ended.verdict()
   claim (result.outcome == :check_split) == is_flagged
   claim is_flagged or identical(result.measured, ended.totals().lift())
 
