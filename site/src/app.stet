@@ -6,6 +6,7 @@ import site
 import widgets/dialog
 import widgets/toasts
 import widgets/tooltips
+import ./rules/diary { Diary }
 import ./store { Listed }
 import ./views/backup { StorageTrouble }
 import ./views/explainer { Explainer }
@@ -18,6 +19,19 @@ const config = site.Config { base: "./" }
 
 // Nothing on any screen can delete an experiment without a yes.
 claim before store.delete(_) { dialog.confirm returned true }
+claim never uses Diary.delete except [store.delete]
+
+// The saved diary is only written by these, each of which calls one of Diary's proved methods.
+claim never uses Storage.set except [
+  store.start,
+  store.add_example,
+  store.apply,
+  store.delete,
+  store.restore,
+]
+
+// Whether a day is over goes by the device's own date, and not by one that a screen passes in.
+claim before Diary.apply(_, _, _, today) { store.local_today returned today }
 
 type Screen = welcome | new | history | explainer | experiment(Listed) | plan(Listed) | not_found
 
