@@ -28,8 +28,16 @@ fn Scale.y(self, height: F64) -> F64 { 100.0 * (@top - height) / (@top - @bottom
 
 // How many entries it takes to get to the seventh counted day.
 fn first_week_length(days: [Day]) -> Int {
+  // The days that are still to come are taken to count.
+  claim result >= 7
+  claim result - days[..min(result, days.size)].count(it => it.excluded_for is not none) == 7
+  claim result > days.size or days[result - 1].excluded_for is none
+
   var length = full_week
   for i, entry in days {
+    invariant length == 7 + days[..min(length, i)].count(it => it.excluded_for is not none)
+    invariant length > i or days[length - 1].excluded_for is none
+
     if i < length and not entry.is_counted() { length += 1 }
   }
 
@@ -37,6 +45,9 @@ fn first_week_length(days: [Day]) -> Int {
 }
 
 pub fn of(plan: Plan, days: [Day]) -> Plot {
+  // There's a point for each day, and it holds that day's step.
+  claim identical(result.points.map(point => point.step), evidence.steps(plan, days))
+
   steps = evidence.steps(plan, days)
   scale = Scale.fitting(plan, steps)
   week = first_week_length(days)
