@@ -19,6 +19,9 @@ pub type Outcome =
   | mistaken(Mistake)
 
 pub fn Outcome.is_problem(self) -> Bool {
+  // No row is passed by for any other reason.
+  claim result == (self is not :new(_) | :known(_) | :differs(_) | :not_over(_))
+
   self is :wrong_columns | :no_date | :repeated(_) | :mistaken(_)
 }
 
@@ -27,14 +30,42 @@ pub data Line { key number: Int, outcome: Outcome }
 pub data Context { days: List<Day>, today: Date, is_day_first: Bool }
 
 pub fn read(text: Str, context: Context) -> List<Line> {
+  // Whatever the text is, a day that's offered is over, isn't in the diary and is offered once.
+  claim every line in result { is_fit_to_offer(line.outcome, context) }
+  claim has_no_new_date_twice(result)
+
   var lines = List<Line>(), seen = Set<Date>()
   for i, line in text.lines() {
+    invariant every found in lines {
+      if found.outcome is :new(entry) { seen.has(entry.date) }
+    }
+
+    invariant has_no_new_date_twice(lines)
+
     row = cells(line)
     if row.is_empty() or (lines.is_empty() and is_heading(row, context)) { continue }
     lines.push(Line { number: i + 1, outcome: read_row(row, context, edit seen) })
   }
 
   lines
+}
+
+spec fn is_fit_to_offer(outcome: Outcome, context: Context) -> Bool {
+  if outcome is :new(entry) {
+    entry.date < context.today
+      and entry.excluded_for is none
+      and every kept in context.days { kept.date != entry.date }
+  }
+}
+
+spec fn has_no_new_date_twice(lines: [Line]) -> Bool {
+  every later in 0..lines.size {
+    every earlier in 0..later {
+      if lines[earlier].outcome is :new(first) and lines[later].outcome is :new(second) {
+        first.date != second.date
+      }
+    }
+  }
 }
 
 fn is_heading(row: [Text], context: Context) -> Bool {
@@ -59,6 +90,14 @@ fn read_row(row: [Text], context: Context, edit seen: Set<Date>) -> Outcome {
 }
 
 pub fn new_days(lines: [Line]) -> List<Day> {
+  claim every entry in result {
+    any line in lines { line.outcome == :new(entry) }
+  }
+
+  claim every line in lines {
+    if line.outcome is :new(entry) { result.has(entry) }
+  }
+
   lines.filter_map(line => if line.outcome is :new(entry) { some(entry) } else { none })
 }
 

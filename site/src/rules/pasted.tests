@@ -34,3 +34,36 @@ test "four figures may be in a row or in a square" {
 }
 
 test "no text makes it panic" (text: Text) { _ = (outcomes(text), four_figures(text)) }
+
+type Number = Int where 1 <= it <= 12
+
+test "days are read back from a sheet, whatever their order" (rows: List<(Number, Day)>) {
+  var sheet = "", wanted = List<Outcome>(), numbers = List<Int>()
+  for (number, drawn) in rows {
+    (a, b) = (drawn.a, drawn.b)
+    date = march(number + 1)
+    sheet.add("{date}\t{a.visitors.with_commas()}\t{a.signups}\t{b.visitors}\t{b.signups}\n")
+    wanted.push(
+      if numbers.has(number) {
+        :repeated(date)
+      } else if number >= 8 {
+        :not_over(date)
+      } else {
+        :new(Day { date, a, b })
+      }
+    )
+    numbers.push(number)
+  }
+
+  expect outcomes(sheet) == wanted
+}
+
+test "a known day differs if any one of its figures does" {
+  for row in ["101,5,110,6", "100,4,110,6", "100,5,111,6", "100,5,110,7"] {
+    expect outcomes("2027-03-01,{row}") == [:differs(march(1))]
+  }
+}
+
+test "only a first row can be a heading" {
+  expect outcomes("2027-03-02,9,1,9,1\nMonday,n/a,n/a,n/a,n/a")[1..] == [:no_date]
+}

@@ -52,3 +52,11 @@ test "she can say that the day comes first" {
   tab.click("Add 1 day")
   expect tab.texts(css(".day")) == ["Monday, Feb 1"]
 }
+
+test "Enter doesn't get past a bad row either" {
+  tab = open_days([])
+  tab.click("Paste several days")
+  tab.type("Rows", "1/2/2027,100,5,100,6\n2/2/2027,100,5,100")
+  tab.press_in(role(:checkbox), "enter")
+  expect tab.is_visible(css("dialog")) and tab.count(css(".day")) == 0
+}
