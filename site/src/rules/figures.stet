@@ -36,12 +36,14 @@ pub fn TypedTally.rate(self) -> F64? {
   if visitors == 0 { none } else { F64(signups) / F64(visitors) }
 }
 
-const group_marks: List<Text> = [".", " ", "'", "\u{a0}", "\u{202f}"]
+const group_marks: List<Text> = [",", ".", " ", "'", "\u{a0}", "\u{202f}"]
 
 // Dashboards write 1204 as 1,204 or 1.204 or 1 204. A mark is only accepted between whole groups of
-// three digits, so that a rate such as 4.5 is never taken for 45.
+// three digits, so that a rate such as 4.5 is never taken for 45. With two kinds of mark, as in
+// 1,204.000, the last is a decimal point, so that's no count either.
 pub fn read_count(typed: Str) -> Count? {
   var text: Text = unicode.trim(typed)
+  if group_marks.count(mark => text.contains(mark)) > 1 { return none }
   for mark in group_marks { text = text.replace(mark, ",") }
 
   groups = text.split(',').list()
@@ -63,6 +65,14 @@ test "anything else isn't a count" {
   for typed in ["", "4.5", "0.045", "12,04", ",204", "1204,000", "-3", "5%", "1.2k", "1000000001"] {
     expect read_count(typed) is none
   }
+}
+
+test "three decimals after a marked thousand aren't taken for another group" {
+  for typed in ["1,204.000", "1.204,000", "1 204,500", "1'204.000"] {
+    expect read_count(typed) is none
+  }
+
+  for typed in ["1,204,000", "1.204.000", " 1 204 000 "] { expect read_count(typed) == 1_204_000 }
 }
 
 test "a day's figures read back as they're shown for correcting" (entry: Day) {
