@@ -1,4 +1,5 @@
 import ./samples { day_of }
+import ./textbook
 
 const twenty = Plan { lift: 20 }
 
@@ -8,6 +9,14 @@ test "a day's evidence matches the formula worked by hand" {
 
   // B had a quarter of the visitors: 20 ln 1.2 − 65 ln 1.05
   expect of_day(twenty, day_of(1, (900, 45), (300, 20))).is_near(0.475070, 1e-6)
+}
+
+test "any day's evidence is the textbook's likelihood ratio" (any_plan: Plan, drawn: Day) {
+  entry = Day { ..drawn, excluded_for: none }
+
+  // Each sign-up's weight is rounded, so the two may drift apart by a little for each.
+  margin = 1e-14 * F64(entry.signups())
+  expect (of_day(any_plan, entry) - textbook.evidence(any_plan, [entry])).abs() <= margin
 }
 
 test "a day with no sign-ups, or with one version only, says nothing" {

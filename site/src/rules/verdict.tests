@@ -1,4 +1,6 @@
+import random
 import ./samples { day_of, same_days }
+import ./textbook
 
 const twenty = Plan { lift: 20 }
 
@@ -57,4 +59,31 @@ test "B never wins with no more sign-ups than A from the same traffic" (
   }
 
   expect judge(Plan { lift, caution }, days) != :switch_to_b
+}
+
+// Generated days are nearly always flagged, so these are drawn to be near the plan.
+test "each morning's verdict is the textbook's, under any plan" {
+  var rng = random.new(1), seen = List<Verdict>()
+  for _ in 0..300 {
+    planned = Plan {
+      lift: 1 + rng.below(if rng.below(4) == 0 { 300 } else { 40 }),
+      share_b: 10 + rng.below(81),
+      caution: plan.Caution.all[rng.below(3)],
+    }
+
+    wobble = 1 + rng.below(70)
+    rate_b = 40 + rng.below(40)
+
+    var days = List<Day>()
+    for number in 1..=20 {
+      b = 10 * planned.share_b + rng.below(2 * wobble) - wobble
+      a = 1000 - b
+      entry = day_of(number, (a, a * (40 + rng.below(20)) / 1000), (b, b * rate_b / 1000))
+      days.push(if rng.below(6) == 0 { Day { ..entry, excluded_for: "Outage" } } else { entry })
+      expect judge(planned, days) == textbook.ending(planned, days)
+      seen.push(judge(planned, days))
+    }
+  }
+
+  for wanted in Verdict.all { expect seen.count(it => it == wanted) >= 200 }
 }
