@@ -1,0 +1,162 @@
+// Two tabs take turns to enter, correct, exclude and include days. After each step, what the other
+// tab shows is compared with a plain list of days and the textbook's statistics.
+import random { Rng }
+import test_tabs { BrowserTab, css, open_tab }
+import ./rules/day { Day }
+import ./rules/plan { Caution, Plan }
+import ./rules/textbook
+import ./rules/verdict { Verdict }
+import ./steps { enter_day, february, open_days }
+
+with test_tabs
+
+// There are few dates, so that the steps often meet.
+const dates = 11
+
+table headlines(reached: Verdict) -> (Str, Str) {
+  :check_split => ("Check the traffic split", "No verdict")
+  :switch_to_b => ("Stop and switch to B", "B won")
+  :keep_a      => ("Stop and keep A", "A was kept")
+  else         => ("Keep going", "No verdict")
+}
+
+// One day in forty is lopsided. The others lean by `extra` sign-ups for B.
+fn draw_day(edit rng: Rng, number: Int, planned: Plan, extra: Int) -> Day {
+  b = 20 * planned.share_b + if rng.below(40) == 0 { 200 } else { rng.below(21) - 10 }
+  a = 2000 - b
+  february(number, (a, a / 20 + rng.below(10)), (b, b / 20 + rng.below(10) + extra))
+}
+
+fn toggle(tab: BrowserTab, edit entry: Day) {
+  if entry.excluded_for is none {
+    tab.click("Exclude Feb {entry.date.day}")
+    tab.type("What went wrong?", "Outage")
+    tab.click("Exclude from both")
+    entry.excluded_for = "Outage"
+  } else {
+    tab.click("Include Feb {entry.date.day}")
+    entry.excluded_for = none
+  }
+}
+
+fn correct(tab: BrowserTab, number: Int, wanted: Day) {
+  tab.click("Correct Feb {number}")
+  tab.type(css("dialog [type=date]"), "{wanted.date}")
+  for (letter, tally) in [("A", wanted.a), ("B", wanted.b)] {
+    tab.type(css("dialog [aria-label='{letter} visitors']"), "{tally.visitors}")
+    tab.type(css("dialog [aria-label='{letter} sign-ups']"), "{tally.signups}")
+  }
+
+  tab.click("Save the correction")
+}
+
+fn take_step(tab: BrowserTab, edit rng: Rng, edit model: List<Day>, drawn: Day) {
+  is_taken = model.any(it => it.date == drawn.date)
+  position = rng.below(model.size)
+  was = copy model[position]
+  match rng.below(3) {
+    0 => {
+      (a, b) = (drawn.a, drawn.b)
+      enter_day(tab, drawn.date.day, (a.visitors, a.signups), (b.visitors, b.signups))
+      if not is_taken { model.push(drawn) }
+    }
+    1 => {
+      correct(tab, was.date.day, drawn)
+      if is_taken and drawn.date != was.date {
+        tab.click("Cancel")
+      } else {
+        model[position] = Day { ..drawn, excluded_for: was.excluded_for }
+      }
+    }
+    else => toggle(tab, edit model[position])
+  }
+}
+
+// The odds are read back as evidence. They're shown rounded down, by less than a tenth.
+fn expect_odds(shown: Str, wanted: F64) {
+  if shown == "even" {
+    expect wanted.abs() < F64(1.1).ln()
+    return
+  }
+
+  expect shown.ends_with(if wanted > 0.0 { " to 1 for B" } else { " to 1 against B" })
+  ratio = wanted.abs().exp()
+  if ratio > 10_000.0 {
+    expect shown.starts_with("over 10,000 ")
+  } else {
+    size = shown.cut(' ').0.replace(",", "").to_float() else panic("no odds in {shown}")
+    expect size <= ratio < size + if size < 10.0 { 0.1 } else { 1.0 }
+  }
+}
+
+fn expect_shown(tab: BrowserTab, planned: Plan, model: [Day]) {
+  kept = model.filter(it => it.excluded_for is none)
+  expect tab.texts(css(".scores dd", showing: "signed up")) == [
+    "{kept.sum(it => it.a.signups).with_commas()} of {kept.sum(it => it.a.visitors).with_commas()} signed up",
+    "{kept.sum(it => it.b.signups).with_commas()} of {kept.sum(it => it.b.visitors).with_commas()} signed up",
+  ]
+
+  odds = tab.texts(css(".gates .figure"))[2]
+  expect_odds(odds, textbook.evidence(planned, model))
+  expect (tab.attribute(css(".chart"), "aria-label") else "").ends_with("It ends at {odds}.")
+  expect tab.count(css(".dot.excluded")) == model.size - kept.size
+
+  // A winner comes with all three ticks, and only then.
+  reached = textbook.ending(planned, model)
+  ticks = tab.texts(css(".gates [data-mark=met] b"))
+  expect (ticks.size == 3) == (reached is :switch_to_b | :keep_a)
+  expect ticks.has("A full week") == (kept.size >= 7)
+
+  in_order = model.sorted_by(it => it.date.day)
+  logged = tab.texts(css(".so-far")).reversed()
+  expect logged.size == model.size
+  for i, entry in in_order {
+    if entry.excluded_for is none {
+      expect_odds(logged[i], textbook.evidence(planned, in_order[..=i]))
+    } else {
+      expect logged[i] == "–"
+    }
+  }
+}
+
+// Returns each verdict that was shown on the way.
+fn run_session(seed: Int) -> List<Verdict> {
+  var rng = random.new(seed), seen = List<Verdict>()
+  planned = Plan {
+    lift: 15 + rng.below(20),
+    share_b: 30 + rng.below(41),
+    caution: Caution.all[seed % 3],
+  }
+
+  extra = [-8, 5, 16][seed / 2 % 3]
+  var model = List<Day>()
+  for number in 1..=8 { model.push(draw_day(edit rng, number, planned, extra)) }
+
+  tabs = [open_days(model, planned: planned), open_tab("/")]
+  for turn in 0..12 {
+    (acting, watching) = (tabs[turn % 2], tabs[1 - turn % 2])
+    drawn = draw_day(edit rng, 1 + rng.below(dates), planned, extra)
+    take_step(acting, edit rng, edit model, drawn)
+    reached = textbook.ending(planned, model)
+    expect watching.texts(css(".verdict h2")) == [headlines(reached).0]
+    expect_shown(watching, planned, model)
+    seen.push(reached)
+  }
+
+  tabs[0].click("Finish")
+  tabs[0].click("File it")
+  tabs[1].visit("/?experiment=one")
+  expect tabs[1].texts(css(".verdict h2")) == [headlines(textbook.ending(planned, model)).1]
+  expect_shown(tabs[1], planned, model)
+  for tab in tabs { tab.close() }
+  seen
+}
+
+test "whatever two tabs do to the days, the page shows the textbook's figures and verdict" {
+  set_time_limit(180s)
+  var seen = List<Verdict>()
+  for seed in 0..6 { seen.append(run_session(seed)) }
+
+  // The sessions would show little if they missed a verdict.
+  for wanted in Verdict.all { expect seen.has(wanted) }
+}
