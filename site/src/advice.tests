@@ -1,7 +1,7 @@
 import ./rules/day { Day }
 import ./rules/experiment { Labels }
-import ./rules/plan { Plan }
-import ./rules/samples { day_of, march }
+import ./rules/plan { Caution, Plan }
+import ./rules/samples { day_of, march, same_days }
 
 type Percent = Int where 0 <= it <= 100
 type Visitors = Int where 30 <= it <= 100_000
@@ -75,8 +75,7 @@ test "the advice agrees with B against A even where the days and the totals don'
 }
 
 test "with no sign-ups there's no forecast, and no winner however long it runs" {
-  var trial = Experiment(Labels { name: "Headline", a: "Long", b: "Short" }, Plan { lift: 20 })
-  trial.add_day(day_of(1, (500, 0), (500, 0)), march(99))
+  var trial = with_days(Plan { lift: 20 }, same_days(1, (500, 0), (500, 0)))
   expect on(trial) == Advice { headline: "Keep going", detail: "The first week needs 6 more days." }
 
   for number in 2..=60 { trial.add_day(day_of(number, (500, 0), (500, 0)), march(99)) }
@@ -84,8 +83,51 @@ test "with no sign-ups there's no forecast, and no winner however long it runs" 
 }
 
 test "more than three lopsided days are counted, and not listed" {
-  var trial = Experiment(Labels { name: "Headline", a: "Long", b: "Short" }, Plan { lift: 20 })
-  for number in 1..=4 { trial.add_day(day_of(number, (900, 9), (100, 1)), march(9)) }
+  var trial = with_days(Plan { lift: 20 }, same_days(4, (900, 9), (100, 1)))
   trial.add_day(day_of(5, (500, 5), (500, 5)), march(9))
   expect on(trial).detail.starts_with("The split was lopsided on 4 days, and chance can't")
+}
+
+fn with_days(planned: Plan, days: [Day]) -> Experiment {
+  var trial = Experiment(Labels { name: "Headline", a: "Long", b: "Short" }, planned)
+  for entry in days { trial.add_day(entry, march(99)) }
+  trial
+}
+
+test "the risk that the advice quotes is the plan's own" {
+  for (caution, false_win, miss) in [
+    (Caution.quick, 10, 5),
+    (:standard, 20, 10),
+    (:careful, 100, 20),
+  ] {
+    won = with_days(Plan { lift: 35, caution }, same_days(7, (1000, 30), (1000, 60)))
+    expect on(won).detail.contains("at most 1 test in {false_win}. ")
+    lost = with_days(Plan { lift: 35, caution }, same_days(7, (1000, 60), (1000, 30)))
+    expect on(lost).detail.contains("at most 1 test in {miss}. ")
+    expect on(lost).detail.starts_with("“Short” doesn't bring the 35% ")
+  }
+}
+
+test "in the first week, a path that's past either line is told to wait" {
+  (a, b): (day.Count, day.Count) = each((30, 60), (60, 30))
+  expect on(with_days(Plan { lift: 20 }, same_days(5, (1000, a), (1000, b)))).detail
+    == "The path is past a line, but no winner is declared before a full week, since weekends and weekdays bring different people. That needs 2 more days."
+}
+
+test "an experiment that's filed with no verdict says why, and names neither version" {
+  for (days, detail) in [
+    (same_days(6, (1000, 30), (1000, 60)), "It ended before a full week had been counted."),
+    (
+      same_days(7, (3000, 30), (1000, 60)),
+      "It ended with the traffic split flagged, so its figures can't be trusted.",
+    ),
+    (
+      same_days(13, (500, 25), (500, 30)),
+      "It ended with the path between the lines, so it shows nothing either way.",
+    ),
+  ] {
+    var trial = with_days(Plan { lift: 20 }, days)
+    trial.finish(march(99))
+    expect on(trial) == Advice { headline: "No verdict", detail }
+  }
 }

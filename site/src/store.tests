@@ -94,3 +94,14 @@ test "starting an experiment, or the example, keeps what another tab has saved" 
   expect saved_in(tab).experiments.values().map(it => it.labels.name)
     == ["Theirs", "Example: a plainer headline", "Mine"]
 }
+
+test "deleting an experiment leaves the others as they were" {
+  tab = open_days(steady(3, (100, 5), (100, 6)))
+  before = saved_in(tab)
+  steps.start_experiment(tab, "Pricing")
+  expect saved_in(tab).experiments.size == 2
+  tab.click("More")
+  tab.click("Delete")
+  tab.click("Delete it")
+  expect saved_in(tab) == before
+}

@@ -16,3 +16,9 @@ test "a busy day, a small number's swing and a version with no visitors aren't s
 test "two days are too few to tell" {
   expect found([day_of(1, (1000, 41), (1000, 45)), day_of(2, (1000, 41), (1000, 450))]).is_empty()
 }
+
+test "a figure is suspect once it's over three times the usual and ten more" {
+  usual = same_days(2, (1000, 40), (1000, 40))
+  expect found(usual + [day_of(3, (1000, 130), (1000, 131))]) == [(march(3), :b)]
+  expect found(usual + [day_of(3, (1000, 9), (1000, 10))]) == [(march(3), :a)]
+}

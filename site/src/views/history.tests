@@ -77,3 +77,12 @@ test "a flagged experiment sorts with those that have no figure" {
 test "an empty history says what it's for" {
   expect open_tab("/?show=history").is_visible("Nothing has finished yet")
 }
+
+test "a full week that ended flagged, or between the lines, isn't counted as keeping A" {
+  var saved = Diary()
+  file(edit saved, "Flagged", 20, steady(7, (900, 90), (470, 1)), 1)
+  file(edit saved, "Between", 20, steady(11, (500, 25), (500, 25)), 2)
+  tab = open_diary(saved)
+  tab.click("History")
+  expect tab.is_visible("2 finished experiments: 2 with no verdict.")
+}

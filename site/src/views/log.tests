@@ -111,3 +111,12 @@ test "under an uneven plan, it's the even day that's lopsided, in the log and on
   expect tab.texts(css(".share")) == ["lopsided 50.0%", "20.0%", "20.0%"]
   expect (tab.count(css(".dot.lopsided")), tab.count(css(".dot.lopsided.latest"))) == (1, 1)
 }
+
+test "an excluded day is struck out for both versions, and is no longer called lopsided" {
+  tab = open_three_days()
+  expect (tab.count(css(".struck")), tab.count(css(".dot.lopsided"))) == (0, 1)
+  exclude(tab, "Feb 2", "A bot")
+  expect tab.texts(css(".struck")) == ["45 of 3,000 1.50%", "50 of 1,000 5.00%", "25.0%"]
+  expect tab.count(css(".dot.lopsided")) == 0
+  expect tab.texts(css(".legend span")) == ["excluded"]
+}

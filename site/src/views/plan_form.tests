@@ -83,3 +83,23 @@ test "each version's name stays with its letter" {
   enter_day(tab, 28, (100, 5), (100, 6))
   expect tab.texts(css(".scores dt")) == ["A Long", "B Short", "B against A"]
 }
+
+test "excluding the only day doesn't offer the plan for changing again" {
+  tab = open_experiment()
+  enter_day(tab, 28, (100, 5), (100, 6))
+  tab.click("Exclude Feb 28")
+  tab.type("What went wrong?", "To free the plan")
+  tab.click("Exclude from both")
+  expect tab.is_visible("Fixed since the first day") and not tab.is_visible("Change the plan")
+  tab.visit("{tab.address()}&show=plan")
+  expect tab.is_visible(css(".fixed")) and not tab.is_visible(css("#lift"))
+}
+
+test "B can be planned to get as much as 90% of the visitors" {
+  tab = open_experiment()
+  tab.click("Change the plan")
+  expect (tab.attribute(css("#share"), "min"), tab.attribute(css("#share"), "max")) == ("10", "90")
+  tab.type(css("#share"), "90")
+  tab.click("Save")
+  expect tab.is_visible("Look for an improvement of 20%, with 90% of the visitors seeing B.")
+}

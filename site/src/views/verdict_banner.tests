@@ -172,3 +172,35 @@ test "an excluded day has no part in anything that the banner says" {
   enter_day(tab, 6, (100, 5), (400, 24))
   expect detail(tab).starts_with("On Feb 6, B had 80.0% of the visitors")
 }
+
+// The last of these days is yesterday, so the entry card has nothing to ask.
+fn up_to_date(count: Int, a: (day.Count, day.Count), b: (day.Count, day.Count)) -> List<Day> {
+  List.filled_by(count, i => february(28 - i, a, b))
+}
+
+test "nothing on the screen speaks of a verdict until there's a winner" {
+  for (days, reached, is_won) in [
+    (up_to_date(6, (1000, 30), (1000, 60)), "first_week", false),
+    (up_to_date(7, (3000, 30), (1000, 60)), "check_split", false),
+    (up_to_date(13, (500, 25), (500, 30)), "keep_going", false),
+    (up_to_date(7, (1000, 30), (1000, 60)), "switch_to_b", true),
+    (up_to_date(7, (1000, 60), (1000, 30)), "keep_a", true),
+  ] {
+    tab = open_days(days)
+
+    // The banner takes its color from this.
+    expect tab.attribute(css(".verdict"), "data-verdict") == reached
+    expect tab.is_visible("You have a verdict, so there's no need for more days.") == is_won
+    expect tab.is_visible("Finish and file it") == is_won
+    expect gates_met(tab).has("A fair split") == (reached != "check_split")
+    tab.click("Finish")
+    expect tab.is_visible("Finish without a verdict?") == not is_won
+  }
+}
+
+test "of several figures that look mistyped, the latest is named" {
+  slips = [february(6, (500, 250), (500, 27)), february(7, (500, 25), (500, 270))]
+  expect open_days(steady(5, (500, 25), (500, 27)) + slips).texts(css(".typo")) == [
+    "B's 270 of 500 on Feb 7 is far from its usual rate. Check it for a typo. That's one of 2 such figures.",
+  ]
+}
