@@ -122,6 +122,13 @@ pub fn Experiment.verdict(self) -> Verdict {
   claim if result == :keep_a { @totals().lift() is not none }
 
   proof calendar_runs_out(@days)
+
+  proof keeping_a_has_a_figure(self)
+
+  // These bounds keep the proof that nothing overflows short.
+  prove kept.size <= 4_000_000
+  prove 0 <= kept.sum(it => it.a.visitors) <= 4_000_000 * day.max_count
+  prove 0 <= kept.sum(it => it.b.visitors) <= 4_000_000 * day.max_count
   verdict.judge(@plan, @days)
 }
 
@@ -241,6 +248,19 @@ pub fn Experiment.finish(edit self, today: Date) {
   if not @is_running() { fail Refusal.finished }
   if @days.is_empty() { fail Refusal.nothing_entered }
   @finished_on = today
+}
+
+// The lower line is below even odds, and the path can't get there without what the figure needs.
+proof fn keeping_a_has_a_figure(trial: Experiment) {
+  spec kept = trial.days.filter(it => it.excluded_for is none)
+
+  claim if evidence.added_up(trial.plan, kept) <= trial.plan.lower_line() {
+    0 < kept.sum(it => it.a.signups) <= kept.sum(it => it.a.visitors)
+      and kept.sum(it => it.b.visitors) > 0
+  }
+
+  prove trial.plan.lower_line() < 0.0
+  prove kept.sum(it => it.a.signups) <= kept.sum(it => it.a.visitors)
 }
 
 // There are only so many dates, which is why no total can overflow.

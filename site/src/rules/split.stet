@@ -28,18 +28,23 @@ pub spec fn is_past_a_limit(days: [Day], share_b: Int) -> Bool {
   }
 }
 
+// No diary gets to this, even with the largest count on every date that there is.
+const most_visitors = 4_000_000 * day.max_count
+
 fn is_uneven(a: Int, b: Int, share_b: Share, limit: Int) -> Bool {
-  claim if a >= 0 and b >= 0 and limit >= 0 { result == chi_squared_exceeds(a, b, share_b, limit) }
-  claim if a + b >= 500
-      and (100 * b - share_b * (a + b)).abs() >= 10 * (a + b)
-      and 0 <= limit <= 16 {
-    result
-  }
+  require 0 <= a <= most_visitors, 0 <= b <= most_visitors, 0 <= limit <= one_day_limit
+
+  claim never panics
+  claim result == chi_squared_exceeds(a, b, share_b, limit)
+  claim if a + b >= 500 and (100 * b - share_b * (a + b)).abs() >= 10 * (a + b) { result }
 
   visitors = i128(a) + b
 
   // This is in hundredths of a visitor. Half a visitor is forgiven, since they only come whole.
   gap = (100 * i128(b) - share_b * visitors).abs() - 50
+
+  // Without this, the search for the first claim's algebra only sometimes succeeds.
+  proof textbook_simplifies(a, b, share_b, limit)
 
   // These keep the proof about ten points short.
   prove share_b * (100 - share_b) <= 2500
@@ -81,4 +86,43 @@ pub fn is_flagged(days: [Day], share_b: Share) -> Bool {
   claim every day in days { not is_lopsided(day, share_b) or result }
 
   is_uneven_overall(days, share_b) or days.any(day => is_lopsided(day, share_b))
+}
+
+// Both versions are off by the same amount, so the textbook's two terms come to one.
+proof fn textbook_simplifies(a: Int, b: Int, share_b: Share, limit: Int) {
+  spec visitors = a + b
+  spec gap = (100 * b - share_b * visitors).abs() - 50
+  spec bound = limit * share_b * (100 - share_b) * visitors
+
+  claim if a >= 0 and b >= 0 and limit >= 0 {
+    chi_squared_exceeds(a, b, share_b, limit) == (gap > 0 and gap * gap > bound)
+  }
+
+  if a >= 0 and b >= 0 and limit >= 0 {
+    // A's distance from the plan is B's, the other way.
+    prove 100 * a - (100 - share_b) * visitors == share_b * visitors - 100 * b
+    product_is_not_negative(limit, share_b, visitors)
+    common_factor_cancels(max(gap, 0), share_b, visitors, limit)
+  }
+}
+
+proof fn product_is_not_negative(limit: Int, share_b: Share, visitors: Int) {
+  require limit >= 0 and visitors >= 0
+
+  claim limit * share_b * (100 - share_b) * visitors >= 0
+}
+
+proof fn common_factor_cancels(off: Int, share_b: Int, visitors: Int, limit: Int) {
+  spec expected_a = (100 - share_b) * visitors
+  spec expected_b = share_b * visitors
+  spec bound = limit * share_b * (100 - share_b) * visitors
+
+  claim if visitors > 0 {
+    (off * off * expected_b + off * off * expected_a > 100 * limit * expected_a * expected_b)
+      == (off * off > bound)
+  }
+
+  // Each side is a multiple of 100 times the visitors.
+  prove off * off * expected_b + off * off * expected_a == 100 * visitors * (off * off)
+  prove 100 * limit * expected_a * expected_b == 100 * visitors * bound
 }
