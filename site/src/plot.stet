@@ -36,7 +36,6 @@ fn first_week_length(days: [Day]) -> Int {
   var length = full_week
   for i, entry in days {
     invariant length == 7 + days[..min(length, i)].count(it => it.excluded_for is not none)
-    invariant length > i or days[length - 1].excluded_for is none
 
     if i < length and not entry.is_counted() { length += 1 }
   }

@@ -17,9 +17,9 @@ pub fn weights(plan: Plan, share_b: F64) -> Weights {
   claim not (result.b < 0.0)
   claim if share_b == 0.0 { result.a == 0.0 }
 
+  // If nobody saw B, this is the logarithm of exactly 1.
   prove 1.0 <= plan.rate_ratio() <= 5.0
   prove F64(1).ln() == 0.0
-  prove if share_b == 0.0 { identical(1.0 - share_b + share_b * plan.rate_ratio(), 1.0) }
   a = -(1.0 - share_b + share_b * plan.rate_ratio()).ln()
 
   // The sum is never negative, but only `max` lets the prover know that, since it can't follow

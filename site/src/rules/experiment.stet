@@ -191,10 +191,6 @@ pub fn Experiment.correct_day(edit self, date: Date, entry: Day, today: Date) {
   if entry.date != date and @has_day(entry.date) { fail Refusal.already_entered(entry.date) }
   prove every i, day in @days { i == position or day.date != date }
   was = @days.remove(position)
-  prove every day in old @days {
-    if day.date == date { day == was } else { @days.has(day) }
-  }
-
   insert_in_order(edit @days, Day { ..entry, excluded_for: was.excluded_for })
 }
 
@@ -258,9 +254,6 @@ proof fn keeping_a_has_a_figure(trial: Experiment) {
     0 < kept.sum(it => it.a.signups) <= kept.sum(it => it.a.visitors)
       and kept.sum(it => it.b.visitors) > 0
   }
-
-  prove trial.plan.lower_line() < 0.0
-  prove kept.sum(it => it.a.signups) <= kept.sum(it => it.a.visitors)
 }
 
 // There are only so many dates, which is why no total can overflow.

@@ -40,8 +40,6 @@ pub fn read(text: Str, context: Context) -> List<Line> {
       if found.outcome is :new(entry) { seen.has(entry.date) }
     }
 
-    invariant has_no_new_date_twice(lines)
-
     row = cells(line)
     if row.is_empty() or (lines.is_empty() and is_heading(row, context)) { continue }
     lines.push(Line { number: i + 1, outcome: read_row(row, context, edit seen) })

@@ -29,6 +29,7 @@ pub fn Plan.upper_line(self) -> F64 {
     :careful => is_height(result, ln_100)
   }
 
+  // The prover only works out a logarithm of a constant.
   prove is_height(F64(10).ln(), ln_10) and is_height(F64(20).ln(), ln_20)
   prove is_height(F64(100).ln(), ln_100)
   F64(@caution.false_win_odds).ln()

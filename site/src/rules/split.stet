@@ -46,8 +46,10 @@ fn is_uneven(a: Int, b: Int, share_b: Share, limit: Int) -> Bool {
   // Without this, the search for the first claim's algebra only sometimes succeeds.
   proof textbook_simplifies(a, b, share_b, limit)
 
-  // These keep the proof about ten points short.
+  // An even split has the highest limit.
   prove share_b * (100 - share_b) <= 2500
+
+  // Ten points off, among 500 visitors, is over even that.
   prove if visitors >= 500 and gap >= 9 * visitors { gap * gap > 40_000 * visitors }
   gap > 0 and gap * gap > limit * share_b * (100 - share_b) * visitors
 }
@@ -102,6 +104,8 @@ proof fn textbook_simplifies(a: Int, b: Int, share_b: Share, limit: Int) {
     // A's distance from the plan is B's, the other way.
     prove 100 * a - (100 - share_b) * visitors == share_b * visitors - 100 * b
     product_is_not_negative(limit, share_b, visitors)
+
+    // What's left is the algebra.
     common_factor_cancels(max(gap, 0), share_b, visitors, limit)
   }
 }
