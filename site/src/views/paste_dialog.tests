@@ -60,3 +60,11 @@ test "Enter doesn't get past a bad row either" {
   tab.press_in(role(:checkbox), "enter")
   expect tab.is_visible(css("dialog")) and tab.count(css(".day")) == 0
 }
+
+test "an unreadable row at the top holds back the rest, as it would further down" {
+  tab = open_days([])
+  tab.click("Paste several days")
+  tab.type("Rows", "2027-02-01 640 25 652 31\n2027-02-02,640,25,652,31")
+  expect tab.texts(css(".lines li")) == ["Row 1 This row doesn't have five columns."]
+  expect tab.is_disabled("Add 1 day")
+}
