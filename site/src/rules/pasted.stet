@@ -34,6 +34,11 @@ pub fn read(text: Str, context: Context) -> List<Line> {
   claim every line in result { is_fit_to_offer(line.outcome, context) }
   claim has_no_new_date_twice(result)
 
+  // She's told what became of every row that has anything in it.
+  claim every i, line in text.lines() {
+    cells(line).is_empty() or any found in result { found.number == i + 1 }
+  }
+
   var lines = List<Line>(), seen = Set<Date>()
   for i, line in text.lines() {
     invariant every found in lines {

@@ -67,3 +67,15 @@ test "a known day differs if any one of its figures does" {
 test "only a first row can be a heading" {
   expect outcomes("2027-03-02,9,1,9,1\nMonday,n/a,n/a,n/a,n/a")[1..] == [:no_date]
 }
+
+test "a day's row is never passed by, however it's spelled and wherever it is" (entry: Day) {
+  date: Text = each("2027-03-02", "\"2027-03-02", "Tue 2 Mar", "Tuesday", "2027-03-02T00:00")
+  separator: Text = each(",", "\t", " ", "\u{a0}", " | ")
+  decimals: Text = each("", ".0")
+  above: Text = each("", "Date,A,A sign-ups,B,B sign-ups\n", "2027-03-03,9,1,9,1\n")
+
+  counts = [entry.a.visitors, entry.a.signups, entry.b.visitors, entry.b.signups]
+  row = date + counts.map(count => "{separator}{count}{decimals}").join("")
+  wanted = Outcome.new(Day { date: march(2), a: entry.a, b: entry.b })
+  expect outcomes(above + row).any(outcome => outcome == wanted or outcome.is_problem())
+}
