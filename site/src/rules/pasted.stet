@@ -2,6 +2,7 @@
 // then B's.
 import csv
 import time { Date }
+import unicode
 import ./day { Day }
 import ./figures { Figures, Mistake, TypedTally }
 import ./typed_date
@@ -13,6 +14,7 @@ pub type Outcome =
   | known(Date)
   | differs(Date)
   | not_over(Date)
+  | heading
   | wrong_columns
   | no_date
   | repeated(Date)
@@ -20,7 +22,7 @@ pub type Outcome =
 
 pub fn Outcome.is_problem(self) -> Bool {
   // No row is passed by for any other reason.
-  claim result == (self is not :new(_) | :known(_) | :differs(_) | :not_over(_))
+  claim result == (self is not :new(_) | :known(_) | :differs(_) | :not_over(_) | :heading)
 
   self is :wrong_columns | :no_date | :repeated(_) | :mistaken(_)
 }
@@ -39,15 +41,17 @@ pub fn read(text: Str, context: Context) -> List<Line> {
     cells(line).is_empty() or any found in result { found.number == i + 1 }
   }
 
-  var lines = List<Line>(), seen = Set<Date>()
+  var lines = List<Line>(), seen = Set<Date>(), is_at_top = true
   for i, line in text.lines() {
     invariant every found in lines {
       if found.outcome is :new(entry) { seen.has(entry.date) }
     }
 
     row = cells(line)
-    if row.is_empty() or (lines.is_empty() and is_heading(row, context)) { continue }
-    lines.push(Line { number: i + 1, outcome: read_row(row, context, edit seen) })
+    if row.is_empty() { continue }
+    is_at_top = is_at_top and is_heading(row, context)
+    outcome: Outcome = if is_at_top { :heading } else { read_row(row, context, edit seen) }
+    lines.push(Line { number: i + 1, outcome })
   }
 
   lines
@@ -72,9 +76,25 @@ spec fn has_no_new_date_twice(lines: [Line]) -> Bool {
 }
 
 fn is_heading(row: [Text], context: Context) -> Bool {
-  row.all(
-    cell => figures.read_count(cell) is none and typed_date.read(cell, context.is_day_first) is none
-  )
+  not has_four_numbers_running(row.join(" "))
+    and row.all(
+      cell => figures.read_count(cell) is none
+        and typed_date.read(cell, context.is_day_first) is none
+    )
+}
+
+// A day's row has them, even if no cell can be read. A heading such as "Page 1 visitors" may have
+// numbers too, but with words between them.
+fn has_four_numbers_running(text: Str) -> Bool {
+  var numbers = 0, was_digit = false
+  for c in text.chars {
+    if unicode.is_letter(c) { numbers = 0 }
+    if c.is_digit() and not was_digit { numbers += 1 }
+    if numbers == 4 { return true }
+    was_digit = c.is_digit()
+  }
+
+  false
 }
 
 fn read_row(row: [Text], context: Context, edit seen: Set<Date>) -> Outcome {

@@ -7,7 +7,8 @@ fn outcomes(text: Str) -> List<Outcome> {
 
 test "tabs, commas and semicolons all separate cells, and a heading is skipped" {
   wanted = Outcome.new(day_of(2, (1204, 50), (1190, 61)))
-  expect outcomes("Day\tv1\ts1\tv2\ts2\r\n3/2/2027\t1,204\t50\t1,190\t61\t\r\n\r\n") == [wanted]
+  expect outcomes("Day\tv1\ts1\tv2\ts2\r\n3/2/2027\t1,204\t50\t1,190\t61\t\r\n\r\n")
+    == [:heading, wanted]
   expect outcomes(`"Mar 2, 2027","1,204",50,1190,61`) == [wanted]
   expect outcomes("2.3.2027; 1.204; 50; 1.190; 61") == [wanted]
 }
@@ -62,6 +63,11 @@ test "a known day differs if any one of its figures does" {
   for row in ["101,5,110,6", "100,4,110,6", "100,5,111,6", "100,5,110,7"] {
     expect outcomes("2027-03-01,{row}") == [:differs(march(1))]
   }
+}
+
+test "a heading may have numbers among its words, and take several rows" {
+  names = "Day,Page 1 visitors,Page 1 sign-ups,Page 2 visitors,Page 2 sign-ups"
+  expect outcomes("# 20270301-20270308\n{names}") == [:heading, :heading]
 }
 
 test "only a first row can be a heading" {

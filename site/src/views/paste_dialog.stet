@@ -69,7 +69,7 @@ pub view PasteDialog(id: Str, experiment: Experiment, on.close) {
   </dialog.AlertDialog>
 }
 
-fn is_passed_by(outcome: Outcome) -> Bool { outcome is :known(_) | :not_over(_) }
+fn is_passed_by(outcome: Outcome) -> Bool { outcome is :known(_) | :not_over(_) | :heading }
 
 fn describe(outcome: Outcome) -> Text {
   match outcome {
@@ -77,6 +77,7 @@ fn describe(outcome: Outcome) -> Text {
     :known(date) => "{locale.date(date)} is already in the diary."
     :differs(date) => "{locale.date(date)} has other figures in the diary, and keeps them."
     :not_over(date) => "{locale.date(date)} isn't over yet, so it's left out."
+    :heading => "This row is taken for a heading, so it's left out."
     :wrong_columns => "This row doesn't have five columns."
     :no_date => "This row doesn't start with a date that can be read."
     :repeated(date) => "{locale.date(date)} is here twice."

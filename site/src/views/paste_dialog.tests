@@ -18,6 +18,7 @@ test "pasting the whole sheet adds only the new days" {
       """,
   )
   expect tab.texts(css(".lines span")) == [
+    "This row is taken for a heading, so it's left out.",
     "Feb 1, 2027 is already in the diary.",
     "Feb 2, 2027 has other figures in the diary, and keeps them.",
     "Feb 4, 2027: A 20 of 300, B 30 of 310",
