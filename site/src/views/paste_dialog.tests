@@ -69,3 +69,16 @@ test "an unreadable row at the top holds back the rest, as it would further down
   expect tab.texts(css(".lines li")) == ["Row 1 This row doesn't have five columns."]
   expect tab.is_disabled("Add 1 day")
 }
+
+test "a sheet whose dates are filled in ahead can be pasted whole" {
+  tab = open_days([])
+  tab.click("Paste several days")
+  tab.paste("Rows", "2027-02-28\t640\t25\t652\t31\n2027-03-01\t\t\t\t\n2027-03-02\t\t\t\t\n")
+  expect tab.texts(css(".lines span")) == [
+    "Feb 28, 2027: A 25 of 640, B 31 of 652",
+    "Mar 1, 2027 isn't over yet, so it's left out.",
+    "Mar 2, 2027 isn't over yet, so it's left out.",
+  ]
+  tab.click("Add 1 day")
+  expect tab.texts(css(".day")) == ["Sunday, Feb 28"]
+}
