@@ -1,3 +1,4 @@
+import ./day
 import ./samples { day_of, march }
 
 fn outcomes(text: Str) -> List<Outcome> {
@@ -84,4 +85,13 @@ test "a day's row is never passed by, however it's spelled and wherever it is" (
   row = date + counts.map(count => "{separator}{count}{decimals}").join("")
   wanted = Outcome.new(Day { date: march(2), a: entry.a, b: entry.b })
   expect outcomes(above + row).any(outcome => outcome == wanted or outcome.is_problem())
+}
+
+test "a day that isn't over is passed by, whatever follows its date" (
+  ahead: Number,
+  rest: List<day.Count?>,
+) {
+  date = march(8 + ahead)
+  row = "{date}" + rest.map(cell => if cell is some(count) { "\t{count}" } else { "\t" }).join("")
+  expect outcomes(row) == [:not_over(date)]
 }
