@@ -98,11 +98,16 @@ fn has_four_numbers_running(text: Str) -> Bool {
 }
 
 fn read_row(row: [Text], context: Context, edit seen: Set<Date>) -> Outcome {
-  if row.size != 5 { return :wrong_columns }
-  date = typed_date.read(row[0], context.is_day_first) else return :no_date
+  date = typed_date.read(row[0], context.is_day_first) else {
+    return if row.size == 5 { :no_date } else { :wrong_columns }
+  }
+
   if seen.has(date) { return :repeated(date) }
   seen.add(date)
+
+  // A day that's still to come may have nothing but its date.
   if not (date < context.today) { return :not_over(date) }
+  if row.size != 5 { return :wrong_columns }
 
   entry = figures_in(row[1..]).read(date) catch mistake { return :mistaken(mistake) }
   match context.days.first_where(it => it.date == date) {
