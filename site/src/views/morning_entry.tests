@@ -99,3 +99,11 @@ test "four figures that are pasted into one field fill them all" {
   expect tab.texts(css(".scores dd", showing: "signed up"))
     == ["50 of 1,204 signed up", "61 of 1,190 signed up"]
 }
+
+test "two counts that are pasted into a field aren't torn into four at their commas" {
+  tab = open_experiment()
+  type_figures(tab, (1, 1), (11_950, 480))
+  tab.paste("A visitors", "12,005\n11,008")
+  expect ["A sign-ups", "B visitors", "B sign-ups"].map(label => tab.value(label))
+    == ["1", "11950", "480"]
+}
