@@ -95,3 +95,17 @@ test "a day that isn't over is passed by, whatever follows its date" (
   row = "{date}" + rest.map(cell => if cell is some(count) { "\t{count}" } else { "\t" }).join("")
   expect outcomes(row) == [:not_over(date)]
 }
+
+type Copied = List<(day.Count, Bool)> where 1 <= it.size <= 5
+
+test "copied cells fill the form just if there are four, and each stays whole" (copied: Copied) {
+  var text = ""
+  for (count, ends_line) in copied {
+    text.add(count.with_commas() + if ends_line { "\n" } else { "\t" })
+  }
+
+  shown = copied.map(((count, _)) => count.with_commas())
+  filled = four_figures(text).map(it => [it.a.visitors, it.a.signups, it.b.visitors, it.b.signups])
+  expect (filled is not none) == (copied.size == 4)
+  if filled is some(cells) { expect cells[..] == shown[..] }
+}
