@@ -147,6 +147,9 @@ fn figures_in(row: [Text]) -> Figures {
 
 // A line that isn't valid CSV counts as one cell, and so is reported for its columns.
 fn cells(line: Str) -> List<Text> {
+  // The comma in a lone 1,204 marks its thousands.
+  if line.has(',') and figures.read_count(line) is not none { return [line.trim()] }
+
   separator: csv.Separator = if line.has('\t') { '\t' } else if line.has(';') { ';' } else { ',' }
   rows = csv.rows(line, separator) catch _ { return [line] }
   var row: List<Text> = (rows.first() else return []).map(cell => cell.trim())
