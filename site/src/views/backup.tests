@@ -1,4 +1,4 @@
-import test_tabs { BrowserTab, css, open_tab }
+import test_tabs { BrowserTab, css, open_tab, wait }
 import ../rules/day { Day }
 import ../steps { enter_day, february, open_days, steady }
 
@@ -71,4 +71,26 @@ test "a day that couldn't be saved is reported, and can be rescued" {
   expect not tab.is_visible("Sunday, Feb 28 is in the diary.")
   tab.click("Download them")
   expect tab.downloads()[0].text().contains("2027-02-28")
+}
+
+test "she's told that rescued days weren't restored, and how to get them back" {
+  tab = open_days(steady(2, (100, 5), (100, 6)))
+  tab.set_storage_full(true)
+  enter_day(tab, 3, (100, 5), (100, 6))
+  tab.click("Download them")
+  rescued = tab.downloads()[0].text()
+  tab.set_storage_full(false)
+  tab.reload()
+
+  restore_from(tab, rescued)
+  wait(1m)
+  expect tab.is_visible(
+    "“Headline” wasn't restored, though the backup has something that the copy here doesn't. It has 3 days there, and 2 here. If you want the backup's copy instead, delete this one and restore again."
+  )
+
+  tab.click("This morning")
+  for control in ["More", "Delete", "Delete it"] { tab.click(control) }
+  restore_from(tab, rescued)
+  tab.click("This morning")
+  expect tab.is_visible("18 of 300 signed up")
 }
