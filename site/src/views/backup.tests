@@ -1,6 +1,11 @@
+import json
 import test_tabs { BrowserTab, css, open_tab, wait }
 import ../rules/day { Day }
-import ../steps { enter_day, february, open_days, steady }
+import ../rules/diary { Change }
+import ../rules/experiment { Labels }
+import ../rules/plan { Plan }
+import ../rules/samples { march }
+import ../steps { enter_day, february, open_days, open_diary, steady }
 
 with test_tabs
 
@@ -93,4 +98,45 @@ test "she's told that rescued days weren't restored, and how to get them back" {
   restore_from(tab, rescued)
   tab.click("This morning")
   expect tab.is_visible("18 of 300 signed up")
+}
+
+const every_kind_of_change: List<Change> = [
+  :revise(Labels { name: "Headline", a: "Long", b: "Shorter" }, Plan { lift: 20 }),
+  :add_days([february(3, (100, 5), (100, 6))]),
+  :correct_day(march(-27), february(1, (100, 5), (100, 7))),
+  :exclude_day(march(-27), "A bot"),
+  :count_day(march(-26)),
+  :finish(""),
+  :note("Short is better."),
+]
+
+fn diary_after(changes: [Change]) -> Diary {
+  var made = Diary()
+  labels = Labels { name: "Headline", a: "Long", b: "Short" }
+  expect made.add("one", Experiment(labels, Plan { lift: 20 }))
+  for change in changes { made.apply("one", change, march(1)) }
+  made
+}
+
+fn warns(here: [Change], in_backup: [Change]) -> Bool {
+  tab = open_diary(diary_after(here))
+  restore_from(tab, json.encode(diary_after(in_backup)))
+  is_warned = tab.screen().contains("“Headline” wasn't restored")
+  tab.close()
+  is_warned
+}
+
+test "she's warned of any change that only the backup has, and not of a backup that's behind" {
+  outage = Day { ..february(2, (100, 5), (100, 6)), excluded_for: "Outage" }
+  start = Change.add_days([february(1, (100, 5), (100, 6)), outage])
+  for change in every_kind_of_change {
+    expect warns([start], [start, change])
+    expect not warns([start, change], [start, change])
+
+    // A figure that's been overwritten since is only in the backup, so she's told of that too.
+    expect warns([start, change], [start]) == (change is not :add_days(_) | :finish(_) | :note(_))
+  }
+
+  replan = Change.revise(Labels { name: "Headline", a: "Long", b: "Short" }, Plan { lift: 35 })
+  expect warns([], [replan])
 }
