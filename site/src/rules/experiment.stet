@@ -138,6 +138,15 @@ pub fn Experiment.has_day(self, date: Date) -> Bool {
   @days.any(day => day.date == date)
 }
 
+// Whether nothing would be lost if `other`, another copy of this experiment, were thrown away.
+pub fn Experiment.has_all_of(self, other: Experiment) -> Bool {
+  other.labels == @labels
+    and other.plan == @plan
+    and other.days.all(day => @days.has(day))
+    and (other.is_running() or other.finished_on == @finished_on)
+    and (other.takeaway.is_empty() or other.takeaway == @takeaway)
+}
+
 pub fn Experiment.rename(edit self, take labels: Labels) {
   claim identical(self, Experiment { ..old self, labels })
 

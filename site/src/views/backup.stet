@@ -8,6 +8,7 @@ import widgets/toasts
 import ../rules/diary { Diary }
 import ../rules/experiment { Experiment }
 import ../store
+import ../words
 
 pub view Backup() {
   <section class="card stack">
@@ -71,6 +72,19 @@ action restore(file: File) {
       "{restored} Left {kept} that {if kept == 1 { "was" } else { "were" }} already here."
     )
   }
+
+  for id, in_backup in found.experiments {
+    if store.whole.experiments.get(id) is some(here) and not here.has_all_of(in_backup) {
+      toasts.show(left_behind(here, in_backup), kind: :warning, duration: 0s)
+    }
+  }
+}
+
+// Only she can tell which copy is the better one, so neither is written over.
+fn left_behind(here: Experiment, in_backup: Experiment) -> Text {
+  "“{here.labels.name}” wasn't restored, though the backup has something that the copy here doesn't. "
+    + "It has {words.days(in_backup.days.size)} there, and {here.days.size} here. "
+    + "If you want the backup's copy instead, delete this one and restore again."
 }
 
 pub fn download_days(trial: Experiment) {
