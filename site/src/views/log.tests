@@ -120,3 +120,19 @@ test "an excluded day is struck out for both versions, and is no longer called l
   expect tab.count(css(".dot.lopsided")) == 0
   expect tab.texts(css(".legend span")) == ["excluded"]
 }
+
+test "a dialog for a day that another tab has moved stays open, and says so" {
+  tab = open_three_days()
+  tab.click("Exclude Feb 1")
+  tab.type("What went wrong?", "A bot")
+
+  other = open_tab("/")
+  other.click("Correct Feb 1")
+  other.type(css("dialog [type=date]"), "2027-02-04")
+  other.click("Save the correction")
+
+  expect tab.is_visible(css("dialog"))
+  tab.click("Exclude from both")
+  expect tab.texts(role(:alert)) == ["That day has been moved in another tab."]
+  expect tab.value("What went wrong?") == "A bot"
+}

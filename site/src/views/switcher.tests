@@ -1,4 +1,4 @@
-import test_tabs { css, role }
+import test_tabs { css, open_tab, role }
 import ../steps { enter_day, open_experiment, start_experiment }
 
 with test_tabs
@@ -16,4 +16,13 @@ test "two running experiments each have their own tab and their own days" {
   expect tab.texts(css("h1")) == ["Headline"]
   expect tab.count(css(".day")) == 0
   expect (tab.value("Date"), tab.value("A visitors")) == ("2027-02-28", "")
+}
+
+test "starting an experiment in another tab doesn't take away the form that she's filling in" {
+  tab = open_experiment()
+  tab.visit(each(tab.address(), "/"))
+  tab.type("A visitors", "800")
+  start_experiment(open_tab("/"), "Pricing")
+  expect tab.texts(role(:tab)) == ["Headline due", "Pricing due"]
+  expect (tab.texts(css("h1")), tab.value("A visitors")) == (["Headline"], "800")
 }
