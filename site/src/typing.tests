@@ -1,0 +1,59 @@
+// What she's typing in one tab has to outlast whatever another tab does, short of finishing or
+// deleting the experiment that she's typing into.
+import test_tabs { BrowserTab, css, open_tab }
+import ./rules/diary { Diary }
+import ./rules/experiment { Experiment, Labels }
+import ./rules/plan { Plan }
+import ./rules/samples { march }
+import ./steps { enter_day, open_diary, start_experiment, steady }
+
+with test_tabs
+
+// `opener` is the button that brings the field up.
+table Form   | opener: Str?         | field: Str {
+  day        | none                 | ".entry [aria-label='A visitors']"
+  correction | "Correct Feb 1"      | "dialog [aria-label='A visitors']"
+  exclusion  | "Exclude Feb 1"      | "dialog input"
+  rows       | "Paste several days" | "dialog textarea"
+  takeaway   | "Finish"             | "dialog textarea"
+}
+
+type Elsewhere = start_another | finish_another | delete_another | add_a_day | move_the_day
+
+fn Elsewhere.happen(self, tab: BrowserTab) {
+  tab.visit(if self is :finish_another | :delete_another { "/?experiment=Older" } else { "/" })
+  match self {
+    :start_another => start_experiment(tab, "Newer")
+    :finish_another => for control in ["Finish", "File it"] { tab.click(control) }
+    :delete_another => for control in ["More", "Delete", "Delete it"] { tab.click(control) }
+    :add_a_day => enter_day(tab, 3, (100, 5), (100, 5))
+    :move_the_day => {
+      tab.click("Correct Feb 1")
+      tab.type(css("dialog [type=date]"), "2027-02-09")
+      tab.click("Save the correction")
+    }
+  }
+}
+
+fn running(names: [Str]) -> Diary {
+  var made = Diary()
+  for name in names {
+    expect made.add(name, Experiment(Labels { name, a: "Old", b: "New" }, Plan { lift: 20 }))
+    made.apply(name, :add_days(steady(2, (100, 5), (100, 5))), march(1))
+  }
+
+  made
+}
+
+test "what she's typing stays, under the same experiment, whatever another tab does" {
+  set_time_limit(120s)
+  (form, elsewhere) = (each(Form.all), each(Elsewhere.all))
+  tab = open_diary(running(["Older", "Hers"]))
+  tab.visit(each("/", "/?experiment=Hers"))
+  if form.opener is some(button) { tab.click(button) }
+  tab.type(css(form.field), "812")
+
+  elsewhere.happen(open_tab("/"))
+  expect tab.texts(css("h1")) == ["Hers"]
+  expect tab.is_visible(css(form.field)) and tab.value(css(form.field)) == "812"
+}
