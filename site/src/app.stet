@@ -35,9 +35,19 @@ claim before Diary.apply(_, _, _, today) { store.local_today returned today }
 
 type Screen = welcome | new | history | explainer | experiment(Listed) | plan(Listed) | not_found
 
-live screen = choose(router.query("experiment"), router.query("show"), store.all)
+live screen = choose(router.query("experiment"), router.query("show"), store.all, @last_shown)
 
-fn choose(id: Text?, show: Text?, all: [Listed]) -> Screen {
+// "This morning" stays with this experiment, or a newer one from another tab would take its place
+// while she's typing.
+var last_shown: Text? = none
+
+task remember_the_experiment {
+  restart on @screen
+
+  if @screen is :experiment(it) and it.experiment.is_running() { @last_shown = it.id }
+}
+
+fn choose(id: Text?, show: Text?, all: [Listed], preferred: Text?) -> Screen {
   if id is some(wanted) {
     found = all.first_where(it => it.id == wanted) else return :not_found
     return if show == "plan" { :plan(found) } else { :experiment(found) }
@@ -46,11 +56,10 @@ fn choose(id: Text?, show: Text?, all: [Listed]) -> Screen {
   if show == "new" { return :new }
   if show == "history" { return :history }
   if show == "how" { return :explainer }
-  if all.last_where(it => it.experiment.is_running()) is some(newest) {
-    :experiment(newest)
-  } else {
-    :welcome
-  }
+
+  running = all.filter(it => it.experiment.is_running())
+  newest = running.last() else return :welcome
+  :experiment(running.first_where(it => it.id == preferred) else newest)
 }
 
 type Section = morning | history | explainer | new

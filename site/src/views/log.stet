@@ -4,7 +4,7 @@ import icons { Icon }
 import time { Date }
 import extra/data_table
 import widgets/toasts
-import ../rules/day { Tally }
+import ../rules/day { Day, Tally }
 import ../rules/evidence { Step }
 import ../rules/experiment { Experiment }
 import ../rules/plan { Share }
@@ -29,6 +29,10 @@ fn Row.of(step: Step, share_b: Share) -> Row {
   }
 }
 
+fn Row.entry(self) -> Day {
+  Day { date: @date, a: @a, b: @b, excluded_for: @excluded_for }
+}
+
 fn columns(is_running: Bool) -> List<data_table.Column> {
   var all: List<data_table.Column> = [
     data_table.column("date", "Day"),
@@ -45,7 +49,8 @@ fn figure_column(field: Str, label: Str) -> data_table.Column {
   data_table.column(field, label, sortable: false, numeric: true, has_data: false)
 }
 
-type Editing = nothing | correcting(Date) | excluding(Date)
+// The day is as it was when its dialog opened, so the dialog stays if another tab moves it.
+type Editing = nothing | correcting(Day) | excluding(Day)
 
 pub view Log(id: Str, experiment: Experiment) {
   var editing = Editing.nothing
@@ -70,10 +75,10 @@ pub view Log(id: Str, experiment: Experiment) {
       if field == "actions" {
         <Buttons
           row={row}
-          on.correct={@editing = :correcting(row.date)}
+          on.correct={@editing = :correcting(row.entry())}
           on.toggle={
             if row.excluded_for is none {
-              @editing = :excluding(row.date)
+              @editing = :excluding(row.entry())
             } else {
               count_again(row.date)
             }
@@ -85,17 +90,10 @@ pub view Log(id: Str, experiment: Experiment) {
     }
   </data_table.Table>
   if @table.page_count > 1 { <data_table.Footer table={@table}/> }
-  for entry in experiment.days key entry.date {
-    if @editing == :correcting(entry.date) {
-      <CorrectDialog
-        id={id}
-        labels={experiment.labels}
-        entry={entry}
-        on.close={@editing = :nothing}
-      />
-    } else if @editing == :excluding(entry.date) {
-      <ExcludeDialog id={id} entry={entry} on.close={@editing = :nothing}/>
-    }
+  if @editing is :correcting(entry) {
+    <CorrectDialog id={id} labels={experiment.labels} entry={entry} on.close={@editing = :nothing}/>
+  } else if @editing is :excluding(entry) {
+    <ExcludeDialog id={id} entry={entry} on.close={@editing = :nothing}/>
   }
 }
 

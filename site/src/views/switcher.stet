@@ -6,10 +6,14 @@ import ../store { Listed }
 import ./experiment_screen { ExperimentScreen }
 
 pub view Switcher(shown: Listed) {
-  if store.running.size > 1 and shown.experiment.is_running() {
+  is_alone = store.running.size < 2
+
+  // A lone tab is hidden, and not left out, so that her forms stay as they are if a second comes.
+  if shown.experiment.is_running() {
     <tabs.Tabs
       id="running"
       aria-label="Running experiments"
+      hidden={is_alone}
       items={store.running}
       selected={shown}
       on.select={router.replace("?experiment={value.id}")}
@@ -21,7 +25,7 @@ pub view Switcher(shown: Listed) {
         }
       }
     </tabs.Tabs>
-    <tabs.Panel id="running">
+    <tabs.Panel id="running" class.alone={is_alone}>
       <ExperimentScreen key={shown.id} id={shown.id} experiment={shown.experiment}/>
     </tabs.Panel>
   } else {
