@@ -103,3 +103,12 @@ test "B can be planned to get as much as 90% of the visitors" {
   tab.click("Save")
   expect tab.is_visible("Look for an improvement of 20%, with 90% of the visitors seeing B.")
 }
+
+test "a test that sends a third of the visitors to B can be planned as it's run" {
+  tab = open_experiment()
+  tab.click("Change the plan")
+  tab.type(css("#share"), "33")
+  tab.click("Save")
+  for number in 1..=10 { enter_day(tab, number, (667, 25), (333, 14)) }
+  expect tab.texts(css(".verdict h2")) == ["Keep going"]
+}
