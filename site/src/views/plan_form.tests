@@ -1,4 +1,5 @@
 import test_tabs { css, open_tab, role }
+import ../rules/plan { Share }
 import ../steps { enter_day, open_experiment }
 
 with test_tabs
@@ -111,4 +112,13 @@ test "a test that sends a third of the visitors to B can be planned as it's run"
   tab.click("Save")
   for number in 1..=10 { enter_day(tab, number, (667, 25), (333, 14)) }
   expect tab.texts(css(".verdict h2")) == ["Keep going"]
+}
+
+test "every split that a plan can have can be chosen" {
+  tab = open_tab("/?show=new")
+  for percent in 0..=100 {
+    if Share.of(percent) is none { continue }
+    tab.type(css("#share"), "{percent}")
+    expect tab.screen().contains("{percent}% to B, {100 - percent}% to A")
+  }
 }
