@@ -54,7 +54,7 @@ pub view PlanForm(revises: store.Listed? = none) {
         <CautionField caution={edit @caution}/>
         <label>
           "Planned traffic split: {@share_b}% to B, {100 - @share_b}% to A"
-          <input type="range" id="share" min="10" max="90" step="5" value={edit @share_b}/>
+          <input type="range" id="share" min="10" max="90" value={edit @share_b}/>
           <small>"An even split is the quickest."</small>
         </label>
       }
