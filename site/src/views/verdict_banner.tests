@@ -113,6 +113,18 @@ test "the advice to switch doesn't speak of a measured gain when the totals show
   )
 }
 
+// A does better on every day, but has most of its visitors on the days when few sign up.
+test "the advice to keep A explains itself when the totals show the gain that she wanted" {
+  tab = open_days(List.filled_by(8, i => {
+    if i % 2 == 0 { february(i + 1, (30, 30), (60, 50)) } else { february(i + 1, (60, 6), (30, 0)) }
+  }))
+
+  expect (headline(tab), b_against_a(tab)) == ("Stop and keep A", "+38.9%")
+  expect detail(tab).ends_with(
+    "1 test in 10. The test compares them day by day, but the totals do show that gain. B's sign-up rate was 38.9% higher than A's."
+  )
+}
+
 test "a lopsided day takes back a winner, and is named" {
   tab = open_days(steady(7, (1000, 30), (1000, 60)))
   enter_day(tab, 8, (3000, 30), (1000, 60))
