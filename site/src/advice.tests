@@ -45,6 +45,16 @@ fn expect_agreement(trial: Experiment) {
   if said.contains("smaller gain") {
     expect figure.starts_with("+") or trial.totals().a.signups == 0
   }
+
+  // The advice explains itself just when the figure goes against the winner.
+  size = figure.replace("−", "-").replace("%", "").to_float() else return
+  is_contrary = match trial.verdict() {
+    :switch_to_b => size <= 0.0
+    :keep_a => size >= F64(trial.plan.lift)
+    else => false
+  }
+
+  expect said.contains("day by day") == is_contrary
 }
 
 fn expect_agreement_throughout(planned: Plan, traffic: Traffic) {
