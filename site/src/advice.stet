@@ -132,7 +132,15 @@ fn why_a(trial: Experiment) -> Text {
   claim trial.totals().lift() is some(lift) and result.ends_with(words.gap(lift).sentence())
 
   lift = trial.totals().lift() else panic("the path only falls when A has sign-ups and B visitors")
+
+  // As with a win for B, the totals can point the other way from the days.
+  caveat: Text = if words.shows_at_least(lift, trial.plan.lift) {
+    "The test compares them day by day, but the totals do show that gain. "
+  } else {
+    ""
+  }
+
   "“{trial.labels.b}” doesn't bring the {trial.plan.lift}% you were looking for. A page that did "
-    + "would fall this far in at most 1 test in {trial.plan.caution.miss_odds}. "
+    + "would fall this far in at most 1 test in {trial.plan.caution.miss_odds}. {caveat}"
     + words.gap(lift).sentence()
 }

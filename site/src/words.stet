@@ -70,6 +70,11 @@ pub fn gap(fraction: F64) -> Gap {
   if size == "0.0%" { :level } else if fraction > 0.0 { :higher(size) } else { :lower(size) }
 }
 
+// Whether the gain comes to this percentage, once it's rounded as it's shown.
+pub fn shows_at_least(fraction: F64, percent: Int) -> Bool {
+  (100.0 * fraction).to_fixed(1).to_float() is some(shown) and shown >= F64(percent)
+}
+
 pub fn Gap.sentence(self) -> Text {
   match self {
     :higher(size) => "B's sign-up rate was {size} higher than A's."
