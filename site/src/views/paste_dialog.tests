@@ -82,3 +82,13 @@ test "a sheet whose dates are filled in ahead can be pasted whole" {
   tab.click("Add 1 day")
   expect tab.texts(css(".day")) == ["Sunday, Feb 28"]
 }
+
+test "a paste that couldn't be saved isn't announced as added" {
+  tab = open_days([])
+  is_full = each(false, true)
+  tab.set_storage_full(is_full)
+  tab.click("Paste several days")
+  tab.paste("Rows", "2027-02-28,640,25,652,31")
+  tab.click("Add 1 day")
+  expect tab.is_visible("Added 1 day.") == not is_full
+}
