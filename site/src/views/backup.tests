@@ -140,3 +140,29 @@ test "she's warned of any change that only the backup has, and not of a backup t
   replan = Change.revise(Labels { name: "Headline", a: "Long", b: "Short" }, Plan { lift: 35 })
   expect warns([], [replan])
 }
+
+type Addition = typed_day | pasted_day | restored_experiment
+
+test "whatever adds to the diary is announced if it's saved, and offered for rescue if not" {
+  tab = open_days([])
+  is_full = each(false, true)
+  tab.set_storage_full(is_full)
+  announcement: Text = match each(Addition.all) {
+    :typed_day => {
+      enter_day(tab, 28, (100, 5), (100, 6))
+      "Sunday, Feb 28 is in the diary."
+    }
+    :pasted_day => {
+      tab.click("Paste several days")
+      tab.paste("Rows", "2027-02-28,100,5,100,6")
+      tab.click("Add 1 day")
+      "Added 1 day."
+    }
+    :restored_experiment => {
+      restore_from(tab, json.encode(diary_after([])).replace(`"one"`, `"two"`))
+      "Restored 1 experiment."
+    }
+  }
+
+  expect (tab.is_visible(announcement), tab.is_visible("Download them")) == (not is_full, is_full)
+}
