@@ -45,6 +45,11 @@ pub view StorageTrouble() {
   }
 }
 
+// Tells her of a change, unless it couldn't be saved. Then StorageTrouble tells her that instead.
+pub fn announce(text: Str, kind: toasts.Kind = :success, duration: Duration = 5s) {
+  if not store.has_save_failed { toasts.show(text, kind: kind, duration: duration) }
+}
+
 fn download_unreadable() {
   download(store.saved_text() else return, "unreadable-diary.json")
 }
@@ -67,9 +72,10 @@ action restore(file: File) {
   added = store.restore(found)
   restored = "Restored {added.with_noun("experiment", "experiments")}."
   match found.experiments.size - added {
-    0 => toasts.show(restored, kind: :success)
-    kept => toasts.show(
-      "{restored} Left {kept} that {if kept == 1 { "was" } else { "were" }} already here."
+    0 => announce(restored)
+    kept => announce(
+      "{restored} Left {kept} that {if kept == 1 { "was" } else { "were" }} already here.",
+      kind: :info,
     )
   }
 

@@ -1,12 +1,12 @@
 // The card that asks for the next day's figures.
 import icons { Icon }
 import time { Date }
-import widgets/toasts
 import ../rules/calendar
 import ../rules/experiment { Experiment }
 import ../rules/figures { Figures }
 import ../store
 import ../words
+import ./backup
 import ./day_form { DayForm }
 
 pub view MorningEntry(id: Str, experiment: Experiment) {
@@ -38,8 +38,7 @@ pub view MorningEntry(id: Str, experiment: Experiment) {
   fn saved(entered: Date) {
     clear()
     Window.focus_match(".entry .tally input", 0)
-    if store.has_save_failed { return }
-    toasts.show("{words.weekday_and_date(entered)} is in the diary.", kind: :success, duration: 3s)
+    backup.announce("{words.weekday_and_date(entered)} is in the diary.", duration: 3s)
   }
 
   <section class="card stack entry" aria-label="Enter a day" tabindex="-1">

@@ -6,6 +6,7 @@ import ../rules/experiment { Experiment }
 import ../rules/pasted { Context, Outcome }
 import ../store
 import ../words
+import ./backup
 
 pub view PasteDialog(id: Str, experiment: Experiment, on.close) {
   var text = ""
@@ -25,7 +26,7 @@ pub view PasteDialog(id: Str, experiment: Experiment, on.close) {
       return
     }
 
-    toasts.show("Added {words.days(count)}.", kind: :success, duration: 3s)
+    backup.announce("Added {words.days(count)}.", duration: 3s)
     on.close()
   }
 
