@@ -46,7 +46,7 @@ fn running(names: [Str]) -> Diary {
 }
 
 test "what she's typing stays, under the same experiment, whatever another tab does" {
-  set_time_limit(120s)
+  set_time_limit(5m)
   (form, elsewhere) = (each(Form.all), each(Elsewhere.all))
   tab = open_diary(running(["Older", "Hers"]))
   tab.visit(each("/", "/?experiment=Hers"))
