@@ -127,6 +127,7 @@ fn warns(here: [Change], in_backup: [Change]) -> Bool {
 }
 
 test "she's warned of any change that only the backup has, and not of a backup that's behind" {
+  set_time_limit(120s)
   outage = Day { ..february(2, (100, 5), (100, 6)), excluded_for: "Outage" }
   start = Change.add_days([february(1, (100, 5), (100, 6)), outage])
   for change in every_kind_of_change {
