@@ -5,6 +5,7 @@ import ./day { Day }
 import ./evidence
 import ./plan { Plan }
 import ./split
+import ./typos { Suspect }
 import ./verdict { Verdict }
 
 // What the experiment and its two versions are called. These can be changed at any time.
@@ -132,6 +133,11 @@ pub fn Experiment.verdict(self) -> Verdict {
   verdict.judge(@plan, @days)
 }
 
+// These are the two warnings that come with a verdict. Neither holds it back.
+pub fn Experiment.unusual_figures(self) -> List<Suspect> { typos.suspects(@counted_days()) }
+
+pub fn Experiment.rests_on_exclusions(self) -> Bool { verdict.rests_on_exclusions(@plan, @days) }
+
 pub fn Experiment.has_day(self, date: Date) -> Bool {
   claim result == @days.map(day => day.date).has(date)
 
@@ -249,6 +255,10 @@ pub fn Experiment.finish(edit self, today: Date) {
 
   claim if succeeds { not @is_running() }
   claim @verdict() == old @verdict()
+
+  // Nor can it hide a reason to doubt one.
+  claim @unusual_figures() == old @unusual_figures()
+  claim @rests_on_exclusions() == old @rests_on_exclusions()
 
   if not @is_running() { fail Refusal.finished }
   if @days.is_empty() { fail Refusal.nothing_entered }

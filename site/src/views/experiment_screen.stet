@@ -56,7 +56,7 @@ pub view ExperimentScreen(id: Str, experiment: Experiment) {
     <PasteDialog id={id} experiment={experiment} on.close={@is_pasting = false}/>
   }
   if @is_finishing and experiment.is_running() {
-    <FinishDialog id={id} reached={experiment.verdict()} on.close={@is_finishing = false}/>
+    <FinishDialog id={id} experiment={experiment} on.close={@is_finishing = false}/>
   }
 }
 

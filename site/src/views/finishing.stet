@@ -5,12 +5,15 @@ import widgets/dialog
 import widgets/toasts
 import ../advice
 import ../rules/diary { Change }
-import ../rules/verdict { Verdict }
+import ../rules/experiment { Experiment }
 import ../store
 import ../words
+import ./warnings { Warnings }
 
-pub view FinishDialog(id: Str, reached: Verdict, on.close) {
+pub view FinishDialog(id: Str, experiment: Experiment, on.close) {
   var takeaway = ""
+
+  live reached = experiment.verdict()
 
   fn submit() {
     if apply(id, :finish(unicode.trim(@takeaway))) { router.replace("?experiment={id}") }
@@ -18,12 +21,13 @@ pub view FinishDialog(id: Str, reached: Verdict, on.close) {
 
   <dialog.AlertDialog aria-label="Finish the experiment" on.close={on.close()}>
     <h2>
-      if reached.names_winner() { "Finish the experiment" } else { "Finish without a verdict?" }
+      if @reached.names_winner() { "Finish the experiment" } else { "Finish without a verdict?" }
     </h2>
     <form on.submit={submit()}>
       <p class="muted">
-        "It will go into the history as “{advice.outcome(reached)}”, and its days can't be changed after that."
+        "It will go into the history as “{advice.outcome(@reached)}”, and its days can't be changed after that."
       </p>
+      <Warnings experiment={experiment}/>
       <label>"What did you learn?" <textarea rows="3" value={edit @takeaway}></textarea></label>
       <div class="row">
         <button class="primary">"File it"</button>

@@ -2,6 +2,9 @@
 .name a { font-weight: 600 }
 .name small { overflow: hidden; white-space: nowrap; text-overflow: ellipsis; color: var(--muted-foreground) }
 
+.ending { display: inline-flex; flex-wrap: wrap; align-items: center; gap: 0.25rem 0.6rem }
+.doubt { display: inline-flex; align-items: center; gap: 0.25rem; white-space: normal; color: var(--warning) }
+
 .outcome {
   --tone: var(--muted-foreground);
   padding: 0.2rem 0.6rem;

@@ -17,6 +17,8 @@ type Row {
   name: Text,
   takeaway: Text,
   outcome: Verdict,
+  has_unusual_figure: Bool,
+  rests_on_exclusions: Bool,
   measured: F64?,
   planned: Int,
   days: Int,
@@ -35,6 +37,10 @@ fn Row.of(listed: Listed) -> Row {
   claim (result.outcome == :check_split) == is_flagged
   claim is_flagged or identical(result.measured, ended.totals().lift())
 
+  // Whatever the outcome, the row has a mark for each warning that the experiment's screen has.
+  claim result.has_unusual_figure == (ended.unusual_figures().size > 0)
+  claim result.rests_on_exclusions == verdict.rests_on_exclusions(ended.plan, ended.days)
+
   trial = listed.experiment
   outcome = trial.verdict()
   Row {
@@ -42,6 +48,8 @@ fn Row.of(listed: Listed) -> Row {
     name: trial.labels.name,
     takeaway: trial.takeaway,
     outcome,
+    has_unusual_figure: not trial.unusual_figures().is_empty(),
+    rests_on_exclusions: trial.rests_on_exclusions(),
     measured: if outcome == :check_split { none } else { trial.totals().lift() },
     planned: trial.plan.lift,
     days: trial.counted_days().size,
@@ -102,8 +110,10 @@ view Cell(row: Row, field: Str) {
       <a class="row-link" href="?experiment={row.id}">{row.name}</a>
       if not row.takeaway.is_empty() { <small>{row.takeaway}</small> }
     </span>
-    "outcome" => <span class="outcome" data-verdict={row.outcome.name}>
-      {advice.outcome(row.outcome)}
+    "outcome" => <span class="ending">
+      <span class="outcome" data-verdict={row.outcome.name}>{advice.outcome(row.outcome)}</span>
+      if row.has_unusual_figure { <Doubt>"unusual figure"</Doubt> }
+      if row.rests_on_exclusions { <Doubt>"rests on excluded days"</Doubt> }
     </span>
     "path" => for it in store.finished if it.id == row.id { <Sparkline listed={it}/> }
     "measured" => <span class="measured">
@@ -113,6 +123,11 @@ view Cell(row: Row, field: Str) {
     "days" => <span class="days">"{row.days}"</span>
     else => if row.finished is some(date) { <span class="finished">{locale.date(date)}</span> }
   }
+}
+
+view Doubt(children: view()) {
+  " "
+  <small class="doubt"><Icon name={icons.triangle_alert}/>children()</small>
 }
 
 view Sparkline(listed: Listed) {

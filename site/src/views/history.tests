@@ -86,3 +86,27 @@ test "a full week that ended flagged, or between the lines, isn't counted as kee
   tab.click("History")
   expect tab.is_visible("2 finished experiments: 2 with no verdict.")
 }
+
+test "the marks of earlier experiments show on a phone, and change no number and no order" {
+  slip = february(8, (40, 2), (40, 25))
+  unwanted = Day { ..february(9, (1000, 900), (1000, 0)), excluded_for: "Odd" }
+  var saved = Diary()
+  file(edit saved, "Plain", 20, steady(7, (1000, 40), (1000, 80)), 1)
+  file(edit saved, "Doubtful", 20, steady(7, (1000, 40), (1000, 60)) + [slip, unwanted], 2)
+  file(edit saved, "Modest", 20, steady(7, (1000, 40), (1000, 56)), 3)
+  tab = open_diary(saved)
+  tab.click("History")
+
+  // Doubtful has 445 sign-ups against 282.
+  tab.click("B against A")
+  expect tab.texts(css(".measured")) == ["+40.0%", "+57.8%", "+100.0%"]
+  tab.click("Outcome")
+  expect tab.texts(css(".name a")) == ["Modest", "Doubtful", "Plain"]
+
+  tab.resize(320, 700)
+  expect tab.texts(css(".doubt")) == ["unusual figure", "rests on excluded days"]
+  for mark in tab.texts(css(".doubt")) {
+    box = tab.bounding_box(css(".doubt", text: mark))
+    expect 0.0 <= box.x < box.x + box.width <= 320.0
+  }
+}

@@ -2,9 +2,9 @@
 import icons { Icon }
 import ../advice
 import ../rules/experiment { Experiment }
-import ../rules/typos
 import ../rules/verdict { full_week }
 import ../words
+import ./warnings { Warnings }
 
 pub view VerdictBanner(experiment: Experiment, on.finish) {
   live said = advice.on(experiment)
@@ -15,28 +15,13 @@ pub view VerdictBanner(experiment: Experiment, on.finish) {
         <h2>{@said.headline}</h2>
         <p>{@said.detail}</p>
       </div>
-      if verdict.rests_on_exclusions(experiment.plan, experiment.days) {
-        <p class="alert warning">
-          "With the excluded days counted, the path wouldn't be past this line. Be sure of your reasons for leaving them out."
-        </p>
-      }
-      if experiment.is_running() { <TypoWarning experiment={experiment}/> }
+      <Warnings experiment={experiment}/>
       if experiment.is_running() and experiment.verdict().names_winner() {
         <button class="primary" on.click={on.finish()}>"Finish and file it"</button>
       }
     </div>
     <Gates experiment={experiment}/>
   </section>
-}
-
-view TypoWarning(experiment: Experiment) {
-  suspects = typos.suspects(experiment.counted_days())
-  latest = suspects.max_by(it => it.date.day_number()) else return
-
-  <p class="alert warning typo">
-    "{words.letter(latest.version)}'s {words.tally(latest.tally)} on {words.short_date(latest.date)} is far from its usual rate. Check it for a typo."
-    if suspects.size > 1 { " That's one of {suspects.size} such figures." }
-  </p>
 }
 
 type Mark = met | waiting | broken
