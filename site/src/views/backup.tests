@@ -4,7 +4,7 @@ import ../rules/day { Day }
 import ../rules/diary { Change }
 import ../rules/experiment { Labels }
 import ../rules/plan { Plan }
-import ../rules/samples { march }
+import ../rules/samples { day_of, march }
 import ../steps { enter_day, february, open_days, open_diary, steady }
 
 with test_tabs
@@ -166,4 +166,55 @@ test "whatever adds to the diary is announced if it's saved, and offered for res
   }
 
   expect (tab.is_visible(announcement), tab.is_visible("Download them")) == (not is_full, is_full)
+}
+
+// A week that B wins, from this day of March.
+fn week_from(first: Int) -> List<Day> {
+  List.filled_by(7, i => day_of(first + i, (640, 25), (640, 35)))
+}
+
+// A backup of experiments with these names and days, from a device whose date is ahead.
+fn backup_of(experiments: [(Text, List<Day>)]) -> Text {
+  var made = Diary()
+  for (name, days) in experiments {
+    expect made.add(name, Experiment(Labels { name, a: "Long", b: "Short" }, Plan { lift: 20 }))
+    made.apply(name, :add_days(days), march(31))
+  }
+
+  json.encode(made)
+}
+
+test "an experiment whose week is still to come isn't restored, and the others are" {
+  tab = open_tab("/")
+  restore_from(tab, backup_of([("Pricing", week_from(-6)), ("Headline", week_from(2))]))
+  expect tab.is_visible("Restored 1 experiment.") and not tab.screen().contains("already here")
+  expect tab.stored(:unsent, "diary") == backup_of([("Pricing", week_from(-6))])
+
+  warning =
+    "“Headline” wasn't restored, since Mar 8, 2027 isn't over yet. Check this device's date."
+  wait(10m)
+  expect tab.is_visible(warning)
+  tab.click("Dismiss")
+  wait(1s)
+  expect not tab.is_visible(warning)
+}
+
+test "she isn't told to delete her copy for one with an excluded day that isn't over" {
+  here: List<Day> = [february(27, (100, 5), (100, 6)), february(28, (100, 5), (100, 6))]
+  early = Day { ..day_of(1, (100, 5), (100, 6)), excluded_for: "Outage" }
+  (hers, ahead) = (backup_of([("Headline", here)]), backup_of([("Headline", here + [early])]))
+  tab = open_tab("/")
+  tab.store(:unsent, "diary", hers)
+  restore_from(tab, ahead)
+  expect tab.is_visible(
+    "“Headline” wasn't restored, since Mar 1, 2027 isn't over yet. Check this device's date."
+  )
+  expect not tab.screen().contains("delete") and not tab.screen().contains("already here")
+  expect tab.stored(:unsent, "diary") == hers
+  tab.close()
+
+  wait(24h)
+  phone = open_tab("/", browser: "phone")
+  restore_from(phone, ahead)
+  expect phone.stored(:unsent, "diary") == ahead
 }
