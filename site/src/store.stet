@@ -56,6 +56,9 @@ pub fn apply(id: Str, change: Change) {
 pub fn delete(id: Str) { @saved.change(it => it.delete(id)) }
 
 // Returns how many experiments were added.
-pub fn restore(backup: Diary) -> Int { @saved.change(it => it.restore(backup)) }
+pub fn restore(backup: Diary) -> Int {
+  date = @today
+  @saved.change(it => it.restore(backup, date))
+}
 
 pub fn saved_text() -> Text? { Storage.get(:unsent, storage_key) }

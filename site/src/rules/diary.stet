@@ -41,11 +41,16 @@ pub fn Diary.add(edit self, id: Str, take added: Experiment) -> Bool {
 
 // Adds the backup's experiments that aren't here, and returns how many. Those that are here stay as
 // they are, or an old backup would erase days and free a plan.
-pub fn Diary.restore(edit self, backup: Diary) -> Int {
+pub fn Diary.restore(edit self, backup: Diary, today: Date) -> Int {
   claim every id, was in old @experiments { @experiments.get(id) == was }
   claim every id, _ in backup.experiments { @experiments.has(id) }
   claim every id, now in @experiments {
     (old @experiments).has(id) or backup.experiments.get(id) == now
+  }
+
+  // No day comes in before it's over, whether it's counted or not.
+  claim every id, now in @experiments {
+    (old @experiments).has(id) or every entry in now.days { entry.date < today }
   }
 
   claim result == @experiments.size - old @experiments.size
