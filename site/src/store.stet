@@ -26,6 +26,13 @@ pub var today = local_today()
 
 fn local_today() -> Date { locale.local_date(Clock.now()) else time.date(Clock.now()) }
 
+// Whatever adds days asks the device afresh, since its date may have been put back a moment ago.
+fn refresh_today() -> Date {
+  date = local_today()
+  @today = date
+  date
+}
+
 // The tab may well stay open from one morning to the next.
 task follow_the_date {
   loop {
@@ -43,21 +50,20 @@ pub fn start(added: Experiment) -> Text {
 
 // Does nothing if the example is already there.
 pub fn add_example() {
-  made = example.unfinished(@today)
+  made = example.unfinished(refresh_today())
   _ = @saved.change(it => it.add(example.id, made))
 }
 
 pub fn apply(id: Str, change: Change) {
-  date = local_today()
-  @today = date
+  date = refresh_today()
   @saved.change(it => it.apply(id, change, date))
 }
 
 pub fn delete(id: Str) { @saved.change(it => it.delete(id)) }
 
-// Returns how many experiments were added.
+// Returns how many experiments were added. Afterward, `today` is the date that it went by.
 pub fn restore(backup: Diary) -> Int {
-  date = @today
+  date = refresh_today()
   @saved.change(it => it.restore(backup, date))
 }
 

@@ -40,10 +40,14 @@ pub fn Diary.add(edit self, id: Str, take added: Experiment) -> Bool {
 }
 
 // Adds the backup's experiments that aren't here, and returns how many. Those that are here stay as
-// they are, or an old backup would erase days and free a plan.
+// they are, or an old backup would erase days and free a plan. One with a day that isn't over is
+// left out whole.
 pub fn Diary.restore(edit self, backup: Diary, today: Date) -> Int {
   claim every id, was in old @experiments { @experiments.get(id) == was }
-  claim every id, _ in backup.experiments { @experiments.has(id) }
+  claim every id, found in backup.experiments {
+    @experiments.has(id) or any entry in found.days { not (entry.date < today) }
+  }
+
   claim every id, now in @experiments {
     (old @experiments).has(id) or backup.experiments.get(id) == now
   }
@@ -57,7 +61,7 @@ pub fn Diary.restore(edit self, backup: Diary, today: Date) -> Int {
 
   var added = 0
   for id, found in backup.experiments {
-    if @add(id, found) { added += 1 }
+    if found.latest_day_not_over(today) is none and @add(id, found) { added += 1 }
   }
 
   added

@@ -144,6 +144,15 @@ pub fn Experiment.has_day(self, date: Date) -> Bool {
   @days.any(day => day.date == date)
 }
 
+pub fn Experiment.latest_day_not_over(self, today: Date) -> Date? {
+  claim (result is none) == every day in @days { day.date < today }
+  claim if result is some(date) {
+    @has_day(date) and not (date < today) and every day in @days { not (date < day.date) }
+  }
+
+  @days.last_where(day => not (day.date < today))?.date
+}
+
 // Whether nothing would be lost if `other`, another copy of this experiment, were thrown away.
 pub fn Experiment.has_all_of(self, other: Experiment) -> Bool {
   other.labels == @labels

@@ -3,6 +3,8 @@ import browser
 import csv
 import icons { Icon }
 import json
+import locale
+import time { Date }
 import uploads
 import widgets/toasts
 import ../rules/diary { Diary }
@@ -70,9 +72,11 @@ action restore(file: File) {
   }
 
   added = store.restore(found)
+  today = store.today
+  too_early = found.experiments.count((_, it) => it.latest_day_not_over(today) is not none)
   restored = "Restored {added.with_noun("experiment", "experiments")}."
-  match found.experiments.size - added {
-    0 => announce(restored)
+  match found.experiments.size - added - too_early {
+    0 => announce(restored, kind: if too_early == 0 { :success } else { :info })
     kept => announce(
       "{restored} Left {kept} that {if kept == 1 { "was" } else { "were" }} already here.",
       kind: :info,
@@ -80,10 +84,17 @@ action restore(file: File) {
   }
 
   for id, in_backup in found.experiments {
-    if store.whole.experiments.get(id) is some(here) and not here.has_all_of(in_backup) {
+    if in_backup.latest_day_not_over(today) is some(date) {
+      toasts.show(not_over(in_backup, date), kind: :warning, duration: 0s)
+    } else if store.whole.experiments.get(id) is some(here) and not here.has_all_of(in_backup) {
       toasts.show(left_behind(here, in_backup), kind: :warning, duration: 0s)
     }
   }
+}
+
+fn not_over(in_backup: Experiment, date: Date) -> Text {
+  "“{in_backup.labels.name}” wasn't restored, since {locale.date(date)} isn't over yet. "
+    + "Check this device's date."
 }
 
 // Only she can tell which copy is the better one, so neither is written over.

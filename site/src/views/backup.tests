@@ -218,3 +218,23 @@ test "she isn't told to delete her copy for one with an excluded day that isn't 
   restore_from(phone, ahead)
   expect phone.stored(:unsent, "diary") == ahead
 }
+
+test "a saved diary with days still to come opens, and each such experiment gets its own warning" {
+  tab = open_tab("/")
+  tab.store(:unsent, "diary", backup_of([("Old", week_from(-6)), ("Ahead", week_from(2))]))
+  tab.reload()
+  expect tab.texts(css("h1, .verdict h2")) == ["Ahead", "Stop and switch to B"]
+
+  restore_from(tab, backup_of([
+    ("Old", week_from(-6)),
+    ("Ahead", week_from(2)),
+    ("Today", week_from(-5)),
+    ("Empty", []),
+  ]))
+  expect tab.is_visible("Restored 1 experiment. Left 1 that was already here.")
+  for (name, date) in [("Ahead", "Mar 8, 2027"), ("Today", "Mar 1, 2027")] {
+    expect tab.is_visible(
+      "“{name}” wasn't restored, since {date} isn't over yet. Check this device's date."
+    )
+  }
+}
