@@ -107,3 +107,25 @@ test "two counts that are pasted into a field aren't torn into four at their com
   expect ["A sign-ups", "B visitors", "B sign-ups"].map(label => tab.value(label))
     == ["1", "11950", "480"]
 }
+
+test "640.000 is refused in the form, in a correction and in a pasted row" {
+  refusal = "640.000 could mean 640 or 640000. Enter one of those."
+  tab = open_experiment()
+  enter_day(tab, 1, (640, 27), (640, 27))
+  type_figures(tab, (640, 27), (640, 27))
+  tab.type("A visitors", "640.000")
+  tab.click("Add day")
+  expect tab.texts(role(:alert)) == [refusal]
+
+  tab.click("Correct Feb 1")
+  tab.type(css("dialog [aria-label='A visitors']"), "640.000")
+  tab.click("Save the correction")
+  expect tab.texts(css("dialog .alert")) == [refusal]
+  tab.click("Cancel")
+
+  tab.click("Paste several days")
+  tab.paste("Rows", "2027-02-02,640.000,27,640,27\n2027-02-03,640,27,640,27")
+  expect tab.texts(css(".lines span")) == [refusal] and tab.is_disabled("Add 1 day")
+  tab.click("Cancel")
+  expect tab.texts(css(".scores dd", showing: "signed up"))[0] == "27 of 640 signed up"
+}
