@@ -109,3 +109,40 @@ test "copied cells fill the form just if there are four, and each stays whole" (
   expect (filled is not none) == (copied.size == 4)
   if filled is some(cells) { expect cells[..] == shown[..] }
 }
+
+test "a sheet's count is read as itself or not at all, however many decimals it shows" (
+  count: day.Count,
+) {
+  mark: Text = each("", ",", " ", "'")
+  decimals: Text = each("", ".0", ".00", ".000", ".0000")
+  cell = count.with_commas().replace(",", mark) + decimals
+  most = day.max_count
+  for column in 0..4 {
+    var counts: List<day.Count> = [most, 0, most, 0]
+    counts[column] = count
+    var row = counts.map(it => "{it}")
+    row[column] = cell
+    outcome = outcomes("2027-03-02\t" + row.join("\t"))[0]
+    if decimals.is_empty() {
+      expect outcome == :new(day_of(2, (counts[0], counts[1]), (counts[2], counts[3])))
+    } else {
+      expect outcome.is_problem()
+    }
+  }
+}
+
+test "points still mark thousands, unless the count could be a whole number with decimals" (
+  count: day.Count,
+) {
+  cell = count.with_commas().replace(",", ".")
+  outcome = outcomes("2027-03-02;{cell};0;9;1")[0]
+  if count % 1000 == 0 and 0 < count < 1_000_000 {
+    expect outcome.is_problem()
+  } else {
+    expect outcome == :new(day_of(2, (count, 0), (9, 1)))
+  }
+}
+
+test "a row isn't taken for a heading because its count could mean two things" {
+  expect outcomes("Monday,640.000,n/a,n/a,n/a") == [:no_date]
+}

@@ -122,3 +122,12 @@ test "every split that a plan can have can be chosen" {
     expect tab.screen().contains("{percent}% to B, {100 - percent}% to A")
   }
 }
+
+test "there's no estimate from a count that could mean two things" {
+  tab = open_tab("/?show=new")
+  tab.type(css("#usual"), "40")
+  expect tab.is_visible(css(".estimate"))
+  tab.type(css("#usual"), "40.000")
+  expect not tab.is_visible(css(".estimate"))
+  expect tab.is_visible("40.000 could mean 40 or 40000. Enter one of those.")
+}
