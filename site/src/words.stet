@@ -45,6 +45,8 @@ pub fn mistake(made: Mistake) -> Text {
   match made {
     :visitors(version) => "Enter {letter(version)}'s visitors as a whole number, up to a billion."
     :signups(version) => "Enter {letter(version)}'s sign-ups as a whole number, or 0 for none."
+    :ambiguous(it) =>
+      "{it.typed} could mean {it.if_decimals} or {it.if_thousands}. Enter one of those."
     :too_many_signups(version) => "{letter(version)} has more sign-ups than visitors."
     :no_visitors => "Neither version had a visitor, so leave this day out."
   }

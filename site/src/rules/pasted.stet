@@ -78,7 +78,7 @@ spec fn has_no_new_date_twice(lines: [Line]) -> Bool {
 fn is_heading(row: [Text], context: Context) -> Bool {
   not has_four_numbers_running(row.join(" "))
     and row.all(
-      cell => figures.read_count(cell) is none
+      cell => not figures.looks_like_count(cell)
         and typed_date.read(cell, context.is_day_first) is none
     )
 }
@@ -132,7 +132,7 @@ pub fn new_days(lines: [Line]) -> List<Day> {
 // The figures, if the text is just four counts: in a row, or with a line for each version.
 pub fn four_figures(text: Str) -> Figures? {
   row = text.lines().flat_map(line => cells(line))
-  if row.size != 4 or row.any(cell => figures.read_count(cell) is none) { return none }
+  if row.size != 4 or not row.all(cell => figures.looks_like_count(cell)) { return none }
   figures_in(row)
 }
 
@@ -148,7 +148,7 @@ fn figures_in(row: [Text]) -> Figures {
 // A line that isn't valid CSV counts as one cell, and so is reported for its columns.
 fn cells(line: Str) -> List<Text> {
   // The comma in a lone 1,204 marks its thousands.
-  if line.has(',') and figures.read_count(line) is not none { return [line.trim()] }
+  if line.has(',') and figures.looks_like_count(line) { return [line.trim()] }
 
   separator: csv.Separator = if line.has('\t') { '\t' } else if line.has(';') { ';' } else { ',' }
   rows = csv.rows(line, separator) catch _ { return [line] }

@@ -165,6 +165,9 @@ view Outlook(plan: Plan, edit signups_a_day: Text) {
     <small>"Both versions together. It's only used for this estimate."</small>
   </label>
   if figures.read_count(@signups_a_day) is some(usual) { <Estimate plan={plan} usual={usual}/> }
+  if figures.ambiguity(@signups_a_day) is some(found) {
+    <p class="alert danger" role="alert">{words.mistake(:ambiguous(found))}</p>
+  }
 }
 
 view Estimate(plan: Plan, usual: Int) {
