@@ -67,6 +67,22 @@ test "a damaged diary is reported, and can be rescued" {
   expect tab.downloads()[0].text() == `{"experiments":`
 }
 
+test "a damaged diary can still be downloaded after she's started afresh" {
+  tab = open_tab("/")
+  tab.store(:unsent, "diary", `{"experiments":`)
+  tab.reload()
+  tab.click("Try an example")
+  tab.reload()
+  tab.click("History")
+  tab.click("Download the unreadable diary")
+  expect tab.downloads()[0].text() == `{"experiments":`
+
+  phone = open_tab("/?show=history", browser: "phone")
+  expect not phone.is_visible("Download the unreadable diary")
+  for control in ["This morning", "Try an example", "History"] { phone.click(control) }
+  expect not phone.is_visible("Download the unreadable diary")
+}
+
 test "a day that couldn't be saved is reported, and can be rescued" {
   tab = open_days([])
   enter_day(tab, 27, (100, 5), (100, 6))
