@@ -83,6 +83,35 @@ test "a damaged diary can still be downloaded after she's started afresh" {
   expect not phone.is_visible("Download the unreadable diary")
 }
 
+type NextStep = nothing | example | new_experiment | restore | failed_save
+
+test "whatever she does next, every tab offers the latest damaged text, unchanged" {
+  step = each(NextStep.all)
+  (tab, watching) = (open_tab("/"), open_tab("/?show=history"))
+  for damaged in [`{"experiments":{"one":7}}`, " “Größe”\r\n\t"] {
+    tab.set_storage_full(false)
+    tab.store(:unsent, "diary", damaged)
+    tab.visit("/")
+    tab.set_storage_full(step == :failed_save)
+    match step {
+      :nothing => {}
+      :example | :failed_save => tab.click("Try an example")
+      :new_experiment => steps.start_experiment(tab, "Pricing")
+      :restore => restore_from(tab, json.encode(diary_after([])))
+    }
+
+    tab.click("History")
+    expect unreadable_offered(tab) == damaged and unreadable_offered(watching) == damaged
+    tab.reload()
+    expect unreadable_offered(tab) == damaged
+  }
+}
+
+fn unreadable_offered(tab: BrowserTab) -> Text? {
+  tab.click("Download the unreadable diary")
+  tab.downloads().last()?.text()
+}
+
 test "a day that couldn't be saved is reported, and can be rescued" {
   tab = open_days([])
   enter_day(tab, 27, (100, 5), (100, 6))
