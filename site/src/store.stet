@@ -1,4 +1,5 @@
 // The diary, as it's saved in this browser, and today's date.
+import json
 import locale
 import page
 import storage
@@ -67,4 +68,19 @@ pub fn restore(backup: Diary) -> Int {
   @saved.change(it => it.restore(backup, date))
 }
 
-pub fn saved_text() -> Text? { Storage.get(:unsent, storage_key) }
+// The latest saved diary that couldn't be read, if the browser still has it. It stays in the
+// diary's place until a save succeeds, and the slot then keeps it under a key of its own.
+pub fn unreadable_text() -> Text? {
+  if Storage.get(:unsent, storage_key) is some(text) and json.try_decode<Diary>(text) is none {
+    return text
+  }
+
+  // The slot's keys are diary.unread, and then diary.unread.2 and so on.
+  var latest = Storage.get(:unsent, "{storage_key}.unread"), number = 2
+  while Storage.get(:unsent, "{storage_key}.unread.{number}") is some(later) {
+    latest = later
+    number += 1
+  }
+
+  latest
+}

@@ -13,6 +13,14 @@ import ../store
 import ../words
 
 pub view Backup() {
+  var has_unreadable = false
+
+  task look_for_unreadable {
+    restart on store.is_unreadable, store.whole
+
+    @has_unreadable = store.unreadable_text() is not none
+  }
+
   <section class="card stack">
     <h2>"Keep a copy"</h2>
     <p class="muted">
@@ -29,6 +37,11 @@ pub view Backup() {
       >
         <Icon name={icons.upload}/>"Restore a backup"
       </uploads.FileButton>
+      if @has_unreadable {
+        <button on.click={download_unreadable()}>
+          <Icon name={icons.download}/>"Download the unreadable diary"
+        </button>
+      }
     </div>
   </section>
 }
@@ -53,7 +66,7 @@ pub fn announce(text: Str, kind: toasts.Kind = :success, duration: Duration = 5s
 }
 
 fn download_unreadable() {
-  download(store.saved_text() else return, "unreadable-diary.json")
+  download(store.unreadable_text() else return, "unreadable-diary.json")
 }
 
 fn download(text: Str, name: Str) { Files.download(File([text], name)) }

@@ -107,6 +107,17 @@ test "whatever she does next, every tab offers the latest damaged text, unchange
   }
 }
 
+test "the latest damaged text is offered however many came before it" {
+  set_time_limit(120s)
+  tab = open_tab("/")
+  for number in 1..=11 {
+    tab.store(:unsent, "diary", "damage {number}")
+    tab.visit("/")
+    for control in ["Try an example", "History"] { tab.click(control) }
+    expect unreadable_offered(tab) == "damage {number}"
+  }
+}
+
 fn unreadable_offered(tab: BrowserTab) -> Text? {
   tab.click("Download the unreadable diary")
   tab.downloads().last()?.text()
