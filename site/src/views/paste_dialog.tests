@@ -92,3 +92,21 @@ test "a paste that couldn't be saved isn't announced as added" {
   tab.click("Add 1 day")
   expect tab.is_visible("Added 1 day.") == not is_full
 }
+
+test "a day with no visitors is left out of a paste, unless it has sign-ups" {
+  tab = open_days([])
+  tab.click("Paste several days")
+  tab.type("Rows", "2027-02-01,40,2,38,3\n2027-02-02,0,1,0,0\n2027-02-03,41,1,44,2")
+  expect tab.texts(css(".lines li")) == ["Row 2 A has more sign-ups than visitors."]
+  expect tab.is_disabled("Add 2 days")
+
+  tab.type("Rows", "2027-02-01,40,2,38,3\n2027-02-02,0,0,0,0\n2027-02-03,41,1,44,2")
+  expect tab.texts(css(".lines li")) == [
+    "Row 1 Feb 1, 2027: A 2 of 40, B 3 of 38",
+    "Row 2 Feb 2, 2027 had no visitors, so it's left out.",
+    "Row 3 Feb 3, 2027: A 1 of 41, B 2 of 44",
+  ]
+  tab.click("Add 2 days")
+  expect tab.is_visible("2 of 7 days")
+  expect tab.texts(css(".day")) == ["Wednesday, Feb 3", "Monday, Feb 1"]
+}
