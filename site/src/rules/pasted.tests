@@ -146,3 +146,19 @@ test "points still mark thousands, unless the count could be a whole number with
 test "a row isn't taken for a heading because its count could mean two things" {
   expect outcomes("Monday,640.000,n/a,n/a,n/a") == [:no_date]
 }
+
+test "only figures that can't be true hold back a paste, and only a day with visitors is added" {
+  a = (each(0..=2), each(0..=2))
+  b = (each(0..=2), each(0..=2))
+  is_known = each(false, true)
+  days: List<Day> = if is_known { [day_of(2, (100, 5), (110, 6))] } else { [] }
+  lines = read("2027-03-02,{a.0},{a.1},{b.0},{b.1}", Context {
+    days,
+    today: march(9),
+    is_day_first: false,
+  })
+
+  is_possible = a.1 <= a.0 and b.1 <= b.0
+  expect lines[0].outcome.is_problem() == not is_possible
+  expect (new_days(lines).size == 1) == (is_possible and a.0 + b.0 > 0 and not is_known)
+}
