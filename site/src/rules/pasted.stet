@@ -7,13 +7,14 @@ import ./day { Day }
 import ./figures { Figures, Mistake, TypedTally }
 import ./typed_date
 
-// A day that's in the diary or isn't over is passed by, so that the whole sheet can be pasted
-// every morning.
+// A day that's in the diary, isn't over or had no visitors is passed by, so that the whole sheet
+// can be pasted every morning.
 pub type Outcome =
   | new(Day)
   | known(Date)
   | differs(Date)
   | not_over(Date)
+  | no_visitors(Date)
   | heading
   | wrong_columns
   | no_date
@@ -22,7 +23,8 @@ pub type Outcome =
 
 pub fn Outcome.is_problem(self) -> Bool {
   // No row is passed by for any other reason.
-  claim result == (self is not :new(_) | :known(_) | :differs(_) | :not_over(_) | :heading)
+  claim result
+    == (self is not :new(_) | :known(_) | :differs(_) | :not_over(_) | :no_visitors(_) | :heading)
 
   self is :wrong_columns | :no_date | :repeated(_) | :mistaken(_)
 }
@@ -109,7 +111,10 @@ fn read_row(row: [Text], context: Context, edit seen: Set<Date>) -> Outcome {
   if not (date < context.today) { return :not_over(date) }
   if row.size != 5 { return :wrong_columns }
 
-  entry = figures_in(row[1..]).read(date) catch mistake { return :mistaken(mistake) }
+  entry = figures_in(row[1..]).read(date) catch mistake {
+    return if mistake == :no_visitors { :no_visitors(date) } else { :mistaken(mistake) }
+  }
+
   match context.days.first_where(it => it.date == date) {
     none => :new(entry)
     some(kept) if kept.a == entry.a and kept.b == entry.b => :known(date)

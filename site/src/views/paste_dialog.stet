@@ -53,7 +53,7 @@ pub view PasteDialog(id: Str, experiment: Experiment, on.close) {
         for line in if @problems.is_empty() { @lines } else { @problems } {
           <li class.danger={line.outcome.is_problem()} class.muted={is_passed_by(line.outcome)}>
             <small>"Row {line.number}"</small>
-            <span>{describe(line.outcome)}</span>
+            <span>{describe(line.outcome, experiment)}</span>
           </li>
         }
       </ol>
@@ -70,14 +70,22 @@ pub view PasteDialog(id: Str, experiment: Experiment, on.close) {
   </dialog.AlertDialog>
 }
 
-fn is_passed_by(outcome: Outcome) -> Bool { outcome is :known(_) | :not_over(_) | :heading }
+fn is_passed_by(outcome: Outcome) -> Bool {
+  outcome is :known(_) | :not_over(_) | :no_visitors(_) | :heading
+}
 
-fn describe(outcome: Outcome) -> Text {
+fn describe(outcome: Outcome, trial: Experiment) -> Text {
   match outcome {
     :new(day) => "{locale.date(day.date)}: A {words.tally(day.a)}, B {words.tally(day.b)}"
     :known(date) => "{locale.date(date)} is already in the diary."
     :differs(date) => "{locale.date(date)} has other figures in the diary, and keeps them."
     :not_over(date) => "{locale.date(date)} isn't over yet, so it's left out."
+    :no_visitors(date) => "{locale.date(date)} had no visitors, so it's left out."
+      + if trial.has_day(date) {
+        " The diary has other figures for it, and keeps them."
+      } else {
+        ""
+      }
     :heading => "This row is taken for a heading, so it's left out."
     :wrong_columns => "This row doesn't have five columns."
     :no_date => "This row doesn't start with a date that can be read."

@@ -110,3 +110,13 @@ test "a day with no visitors is left out of a paste, unless it has sign-ups" {
   expect tab.is_visible("2 of 7 days")
   expect tab.texts(css(".day")) == ["Wednesday, Feb 3", "Monday, Feb 1"]
 }
+
+test "a row of zeros doesn't erase a day, and she's told that the diary disagrees" {
+  tab = open_days(steady(1, (100, 5), (100, 6)))
+  tab.click("Paste several days")
+  tab.type("Rows", "2027-02-01,0,0,0,0\n2027-02-02,41,1,44,2")
+  expect tab.texts(css(".lines span"))[0]
+    == "Feb 1, 2027 had no visitors, so it's left out. The diary has other figures for it, and keeps them."
+  tab.click("Add 1 day")
+  expect tab.is_visible("6 of 141 signed up")
+}
