@@ -30,7 +30,11 @@ pub fn weights(plan: Plan, share_b: F64) -> Weights {
 pub fn of_day(plan: Plan, day: Day) -> F64 {
   claim if result < 0.0 { day.a.signups > 0 and day.b.visitors > 0 }
 
-  weight = weights(plan, F64(day.b.visitors) / F64(day.visitors()))
+  weigh(plan, day, F64(day.b.visitors) / F64(day.visitors()))
+}
+
+fn weigh(plan: Plan, day: Day, share_b: F64) -> F64 {
+  weight = weights(plan, share_b)
   F64(day.a.signups) * weight.a + F64(day.b.signups) * weight.b
 }
 
@@ -63,6 +67,19 @@ pub fn total(plan: Plan, days: [Day]) -> F64 {
   claim identical(result, added_up(plan, days))
 
   path(plan, days).last() else 0.0
+}
+
+// The evidence as if B's visitors on each day were multiplied by `factor`, unrounded.
+pub fn total_if_scaled(plan: Plan, days: [Day], factor: F64) -> F64 {
+  claim if factor == 1.0 { identical(result, added_up(plan, days)) }
+
+  var sum = 0.0
+  for day in days {
+    visitors_b = F64(day.b.visitors) * factor
+    sum += weigh(plan, day, visitors_b / (F64(day.a.visitors) + visitors_b))
+  }
+
+  sum
 }
 
 // A day, and where the path was after it.

@@ -5,12 +5,12 @@ import ./plan { Caution, Plan }
 import ./verdict { Verdict }
 
 // The log of how much likelier B's part of each day's sign-ups is with the planned lift than with
-// none.
-pub fn evidence(planned: Plan, days: [Day]) -> F64 {
+// none. B's visitors are first multiplied by `factor`.
+pub fn evidence(planned: Plan, days: [Day], factor: F64 = 1.0) -> F64 {
   var sum = 0.0
   for entry in days {
     if entry.excluded_for is not none { continue }
-    (a, b) = (F64(entry.a.visitors), F64(entry.b.visitors))
+    (a, b) = (F64(entry.a.visitors), F64(entry.b.visitors) * factor)
     lifted_b = b * F64(100 + planned.lift) / 100.0
     if entry.a.signups > 0 {
       sum += F64(entry.a.signups) * ((a / (a + lifted_b)) / (a / (a + b))).ln()
@@ -55,4 +55,20 @@ pub fn ending(planned: Plan, days: [Day]) -> Verdict {
   (to_switch, to_keep) = odds(planned.caution)
   if ratio >= to_switch { return :switch_to_b }
   if ratio <= 1.0 / to_keep { :keep_a } else { :keep_going }
+}
+
+// The low end and the high end of the likely range, found by trying every percentage.
+pub fn ends(planned: Plan, days: [Day]) -> (Int?, Int?) {
+  (to_switch, to_keep) = odds(planned.caution)
+  var low: Int? = none, high: Int? = none
+  for p in -99..=1000 {
+    if evidence(planned, days, factor: F64(100 + p) / 100.0).exp() >= to_switch { low = p }
+  }
+
+  for p in reverse -99..=1000 {
+    factor = F64(100 + p) / F64(100 + planned.lift)
+    if evidence(planned, days, factor: factor).exp() <= 1.0 / to_keep { high = p }
+  }
+
+  (low, high)
 }
