@@ -89,6 +89,19 @@ fn expect_odds(shown: Str, wanted: F64) {
   }
 }
 
+fn signed(percent: Int) -> Text {
+  if percent > 0 { "+{percent.with_commas()}%" } else { "{percent}%".replace("-", "−") }
+}
+
+fn range_for(planned: Plan, model: [Day]) -> Text {
+  reached = textbook.ending(planned, model)
+  if reached == :check_split { return "No range while the split is flagged." }
+  if reached == :first_week { return "No range before a full week." }
+
+  (some(low), some(high)) = textbook.ends(planned, model) else panic("these days are busy enough")
+  "Likely range for B against A: {signed(low)} to {signed(high)}"
+}
+
 fn expect_shown(tab: BrowserTab, planned: Plan, model: [Day]) {
   kept = model.filter(it => it.excluded_for is none)
   expect tab.texts(css(".scores dd", showing: "signed up")) == [
@@ -106,6 +119,8 @@ fn expect_shown(tab: BrowserTab, planned: Plan, model: [Day]) {
   ticks = tab.texts(css(".gates [data-mark=met] b"))
   expect (ticks.size == 3) == (reached is :switch_to_b | :keep_a)
   expect ticks.has("A full week") == (kept.size >= 7)
+
+  expect tab.texts(css(".range")) == [range_for(planned, model)]
 
   in_order = model.sorted_by(it => it.date.day)
   logged = tab.texts(css(".so-far")).reversed()

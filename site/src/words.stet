@@ -4,6 +4,7 @@ import time { Date }
 import ./rules/day { Tally }
 import ./rules/experiment { Refusal }
 import ./rules/figures { Mistake, Version }
+import ./rules/likely { Ends, LikelyRange }
 
 pub fn short_date(date: Date) -> Text { locale.date(date, :month_and_day) }
 
@@ -93,6 +94,25 @@ pub fn lift(fraction: F64?) -> Text {
   }
 }
 
+pub fn likely_range(range: LikelyRange) -> Text {
+  match range {
+    :split_flagged => "No range while the split is flagged."
+    :first_week => "No range before a full week."
+    :too_few_signups => "Too few sign-ups for a range."
+    :between(found) => "Likely range for B against A: {ends(found)}"
+  }
+}
+
+pub fn ends(of: Ends) -> Text {
+  high = of.high else return "{signed_percent(of.low)} or more"
+  "{signed_percent(of.low)} to {signed_percent(high)}"
+}
+
+fn signed_percent(percent: Int) -> Text {
+  size = "{percent.abs().with_commas()}%"
+  if percent > 0 { "+{size}" } else if percent < 0 { "−{size}" } else { size }
+}
+
 // Evidence as odds. They're rounded down, so that 19.97 isn't shown as if it were on the line
 // at 20.
 pub fn odds(evidence: F64) -> Text {
@@ -120,4 +140,11 @@ test "odds are rounded down, and say whose side they're on" {
 
 test "a lift has a sign unless it rounds to nothing" {
   expect [lift(0.2), lift(-0.031), lift(-0.0001), lift(none)] == ["+20.0%", "−3.1%", "0.0%", "–"]
+}
+
+test "each end of a range has a sign unless it's 0" {
+  expect ends(Ends { low: -100, high: -99 }) == "−100% to −99%"
+  expect ends(Ends { low: -17, high: 0 }) == "−17% to 0%"
+  expect ends(Ends { low: 816, high: 1000 }) == "+816% to +1,000%"
+  expect ends(Ends { low: 0, high: none }) == "0% or more"
 }

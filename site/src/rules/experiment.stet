@@ -3,6 +3,7 @@ import json { Json }
 import time { Date }
 import ./day { Day }
 import ./evidence
+import ./likely { LikelyRange }
 import ./plan { Plan }
 import ./split
 import ./typos { Suspect }
@@ -132,6 +133,8 @@ pub fn Experiment.verdict(self) -> Verdict {
   prove 0 <= kept.sum(it => it.b.visitors) <= 4_000_000 * day.max_count
   verdict.judge(@plan, @days)
 }
+
+pub fn Experiment.likely_range(self) -> LikelyRange { likely.range(@plan, @days) }
 
 // These are the two warnings that come with a verdict. Neither holds it back.
 pub fn Experiment.unusual_figures(self) -> List<Suspect> { typos.suspects(@counted_days()) }

@@ -117,5 +117,11 @@ view Principles() {
         "Saturday's visitors aren't Tuesday's, so no winner is declared until seven days are counted. Nor is one declared while the visitors are split further from your plan than chance explains, on one day or overall. If a day went wrong, you can exclude it, always from both versions."
       </p>
     </article>
+    <article>
+      <h2>"A range for what B is worth"</h2>
+      <p>
+        "The diary puts every other improvement to the same test, and the likely range is what the two lines haven't ruled out. However often you look, its low end is too high no more often than your plan risks a false win, and its high end is too low no more often than it risks a miss. It never gets much narrower than the improvement you asked for."
+      </p>
+    </article>
   </div>
 }

@@ -17,3 +17,9 @@ test "each method's count of false winners is the number of red paths that it dr
   tab.click("Run another 200")
   expect counts(tab) != [some(calculator), some(diary)]
 }
+
+test "it explains the range, and how often each end is wrong" {
+  shown = open_tab("/?show=how").screen()
+  expect shown.contains("low end is too high no more often than your plan risks a false win")
+  expect shown.contains("high end is too low no more often than it risks a miss")
+}

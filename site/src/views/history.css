@@ -5,6 +5,9 @@
 .ending { display: inline-flex; flex-wrap: wrap; align-items: center; gap: 0.25rem 0.6rem }
 .doubt { display: inline-flex; align-items: center; gap: 0.25rem; white-space: normal; color: var(--warning) }
 
+.against { display: inline-grid }
+.ends { white-space: nowrap; color: var(--muted-foreground) }
+
 .outcome {
   --tone: var(--muted-foreground);
   padding: 0.2rem 0.6rem;

@@ -6,6 +6,7 @@ import time { Date }
 import extra/data_table
 import ../advice
 import ../plot
+import ../rules/likely { Ends }
 import ../rules/split
 import ../rules/verdict { Verdict }
 import ../store { Listed }
@@ -20,12 +21,13 @@ type Row {
   has_unusual_figure: Bool,
   rests_on_exclusions: Bool,
   measured: F64?,
+  ends: Ends?,
   planned: Int,
   days: Int,
   finished: Date?,
 }
   // A flagged split's figures can't be trusted, so its row has no gain or loss to show or sort by.
-  claim @outcome != :check_split or @measured is none
+  claim @outcome != :check_split or (@measured is none and @ends is none)
 
 Row is fields.Fields
 
@@ -36,6 +38,7 @@ fn Row.of(listed: Listed) -> Row {
   claim result.outcome == ended.verdict()
   claim (result.outcome == :check_split) == is_flagged
   claim is_flagged or identical(result.measured, ended.totals().lift())
+  claim result.ends == ended.likely_range().ends()
 
   // Whatever the outcome, the row has a mark for each warning that the experiment's screen has.
   claim result.has_unusual_figure == (ended.unusual_figures().size > 0)
@@ -51,6 +54,7 @@ fn Row.of(listed: Listed) -> Row {
     has_unusual_figure: not trial.unusual_figures().is_empty(),
     rests_on_exclusions: trial.rests_on_exclusions(),
     measured: if outcome == :check_split { none } else { trial.totals().lift() },
+    ends: trial.likely_range().ends(),
     planned: trial.plan.lift,
     days: trial.counted_days().size,
     finished: trial.finished_on,
@@ -116,8 +120,11 @@ view Cell(row: Row, field: Str) {
       if row.rests_on_exclusions { <Doubt>"rests on excluded days"</Doubt> }
     </span>
     "path" => for it in store.finished if it.id == row.id { <Sparkline listed={it}/> }
-    "measured" => <span class="measured">
-      if row.outcome == :check_split { "split flagged" } else { {words.lift(row.measured)} }
+    "measured" => <span class="against">
+      <span class="measured">
+        if row.outcome == :check_split { "split flagged" } else { {words.lift(row.measured)} }
+      </span>
+      if row.ends is some(ends) { " " <small class="ends">{words.ends(ends)}</small> }
     </span>
     "planned" => <span class="planned">"+{row.planned}%"</span>
     "days" => <span class="days">"{row.days}"</span>

@@ -32,6 +32,7 @@ test "the history has each finished experiment, latest first" {
   expect tab.texts(css(".name a")) == ["Video", "Color", "Price", "Headline"]
   expect tab.texts(css(".outcome")) == ["A was kept", "No verdict", "A was kept", "B won"]
   expect tab.texts(css(".measured")) == ["−10.0%", "–", "0.0%", "+50.0%"]
+  expect tab.texts(css(".ends")) == ["−26% to +7%", "−17% to +18%", "+24% to +78%"]
   expect tab.texts(css(".planned")) == ["+30%", "+10%", "+25%", "+20%"]
   expect tab.texts(css(".days")) == ["9", "3", "8", "7"]
   expect tab.texts(css(".finished"))[0] == "Feb 27, 2027"

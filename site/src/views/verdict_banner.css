@@ -16,6 +16,8 @@
 .advice { display: grid; margin: 0; gap: 0.75rem; justify-items: start }
 h2 { margin: 0 0 0.25rem; font-size: 1.75rem; line-height: 1.15; color: var(--tone) }
 p { margin: 0; overflow-wrap: anywhere }
+.range { font-weight: 600 }
+.range.missing { font-weight: normal; color: var(--muted-foreground) }
 
 .gates { display: grid; gap: 0.5rem; margin: 0; padding: 0; list-style: none }
 .gates li { display: flex; align-items: center; gap: 0.5rem; margin: 0; color: var(--muted-foreground) }

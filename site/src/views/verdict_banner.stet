@@ -8,6 +8,7 @@ import ./warnings { Warnings }
 
 pub view VerdictBanner(experiment: Experiment, on.finish) {
   live said = advice.on(experiment)
+  live range = experiment.likely_range()
 
   <section class="verdict card" data-verdict={experiment.verdict().name} aria-label="Verdict">
     <div class="advice">
@@ -15,6 +16,7 @@ pub view VerdictBanner(experiment: Experiment, on.finish) {
         <h2>{@said.headline}</h2>
         <p>{@said.detail}</p>
       </div>
+      <p class="range" class.missing={@range.ends() is none}>{words.likely_range(@range)}</p>
       <Warnings experiment={experiment}/>
       if experiment.is_running() and experiment.verdict().names_winner() {
         <button class="primary" on.click={on.finish()}>"Finish and file it"</button>
