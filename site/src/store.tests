@@ -37,6 +37,16 @@ test "a tab that's behind can't move the lines after the first day" {
   expect saved_in(tab) == newest
 }
 
+test "a tab that's behind can't change the limit of a finished experiment" {
+  tab = open_days(steady(7, (100, 5), (100, 5)))
+  tab.click("Set a limit on the wait")
+  tab.type(css("#limit"), "7")
+  newest = apply_unheard(tab, :finish(""))
+  tab.click("Save")
+  expect tab.texts(role(:alert)) == ["This experiment has finished, so its limit can't change."]
+  expect saved_in(tab) == newest
+}
+
 test "a tab that's behind can't add a day to a finished experiment" {
   tab = open_days(steady(6, (1000, 30), (1000, 60)))
   type_figures(tab, (1000, 30), (1000, 60))

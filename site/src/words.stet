@@ -29,6 +29,7 @@ pub fn rough_days(count: Int) -> Text {
 pub fn refusal(refused: Refusal) -> Text {
   match refused {
     :plan_is_fixed => "The plan was fixed when the first day was entered."
+    :limit_is_fixed => "This experiment has finished, so its limit can't change."
     :finished => "This experiment has finished, so its days can't change."
     :nothing_entered => "Enter a day before you finish."
     :not_over(date) => "{short_date(date)} isn't over yet. Enter it the morning after."

@@ -3,10 +3,10 @@ import json { Json }
 import time { Date }
 import ./day { Day }
 import ./experiment { Experiment, Labels, Refusal, differs_only_in_days, keeps_its_word }
-import ./plan { Plan }
+import ./plan { Limit, Plan }
 
 pub type Change =
-  | revise(Labels, Plan)
+  | revise(Labels, Plan, Limit?)
   | add_days(List<Day>)
   | correct_day(Date, Day)
   | exclude_day(date: Date, reason: Text)
@@ -93,7 +93,8 @@ pub fn Diary.apply(edit self, id: Str, change: Change, today: Date) {
 // Every change that this allows is accepted, and no other.
 pub spec fn is_allowed(was: Experiment, change: Change, today: Date) -> Bool {
   match change {
-    :revise(_, plan) => was.days.is_empty() or plan == was.plan
+    :revise(_, plan, limit) =>
+      (was.days.is_empty() or plan == was.plan) and (was.is_running() or limit == was.limit)
     :add_days(days) => can_add(was, days, today)
     :correct_day(date, entry) => was.can_correct(date, entry.date, today)
     :exclude_day(date, _) | :count_day(date) => was.is_running() and was.has_day(date)
@@ -115,8 +116,9 @@ pub spec fn can_add(was: Experiment, days: [Day], today: Date) -> Bool {
 // The change has done what it names, and nothing else.
 pub spec fn is_made(was: Experiment, now: Experiment, change: Change, today: Date) -> Bool {
   match change {
-    :revise(labels, plan) => now.labels == labels
+    :revise(labels, plan, limit) => now.labels == labels
       and now.plan == plan
+      and now.limit == limit
       and now.days == was.days
       and now.finished_on == was.finished_on
       and now.takeaway == was.takeaway
@@ -135,7 +137,10 @@ pub spec fn is_made(was: Experiment, now: Experiment, change: Change, today: Dat
 }
 
 spec fn has_same_test(was: Experiment, now: Experiment) -> Bool {
-  now.labels == was.labels and now.plan == was.plan and now.days == was.days
+  now.labels == was.labels
+    and now.plan == was.plan
+    and now.days == was.days
+    and now.limit == was.limit
 }
 
 fn changed(was: Experiment, change: Change, today: Date) -> Experiment {
@@ -145,8 +150,9 @@ fn changed(was: Experiment, change: Change, today: Date) -> Experiment {
 
   var now = was
   match change {
-    :revise(labels, plan) => {
+    :revise(labels, plan, limit) => {
       now.replan(plan)
+      now.set_limit(limit)
       now.rename(labels)
     }
     :add_days(days) => for at, entry in days {

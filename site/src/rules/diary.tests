@@ -20,10 +20,11 @@ test "a revision whose plan is refused doesn't rename either" {
   var kept = with_two()
   kept.apply("first", :add_days([day_of(1, (9, 1), (9, 1))]), march(9))
   renamed = Labels { ..labels, name: "Renamed" }
-  expect kept.apply("first", :revise(renamed, Plan { lift: 5 }), march(9)) fails :plan_is_fixed
+  expect kept.apply("first", :revise(renamed, Plan { lift: 5 }, 14), march(9)) fails :plan_is_fixed
   expect kept.experiments.get("first")?.labels == labels
+  expect kept.experiments["first"].limit is none
 
-  kept.apply("first", :revise(renamed, Plan { lift: 20 }), march(9))
+  kept.apply("first", :revise(renamed, Plan { lift: 20 }, none), march(9))
   expect kept.experiments.get("first")?.labels == renamed
 }
 

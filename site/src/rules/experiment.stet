@@ -4,7 +4,7 @@ import time { Date }
 import ./day { Day }
 import ./evidence
 import ./likely { LikelyRange }
-import ./plan { Plan }
+import ./plan { Limit, Plan }
 import ./split
 import ./typos { Suspect }
 import ./verdict { Verdict }
@@ -14,6 +14,7 @@ pub data Labels { name: Text, a: Text, b: Text }
 
 pub type Refusal =
   | plan_is_fixed
+  | limit_is_fixed
   | finished
   | nothing_entered
   | not_over(Date)
@@ -28,6 +29,7 @@ pub type Experiment {
   pub readonly days: List<Day> = [],
   pub readonly finished_on: Date? = none,
   pub readonly takeaway: Text = "",
+  pub readonly limit: Limit? = none,
 }
   // The days are in order, and no date is there twice.
   claim every i in 1..@days.size { @days[i - 1].date < @days[i].date }
@@ -36,11 +38,13 @@ pub type Experiment {
 pub Experiment is Json
 
 // The stopping lines come from the plan alone, and that's fixed once the first day is entered. No
-// day can be erased to free it again, and a finished experiment keeps its figures for good.
+// day can be erased to free it again, and a finished experiment keeps its figures and its limit for
+// good.
 pub fn keeps_its_word(was: Experiment, now: Experiment) -> Bool {
   (was.days.is_empty() or now.plan == was.plan)
     and now.days.size >= was.days.size
     and (was.finished_on is none or (now.finished_on == was.finished_on and now.days == was.days))
+    and (was.finished_on is none or now.limit == was.limit)
 }
 
 // The type's claims and the diary's all go through keeps_its_word, so this says what it has to rule
@@ -66,13 +70,14 @@ pub spec fn differs_only_in_days(was: Experiment, now: Experiment) -> Bool {
     and now.plan == was.plan
     and now.finished_on == was.finished_on
     and now.takeaway == was.takeaway
+    and now.limit == was.limit
 }
 
-pub fn Experiment.new(take labels: Labels, plan: Plan) -> Experiment {
-  claim result.labels == labels and result.plan == plan
+pub fn Experiment.new(take labels: Labels, plan: Plan, limit: Limit? = none) -> Experiment {
+  claim result.labels == labels and result.plan == plan and result.limit == limit
   claim result.days.is_empty() and result.is_running()
 
-  Experiment { labels, plan }
+  Experiment { labels, plan, limit }
 }
 
 pub fn Experiment.is_running(self) -> Bool { @finished_on is none }
@@ -163,6 +168,7 @@ pub fn Experiment.has_all_of(self, other: Experiment) -> Bool {
     and other.days.all(day => @days.has(day))
     and (other.is_running() or other.finished_on == @finished_on)
     and (other.takeaway.is_empty() or other.takeaway == @takeaway)
+    and (other.limit is none or other.limit == @limit)
 }
 
 pub fn Experiment.rename(edit self, take labels: Labels) {
@@ -184,6 +190,20 @@ pub fn Experiment.replan(edit self, plan: Plan) {
 
   if not @days.is_empty() and plan != @plan { fail Refusal.plan_is_fixed }
   @plan = plan
+}
+
+// Sets or changes the limit, or with none clears it.
+pub fn Experiment.set_limit(edit self, limit: Limit?) {
+  claim succeeds == (old @is_running() or limit == old @limit)
+  claim if fails { identical(self, old self) }
+  claim if succeeds { identical(self, Experiment { ..old self, limit }) }
+
+  // A limit never moves a line, makes or takes away a winner, or hides a flagged split.
+  claim @plan == old @plan and @verdict() == old @verdict()
+  claim @likely_range() == old @likely_range()
+
+  if not @is_running() and limit != @limit { fail Refusal.limit_is_fixed }
+  @limit = limit
 }
 
 // Only a day that's over can be entered, so a week can't be filled in ahead of time.

@@ -52,3 +52,21 @@ test "a saved experiment is read back, unless it breaks a rule" {
   expect json.try_decode<Experiment>(saved.replace("2027-03-02", "2027-03-01")) is none
   expect json.try_decode<Experiment>(saved.replace(`"signups":6`, `"signups":101`)) is none
 }
+
+test "the limit can be set, changed and cleared until the experiment is finished" {
+  var headline = with_days([1])
+  limits: List<Limit?> = [14, 21, none, 7]
+  for limit in limits {
+    headline.set_limit(limit)
+    expect headline.limit == limit
+  }
+
+  headline.finish(march(2))
+  headline.set_limit(7)
+  expect headline.set_limit(8) fails :limit_is_fixed
+  expect headline.set_limit(none) fails :limit_is_fixed
+
+  saved = json.encode(headline)
+  expect json.try_decode<Experiment>(saved) == headline
+  expect json.try_decode<Experiment>(saved.replace(`"limit":7`, `"limit":6`)) is none
+}

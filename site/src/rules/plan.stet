@@ -6,6 +6,10 @@ pub type Lift = Int where 1 <= it <= 300
 // The percentage of visitors who are meant to see B.
 pub type Share = Int where 10 <= it <= 90
 
+// The longest that she'll wait, in counted days. It's no part of Plan, since no line depends on it
+// and it can change after the first day.
+pub type Limit = Int where 7 <= it <= 365
+
 // At most one test in `false_win_odds` crowns a B that's no better than A, and at most one in
 // `miss_odds` turns down a B that has the whole of the planned lift.
 pub table Caution | label: Str | false_win_odds: Int | miss_odds: Int {

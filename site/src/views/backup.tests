@@ -3,7 +3,7 @@ import test_tabs { BrowserTab, css, open_tab, wait }
 import ../rules/day { Day }
 import ../rules/diary { Change }
 import ../rules/experiment { Labels }
-import ../rules/plan { Plan }
+import ../rules/plan { Limit, Plan }
 import ../rules/samples { day_of, march }
 import ../steps { enter_day, february, open_days, open_diary, steady }
 
@@ -157,7 +157,7 @@ test "she's told that rescued days weren't restored, and how to get them back" {
 }
 
 const every_kind_of_change: List<Change> = [
-  :revise(Labels { name: "Headline", a: "Long", b: "Shorter" }, Plan { lift: 20 }),
+  :revise(Labels { name: "Headline", a: "Long", b: "Shorter" }, Plan { lift: 20 }, none),
   :add_days([february(3, (100, 5), (100, 6))]),
   :correct_day(march(-27), february(1, (100, 5), (100, 7))),
   :exclude_day(march(-27), "A bot"),
@@ -194,8 +194,42 @@ test "she's warned of any change that only the backup has, and not of a backup t
     expect warns([start, change], [start]) == (change is not :add_days(_) | :finish(_) | :note(_))
   }
 
-  replan = Change.revise(Labels { name: "Headline", a: "Long", b: "Short" }, Plan { lift: 35 })
+  replan =
+    Change.revise(Labels { name: "Headline", a: "Long", b: "Short" }, Plan { lift: 35 }, none)
   expect warns([], [replan])
+}
+
+fn limited_to(limit: Limit?) -> Change {
+  :revise(Labels { name: "Headline", a: "Long", b: "Short" }, Plan { lift: 20 }, limit)
+}
+
+test "she's warned of a limit that only the backup has, as she is of a note" {
+  set_time_limit(120s)
+  expect warns([], [limited_to(14)])
+  expect warns([limited_to(21)], [limited_to(14)])
+  expect not warns([limited_to(14)], [limited_to(14)])
+  expect not warns([limited_to(14)], [])
+}
+
+test "a backup keeps the limit" {
+  tab = open_diary(diary_after([limited_to(14)]))
+  for control in ["History", "Download a backup"] { tab.click(control) }
+
+  phone = open_tab("/", browser: "phone")
+  restore_from(phone, tab.downloads()[0].text())
+  phone.click("This morning")
+  expect phone.is_visible("Longest you'll wait: 14 counted days.")
+}
+
+test "a diary or a backup from before there were limits has none" {
+  earlier = `{"experiments":{"one":{"labels":{"name":"Headline","a":"Long","b":"Short"},`
+    + `"plan":{"lift":20,"share_b":50,"caution":"standard"},"days":[{"date":"2027-02-01",`
+    + `"a":{"visitors":100,"signups":5},"b":{"visitors":100,"signups":6}}],"takeaway":""}}}`
+  tab = open_tab("/")
+  if each(false, true) { restore_from(tab, earlier) } else { tab.store(:unsent, "diary", earlier) }
+  tab.visit("/")
+  expect tab.is_visible("6 of 100 signed up") and tab.is_visible("Set a limit on the wait")
+  expect not tab.is_visible(css(".limit"))
 }
 
 type Addition = typed_day | pasted_day | restored_experiment

@@ -75,6 +75,16 @@ view PlanCard(id: Str, experiment: Experiment) {
     <p>
       "Look for an improvement of {planned.lift}%, with {planned.share_b}% of the visitors seeing B."
     </p>
+    if experiment.limit is some(limit) {
+      <p class="limit">"Longest you'll wait: {limit} counted days."</p>
+    }
     <PlanSummary plan={planned}/>
+    if experiment.is_running() and not experiment.days.is_empty() {
+      <p>
+        <a href="?experiment={id}&show=plan">
+          if experiment.limit is none { "Set a limit on the wait" } else { "Change the limit" }
+        </a>
+      </p>
+    }
   </section>
 }

@@ -4,7 +4,7 @@ import unicode
 import ../rules/experiment { Experiment, Labels }
 import ../rules/figures
 import ../rules/forecast
-import ../rules/plan { Caution, Lift, Plan }
+import ../rules/plan { Caution, Lift, Limit, Plan }
 import ../store
 import ../words
 import ./plan_summary { PlanSummary }
@@ -18,6 +18,7 @@ pub view PlanForm(revises: store.Listed? = none) {
   var lift = "{(revises?.experiment.plan else usual_plan).lift}"
   var share_b = (revises?.experiment.plan else usual_plan).share_b
   var caution = (revises?.experiment.plan else usual_plan).caution
+  var typed_limit: Text? = none
   var signups_a_day = "50"
   var problem: Text? = none
 
@@ -29,27 +30,34 @@ pub view PlanForm(revises: store.Listed? = none) {
     read_lift(@lift).map(it => Plan { lift: it, share_b: @share_b, caution: @caution })
   }
 
+  // Until she types one, the limit follows what's saved, so a new name doesn't undo another tab's.
+  live is_finished = revises is some(it) and not it.experiment.is_running()
+  live saved_limit = revises?.experiment.limit.map(it => "{it}") else ""
+  live limit = if @is_finished { @saved_limit } else { @typed_limit else @saved_limit }
+  live longest_wait = read_limit(@limit)
+
   fn submit() {
     tidy = tidied(@labels)
     if tidy.name.is_empty() {
       @problem = "Give the experiment a name."
       Window.focus("name")
-    } else if @planned is some(plan) {
-      save(revises?.id, tidy, plan) catch refusal { @problem = words.refusal(refusal) }
-    } else {
+    } else if @planned is not some(plan) {
       @problem = "The improvement has to be a whole percentage from 1 to 300."
       Window.focus("lift")
+    } else if @longest_wait is none and not @limit.is_blank() {
+      @problem = "The limit has to be a whole number of days from 7 to 365."
+      Window.focus("limit")
+    } else {
+      save(revises?.id, tidy, plan, @longest_wait) catch refusal {
+        @problem = words.refusal(refusal)
+      }
     }
   }
 
   <div class="with-aside">
     <form class="card" on.submit={submit()} on.input={@problem = none}>
       <LabelFields labels={edit @labels}/>
-      if @is_fixed {
-        <p class="alert fixed">
-          "The rest of the plan was fixed when you entered the first day. To test with other lines, start a new experiment."
-        </p>
-      } else {
+      if not @is_fixed {
         <LiftField lift={edit @lift}/>
         <CautionField caution={edit @caution}/>
         <label>
@@ -57,6 +65,14 @@ pub view PlanForm(revises: store.Listed? = none) {
           <input type="range" id="share" min="10" max="90" value={edit @share_b}/>
           <small>"An even split is the quickest."</small>
         </label>
+      }
+      if not @is_finished {
+        <LimitField limit={@limit} on.typed={@typed_limit = value}/>
+      }
+      if @is_fixed {
+        <p class="alert fixed">
+          "The rest of the plan was fixed when you entered the first day. To test with other lines, start a new experiment."
+        </p>
       }
       if @problem is some(message) { <p class="alert danger" role="alert">{message}</p> }
       <footer>
@@ -82,12 +98,12 @@ pub view PlanForm(revises: store.Listed? = none) {
   </div>
 }
 
-fn save(revised_id: Text?, labels: Labels, plan: Plan) {
+fn save(revised_id: Text?, labels: Labels, plan: Plan, limit: Limit?) {
   if revised_id is some(id) {
-    store.apply(id, :revise(labels, plan))
+    store.apply(id, :revise(labels, plan, limit))
     router.push("?experiment={id}")
   } else {
-    router.push("?experiment={store.start(Experiment(labels, plan))}")
+    router.push("?experiment={store.start(Experiment(labels, plan, limit: limit))}")
   }
 }
 
@@ -95,6 +111,8 @@ fn read_lift(typed: Str) -> Lift? {
   digits = typed.trim().strip_suffix("%") else typed
   Lift.of(try digits.trim().to_int())
 }
+
+fn read_limit(typed: Str) -> Limit? { Limit.of(try typed.trim().to_int()) }
 
 fn tidied(labels: Labels) -> Labels {
   (a, b) = (unicode.trim(labels.a), unicode.trim(labels.b))
@@ -134,6 +152,19 @@ view LiftField(edit lift: Text) {
       } else {
         "A whole percentage from 1 to 300."
       }
+    </small>
+  </label>
+}
+
+view LimitField(limit: Text, on.typed: Text) {
+  <label>
+    "Longest you'll wait"
+    <span class="input limit">
+      <input id="limit" inputmode="numeric" value={limit} on.input={on.typed(value)}/>
+      <span>"counted days"</span>
+    </span>
+    <small>
+      "Optional, from 7 to 365. It moves no line, so you can change it until you finish."
     </small>
   </label>
 }

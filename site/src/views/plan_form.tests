@@ -131,3 +131,80 @@ test "there's no estimate from a count that could mean two things" {
   expect not tab.is_visible(css(".estimate"))
   expect tab.is_visible("40.000 could mean 40 or 40000. Enter one of those.")
 }
+
+test "a limit is a whole number of days from 7 to 365, and a blank means none" {
+  tab = open_tab("/?show=new")
+  tab.type("What are you testing?", "Headline")
+  for limit in ["6", "366", "14.5", "0", "-7", "two weeks"] {
+    tab.type(css("#limit"), limit)
+    tab.click("Start the diary")
+    expect tab.texts(role(:alert)) == ["The limit has to be a whole number of days from 7 to 365."]
+    expect tab.is_focused(css("#limit"))
+  }
+
+  tab.type(css("#limit"), " 7 ")
+  tab.click("Start the diary")
+  expect tab.texts(css(".plan .limit")) == ["Longest you'll wait: 7 counted days."]
+
+  tab.click("Change the plan")
+  expect tab.value(css("#limit")) == "7"
+  tab.type(css("#limit"), " ")
+  tab.click("Save")
+  expect tab.texts(css("h1, .plan .limit")) == ["Headline"]
+}
+
+test "the limit can be set, changed and cleared after the first day" {
+  tab = open_experiment()
+  enter_day(tab, 28, (100, 5), (100, 6))
+  tab.click("Set a limit on the wait")
+  tab.type(css("#limit"), "365")
+  tab.click("Save")
+  expect tab.texts(css(".plan .limit")) == ["Longest you'll wait: 365 counted days."]
+
+  tab.click("Change the limit")
+  tab.type(css("#limit"), "14")
+  tab.click("Save")
+  tab.reload()
+  expect tab.texts(css(".plan .limit")) == ["Longest you'll wait: 14 counted days."]
+
+  tab.click("Change the limit")
+  tab.type(css("#limit"), "")
+  tab.click("Save")
+  expect tab.is_visible("Set a limit on the wait") and not tab.is_visible(css(".plan .limit"))
+}
+
+test "finishing in another tab fixes the limit under an open form, but not the names" {
+  tab = open_experiment()
+  enter_day(tab, 28, (100, 5), (100, 6))
+  tab.click("Set a limit on the wait")
+  tab.type(css("#limit"), "14")
+  tab.click("Save")
+
+  tab.click("Change the limit")
+  tab.type("What are you testing?", "Renamed")
+  tab.type(css("#limit"), each("21", "", "6"))
+  other = open_tab("/")
+  for control in ["Finish", "File it"] { other.click(control) }
+  expect not tab.is_visible(css("#limit"))
+
+  tab.click("Save")
+  expect tab.texts(css("h1, .plan .limit")) == ["Renamed", "Longest you'll wait: 14 counted days."]
+  expect not tab.is_visible("Change the limit")
+}
+
+test "a form that's open keeps another tab's limit, unless she has typed her own" {
+  tab = open_experiment()
+  enter_day(tab, 28, (100, 5), (100, 6))
+  tab.click("Set a limit on the wait")
+  has_typed = each(false, true)
+  if has_typed { tab.type(css("#limit"), "21") }
+
+  other = open_tab(tab.address())
+  other.type(css("#limit"), "14")
+  other.click("Save")
+
+  wanted = if has_typed { 21 } else { 14 }
+  expect tab.value(css("#limit")) == "{wanted}"
+  tab.click("Save")
+  expect other.texts(css(".plan .limit")) == ["Longest you'll wait: {wanted} counted days."]
+}
