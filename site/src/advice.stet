@@ -19,7 +19,9 @@ pub fn on(trial: Experiment) -> Advice {
   claim (result.headline == "A was kept") == (not is_running and reached == :keep_a)
   claim (result.headline == "Check the traffic split")
     == (is_running and not trial.days.is_empty() and reached == :check_split)
-  claim if reached is :first_week | :keep_going {
+  claim (result.headline == "Time's up") == (is_running and trial.is_out_of_time())
+  claim (result.headline == "Out of time") == (not is_running and trial.is_out_of_time())
+  claim if reached is :first_week | :keep_going and not trial.is_out_of_time() {
     result.headline is "Ready for the first day" | "Keep going" | "No verdict"
   }
 
@@ -44,8 +46,10 @@ pub fn on(trial: Experiment) -> Advice {
 
   (headline, detail) = match trial.verdict() {
     :check_split => ("Check the traffic split", split_warning(trial))
-    :first_week => ("Keep going", first_week(trial))
-    :keep_going => ("Keep going", with_outlook("The path is between the lines.", trial))
+    :first_week => ("Keep going", with_limit(first_week(trial), trial))
+    :keep_going if trial.is_out_of_time() => ("Time's up", times_up(trial))
+    :keep_going =>
+      ("Keep going", with_limit(with_outlook("The path is between the lines.", trial), trial))
     :switch_to_b => ("Stop and switch to B", why_b(trial))
     :keep_a => ("Stop and keep A", why_a(trial))
   }
@@ -54,22 +58,24 @@ pub fn on(trial: Experiment) -> Advice {
 }
 
 // How a finished experiment came out, in a word or two.
-pub table outcome(reached: Verdict) -> Str {
-  :switch_to_b => "B won"
-  :keep_a      => "A was kept"
-  else         => "No verdict"
+pub table outcome(reached: Verdict, is_out_of_time: Bool) -> Str {
+  :switch_to_b | _    => "B won"
+  :keep_a      | _    => "A was kept"
+  :keep_going  | true => "Out of time"
+  _            | _    => "No verdict"
 }
 
 fn looking_back(trial: Experiment) -> Advice {
   detail: Text = match trial.verdict() {
     :check_split => "It ended with the traffic split flagged, so its figures can't be trusted."
     :first_week => "It ended before a full week had been counted."
+    :keep_going if trial.is_out_of_time() => "It reached its limit with the path between the lines."
     :keep_going => "It ended with the path between the lines, so it shows nothing either way."
     :switch_to_b => why_b(trial)
     :keep_a => why_a(trial)
   }
 
-  Advice { headline: outcome(trial.verdict()), detail }
+  Advice { headline: outcome(trial.verdict(), trial.is_out_of_time()), detail }
 }
 
 fn split_warning(trial: Experiment) -> Text {
@@ -108,6 +114,16 @@ fn with_outlook(opening: Str, trial: Experiment) -> Text {
   ahead = forecast.after(trial.plan, trial.counted_days()) else return opening
   "{opening} At this pace, a verdict is {words.rough_days(ahead.if_better)} away if B is "
     + "{trial.plan.lift}% better, or {words.rough_days(ahead.if_same)} if they're the same."
+}
+
+fn with_limit(opening: Str, trial: Experiment) -> Text {
+  left = trial.days_to_limit() else return opening
+  "{opening} Your limit is {words.days(left)} away."
+}
+
+fn times_up(trial: Experiment) -> Text {
+  "There's no winner after {words.days(trial.counted_days().size)}. "
+    + "Weigh the range and choose, or try a bolder change."
 }
 
 fn why_b(trial: Experiment) -> Text {

@@ -3,7 +3,7 @@
 import random { Rng }
 import test_tabs { BrowserTab, css, open_tab }
 import ./rules/day { Day }
-import ./rules/plan { Caution, Plan }
+import ./rules/plan { Caution, Limit, Plan }
 import ./rules/textbook
 import ./rules/verdict { Verdict }
 import ./steps { enter_day, february, open_days }
@@ -18,6 +18,13 @@ table headlines(reached: Verdict) -> (Str, Str) {
   :switch_to_b => ("Stop and switch to B", "B won")
   :keep_a      => ("Stop and keep A", "A was kept")
   else         => ("Keep going", "No verdict")
+}
+
+// The headlines while it's running and once it's filed.
+fn headlines_for(planned: Plan, model: [Day], limit: Limit?) -> (Str, Str) {
+  reached = textbook.ending(planned, model)
+  is_late = limit is some(days) and model.count(it => it.excluded_for is none) >= days
+  if is_late and reached == :keep_going { ("Time's up", "Out of time") } else { headlines(reached) }
 }
 
 // One day in forty is lopsided. The others lean by `extra` sign-ups for B.
@@ -134,9 +141,9 @@ fn expect_shown(tab: BrowserTab, planned: Plan, model: [Day]) {
   }
 }
 
-// Returns each verdict that was shown on the way.
-fn run_session(seed: Int) -> List<Verdict> {
-  var rng = random.new(seed), seen = List<Verdict>()
+// Returns each verdict that was shown on the way, and its headline.
+fn run_session(seed: Int, limit: Limit?) -> List<(Verdict, Text)> {
+  var rng = random.new(seed), seen = List<(Verdict, Text)>()
   planned = Plan {
     lift: 15 + rng.below(20),
     share_b: 30 + rng.below(41),
@@ -147,21 +154,22 @@ fn run_session(seed: Int) -> List<Verdict> {
   var model = List<Day>()
   for number in 1..=8 { model.push(draw_day(edit rng, number, planned, extra)) }
 
-  tabs = [open_days(model, planned: planned), open_tab("/")]
+  tabs = [open_days(model, planned: planned, limit: limit), open_tab("/")]
   for turn in 0..12 {
     (acting, watching) = (tabs[turn % 2], tabs[1 - turn % 2])
     drawn = draw_day(edit rng, 1 + rng.below(dates), planned, extra)
     take_step(acting, edit rng, edit model, drawn)
     reached = textbook.ending(planned, model)
-    expect watching.texts(css(".verdict h2")) == [headlines(reached).0]
+    headline: Text = headlines_for(planned, model, limit).0
+    expect watching.texts(css(".verdict h2")) == [headline]
     expect_shown(watching, planned, model)
-    seen.push(reached)
+    seen.push((reached, headline))
   }
 
   tabs[0].click("Finish")
   tabs[0].click("File it")
   tabs[1].visit("/?experiment=one")
-  expect tabs[1].texts(css(".verdict h2")) == [headlines(textbook.ending(planned, model)).1]
+  expect tabs[1].texts(css(".verdict h2")) == [headlines_for(planned, model, limit).1]
   expect_shown(tabs[1], planned, model)
   for tab in tabs { tab.close() }
   seen
@@ -169,9 +177,11 @@ fn run_session(seed: Int) -> List<Verdict> {
 
 test "whatever two tabs do to the days, the page shows the textbook's figures and verdict" {
   set_time_limit(180s)
-  var seen = List<Verdict>()
-  for seed in 0..6 { seen.append(run_session(seed)) }
+  limit: Limit? = each(none, some(8))
+  var seen = List<(Verdict, Text)>()
+  for seed in 0..6 { seen.append(run_session(seed, limit)) }
 
   // The sessions would show little if they missed a verdict.
-  for wanted in Verdict.all { expect seen.has(wanted) }
+  for wanted in Verdict.all { expect seen.any(it => it.0 == wanted) }
+  expect seen.any(it => it.1 == "Time's up") == (limit is not none)
 }

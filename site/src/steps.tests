@@ -4,7 +4,7 @@ import test_tabs { BrowserTab, open_tab }
 import ./rules/day { Count, Day }
 import ./rules/diary { Diary }
 import ./rules/experiment { Experiment, Labels }
-import ./rules/plan { Plan }
+import ./rules/plan { Limit, Plan }
 import ./rules/samples
 
 // Starts an experiment with the usual plan: a 20% lift, an even split and standard caution.
@@ -46,9 +46,10 @@ pub fn steady(count: Int, a: (Count, Count), b: (Count, Count)) -> List<Day> {
 }
 
 // Opens the page on a saved experiment that has these days.
-pub fn open_days(days: [Day], planned: Plan = Plan { lift: 20 }) -> BrowserTab {
+pub fn open_days(days: [Day], planned: Plan = Plan { lift: 20 }, limit: Limit? = none) -> BrowserTab {
   var saved = Diary()
-  expect saved.add("one", Experiment(Labels { name: "Headline", a: "Long", b: "Short" }, planned))
+  labels = Labels { name: "Headline", a: "Long", b: "Short" }
+  expect saved.add("one", Experiment(labels, planned, limit: limit))
   saved.apply("one", :add_days(days), samples.march(1))
   open_diary(saved)
 }

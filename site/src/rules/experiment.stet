@@ -63,6 +63,10 @@ pub proof fn word_is_enough(was: Experiment, now: Experiment) {
   claim if was.finished_on is not none {
     now.finished_on is not none and now.days == was.days and now.verdict() == was.verdict()
   }
+
+  claim if was.finished_on is not none {
+    now.is_out_of_time() == was.is_out_of_time() and now.likely_range() == was.likely_range()
+  }
 }
 
 pub spec fn differs_only_in_days(was: Experiment, now: Experiment) -> Bool {
@@ -140,6 +144,20 @@ pub fn Experiment.verdict(self) -> Verdict {
 }
 
 pub fn Experiment.likely_range(self) -> LikelyRange { likely.range(@plan, @days) }
+
+// Time's up only takes the place of "keep going", so a limit hides no winner and no flagged split.
+pub fn Experiment.is_out_of_time(self) -> Bool {
+  spec kept = @days.filter(it => it.excluded_for is none)
+  spec is_flagged = split.is_past_a_limit(kept, @plan.share_b)
+
+  claim result == (@limit is some(limit) and kept.size >= limit and @verdict() == :keep_going)
+  claim if result { kept.size >= 7 and not is_flagged and not @verdict().names_winner() }
+
+  @days_to_limit() is some(left) and left <= 0 and @verdict() == :keep_going
+}
+
+// In counted days. It's negative once she has gone past the limit.
+pub fn Experiment.days_to_limit(self) -> Int? { (try @limit) - @counted_days().size }
 
 // These are the two warnings that come with a verdict. Neither holds it back.
 pub fn Experiment.unusual_figures(self) -> List<Suspect> { typos.suspects(@counted_days()) }
@@ -287,6 +305,7 @@ pub fn Experiment.finish(edit self, today: Date) {
 
   claim if succeeds { not @is_running() }
   claim @verdict() == old @verdict()
+  claim @is_out_of_time() == old @is_out_of_time() and @likely_range() == old @likely_range()
 
   // Nor can it hide a reason to doubt one.
   claim @unusual_figures() == old @unusual_figures()

@@ -14,6 +14,7 @@ pub view FinishDialog(id: Str, experiment: Experiment, on.close) {
   var takeaway = ""
 
   live reached = experiment.verdict()
+  live outcome = advice.outcome(@reached, experiment.is_out_of_time())
 
   fn submit() {
     if apply(id, :finish(unicode.trim(@takeaway))) { router.replace("?experiment={id}") }
@@ -25,7 +26,7 @@ pub view FinishDialog(id: Str, experiment: Experiment, on.close) {
     </h2>
     <form on.submit={submit()}>
       <p class="muted">
-        "It will go into the history as “{advice.outcome(@reached)}”, and its days can't be changed after that."
+        "It will go into the history as “{@outcome}”, and its days can't be changed after that."
       </p>
       <Warnings experiment={experiment}/>
       <label>"What did you learn?" <textarea rows="3" value={edit @takeaway}></textarea></label>

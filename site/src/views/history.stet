@@ -18,6 +18,7 @@ type Row {
   name: Text,
   takeaway: Text,
   outcome: Verdict,
+  is_out_of_time: Bool,
   has_unusual_figure: Bool,
   rests_on_exclusions: Bool,
   measured: F64?,
@@ -35,7 +36,7 @@ fn Row.of(listed: Listed) -> Row {
   spec ended = listed.experiment
   spec is_flagged = split.is_flagged(ended.counted_days(), ended.plan.share_b)
 
-  claim result.outcome == ended.verdict()
+  claim result.outcome == ended.verdict() and result.is_out_of_time == ended.is_out_of_time()
   claim (result.outcome == :check_split) == is_flagged
   claim is_flagged or identical(result.measured, ended.totals().lift())
   claim result.ends == ended.likely_range().ends()
@@ -51,6 +52,7 @@ fn Row.of(listed: Listed) -> Row {
     name: trial.labels.name,
     takeaway: trial.takeaway,
     outcome,
+    is_out_of_time: trial.is_out_of_time(),
     has_unusual_figure: not trial.unusual_figures().is_empty(),
     rests_on_exclusions: trial.rests_on_exclusions(),
     measured: if outcome == :check_split { none } else { trial.totals().lift() },
@@ -115,7 +117,9 @@ view Cell(row: Row, field: Str) {
       if not row.takeaway.is_empty() { <small>{row.takeaway}</small> }
     </span>
     "outcome" => <span class="ending">
-      <span class="outcome" data-verdict={row.outcome.name}>{advice.outcome(row.outcome)}</span>
+      <span class="outcome" data-verdict={row.outcome.name}>
+        {advice.outcome(row.outcome, row.is_out_of_time)}
+      </span>
       if row.has_unusual_figure { <Doubt>"unusual figure"</Doubt> }
       if row.rests_on_exclusions { <Doubt>"rests on excluded days"</Doubt> }
     </span>

@@ -9,8 +9,18 @@ import ../steps { february, open_diary, steady }
 with test_tabs
 
 // It's finished `ago` days before today, or with none it's still running.
-fn file(edit saved: Diary, name: Str, lift: plan.Lift, days: [Day], ago: Int?) {
-  expect saved.add(name, Experiment(Labels { name, a: "Old", b: "New" }, Plan { lift }))
+fn file(
+  edit saved: Diary,
+  name: Str,
+  lift: plan.Lift,
+  days: [Day],
+  ago: Int?,
+  limit: plan.Limit? = none,
+) {
+  expect saved.add(
+    name,
+    Experiment(Labels { name, a: "Old", b: "New" }, Plan { lift }, limit: limit),
+  )
   saved.apply(name, :add_days(days), march(1))
   if ago is some(count) {
     saved.apply(name, :finish("Note on {name}"), march(1 - count))
@@ -110,4 +120,24 @@ test "the marks of earlier experiments show on a phone, and change no number and
     box = tab.bounding_box(css(".doubt", text: mark))
     expect 0.0 <= box.x < box.x + box.width <= 320.0
   }
+}
+
+test "an experiment that ran out of time is counted and sorted with those that have no verdict" {
+  between = steady(14, (640, 27), (640, 30))
+  var saved = Diary()
+  file(edit saved, "Between", 20, between, 1)
+  file(edit saved, "Won", 20, steady(7, (640, 25), (640, 35)), 2, limit: 7)
+  file(edit saved, "Late", 20, between, 3, limit: 14)
+  file(edit saved, "Kept", 20, steady(11, (640, 27), (640, 27)), 4, limit: 7)
+  file(edit saved, "Short of its limit", 20, between, 5, limit: 15)
+  file(edit saved, "Flagged", 20, steady(7, (900, 20), (470, 60)), 6, limit: 7)
+  file(edit saved, "Early", 20, between[..3], 7, limit: 7)
+  tab = open_diary(saved)
+  tab.click("History")
+  expect tab.is_visible("7 finished experiments: 1 won by B, 1 that kept A, and 5 with no verdict.")
+
+  tab.click("Outcome")
+  expect tab.texts(css(".outcome")) == [
+    "No verdict", "No verdict", "No verdict", "Out of time", "No verdict", "B won", "A was kept",
+  ]
 }
