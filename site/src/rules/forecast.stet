@@ -1,7 +1,7 @@
 // A rough idea of how long a test has left. Nothing is decided by it.
 import ./day { Day }
 import ./evidence
-import ./plan { Plan }
+import ./plan { Lift, Limit, Plan }
 import ./verdict { full_week }
 
 // The days to go if B has just the planned lift, and if it's no different from A.
@@ -9,6 +9,30 @@ pub data Forecast { if_better: Int, if_same: Int }
 
 pub fn before_start(plan: Plan, signups_a_day: Int) -> Forecast? {
   from_position(plan, 0.0, full_week, F64(signups_a_day))
+}
+
+pub fn Forecast.fits(self, limit: Limit) -> Bool { @if_better <= limit and @if_same <= limit }
+
+// The smallest improvement for which both estimates fit the limit, with the rest of this plan.
+pub fn smallest_lift_within(plan: Plan, signups_a_day: Int, limit: Limit) -> Lift? {
+  claim if result is some(found) {
+    is_quick_enough(Plan { ..plan, lift: found }, signups_a_day, limit)
+  }
+
+  claim every lift in 1..=300 {
+    (result is some(found) and found <= lift)
+      or not is_quick_enough(Plan { ..plan, lift }, signups_a_day, limit)
+  }
+
+  for lift in 1..=300 {
+    if is_quick_enough(Plan { ..plan, lift }, signups_a_day, limit) { return lift }
+  }
+
+  none
+}
+
+fn is_quick_enough(plan: Plan, signups_a_day: Int, limit: Limit) -> Bool {
+  before_start(plan, signups_a_day) is some(ahead) and ahead.fits(limit)
 }
 
 pub fn after(plan: Plan, counted_days: [Day]) -> Forecast? {

@@ -25,3 +25,24 @@ test "there's no forecast without sign-ups" {
   expect after(twenty, []) is none
   expect after(twenty, same_days(3, (50, 0), (50, 0))) is none
 }
+
+test "the smallest improvement that fits a limit goes by the plan's split and caution" {
+  expect smallest_lift_within(twenty, 5, 28) == 52
+  expect smallest_lift_within(Plan { lift: 20, share_b: 10 }, 5, 28) == 81
+  expect smallest_lift_within(Plan { lift: 20, caution: :careful }, 5, 28) == 69
+  expect smallest_lift_within(twenty, 1_000_000_000, 7) == 1
+  expect smallest_lift_within(twenty, 1, 7) is none
+}
+
+type Usual = Int where 1 <= it <= 2000
+
+test "any larger improvement fits too, so \"at least\" is true" (
+  planned: Plan,
+  usual: Usual,
+  limit: Limit,
+) {
+  smallest = smallest_lift_within(planned, usual, limit)
+  ahead = before_start(planned, usual) else panic("there are sign-ups")
+  expect (max(ahead.if_better, ahead.if_same) <= limit)
+    == (smallest is some(lift) and planned.lift >= lift)
+}

@@ -89,7 +89,7 @@ pub view PlanForm(revises: store.Listed? = none) {
       if @planned is some(plan) {
         <PlanSummary plan={plan}/>
         if not @is_fixed {
-          <Outlook plan={plan} signups_a_day={edit @signups_a_day}/>
+          <Outlook plan={plan} limit={@longest_wait} signups_a_day={edit @signups_a_day}/>
         }
       } else {
         <p class="muted">"State the smallest improvement worth having to see them."</p>
@@ -187,7 +187,7 @@ view CautionField(edit caution: Caution) {
   </fieldset>
 }
 
-view Outlook(plan: Plan, edit signups_a_day: Text) {
+view Outlook(plan: Plan, limit: Limit?, edit signups_a_day: Text) {
   <p class="muted">"They're fixed once you enter the first day."</p>
   <h2>"How long will it take?"</h2>
   <label>
@@ -195,22 +195,36 @@ view Outlook(plan: Plan, edit signups_a_day: Text) {
     <input id="usual" inputmode="numeric" value={edit @signups_a_day}/>
     <small>"Both versions together. It's only used for this estimate."</small>
   </label>
-  if figures.read_count(@signups_a_day) is some(usual) { <Estimate plan={plan} usual={usual}/> }
+  if figures.read_count(@signups_a_day) is some(usual) {
+    <Estimate plan={plan} limit={limit} usual={usual}/>
+  }
   if figures.ambiguity(@signups_a_day) is some(found) {
     <p class="alert danger" role="alert">{words.mistake(:ambiguous(found))}</p>
   }
 }
 
-view Estimate(plan: Plan, usual: Int) {
+view Estimate(plan: Plan, limit: Limit?, usual: Int) {
   ahead = forecast.before_start(plan, usual) else return
 
   <ul class="list estimate">
     <li><div>"If B is {plan.lift}% better"</div><b>{words.rough_days(ahead.if_better)}</b></li>
     <li><div>"If they're the same"</div><b>{words.rough_days(ahead.if_same)}</b></li>
   </ul>
-  if ahead.if_better > slow_days {
+  if limit is some(days) {
+    if not ahead.fits(days) {
+      <p class="alert warning">{how_to_fit(plan, usual, days)}</p>
+    }
+  } else if ahead.if_better > slow_days {
     <p class="alert warning">
       "That's a long wait. Try a bolder change: twice the improvement takes about a quarter of the time."
     </p>
+  }
+}
+
+fn how_to_fit(plan: Plan, usual: Int, limit: Limit) -> Text {
+  if forecast.smallest_lift_within(plan, usual, limit) is some(lift) {
+    "To expect a verdict within {limit} days, look for at least {lift}%."
+  } else {
+    "No improvement up to 300% is likely to get a verdict within {limit} days."
   }
 }

@@ -208,3 +208,28 @@ test "a form that's open keeps another tab's limit, unless she has typed her own
   tab.click("Save")
   expect other.texts(css(".plan .limit")) == ["Longest you'll wait: {wanted} counted days."]
 }
+
+test "with a limit, the form says what improvement would fit it, in place of the long wait" {
+  tab = open_tab("/?show=new")
+  tab.type(css("#usual"), "5")
+  expect tab.texts(css(".estimate b")) == ["about 145 days", "about 111 days"]
+  expect tab.texts(css(".warning")).join("").starts_with("That's a long wait.")
+  tab.type(css("#limit"), "145")
+  expect not tab.is_visible(css(".warning"))
+
+  tab.type(css("#limit"), "28")
+  for lift in ["20", "51"] {
+    tab.type(css("#lift"), lift)
+    expect tab.texts(css(".warning"))
+      == ["To expect a verdict within 28 days, look for at least 52%."]
+  }
+
+  tab.type(css("#lift"), "52")
+  expect tab.texts(css(".estimate b")) == ["about 28 days", "about 22 days"]
+  expect not tab.is_visible(css(".warning"))
+
+  tab.type(css("#usual"), "1")
+  tab.type(css("#limit"), "7")
+  expect tab.texts(css(".warning"))
+    == ["No improvement up to 300% is likely to get a verdict within 7 days."]
+}
