@@ -117,6 +117,9 @@ fn with_outlook(opening: Str, trial: Experiment) -> Text {
 }
 
 fn with_limit(opening: Str, trial: Experiment) -> Text {
+  // She's never told to keep going toward a limit that she has already reached.
+  proved require trial.days_to_limit() is not some(ahead) or ahead > 0
+
   left = trial.days_to_limit() else return opening
   "{opening} Your limit is {words.days(left)} away."
 }

@@ -46,7 +46,11 @@ pub fn steady(count: Int, a: (Count, Count), b: (Count, Count)) -> List<Day> {
 }
 
 // Opens the page on a saved experiment that has these days.
-pub fn open_days(days: [Day], planned: Plan = Plan { lift: 20 }, limit: Limit? = none) -> BrowserTab {
+pub fn open_days(
+  days: [Day],
+  planned: Plan = Plan { lift: 20 },
+  limit: Limit? = none,
+) -> BrowserTab {
   var saved = Diary()
   labels = Labels { name: "Headline", a: "Long", b: "Short" }
   expect saved.add("one", Experiment(labels, planned, limit: limit))

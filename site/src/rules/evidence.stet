@@ -74,12 +74,24 @@ pub fn total_if_scaled(plan: Plan, days: [Day], factor: F64) -> F64 {
   claim if factor == 1.0 { identical(result, added_up(plan, days)) }
 
   var sum = 0.0
-  for day in days {
-    visitors_b = F64(day.b.visitors) * factor
-    sum += weigh(plan, day, visitors_b / (F64(day.a.visitors) + visitors_b))
+  for at, day in days {
+    invariant if factor == 1.0 { identical(sum, added_up(plan, days[..at])) }
+
+    sum += weigh(plan, day, scaled_share(day, factor))
   }
 
   sum
+}
+
+fn scaled_share(day: Day, factor: F64) -> F64 {
+  claim if factor == 1.0 { identical(result, F64(day.b.visitors) / F64(day.visitors())) }
+
+  // None of these is rounded, since the counts are far below 2^53.
+  prove if factor == 1.0 { identical(factor, 1.0) }
+  prove identical(F64(day.b.visitors) * 1.0, F64(day.b.visitors))
+  prove identical(F64(day.a.visitors) + F64(day.b.visitors), F64(day.visitors()))
+  visitors_b = F64(day.b.visitors) * factor
+  visitors_b / (F64(day.a.visitors) + visitors_b)
 }
 
 // A day, and where the path was after it.

@@ -143,7 +143,13 @@ pub fn Experiment.verdict(self) -> Verdict {
   verdict.judge(@plan, @days)
 }
 
-pub fn Experiment.likely_range(self) -> LikelyRange { likely.range(@plan, @days) }
+pub fn Experiment.likely_range(self) -> LikelyRange {
+  // It never disagrees with the verdict that it's shown beside.
+  claim (result.ends() is some(ends) and ends.low >= 0) == (@verdict() == :switch_to_b)
+  claim (result.ends()?.high is some(high) and high <= @plan.lift) == (@verdict() == :keep_a)
+
+  likely.range(@plan, @days)
+}
 
 // Time's up only takes the place of "keep going", so a limit hides no winner and no flagged split.
 pub fn Experiment.is_out_of_time(self) -> Bool {
@@ -151,7 +157,9 @@ pub fn Experiment.is_out_of_time(self) -> Bool {
   spec is_flagged = split.is_past_a_limit(kept, @plan.share_b)
 
   claim result == (@limit is some(limit) and kept.size >= limit and @verdict() == :keep_going)
-  claim if result { kept.size >= 7 and not is_flagged and not @verdict().names_winner() }
+  claim if result {
+    kept.size >= 7 and not is_flagged and not @verdict().names_winner()
+  }
 
   @days_to_limit() is some(left) and left <= 0 and @verdict() == :keep_going
 }

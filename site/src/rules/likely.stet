@@ -56,15 +56,31 @@ fn is_too_low(plan: Plan, days: [Day], percent: Int) -> Bool {
 }
 
 fn is_too_high(plan: Plan, days: [Day], percent: Int) -> Bool {
+  claim if percent == plan.lift {
+    result == (evidence.added_up(plan, days) <= plan.lower_line())
+  }
+
   factor = F64(100 + percent) / F64(100 + plan.lift)
+  prove if percent == plan.lift { factor == 1.0 }
   evidence.total_if_scaled(plan, days, factor) <= plan.lower_line()
 }
 
 // The evidence only falls as the factor grows, so halving finds what trying every percentage would.
 // The answer is −100 if it holds for none.
 fn last_that_holds(first_try: Int, holds: fn(Int) -> Bool) -> Int {
+  require least <= first_try <= most
+
+  claim least - 1 <= result <= most
+  claim (result >= first_try) == holds(first_try)
+  claim (result < least or holds(result)) and (result == most or not holds(result + 1))
+
   var yes = least - 1, no = most + 1, trying = first_try
   while no - yes > 1 {
+    invariant least - 1 <= yes < no <= most + 1 and (no - yes == 1 or yes < trying < no)
+    invariant (yes < least or holds(yes)) and (no > most or not holds(no))
+    invariant (trying == first_try and yes < least and no > most)
+      or if holds(first_try) { yes >= first_try } else { no <= first_try }
+
     if holds(trying) { yes = trying } else { no = trying }
     trying = (yes + no) / 2
   }

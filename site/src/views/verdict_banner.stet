@@ -18,7 +18,8 @@ pub view VerdictBanner(experiment: Experiment, on.finish) {
       </div>
       <p class="range" class.missing={@range.ends() is none}>{words.likely_range(@range)}</p>
       <Warnings experiment={experiment}/>
-      if experiment.is_running() and (experiment.verdict().names_winner() or experiment.is_out_of_time()) {
+      if experiment.is_running()
+          and (experiment.verdict().names_winner() or experiment.is_out_of_time()) {
         <button class="primary" on.click={on.finish()}>"Finish and file it"</button>
       }
     </div>
