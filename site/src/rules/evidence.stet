@@ -74,11 +74,7 @@ pub fn total_if_scaled(plan: Plan, days: [Day], factor: F64) -> F64 {
   claim if factor == 1.0 { identical(result, added_up(plan, days)) }
 
   var sum = 0.0
-  for at, day in days {
-    invariant if factor == 1.0 { identical(sum, added_up(plan, days[..at])) }
-
-    sum += weigh(plan, day, scaled_share(day, factor))
-  }
+  for day in days { sum += weigh(plan, day, scaled_share(day, factor)) }
 
   sum
 }

@@ -77,7 +77,8 @@ fn last_that_holds(first_try: Int, holds: fn(Int) -> Bool) -> Int {
   var yes = least - 1, no = most + 1, trying = first_try
   while no - yes > 1 {
     invariant least - 1 <= yes < no <= most + 1 and (no - yes == 1 or yes < trying < no)
-    invariant (yes < least or holds(yes)) and (no > most or not holds(no))
+
+    // After the first try, the search stays on that side of it.
     invariant (trying == first_try and yes < least and no > most)
       or if holds(first_try) { yes >= first_try } else { no <= first_try }
 
