@@ -75,16 +75,24 @@ view PlanCard(id: Str, experiment: Experiment) {
     <p>
       "Look for an improvement of {planned.lift}%, with {planned.share_b}% of the visitors seeing B."
     </p>
-    if experiment.limit is some(limit) {
-      <p class="limit">"Longest you'll wait: {limit} counted days."</p>
-    }
     <PlanSummary plan={planned}/>
-    if experiment.is_running() and not experiment.days.is_empty() {
-      <p>
-        <a href="?experiment={id}&show=plan">
-          if experiment.limit is none { "Set a limit on the wait" } else { "Change the limit" }
-        </a>
-      </p>
-    }
+    <Wait id={id} experiment={experiment}/>
   </section>
+}
+
+view Wait(id: Str, experiment: Experiment) {
+  // Before the first day, "Change the plan" leads to the same form.
+  has_link = experiment.is_running() and not experiment.days.is_empty()
+  if experiment.limit is none and not has_link { return }
+
+  <p>
+    if experiment.limit is some(limit) {
+      <span class="limit">"Longest you'll wait: {limit} counted days."</span> " "
+    }
+    if has_link {
+      <a href="?experiment={id}&show=plan">
+        if experiment.limit is none { "Set a limit on the wait" } else { "Change the limit" }
+      </a>
+    }
+  </p>
 }

@@ -24,5 +24,5 @@ circle { fill: var(--destructive); stroke: var(--card) }
   to { clip-path: inset(0) view-box }
 }
 
-.principles { display: grid; grid-template-columns: repeat(auto-fit, minmax(16rem, 1fr)); gap: 1.5rem 2.5rem; margin-top: 2rem }
+.principles { display: grid; grid-template-columns: repeat(auto-fit, minmax(min(24rem, 100%), 1fr)); gap: 1.5rem 2.5rem; margin-top: 2rem }
 .principles p { margin: 0.4rem 0 0; line-height: 1.6; color: var(--muted-foreground) }
