@@ -11,7 +11,11 @@ pub fn before_start(plan: Plan, signups_a_day: Int) -> Forecast? {
   from_position(plan, 0.0, full_week, F64(signups_a_day))
 }
 
-pub fn Forecast.fits(self, limit: Limit) -> Bool { @if_better <= limit and @if_same <= limit }
+pub fn Forecast.fits(self, limit: Limit) -> Bool {
+  claim result == (max(@if_better, @if_same) <= limit)
+
+  @if_better <= limit and @if_same <= limit
+}
 
 // The smallest improvement for which both estimates fit the limit, with the rest of this plan.
 pub fn smallest_lift_within(plan: Plan, signups_a_day: Int, limit: Limit) -> Lift? {

@@ -83,6 +83,7 @@ view PlanCard(id: Str, experiment: Experiment) {
 view Wait(id: Str, experiment: Experiment) {
   // Before the first day, "Change the plan" leads to the same form.
   has_link = experiment.is_running() and not experiment.days.is_empty()
+
   if experiment.limit is none and not has_link { return }
 
   <p>
