@@ -125,8 +125,13 @@ fn with_limit(opening: Str, trial: Experiment) -> Text {
 }
 
 fn times_up(trial: Experiment) -> Text {
-  "There's no winner after {words.days(trial.counted_days().size)}. "
-    + "Weigh the range and choose, or try a bolder change."
+  next_step = if trial.likely_range() == :too_few_signups {
+    "Try a bolder change."
+  } else {
+    "Weigh the range and choose, or try a bolder change."
+  }
+
+  "There's no winner after {words.days(trial.counted_days().size)}. {next_step}"
 }
 
 fn why_b(trial: Experiment) -> Text {

@@ -1,6 +1,6 @@
 // The limit on the wait, from the advice to the history.
 import test_tabs { BrowserTab, css }
-import ./steps { enter_day, february, open_days, steady }
+import ./steps { enter_day, february, open_days, steady, stretch }
 
 with test_tabs
 
@@ -27,6 +27,34 @@ test "time's up on the day that the limit is reached" {
   expect detail(tab)
     == "There's no winner after 14 days. Weigh the range and choose, or try a bolder change."
   expect tab.is_visible("Finish and file it")
+}
+
+test "when time's up, she's only told to weigh a range if there is one" {
+  tab = open_days(stretch(22, 28, (40, 1), (40, 1)), limit: 7)
+  expect banner(tab) == ["Time's up", "Too few sign-ups for a range."]
+  expect detail(tab) == "There's no winner after 7 days. Try a bolder change."
+  expect tab.texts(css(".entry p")) == ["You've reached your limit. Finish, or go on tomorrow."]
+  tab.close()
+
+  busier = open_days(stretch(22, 28, (40, 1), (40, 3)), limit: 7)
+  expect banner(busier)[1].starts_with("Likely range for B against A: ")
+  expect detail(busier)
+    == "There's no winner after 7 days. Weigh the range and choose, or try a bolder change."
+}
+
+test "the up-to-date card only mentions the limit while time's up" {
+  tomorrow = "Come back tomorrow morning with today's figures."
+  for (first, b, wanted) in [
+    (23, (640, 27), tomorrow),
+    (22, (640, 27), "You've reached your limit. Finish, or go on tomorrow."),
+    (21, (640, 27), "You've reached your limit. Finish, or go on tomorrow."),
+    (22, (640, 50), "You have a verdict, so there's no need for more days."),
+    (22, (300, 12), tomorrow),
+  ] {
+    tab = open_days(stretch(first, 28, (640, 25), b), limit: 7)
+    expect tab.texts(css(".entry p")) == [wanted]
+    tab.close()
+  }
 }
 
 test "an excluded day doesn't count toward the limit" {

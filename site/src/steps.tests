@@ -45,6 +45,11 @@ pub fn steady(count: Int, a: (Count, Count), b: (Count, Count)) -> List<Day> {
   List.filled_by(count, i => february(i + 1, a, b))
 }
 
+// The same figures on each day of February from `first` to `last`.
+pub fn stretch(first: Int, last: Int, a: (Count, Count), b: (Count, Count)) -> List<Day> {
+  steady(last, a, b)[first - 1..]
+}
+
 // Opens the page on a saved experiment that has these days.
 pub fn open_days(
   days: [Day],

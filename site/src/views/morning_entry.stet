@@ -48,6 +48,8 @@ pub view MorningEntry(id: Str, experiment: Experiment) {
         <h2>"You're up to date"</h2>
         if experiment.verdict().names_winner() {
           <p>"You have a verdict, so there's no need for more days."</p>
+        } else if experiment.is_out_of_time() {
+          <p>"You've reached your limit. Finish, or go on tomorrow."</p>
         } else {
           <p>"Come back tomorrow morning with today's figures."</p>
         }
