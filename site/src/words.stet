@@ -36,6 +36,7 @@ pub fn refusal(refused: Refusal) -> Text {
     :already_entered(date) => "{short_date(date)} is already in the diary."
     :no_such_day => "That day has been moved in another tab."
     :no_such_experiment => "This experiment has been deleted."
+    :nothing_to_undo => "The experiment has changed, so there's nothing to undo."
   }
 }
 

@@ -14,8 +14,23 @@ pub type Change =
   | finish(takeaway: Text)
   | note(takeaway: Text)
 
+// A typed day or a paste, as the tab that made it remembers it. Only Diary.enter can make one.
+pub type Entry {
+  pub readonly experiment_id: Text,
+  pub readonly mark: Text,
+  pub readonly added: List<Day>,
+  pub readonly before: Experiment,
+  pub readonly days_after: List<Day>,
+}
+
 // The experiments are by id, in the order that they were added.
-pub type Diary { pub readonly experiments: Map<Text, Experiment> }
+//
+// `undoable` has the mark of each one's latest entry, until something ends the offer to undo it.
+// The days alone wouldn't tell a tab that's behind of a change that has since been put back.
+pub type Diary {
+  pub readonly experiments: Map<Text, Experiment>,
+  pub readonly undoable: Map<Text, Text> = Map(),
+}
   // Short of being deleted, no experiment can be swapped for one with other lines.
   claim every method {
     every id, was in old @experiments {
@@ -73,6 +88,7 @@ pub fn Diary.delete(edit self, id: Str) {
   claim every other, _ in @experiments { (old @experiments).has(other) }
 
   @experiments.retain((other, _) => other != id)
+  _ = @undoable.swap_remove(id)
 }
 
 // A change is made whole or not at all, so a paste with one bad day adds none.
@@ -88,13 +104,37 @@ pub fn Diary.apply(edit self, id: Str, change: Change, today: Date) {
 
   was = @experiments.get(id) else fail Refusal.no_such_experiment
   @experiments[id] = changed(was, change, today)
+  if change is not :revise(_, _, _) | :note(_) { _ = @undoable.swap_remove(id) }
+}
+
+// Adds days in a way that can be undone. No other entry may ever have had this `mark`.
+pub fn Diary.enter(edit self, id: Str, days: [Day], mark: Str, today: Date) -> Entry {
+  before = copy @experiments.get(id) else fail Refusal.no_such_experiment
+  @apply(id, :add_days(days), today)
+  @undoable[id] = mark
+  Entry { experiment_id: id, mark, added: days, before, days_after: @experiments[id].days }
+}
+
+// It doesn't go by the mark alone, so even a diary that was edited by hand can't lose another day.
+pub fn Diary.can_undo(self, entry: Entry) -> Bool {
+  now = @experiments.get(entry.experiment_id) else return false
+  @undoable.get(entry.experiment_id) == entry.mark
+    and now.is_running()
+    and now.days == entry.days_after
+    and now.plan == entry.before.plan
+}
+
+pub fn Diary.undo(edit self, entry: Entry) {
+  if not @can_undo(entry) { fail Refusal.nothing_to_undo }
+  @experiments[entry.experiment_id].put_back_days(entry.before)
+  _ = @undoable.swap_remove(entry.experiment_id)
 }
 
 // Every change that this allows is accepted, and no other.
 pub spec fn is_allowed(was: Experiment, change: Change, today: Date) -> Bool {
   match change {
     :revise(_, plan, limit) =>
-      (was.days.is_empty() or plan == was.plan) and (was.is_running() or limit == was.limit)
+      (not was.is_plan_fixed() or plan == was.plan) and (was.is_running() or limit == was.limit)
     :add_days(days) => can_add(was, days, today)
     :correct_day(date, entry) => was.can_correct(date, entry.date, today)
     :exclude_day(date, _) | :count_day(date) => was.is_running() and was.has_day(date)
@@ -122,6 +162,7 @@ pub spec fn is_made(was: Experiment, now: Experiment, change: Change, today: Dat
       and now.days == was.days
       and now.finished_on == was.finished_on
       and now.takeaway == was.takeaway
+      and now.was_emptied == was.was_emptied
     :add_days(days) => differs_only_in_days(was, now) and is_permutation(now.days, was.days + days)
     :correct_day(date, entry) =>
       differs_only_in_days(was, now) and experiment.is_corrected(was.days, now.days, date, entry)
@@ -141,6 +182,7 @@ spec fn has_same_test(was: Experiment, now: Experiment) -> Bool {
     and now.plan == was.plan
     and now.days == was.days
     and now.limit == was.limit
+    and now.was_emptied == was.was_emptied
 }
 
 fn changed(was: Experiment, change: Change, today: Date) -> Experiment {

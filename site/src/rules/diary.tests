@@ -44,3 +44,67 @@ test "whatever is done to a diary, it can be saved and read back" (changes: List
 
   expect json.try_decode<Diary>(json.encode(kept)) == kept
 }
+
+fn plain_days(numbers: [Int]) -> List<Day> { numbers.map(number => day_of(number, (9, 1), (9, 2))) }
+
+test "an undo takes out just the entry's days, wherever they fall, and only once" {
+  var kept = with_two()
+  kept.apply("first", :add_days(plain_days([2, 4])), march(9))
+  kept.apply("first", :exclude_day(march(4), "Outage"), march(9))
+  before = copy kept
+  entry = kept.enter("first", plain_days([5, 1, 3]), "mark", march(9))
+  expect kept.experiments["first"].days.size == 5
+  kept.undo(entry)
+  expect kept == before
+
+  _ = kept.enter("first", plain_days([5, 1, 3]), "later mark", march(9))
+  expect kept.undo(entry) fails :nothing_to_undo
+}
+
+test "undoing the first entry doesn't free the plan, even in a backup" {
+  var kept = with_two()
+  entry = kept.enter("first", plain_days([1, 2]), "mark", march(9))
+  kept.undo(entry)
+  expect kept.experiments["first"].days.is_empty()
+
+  var restored = Diary()
+  expect restored.restore(json.decode<Diary>(json.encode(kept)), march(9)) == 2
+  bolder = Change.revise(labels, Plan { lift: 50 }, none)
+  expect kept.apply("first", bolder, march(9)) fails :plan_is_fixed
+  expect restored.apply("first", bolder, march(9)) fails :plan_is_fixed
+  restored.apply("second", bolder, march(9))
+}
+
+type RoundTrip = exclude_and_include | correct_nothing | enter_and_undo | delete_and_restore
+
+test "a change that leaves the days as they were still ends the offer" {
+  var kept = with_two()
+  entry = kept.enter("first", plain_days([1]), "mark", march(9))
+  backup = copy kept
+  match each(RoundTrip.all) {
+    :exclude_and_include => {
+      kept.apply("first", :exclude_day(march(1), "Outage"), march(9))
+      kept.apply("first", :count_day(march(1)), march(9))
+    }
+    :correct_nothing => kept.apply("first", :correct_day(march(1), entry.added[0]), march(9))
+    :enter_and_undo => {
+      later = kept.enter("first", plain_days([2]), "later mark", march(9))
+      kept.undo(later)
+    }
+    :delete_and_restore => {
+      kept.delete("first")
+      expect kept.restore(backup, march(9)) == 1
+    }
+  }
+
+  expect kept.experiments == backup.experiments
+  expect backup.can_undo(entry)
+  expect kept.undo(entry) fails :nothing_to_undo
+}
+
+test "a diary that was saved before there was an Undo opens, with its plans as fixed as they were" {
+  saved = json.encode(with_two())
+  earlier = saved.replace(`,"was_emptied":false`, "").replace(`,"undoable":{}`, "")
+  expect not earlier.contains("was_emptied") and not earlier.contains("undoable")
+  expect json.try_decode<Diary>(earlier) == with_two()
+}

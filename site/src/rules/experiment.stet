@@ -21,6 +21,7 @@ pub type Refusal =
   | already_entered(Date)
   | no_such_day
   | no_such_experiment
+  | nothing_to_undo
 
 // The verdict isn't stored, so not even a saved file can have a winner that the days don't support.
 pub type Experiment {
@@ -30,19 +31,20 @@ pub type Experiment {
   pub readonly finished_on: Date? = none,
   pub readonly takeaway: Text = "",
   pub readonly limit: Limit? = none,
+  pub readonly was_emptied: Bool = false,  // Whether an Undo has ever taken out its only days.
 }
   // The days are in order, and no date is there twice.
   claim every i in 1..@days.size { @days[i - 1].date < @days[i].date }
   claim every method { keeps_its_word(old self, self) }
+  claim every method except [put_back_days] { @days.size >= old @days.size }
 
 pub Experiment is Json
 
-// The stopping lines come from the plan alone, and that's fixed once the first day is entered. No
-// day can be erased to free it again, and a finished experiment keeps its figures and its limit for
-// good.
+// The stopping lines come from the plan alone, and that's fixed once the first day is entered. Not
+// even undoing that day frees it again, and a finished experiment keeps its figures and its limit
+// for good.
 pub fn keeps_its_word(was: Experiment, now: Experiment) -> Bool {
-  (was.days.is_empty() or now.plan == was.plan)
-    and now.days.size >= was.days.size
+  (not was.is_plan_fixed() or (now.is_plan_fixed() and now.plan == was.plan))
     and (was.finished_on is none or (now.finished_on == was.finished_on and now.days == was.days))
     and (was.finished_on is none or now.limit == was.limit)
 }
@@ -52,8 +54,8 @@ pub fn keeps_its_word(was: Experiment, now: Experiment) -> Bool {
 pub proof fn word_is_enough(was: Experiment, now: Experiment) {
   require keeps_its_word(was, now)
 
-  claim if was.days.size > 0 {
-    now.days.size > 0
+  claim if was.days.size > 0 or was.was_emptied {
+    (now.days.size > 0 or now.was_emptied)
       and now.plan.lift == was.plan.lift
       and now.plan.share_b == was.plan.share_b
       and identical(now.plan.upper_line(), was.plan.upper_line())
@@ -75,16 +77,19 @@ pub spec fn differs_only_in_days(was: Experiment, now: Experiment) -> Bool {
     and now.finished_on == was.finished_on
     and now.takeaway == was.takeaway
     and now.limit == was.limit
+    and now.was_emptied == was.was_emptied
 }
 
 pub fn Experiment.new(take labels: Labels, plan: Plan, limit: Limit? = none) -> Experiment {
   claim result.labels == labels and result.plan == plan and result.limit == limit
-  claim result.days.is_empty() and result.is_running()
+  claim result.days.is_empty() and result.is_running() and not result.is_plan_fixed()
 
   Experiment { labels, plan, limit }
 }
 
 pub fn Experiment.is_running(self) -> Bool { @finished_on is none }
+
+pub fn Experiment.is_plan_fixed(self) -> Bool { not @days.is_empty() or @was_emptied }
 
 pub fn Experiment.counted_days(self) -> List<Day> {
   claim identical(result, @days.filter(it => it.excluded_for is none))
@@ -210,11 +215,11 @@ pub fn Experiment.note(edit self, take takeaway: Text) {
 }
 
 pub fn Experiment.replan(edit self, plan: Plan) {
-  claim succeeds == (old @days.is_empty() or plan == old @plan)
+  claim succeeds == (not old @is_plan_fixed() or plan == old @plan)
   claim if fails { identical(self, old self) }
   claim if succeeds { identical(self, Experiment { ..old self, plan }) }
 
-  if not @days.is_empty() and plan != @plan { fail Refusal.plan_is_fixed }
+  if @is_plan_fixed() and plan != @plan { fail Refusal.plan_is_fixed }
   @plan = plan
 }
 
@@ -250,6 +255,18 @@ fn insert_in_order(edit days: List<Day>, take entry: Day) {
 
   position = days.find_where(day => entry.date < day.date) else days.size
   days.insert(position, entry)
+}
+
+// Goes back to the days that it had before an entry. She has seen that entry's path by now, so the
+// plan stays fixed even if no day is left.
+pub fn Experiment.put_back_days(edit self, before: Experiment) {
+  proved require @is_running()
+
+  claim identical(self, Experiment { ..old self, days: before.days, was_emptied: @was_emptied })
+  claim @is_plan_fixed() == (old @is_plan_fixed() or not before.days.is_empty())
+
+  if not @days.is_empty() and before.days.is_empty() { @was_emptied = true }
+  @days = before.days
 }
 
 // Replaces the date and the figures of the day at `date`. If it was excluded, it stays so.
