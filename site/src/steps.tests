@@ -1,6 +1,6 @@
 // Steps that several page tests take. In a test, today is Monday, March 1, 2027.
 import json
-import test_tabs { BrowserTab, open_tab }
+import test_tabs { BrowserTab, css, open_tab }
 import ./rules/day { Count, Day }
 import ./rules/diary { Diary }
 import ./rules/experiment { Experiment, Labels }
@@ -34,6 +34,13 @@ pub fn enter_day(tab: BrowserTab, number: Int, a: (Int, Int), b: (Int, Int)) {
   tab.type("Date", "2027-02-{number.zero_pad(2)}")
   type_figures(tab, a, b)
   tab.click("Add day")
+}
+
+pub fn paste_days(tab: BrowserTab, days: [Day]) {
+  rows = days.map(it => "{it.date},{it.a.visitors},{it.a.signups},{it.b.visitors},{it.b.signups}")
+  tab.click("Paste several days")
+  tab.paste("Rows", rows.join("\n"))
+  tab.click(css("dialog button.primary"))
 }
 
 pub fn february(number: Int, a: (Count, Count), b: (Count, Count)) -> Day {

@@ -4,7 +4,8 @@ import locale
 import page
 import storage
 import time { Date }
-import ./rules/diary { Change, Diary }
+import ./rules/day { Day }
+import ./rules/diary { Change, Diary, Entry }
 import ./rules/example
 import ./rules/experiment { Experiment }
 
@@ -59,6 +60,22 @@ pub fn apply(id: Str, change: Change) {
   date = refresh_today()
   @saved.change(it => it.apply(id, change, date))
 }
+
+// This tab's latest entry in each experiment. They aren't saved, so a reload ends the offers.
+var entries = Map<Text, Entry>()
+
+pub fn enter(id: Str, days: [Day]) {
+  date = refresh_today()
+  mark = page.uuid()
+  @entries[id] = @saved.change(it => it.enter(id, days, mark, date))
+}
+
+pub fn entry_to_undo(id: Str) -> Entry? {
+  entry = try @entries.get(id)
+  if @whole.can_undo(entry) { entry } else { none }
+}
+
+pub fn undo(entry: Entry) { @saved.change(it => it.undo(entry)) }
 
 pub fn delete(id: Str) { @saved.change(it => it.delete(id)) }
 

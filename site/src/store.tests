@@ -4,7 +4,7 @@ import json
 import test_tabs { BrowserTab, css, role }
 import ./rules/day { Day }
 import ./rules/samples { march }
-import ./steps { february, open_days, steady, type_figures }
+import ./steps { enter_day, february, open_days, steady, type_figures }
 import ./rules/plan
 
 with test_tabs
@@ -91,6 +91,58 @@ test "a tab that's behind keeps the other's day when it adds its own" {
   tab.click("Add day")
   expect saved_in(tab).experiments["one"].days
     == [february(1, (100, 5), (100, 5)), february(2, (200, 8), (200, 9)), theirs]
+}
+
+test "a tab that's behind undoes nothing if the days have changed, even if they changed back" {
+  tab = open_days(steady(2, (100, 5), (100, 5)))
+  enter_day(tab, 3, (100, 5), (100, 5))
+  changes: List<Change> = each(
+    [:add_days([february(4, (100, 5), (100, 5))])],
+    [:correct_day(march(-25), february(3, (100, 6), (100, 5)))],
+    [:exclude_day(march(-27), "Outage")],
+    [:exclude_day(march(-27), "Outage"), :count_day(march(-27))],
+    [:finish("")],
+  )
+
+  var newest = Diary()
+  for change in changes { newest = apply_unheard(tab, change) }
+  tab.click("Undo Feb 3")
+  expect tab.is_visible("The experiment has changed, so there's nothing to undo.")
+  expect not tab.is_visible("Undo Feb 3") and not tab.is_visible("Took out Feb 3.")
+  expect saved_in(tab) == newest
+}
+
+test "a tab that's behind undoes nothing in an experiment that was deleted, or deleted and restored" {
+  tab = open_days(steady(2, (100, 5), (100, 5)))
+  enter_day(tab, 3, (100, 5), (100, 5))
+  backup = each(Diary(), saved_in(tab))
+  newest = save_unheard(tab, (edit it) => {
+    it.delete("one")
+    _ = it.restore(backup, march(1))
+  })
+
+  tab.click("Undo Feb 3")
+  expect tab.is_visible("The experiment has changed, so there's nothing to undo.")
+  expect saved_in(tab) == newest
+}
+
+test "an undo from a tab that's behind keeps the other's new name and limit" {
+  tab = open_days(steady(2, (100, 5), (100, 5)))
+  enter_day(tab, 3, (100, 5), (100, 5))
+  labels = experiment.Labels { name: "Renamed", a: "A", b: "B" }
+  _ = apply_unheard(tab, :revise(labels, plan.Plan { lift: 20 }, 21))
+  tab.click("Undo Feb 3")
+  now = saved_in(tab).experiments["one"]
+  expect now.labels == labels and now.limit == 21 and now.days == steady(2, (100, 5), (100, 5))
+}
+
+test "undoing an entry from a tab that was behind keeps the day that it hadn't heard of" {
+  tab = open_days([])
+  theirs = steady(1, (300, 1), (300, 2))
+  _ = apply_unheard(tab, :add_days(theirs))
+  enter_day(tab, 3, (100, 5), (100, 5))
+  tab.click("Undo Feb 3")
+  expect saved_in(tab).experiments["one"].days == theirs
 }
 
 test "starting an experiment, or the example, keeps what another tab has saved" {

@@ -1,7 +1,6 @@
 // The form for a day's date and figures.
 import time { Date }
 import ../rules/day { Day }
-import ../rules/diary { Change }
 import ../rules/experiment { Labels }
 import ../rules/figures { Figures, TypedTally, Version }
 import ../rules/pasted
@@ -31,7 +30,7 @@ pub view DayForm(
       return
     }
 
-    store.apply(id, change_for(entry, corrects)) catch refusal {
+    save(id, entry, corrects) catch refusal {
       @problem = words.refusal(refusal)
       return
     }
@@ -57,8 +56,12 @@ pub view DayForm(
   </form>
 }
 
-fn change_for(entry: Day, corrects: Date?) -> Change {
-  if corrects is some(date) { :correct_day(date, entry) } else { :add_days([entry]) }
+fn save(id: Str, entry: Day, corrects: Date?) {
+  if corrects is some(date) {
+    store.apply(id, :correct_day(date, entry))
+  } else {
+    store.enter(id, [entry])
+  }
 }
 
 view TallyFields(version: Version, label: Str, edit typed: TypedTally) {

@@ -1,7 +1,9 @@
-// The card that asks for the next day's figures.
+// The card that asks for the next day's figures, and offers to undo the latest entry.
 import icons { Icon }
 import time { Date }
+import widgets/toasts
 import ../rules/calendar
+import ../rules/diary { Entry }
 import ../rules/experiment { Experiment }
 import ../rules/figures { Figures }
 import ../store
@@ -82,7 +84,27 @@ pub view MorningEntry(id: Str, experiment: Experiment) {
         <small class="muted">"The first day fixes the plan and its stopping lines."</small>
       }
     }
+    if store.entry_to_undo(id) is some(entry) { <UndoButton entry={entry}/> }
   </section>
+}
+
+view UndoButton(entry: Entry) {
+  live added = if entry.added is [day] {
+    words.short_date(day.date)
+  } else {
+    words.days(entry.added.size)
+  }
+
+  fn undo() {
+    store.undo(entry) catch refusal {
+      toasts.show(words.refusal(refusal), kind: :error)
+      return
+    }
+
+    backup.announce("Took out {@added}.", duration: 3s)
+  }
+
+  <button class="ghost undo" on.click={undo()}><Icon name={icons.undo_2}/>"Undo {@added}"</button>
 }
 
 fn heading(date: Date?, today: Date) -> Text {

@@ -21,7 +21,7 @@ pub view PasteDialog(id: Str, experiment: Experiment, on.close) {
 
   fn submit() {
     count = @new_days.size
-    store.apply(id, :add_days(@new_days)) catch refusal {
+    store.enter(id, @new_days) catch refusal {
       toasts.show(words.refusal(refusal), kind: :error)
       return
     }

@@ -1,0 +1,159 @@
+// Undoing the latest entry, from the button to what's saved.
+import json
+import test_tabs { BrowserTab, css, open_tab, role }
+import ./rules/day { Day }
+import ./rules/diary { Diary }
+import ./rules/experiment { Experiment, Labels }
+import ./rules/plan { Plan }
+import ./rules/samples { march }
+import ./steps { enter_day, february, open_days, open_diary, paste_days, stretch, type_figures }
+
+with test_tabs
+
+fn banner(tab: BrowserTab) -> List<Text> { tab.texts(css(".verdict h2, .verdict .range")) }
+
+fn offers(tab: BrowserTab) -> List<Text> { tab.texts(css("button", showing: "Undo")) }
+
+// The log's days of February, oldest first.
+fn logged(tab: BrowserTab) -> List<Int> {
+  tab.texts(css(".day b")).reversed().filter_map(it => it.cut_last(' ').1?.to_int())
+}
+
+const b_wins: List<Text> = ["Stop and switch to B", "Likely range for B against A: +9% to +74%"]
+
+// February 28 is the day that makes B the winner.
+fn open_with_offer() -> BrowserTab {
+  tab = open_days(stretch(22, 27, (640, 25), (640, 35)))
+  expect offers(tab).is_empty()
+  enter_day(tab, 28, (640, 25), (640, 35))
+  expect offers(tab) == ["Undo Feb 28"]
+  tab
+}
+
+test "a typed day can be undone, and entered again" {
+  tab = open_with_offer()
+  expect banner(tab) == b_wins
+  tab.click("Undo Feb 28")
+  expect tab.is_visible("Took out Feb 28.")
+  expect banner(tab) == ["Keep going", "No range before a full week."]
+  expect logged(tab) == [22, 23, 24, 25, 26, 27]
+  expect tab.value("Date") == "2027-02-28" and offers(tab).is_empty()
+
+  tab.reload()
+  expect logged(tab) == [22, 23, 24, 25, 26, 27]
+  type_figures(tab, (640, 25), (640, 35))
+  tab.click("Add day")
+  expect banner(tab) == b_wins
+}
+
+test "undoing a paste leaves the days that it skipped" {
+  tab = open_days(stretch(20, 22, (640, 27), (640, 30)))
+  paste_days(tab, stretch(20, 28, (640, 30), (640, 27)))
+  tab.click("Undo 6 days")
+  expect tab.is_visible("Took out 6 days.")
+  expect logged(tab) == [20, 21, 22]
+  expect tab.texts(css(".scores dd", showing: "signed up"))
+    == ["81 of 1,920 signed up", "90 of 1,920 signed up"]
+
+  paste_days(tab, stretch(20, 28, (640, 27), (640, 30)))
+  expect offers(tab) == ["Undo 6 days"]
+  expect banner(tab)[1] == "Likely range for B against A: −11% to +35%"
+}
+
+test "an undone day is gone from the verdict, the CSV and a backup" {
+  week = stretch(21, 27, (640, 25), (640, 35))
+  tab = open_days(week)
+  paste_days(tab, [february(28, (900, 30), (300, 15))])
+  expect banner(tab)[0] == "Check the traffic split"
+  tab.click("Undo Feb 28")
+  expect banner(tab) == b_wins
+  expect tab.count(css(".verdict .warning, .badge.warning")) == 0
+
+  for control in ["More", "Download as CSV", "History", "Download a backup"] { tab.click(control) }
+  expect tab.downloads()[0].text().lines()[1..].join(" ")
+    == week.map(it => "{it.date},640,25,640,35,").join(" ")
+  expect json.decode<Diary>(tab.downloads()[1].text()).experiments["one"].days == week
+}
+
+test "the offer outlasts a new name, a new limit and another screen, and Undo keeps them" {
+  tab = open_days(stretch(15, 27, (640, 27), (640, 30)), limit: 14)
+  enter_day(tab, 28, (640, 27), (640, 30))
+  expect banner(tab)[0] == "Time's up"
+  tab.click("Change the limit")
+  tab.type("What are you testing?", "Renamed")
+  tab.type(css("#limit"), "21")
+  for control in ["Save", "History", "This morning", "Undo Feb 28"] { tab.click(control) }
+  expect tab.texts(css(".verdict [role=status] p"))[0].ends_with("Your limit is 8 days away.")
+  expect banner(tab) == ["Keep going", "Likely range for B against A: −8% to +31%"]
+  expect tab.texts(css("h1")) == ["Renamed"]
+}
+
+test "only the latest entry is offered, whatever its date, and only once" {
+  excluded = Day { ..february(24, (640, 27), (640, 30)), excluded_for: "Outage" }
+  tab = open_days([february(23, (640, 27), (640, 30)), excluded, february(27, (9, 1), (9, 1))])
+  for number in [28, 25] { enter_day(tab, number, (640, 27), (640, 30)) }
+  expect offers(tab) == ["Undo Feb 25"]
+  tab.click("Undo Feb 25")
+  expect logged(tab) == [23, 24, 27, 28]
+  expect tab.is_visible("Include Feb 24") and tab.texts(css(".reason")) == ["Excluded: Outage"]
+  expect offers(tab).is_empty()
+}
+
+test "the offer outlasts a refused entry" {
+  tab = open_with_offer()
+  for (number, signups) in [(21, 641), (22, 25)] {
+    enter_day(tab, number, (640, signups), (640, 35))
+    expect tab.count(css(".entry [role=alert]")) == 1 and offers(tab) == ["Undo Feb 28"]
+  }
+
+  tab.click("Undo Feb 28")
+  expect logged(tab) == [22, 23, 24, 25, 26, 27]
+}
+
+type Ending = correct | exclude | file | add_elsewhere | reload
+
+test "a reload, or any change to the days in any tab, ends the offer" {
+  tab = open_with_offer()
+  match each(Ending.all) {
+    :reload => tab.reload()
+    :correct => {
+      tab.click("Correct Feb 22")
+      tab.type(css("dialog [aria-label='A sign-ups']"), "26")
+      tab.click("Save the correction")
+    }
+    :exclude => {
+      tab.click("Exclude Feb 23")
+      tab.type("What went wrong?", "Outage")
+      tab.click("Exclude from both")
+    }
+    :file => for control in ["Finish", "File it"] { tab.click(control) }
+    :add_elsewhere => {
+      other = open_tab("/")
+      expect offers(other).is_empty()
+      enter_day(other, 21, (640, 25), (640, 35))
+      expect offers(other) == ["Undo Feb 21"]
+    }
+  }
+
+  expect offers(tab).is_empty() and logged(tab).has(28)
+}
+
+test "each experiment has its own offer" {
+  var both = Diary()
+  for name in ["First", "Second"] {
+    expect both.add(name, Experiment(Labels { name, a: "Old", b: "New" }, Plan { lift: 20 }))
+    both.apply(name, :add_days(stretch(25, 27, (640, 27), (640, 30))), march(1))
+  }
+
+  tab = open_diary(both)
+  for name in ["First", "Second"] {
+    tab.click(css("[role=tab]", showing: name))
+    enter_day(tab, 28, (640, 27), (640, 30))
+  }
+
+  tab.click(css("[role=tab]", showing: "First"))
+  tab.click("Undo Feb 28")
+  expect logged(tab) == [25, 26, 27] and offers(tab).is_empty()
+  tab.click(css("[role=tab]", showing: "Second"))
+  expect logged(tab) == [25, 26, 27, 28] and offers(tab) == ["Undo Feb 28"]
+}
