@@ -37,6 +37,24 @@ test "a tab that's behind can't move the lines after the first day" {
   expect saved_in(tab) == newest
 }
 
+test "a tab that's behind can't move the lines after a first day that was undone" {
+  tab = open_days([])
+  tab.click("Change the plan")
+  tab.click("Quick")
+  newest = save_unheard(tab, (edit it) => {
+    {
+      entry = it.enter("one", steady(1, (100, 5), (100, 5)), "theirs", march(1))
+      it.undo(entry)
+    } catch _ {
+      panic("the other tab was refused")
+    }
+  })
+
+  tab.click("Save")
+  expect tab.texts(role(:alert)) == ["The plan was fixed when the first day was entered."]
+  expect saved_in(tab) == newest
+}
+
 test "a tab that's behind can't change the limit of a finished experiment" {
   tab = open_days(steady(7, (100, 5), (100, 5)))
   tab.click("Set a limit on the wait")

@@ -157,3 +157,28 @@ test "each experiment has its own offer" {
   tab.click(css("[role=tab]", showing: "Second"))
   expect logged(tab) == [25, 26, 27, 28] and offers(tab) == ["Undo Feb 28"]
 }
+
+test "the first entry can be undone, but the plan stays fixed" {
+  fixes = "The first day fixes the plan and its stopping lines."
+  tab = open_days([])
+  expect tab.is_visible("Change the plan") and tab.is_visible(fixes)
+  paste_days(tab, stretch(15, 28, (640, 35), (640, 25)))
+  tab.click("Undo 14 days")
+  if each(false, true) { tab.reload() }
+  expect banner(tab) == ["Ready for the first day", "No range before a full week."]
+  expect logged(tab).is_empty() and tab.value("Date") == "2027-02-28"
+  expect tab.texts(css(".plan .badge, .plan > .muted")) == [
+    "Fixed since the first day",
+    "Undoing the first entry doesn't free the plan. To test with other lines, start a new experiment.",
+  ]
+
+  for gone in ["Change the plan", "Finish", fixes] { expect not tab.is_visible(gone) }
+
+  tab.click("Set a limit on the wait")
+  expect not tab.is_visible(css("#lift")) and tab.is_visible(css(".alert.fixed"))
+  tab.type(css("#limit"), "21")
+  tab.click("Save")
+  paste_days(tab, stretch(22, 28, (640, 25), (640, 35)))
+  expect banner(tab) == b_wins and tab.is_visible("Longest you'll wait: 21 counted days.")
+  expect tab.count(css(".plan > .muted")) == 0
+}

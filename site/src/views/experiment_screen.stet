@@ -66,7 +66,7 @@ view PlanCard(id: Str, experiment: Experiment) {
   <section class="card stack plan">
     <div class="row">
       <h2>"The plan"</h2>
-      if experiment.days.is_empty() {
+      if not experiment.is_plan_fixed() {
         <a href="?experiment={id}&show=plan">"Change the plan"</a>
       } else {
         <span class="badge"><Icon name={icons.lock}/>"Fixed since the first day"</span>
@@ -75,6 +75,11 @@ view PlanCard(id: Str, experiment: Experiment) {
     <p>
       "Look for an improvement of {planned.lift}%, with {planned.share_b}% of the visitors seeing B."
     </p>
+    if experiment.was_emptied and experiment.days.is_empty() {
+      <p class="muted">
+        "Undoing the first entry doesn't free the plan. To test with other lines, start a new experiment."
+      </p>
+    }
     <PlanSummary plan={planned}/>
     <Wait id={id} experiment={experiment}/>
   </section>
@@ -82,7 +87,7 @@ view PlanCard(id: Str, experiment: Experiment) {
 
 view Wait(id: Str, experiment: Experiment) {
   // Before the first day, "Change the plan" leads to the same form.
-  has_link = experiment.is_running() and not experiment.days.is_empty()
+  has_link = experiment.is_running() and experiment.is_plan_fixed()
 
   if experiment.limit is none and not has_link { return }
 

@@ -80,7 +80,7 @@ pub view MorningEntry(id: Str, experiment: Experiment) {
           </button>
         }
       </DayForm>
-      if experiment.days.is_empty() {
+      if not experiment.is_plan_fixed() {
         <small class="muted">"The first day fixes the plan and its stopping lines."</small>
       }
     }

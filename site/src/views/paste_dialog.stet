@@ -63,7 +63,7 @@ pub view PasteDialog(id: Str, experiment: Experiment, on.close) {
         </button>
         <button type="button" class="ghost" on.click={on.close()}>"Cancel"</button>
       </div>
-      if experiment.days.is_empty() {
+      if not experiment.is_plan_fixed() {
         <small class="muted">"The first day fixes the plan and its stopping lines."</small>
       }
     </form>

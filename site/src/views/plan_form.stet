@@ -23,7 +23,7 @@ pub view PlanForm(revises: store.Listed? = none) {
   var problem: Text? = none
 
   // This can come true while the form is open, if another tab enters the first day.
-  live is_fixed = revises is some(it) and not it.experiment.days.is_empty()
+  live is_fixed = revises is some(it) and it.experiment.is_plan_fixed()
   live planned: Plan? = if @is_fixed {
     revises?.experiment.plan
   } else {
