@@ -44,6 +44,8 @@ pub view MorningEntry(id: Str, experiment: Experiment) {
   }
 
   <section class="card stack entry" aria-label="Enter a day" tabindex="-1">
+    // It's at the top, clear of "Add day" and of the toast that follows an entry.
+    if store.entry_to_undo(id) is some(entry) { <UndoButton entry={entry}/> }
     if @suggested is none and @is_untouched {
       <div class="empty">
         <Icon name={icons.coffee}/>
@@ -84,7 +86,6 @@ pub view MorningEntry(id: Str, experiment: Experiment) {
         <small class="muted">"The first day fixes the plan and its stopping lines."</small>
       }
     }
-    if store.entry_to_undo(id) is some(entry) { <UndoButton entry={entry}/> }
   </section>
 }
 
@@ -104,7 +105,7 @@ view UndoButton(entry: Entry) {
     backup.announce("Took out {@added}.", duration: 3s)
   }
 
-  <button class="ghost undo" on.click={undo()}><Icon name={icons.undo_2}/>"Undo {@added}"</button>
+  <button class="small undo" on.click={undo()}><Icon name={icons.undo_2}/>"Undo {@added}"</button>
 }
 
 fn heading(date: Date?, today: Date) -> Text {
