@@ -110,6 +110,16 @@ test "the offer outlasts a refused entry" {
   expect logged(tab) == [22, 23, 24, 25, 26, 27]
 }
 
+test "figures that were refused for a taken date can be added once it's undone" {
+  tab = open_with_offer()
+  enter_day(tab, 28, (640, 26), (640, 35))
+  expect tab.texts(role(:alert)) == ["Feb 28 is already in the diary."]
+  tab.click("Undo Feb 28")
+  expect tab.texts(role(:alert)).is_empty()
+  tab.click("Add day")
+  expect tab.texts(css(".scores dd", showing: "signed up"))[0] == "176 of 4,480 signed up"
+}
+
 type Ending = correct | exclude | file | add_elsewhere | reload
 
 test "a reload, or any change to the days in any tab, ends the offer" {

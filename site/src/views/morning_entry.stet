@@ -16,6 +16,9 @@ pub view MorningEntry(id: Str, experiment: Experiment) {
   var typed = Figures {}
   var is_filling_in = false
 
+  // As the form's key, this clears a refusal that an Undo may have made untrue. Her typing stays.
+  var undos = 0
+
   live due = calendar.due(experiment.days, store.today)
   live suggested = if @is_filling_in {
     calendar.latest_missing(experiment.days, store.today)
@@ -45,7 +48,9 @@ pub view MorningEntry(id: Str, experiment: Experiment) {
 
   <section class="card stack entry" aria-label="Enter a day" tabindex="-1">
     // It's at the top, clear of "Add day" and of the toast that follows an entry.
-    if store.entry_to_undo(id) is some(entry) { <UndoButton entry={entry}/> }
+    if store.entry_to_undo(id) is some(entry) {
+      <UndoButton entry={entry} on.undone={@undos += 1}/>
+    }
     if @suggested is none and @is_untouched {
       <div class="empty">
         <Icon name={icons.coffee}/>
@@ -62,6 +67,7 @@ pub view MorningEntry(id: Str, experiment: Experiment) {
     } else {
       <h2>{heading(@date, store.today)}</h2>
       <DayForm
+        key={@undos}
         id={id}
         labels={experiment.labels}
         date={edit @date}
@@ -89,7 +95,7 @@ pub view MorningEntry(id: Str, experiment: Experiment) {
   </section>
 }
 
-view UndoButton(entry: Entry) {
+view UndoButton(entry: Entry, on.undone) {
   live added = if entry.added is [day] {
     words.short_date(day.date)
   } else {
@@ -103,6 +109,7 @@ view UndoButton(entry: Entry) {
     }
 
     backup.announce("Took out {@added}.", duration: 3s)
+    on.undone()
   }
 
   <button class="small undo" on.click={undo()}><Icon name={icons.undo_2}/>"Undo {@added}"</button>
