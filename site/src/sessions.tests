@@ -1,12 +1,12 @@
-// Two tabs take turns to enter, correct, exclude and include days. After each step, what the other
-// tab shows is compared with a plain list of days and the textbook's statistics.
+// Two tabs take turns to enter, correct, exclude, include and undo days. After each step, what the
+// other tab shows is compared with a plain list of days and the textbook's statistics.
 import random { Rng }
 import test_tabs { BrowserTab, css, open_tab }
 import ./rules/day { Day }
 import ./rules/plan { Caution, Limit, Plan }
 import ./rules/textbook
 import ./rules/verdict { Verdict }
-import ./steps { enter_day, february, open_days }
+import ./steps { enter_day, february, open_days, paste_days }
 
 with test_tabs
 
@@ -184,4 +184,70 @@ test "whatever two tabs do to the days, the page shows the textbook's figures an
   // The sessions would show little if they missed a verdict.
   for wanted in Verdict.all { expect seen.any(it => it.0 == wanted) }
   expect seen.any(it => it.1 == "Time's up") == (limit is not none)
+}
+
+// The one entry that can be undone, if there is one, is that of the tab at this position.
+data Offer { tab: Int, label: Text, days_before: List<Day> }
+
+fn offer_after(tab: Int, was: [Day], now: [Day]) -> Offer? {
+  added = now[was.size..]
+  first = try added.first()
+  label = if added.size == 1 { "Undo Feb {first.date.day}" } else { "Undo {added.size} days" }
+  Offer { tab, label, days_before: was }
+}
+
+fn paste_step(tab: BrowserTab, edit model: List<Day>, rows: [Day]) {
+  added = rows.filter(row => not model.any(it => it.date == row.date))
+  if added.is_empty() { return }
+  paste_days(tab, rows)
+  model.append(added)
+}
+
+// Returns the label of each Undo that was pressed.
+fn run_undoing_session(seed: Int) -> List<Text> {
+  var rng = random.new(seed), pressed = List<Text>(), offer: Offer? = none
+  planned = Plan { lift: 20 }
+  var model = List<Day>()
+  for number in 1..=6 { model.push(draw_day(edit rng, 2 * number, planned, 10)) }
+
+  tabs = [open_days(model), open_tab("/")]
+  for _ in 0..14 {
+    acting = rng.below(2)
+    was = copy model
+    if offer is some(open) and open.tab == acting and rng.below(4) > 0 {
+      tabs[acting].click(open.label)
+      pressed.push(open.label)
+      model = copy open.days_before
+      offer = none
+    } else {
+      first = 1 + rng.below(14)
+      drawn = List.filled_by(3, i => draw_day(edit rng, first + i, planned, 10))
+      if rng.below(3) == 0 {
+        paste_step(tabs[acting], edit model, drawn)
+      } else {
+        take_step(tabs[acting], edit rng, edit model, drawn[0])
+      }
+
+      if model != was { offer = offer_after(acting, was, model) }
+    }
+
+    for position, tab in tabs {
+      wanted: Text = if offer is some(open) and open.tab == position { open.label } else { "" }
+      expect tab.texts(css(".undo")).join("|") == wanted
+    }
+
+    expect tabs[1 - acting].texts(css(".verdict h2")) == [headlines_for(planned, model, none).0]
+    expect_shown(tabs[1 - acting], planned, model)
+  }
+
+  for tab in tabs { tab.close() }
+  pressed
+}
+
+test "whatever two tabs enter and undo, only the latest entry is offered, and it comes out whole" {
+  set_time_limit(180s)
+  var pressed = List<Text>()
+  for seed in 0..6 { pressed.append(run_undoing_session(seed)) }
+
+  expect pressed.any(it => it.starts_with("Undo Feb")) and pressed.any(it => it.ends_with("days"))
 }

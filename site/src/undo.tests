@@ -192,3 +192,13 @@ test "the first entry can be undone, but the plan stays fixed" {
   expect banner(tab) == b_wins and tab.is_visible("Longest you'll wait: 21 counted days.")
   expect tab.count(css(".plan > .muted")) == 0
 }
+
+test "an Undo that couldn't be saved is offered for rescue, and not announced" {
+  tab = open_with_offer()
+  tab.set_storage_full(true)
+  if each(false, true) { enter_day(tab, 21, (640, 25), (640, 35)) }
+  offer = offers(tab)[0]
+  tab.click(offer)
+  expect logged(tab).size == if offer == "Undo Feb 21" { 7 } else { 6 }
+  expect tab.is_visible("Download them") and not tab.screen().contains("Took out")
+}
