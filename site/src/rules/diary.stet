@@ -22,6 +22,8 @@ pub type Entry {
   pub readonly before: Experiment,
   pub readonly days_after: List<Day>,
 }
+  claim is_permutation(@days_after, @before.days + @added)
+  claim every day in @added { not @before.has_day(day.date) }
 
 // The experiments are by id, in the order that they were added.
 //
@@ -36,6 +38,16 @@ pub type Diary {
     every id, was in old @experiments {
       if @experiments.get(id) is some(now) { keeps_its_word(was, now) }
     }
+  }
+  // There's no other way to delete a day.
+  claim every method except [undo] {
+    every id, was in old @experiments {
+      if @experiments.get(id) is some(now) { now.days.size >= was.days.size }
+    }
+  }
+  // Only a new entry makes an offer, so one that has ended doesn't come back.
+  claim every method except [enter] {
+    every id, mark in @undoable { (old @undoable).get(id) == mark }
   }
 
 pub Diary is Json
@@ -83,7 +95,8 @@ pub fn Diary.restore(edit self, backup: Diary, today: Date) -> Int {
 }
 
 pub fn Diary.delete(edit self, id: Str) {
-  claim not @experiments.has(id)
+  claim not @experiments.has(id) and not @undoable.has(id)
+  claim keeps_other_offers(old self, self, id)
   claim every other, was in old @experiments { other == id or @experiments.get(other) == was }
   claim every other, _ in @experiments { (old @experiments).has(other) }
 
@@ -102,6 +115,18 @@ pub fn Diary.apply(edit self, id: Str, change: Change, today: Date) {
   claim @experiments.size == old @experiments.size
   claim every other, was in old @experiments { other == id or @experiments.get(other) == was }
 
+  // Finishing, or any change to the days, ends the offer of an Undo. A new name or limit doesn't.
+  claim keeps_other_offers(old self, self, id)
+  claim if succeeds {
+    match change {
+      :add_days(_) | :correct_day(_, _) | :exclude_day(_, _) | :count_day(_) | :finish(_) =>
+        not @undoable.has(id)
+      :revise(_, _, _) | :note(_) => every entry: Entry {
+        if (old self).can_undo(entry) and not entry.added.is_empty() { @can_undo(entry) }
+      }
+    }
+  }
+
   was = @experiments.get(id) else fail Refusal.no_such_experiment
   @experiments[id] = changed(was, change, today)
   if change is not :revise(_, _, _) | :note(_) { _ = @undoable.swap_remove(id) }
@@ -109,6 +134,26 @@ pub fn Diary.apply(edit self, id: Str, change: Change, today: Date) {
 
 // Adds days in a way that can be undone. No other entry may ever have had this `mark`.
 pub fn Diary.enter(edit self, id: Str, days: [Day], mark: Str, today: Date) -> Entry {
+  claim succeeds == ((old @experiments).get(id) is some(was) and can_add(was, days, today))
+  claim if fails { identical(self, old self) }
+  claim if succeeds {
+    is_made((old @experiments)[id], @experiments[id], :add_days(days), today)
+  }
+
+  claim @experiments.size == old @experiments.size
+  claim every other, was in old @experiments { other == id or @experiments.get(other) == was }
+
+  // The entry is a true record, and it takes the place of any earlier offer.
+  claim if succeeds {
+    result.experiment_id == id and result.added == days and result.before == (old @experiments)[id]
+  }
+
+  claim if succeeds {
+    @undoable.get(id) == mark and (days.is_empty() or @can_undo(result))
+  }
+
+  claim keeps_other_offers(old self, self, id)
+
   before = copy @experiments.get(id) else fail Refusal.no_such_experiment
   @apply(id, :add_days(days), today)
   @undoable[id] = mark
@@ -117,6 +162,8 @@ pub fn Diary.enter(edit self, id: Str, days: [Day], mark: Str, today: Date) -> E
 
 // It doesn't go by the mark alone, so even a diary that was edited by hand can't lose another day.
 pub fn Diary.can_undo(self, entry: Entry) -> Bool {
+  claim if result { @undoable.get(entry.experiment_id) == entry.mark }
+
   now = @experiments.get(entry.experiment_id) else return false
   @undoable.get(entry.experiment_id) == entry.mark
     and now.is_running()
@@ -125,9 +172,45 @@ pub fn Diary.can_undo(self, entry: Entry) -> Bool {
 }
 
 pub fn Diary.undo(edit self, entry: Entry) {
+  spec id = entry.experiment_id
+
+  claim succeeds == (old self).can_undo(entry)
+  claim if fails { identical(self, old self) }
+  claim if succeeds { is_undone((old @experiments)[id], @experiments[id], entry) }
+  claim if succeeds {
+    loses_just((old @experiments)[id], @experiments[id], entry.added)
+  }
+
+  claim if succeeds { not @undoable.has(id) }
+  claim @experiments.size == old @experiments.size
+  claim every other, was in old @experiments { other == id or @experiments.get(other) == was }
+  claim keeps_other_offers(old self, self, id)
+
   if not @can_undo(entry) { fail Refusal.nothing_to_undo }
   @experiments[entry.experiment_id].put_back_days(entry.before)
   _ = @undoable.swap_remove(entry.experiment_id)
+}
+
+// The days, the verdict and the range are those from before the entry, and the rest is as it was
+// just before the Undo.
+pub spec fn is_undone(was: Experiment, now: Experiment, entry: Entry) -> Bool {
+  now.days == entry.before.days
+    and now.verdict() == entry.before.verdict()
+    and now.likely_range() == entry.before.likely_range()
+    and now.labels == was.labels
+    and now.plan == was.plan
+    and now.limit == was.limit
+    and now.takeaway == was.takeaway
+    and now.is_running()
+}
+
+// All of these days have gone, with their dates free again, and every other day is still there.
+pub spec fn loses_just(was: Experiment, now: Experiment, gone: [Day]) -> Bool {
+  is_permutation(was.days, now.days + gone) and every day in gone { not now.has_day(day.date) }
+}
+
+pub spec fn keeps_other_offers(was: Diary, now: Diary, id: Str) -> Bool {
+  every other, mark in was.undoable { other == id or now.undoable.get(other) == mark }
 }
 
 // Every change that this allows is accepted, and no other.
