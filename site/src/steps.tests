@@ -43,6 +43,9 @@ pub fn paste_days(tab: BrowserTab, days: [Day]) {
   tab.click(css("dialog button.primary"))
 }
 
+// The headline and the range.
+pub fn banner(tab: BrowserTab) -> List<Text> { tab.texts(css(".verdict h2, .verdict .range")) }
+
 pub fn february(number: Int, a: (Count, Count), b: (Count, Count)) -> Day {
   samples.day_of(number - 28, a, b)
 }

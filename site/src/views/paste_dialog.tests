@@ -1,5 +1,5 @@
 import test_tabs { css, role }
-import ../steps { open_days, steady }
+import ../steps { banner, open_days, steady }
 
 with test_tabs
 
@@ -119,4 +119,45 @@ test "a row of zeros doesn't erase a day, and she's told that the diary disagree
     == "Feb 1, 2027 had no visitors, so it's left out. The diary has other figures for it, and keeps them."
   tab.click("Add 1 day")
   expect tab.is_visible("6 of 141 signed up")
+}
+
+const out_of_order = "These headings aren't in order. Put A's two columns before B's."
+
+fn week_under(headings: Str, figures: Str) -> Text {
+  headings + List.filled_by(7, i => "\n2027-02-{22 + i},{figures}").join("")
+}
+
+test "headings that put B first hold back the paste, until the columns are put right" {
+  tab = open_days([])
+  tab.click("Paste several days")
+  tab.paste("Rows", week_under("Date,B visitors,B sign-ups,A visitors,A sign-ups", "640,25,640,35"))
+  expect tab.texts(css(".lines li")) == ["Row 1 {out_of_order}"]
+  expect tab.is_disabled("Add 7 days")
+
+  tab.type("Rows", week_under("Date,A visitors,A sign-ups,B visitors,B sign-ups", "640,35,640,25"))
+  tab.click("Add 7 days")
+  expect banner(tab) == ["Stop and keep A", "Likely range for B against A: −45% to −11%"]
+}
+
+test "headings hold back a paste just if one names the wrong version for its column" {
+  tab = open_days([])
+  tab.click("Paste several days")
+  for headings in [
+    "date,b_visitors,b_signups,a_visitors,a_signups",
+    "Date,A visitors,B visitors,A sign-ups,B sign-ups",
+    ",B,,A\nDate,Visitors,Sign-ups,Visitors,Sign-ups",
+  ] {
+    tab.type("Rows", week_under(headings, "640,25,640,35"))
+    expect tab.texts(css(".lines li")) == ["Row 1 {out_of_order}"]
+    expect tab.is_disabled("Add 7 days")
+  }
+
+  for headings in [
+    "A/B test,Visitors,Sign-ups,Visitors,Sign-ups",
+    "Date,Visitors (A),Sign-ups (A),B visitors a day,Sign-ups (B)",
+  ] {
+    tab.type("Rows", week_under(headings, "640,25,640,35"))
+    expect tab.texts(css(".lines span"))[0] == "This row is taken for a heading, so it's left out."
+    expect tab.is_enabled("Add 7 days")
+  }
 }
