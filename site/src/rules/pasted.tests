@@ -162,3 +162,36 @@ test "only figures that can't be true hold back a paste, and only a day with vis
   expect lines[0].outcome.is_problem() == not is_possible
   expect (new_days(lines).size == 1) == (is_possible and a.0 + b.0 > 0 and not is_known)
 }
+
+// Ways to head a column, with the version's letter in place of the #.
+const naming_styles: List<Text> = ["#", "# visitors", "Sign-ups (#)", "#_signups", "#'s", "page-#"]
+
+// In these the letter is part of a word, or the other letter is there too.
+const unnaming_styles: List<Text> = ["#x", "x#", "#2", "2#", "#ño", "#\u{300}", "# (a/b)", ""]
+
+type Style = Int where 0 <= it < naming_styles.size + unnaming_styles.size
+data Column { version: figures.Version, style: Style, is_upper: Bool }
+
+fn Column.heading(self) -> Text {
+  letter = if @is_upper { unicode.upper(@version.name) } else { "{@version.name}" }
+  (naming_styles + unnaming_styles)[@style].replace("#", letter)
+}
+
+test "a paste goes ahead just if no figure would go to a version that its heading doesn't name" (
+  columns: [Column; 4],
+  date_column: Column,
+) {
+  separator: Text = each(",", "\t", ";")
+  (above, below) = each(("", ""), ("Weekly report\n", ""), ("", "\nDay,v,s,v,s"))
+  headings = ([date_column][..] + columns[..]).map(it => it.heading()).join(separator)
+  found = outcomes("{above}{headings}{below}\n2027-03-02,100,5,110,6")
+
+  read_as: List<figures.Version> = [:a, :a, :b, :b]
+  var is_misread = false
+  for i, column in columns {
+    if column.style < naming_styles.size and column.version != read_as[i] { is_misread = true }
+  }
+
+  expect found.count(it => it.is_problem()) == if is_misread { 1 } else { 0 }
+  expect found.last() == :new(day_of(2, (100, 5), (110, 6)))
+}
