@@ -5,6 +5,7 @@ import time { Date }
 import unicode
 import ./day { Day }
 import ./figures { Figures, Mistake, TypedTally }
+import ./headings
 import ./typed_date
 
 // A day that's in the diary, isn't over or had no visitors is passed by, so that the whole sheet
@@ -16,6 +17,7 @@ pub type Outcome =
   | not_over(Date)
   | no_visitors(Date)
   | heading
+  | headings_out_of_order
   | wrong_columns
   | no_date
   | repeated(Date)
@@ -26,7 +28,7 @@ pub fn Outcome.is_problem(self) -> Bool {
   claim result
     == (self is not :new(_) | :known(_) | :differs(_) | :not_over(_) | :no_visitors(_) | :heading)
 
-  self is :wrong_columns | :no_date | :repeated(_) | :mistaken(_)
+  self is :headings_out_of_order | :wrong_columns | :no_date | :repeated(_) | :mistaken(_)
 }
 
 pub data Line { key number: Int, outcome: Outcome }
@@ -52,7 +54,7 @@ pub fn read(text: Str, context: Context) -> List<Line> {
     row = cells(line)
     if row.is_empty() { continue }
     is_at_top = is_at_top and is_heading(row, context)
-    outcome: Outcome = if is_at_top { :heading } else { read_row(row, context, edit seen) }
+    outcome: Outcome = if is_at_top { read_heading(row) } else { read_row(row, context, edit seen) }
     lines.push(Line { number: i + 1, outcome })
   }
 
@@ -97,6 +99,10 @@ fn has_four_numbers_running(text: Str) -> Bool {
   }
 
   false
+}
+
+fn read_heading(row: [Text]) -> Outcome {
+  if headings.are_in_order(row) { :heading } else { :headings_out_of_order }
 }
 
 fn read_row(row: [Text], context: Context, edit seen: Set<Date>) -> Outcome {

@@ -87,6 +87,7 @@ fn describe(outcome: Outcome, trial: Experiment) -> Text {
         ""
       }
     :heading => "This row is taken for a heading, so it's left out."
+    :headings_out_of_order => "These headings aren't in order. Put A's two columns before B's."
     :wrong_columns => "This row doesn't have five columns."
     :no_date => "This row doesn't start with a date that can be read."
     :repeated(date) => "{locale.date(date)} is here twice."
