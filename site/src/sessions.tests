@@ -6,7 +6,7 @@ import ./rules/day { Day }
 import ./rules/plan { Caution, Limit, Plan }
 import ./rules/textbook
 import ./rules/verdict { Verdict }
-import ./steps { enter_day, february, open_days, paste_days }
+import ./steps { correct, enter_day, exclude, february, open_days, paste_days }
 
 with test_tabs
 
@@ -36,25 +36,12 @@ fn draw_day(edit rng: Rng, number: Int, planned: Plan, extra: Int) -> Day {
 
 fn toggle(tab: BrowserTab, edit entry: Day) {
   if entry.excluded_for is none {
-    tab.click("Exclude Feb {entry.date.day}")
-    tab.type("What went wrong?", "Outage")
-    tab.click("Exclude from both")
+    exclude(tab, "Feb {entry.date.day}")
     entry.excluded_for = "Outage"
   } else {
     tab.click("Include Feb {entry.date.day}")
     entry.excluded_for = none
   }
-}
-
-fn correct(tab: BrowserTab, number: Int, wanted: Day) {
-  tab.click("Correct Feb {number}")
-  tab.type(css("dialog [type=date]"), "{wanted.date}")
-  for (letter, tally) in [("A", wanted.a), ("B", wanted.b)] {
-    tab.type(css("dialog [aria-label='{letter} visitors']"), "{tally.visitors}")
-    tab.type(css("dialog [aria-label='{letter} sign-ups']"), "{tally.signups}")
-  }
-
-  tab.click("Save the correction")
 }
 
 fn take_step(tab: BrowserTab, edit rng: Rng, edit model: List<Day>, drawn: Day) {
@@ -68,7 +55,7 @@ fn take_step(tab: BrowserTab, edit rng: Rng, edit model: List<Day>, drawn: Day) 
       if not is_taken { model.push(drawn) }
     }
     1 => {
-      correct(tab, was.date.day, drawn)
+      correct(tab, "Feb {was.date.day}", drawn)
       if is_taken and drawn.date != was.date {
         tab.click("Cancel")
       } else {

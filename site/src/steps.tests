@@ -36,6 +36,24 @@ pub fn enter_day(tab: BrowserTab, number: Int, a: (Int, Int), b: (Int, Int)) {
   tab.click("Add day")
 }
 
+// Gives the day that the log shows as `label`, such as "Feb 3", this date and these figures.
+pub fn correct(tab: BrowserTab, label: Str, wanted: Day) {
+  tab.click("Correct {label}")
+  tab.type(css("dialog [type=date]"), "{wanted.date}")
+  for (letter, tally) in [("A", wanted.a), ("B", wanted.b)] {
+    tab.type(css("dialog [aria-label='{letter} visitors']"), "{tally.visitors}")
+    tab.type(css("dialog [aria-label='{letter} sign-ups']"), "{tally.signups}")
+  }
+
+  tab.click("Save the correction")
+}
+
+pub fn exclude(tab: BrowserTab, label: Str) {
+  tab.click("Exclude {label}")
+  tab.type("What went wrong?", "Outage")
+  tab.click("Exclude from both")
+}
+
 pub fn paste_days(tab: BrowserTab, days: [Day]) {
   rows = days.map(it => "{it.date},{it.a.visitors},{it.a.signups},{it.b.visitors},{it.b.signups}")
   tab.click("Paste several days")

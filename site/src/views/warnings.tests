@@ -1,7 +1,7 @@
 import test_tabs { css }
 import ../rules/day { Day }
 import ../rules/verdict { Verdict }
-import ../steps { february, open_days, steady }
+import ../steps { banner, correct, enter_day, exclude, february, open_days, paste_days, steady }
 
 with test_tabs
 
@@ -53,4 +53,56 @@ test "whatever the outcome, each warning is repeated, outlasts filing and is mar
   expect marks.has("unusual figure") == (slip_count > 0)
   expect marks.has("rests on excluded days")
     == (has_exclusion and reached is :switch_to_b | :keep_a)
+}
+
+const totals_warning = "These look like running totals. Enter each day's own figures."
+
+// From February 22, the totals so far of days that each had A 640, 27 and B 640, 31.
+fn totals_so_far() -> List<Day> {
+  List.filled_by(
+    7,
+    i => february(22 + i, (640 * (i + 1), 27 * (i + 1)), (640 * (i + 1), 31 * (i + 1))),
+  )
+}
+
+test "running totals are queried from the fifth day, typed or pasted, and for good" {
+  tab = open_days([])
+  is_typed = each(false, true)
+  for day in totals_so_far() {
+    if is_typed {
+      enter_day(tab, day.date.day, (day.a.visitors, day.a.signups), (day.b.visitors, day.b.signups))
+    } else {
+      paste_days(tab, [day])
+    }
+
+    expect tab.texts(css(".warning")).join("|")
+      == if day.date.day < 26 { "" } else { totals_warning }
+  }
+
+  expect banner(tab) == ["Stop and switch to B", "Likely range for B against A: 0% to +30%"]
+  tab.click("Finish and file it")
+  expect tab.texts(css("dialog .warning")) == [totals_warning]
+  tab.click("File it")
+  expect tab.texts(css(".verdict .warning")) == ["These look like running totals."]
+  tab.click("History")
+  expect tab.texts(css(".outcome, .doubt")) == ["B won", "looks like totals"]
+}
+
+test "the warning goes once each day has its own figures" {
+  tab = open_days(totals_so_far())
+  expect tab.texts(css(".verdict .warning")) == [totals_warning]
+  for number in 22..=28 {
+    correct(tab, "Feb {number}", february(number, (640, 27), (640, 31)))
+  }
+
+  expect banner(tab) == ["Keep going", "Likely range for B against A: −11% to +43%"]
+  expect not tab.is_visible(css(".warning"))
+}
+
+test "one figure that falls ends the warning, unless its day is excluded" {
+  tab = open_days(totals_so_far())
+  correct(tab, "Feb 25", february(25, (2560, 80), (2560, 124)))
+  expect not tab.is_visible(totals_warning)
+  exclude(tab, "Feb 25")
+  expect tab.is_visible(totals_warning)
 }
