@@ -1,5 +1,8 @@
+import random { Rng }
 import test_tabs { css }
 import ../rules/day { Day }
+import ../rules/plan { Plan }
+import ../rules/textbook
 import ../rules/verdict { Verdict }
 import ../steps { banner, correct, enter_day, exclude, february, open_days, paste_days, steady }
 
@@ -16,8 +19,9 @@ fn marks_after_filing(days: [Day], reached: Verdict) -> List<Text> {
 
   tab.click("File it")
   tab.reload()
-  expect tab.texts(css(".verdict .warning"))
-    == warnings.map(it => it.replace(" Check it for a typo.", ""))
+  expect tab.texts(css(".verdict .warning")) == warnings.map(
+    it => it.replace(" Check it for a typo.", "").replace(" Enter each day's own figures.", "")
+  )
 
   tab.click("History")
   marks = tab.texts(css("td:has(.outcome) .doubt"))
@@ -105,4 +109,33 @@ test "one figure that falls ends the warning, unless its day is excluded" {
   expect not tab.is_visible(totals_warning)
   exclude(tab, "Feb 25")
   expect tab.is_visible(totals_warning)
+}
+
+// The totals so far of days that are busy or quiet, and may have nothing for a version. Some dates
+// are missed, and some have an excluded day whose figures fit nowhere.
+fn draw_totals(edit rng: Rng, count: Int) -> List<Day> {
+  var days = List<Day>(), a = (0, 0), b = (0, 0)
+  (a_rate, b_rate) = (rng.below(10), rng.below(10))
+  for number in 1..=count {
+    if rng.below(3) == 0 {
+      days.push(Day { ..february(2 * number - 1, (9, 1), (9, 1)), excluded_for: "Odd" })
+    }
+
+    visitors = if rng.below(3) == 0 { 1 } else { rng.below(2000) + 1 }
+    to_b = (visitors + rng.below(2)) / 2
+    a = (a.0 + visitors - to_b, a.1 + (visitors - to_b) * a_rate / 100)
+    b = (b.0 + to_b, b.1 + to_b * b_rate / 100)
+    days.push(february(2 * number, a, b))
+  }
+
+  days
+}
+
+test "whatever the days were, five or more of their running totals are marked as such" {
+  set_time_limit(120s)
+  count = each(4, 5, 7, 12)
+  var rng = random.new(each(0..4) + 10 * count)
+  days = draw_totals(edit rng, count)
+  marks = marks_after_filing(days, textbook.ending(Plan { lift: 20 }, days))
+  expect marks.has("looks like totals") == (count >= 5)
 }
