@@ -21,6 +21,7 @@ type Row {
   is_out_of_time: Bool,
   has_unusual_figure: Bool,
   rests_on_exclusions: Bool,
+  looks_like_totals: Bool,
   measured: F64?,
   ends: Ends?,
   planned: Int,
@@ -44,6 +45,7 @@ fn Row.of(listed: Listed) -> Row {
   // Whatever the outcome, the row has a mark for each warning that the experiment's screen has.
   claim result.has_unusual_figure == (ended.unusual_figures().size > 0)
   claim result.rests_on_exclusions == verdict.rests_on_exclusions(ended.plan, ended.days)
+  claim result.looks_like_totals == ended.looks_like_totals()
 
   trial = listed.experiment
   outcome = trial.verdict()
@@ -55,6 +57,7 @@ fn Row.of(listed: Listed) -> Row {
     is_out_of_time: trial.is_out_of_time(),
     has_unusual_figure: not trial.unusual_figures().is_empty(),
     rests_on_exclusions: trial.rests_on_exclusions(),
+    looks_like_totals: trial.looks_like_totals(),
     measured: if outcome == :check_split { none } else { trial.totals().lift() },
     ends: trial.likely_range().ends(),
     planned: trial.plan.lift,
@@ -122,6 +125,7 @@ view Cell(row: Row, field: Str) {
       </span>
       if row.has_unusual_figure { <Doubt>"unusual figure"</Doubt> }
       if row.rests_on_exclusions { <Doubt>"rests on excluded days"</Doubt> }
+      if row.looks_like_totals { <Doubt>"looks like totals"</Doubt> }
     </span>
     "path" => for it in store.finished if it.id == row.id { <Sparkline listed={it}/> }
     "measured" => <span class="against">

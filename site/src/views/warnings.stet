@@ -9,6 +9,12 @@ pub view Warnings(experiment: Experiment) {
     </p>
   }
   <TypoWarning experiment={experiment}/>
+  if experiment.looks_like_totals() {
+    <p class="alert warning">
+      "These look like running totals."
+      if experiment.is_running() { " Enter each day's own figures." }
+    </p>
+  }
 }
 
 view TypoWarning(experiment: Experiment) {
