@@ -97,3 +97,19 @@ pub fn open_diary(saved: Diary) -> BrowserTab {
   tab.reload()
   tab
 }
+
+pub fn take_backup(tab: BrowserTab) -> Text {
+  tab.click("History")
+  tab.click("Download a backup")
+  tab.downloads()[0].text()
+}
+
+pub fn restore_from(tab: BrowserTab, text: Str) {
+  tab.click("History")
+  tab.add_file("backup.json", "application/json", text.bytes)
+  tab.type(css("input[type=file]"), "backup.json")
+}
+
+pub fn saved_in(tab: BrowserTab) -> Diary {
+  json.try_decode<Diary>(tab.stored(:unsent, "diary") else "") else panic("no diary is saved")
+}

@@ -4,14 +4,10 @@ import json
 import test_tabs { BrowserTab, css, role }
 import ./rules/day { Day }
 import ./rules/samples { march }
-import ./steps { enter_day, february, open_days, steady, type_figures }
+import ./steps { enter_day, february, open_days, saved_in, steady, type_figures }
 import ./rules/plan
 
 with test_tabs
-
-fn saved_in(tab: BrowserTab) -> Diary {
-  json.try_decode<Diary>(tab.stored(:unsent, "diary") else "") else panic("no diary is saved")
-}
 
 // Saves a change as another tab would, unheard by this one, and returns the diary after it.
 fn save_unheard(tab: BrowserTab, change: fn(edit Diary)) -> Diary {

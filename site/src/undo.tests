@@ -6,7 +6,9 @@ import ./rules/diary { Diary }
 import ./rules/experiment { Experiment, Labels }
 import ./rules/plan { Plan }
 import ./rules/samples { march }
-import ./steps { banner, enter_day, february, open_days, open_diary, paste_days, stretch, type_figures }
+import ./steps {
+  banner, enter_day, february, open_days, open_diary, paste_days, stretch, type_figures,
+}
 
 with test_tabs
 

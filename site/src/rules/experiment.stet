@@ -181,14 +181,15 @@ pub fn Experiment.rests_on_exclusions(self) -> Bool { verdict.rests_on_exclusion
 pub fn Experiment.looks_like_totals(self) -> Bool {
   spec kept = @days.filter(it => it.excluded_for is none)
 
-  claim result == (kept.size >= 5 and every i in 1..kept.size {
-    (was, now) = (kept[i - 1], kept[i])
-    now.a.visitors + now.b.visitors > was.a.visitors + was.b.visitors
-      and now.a.visitors >= was.a.visitors
-      and now.a.signups >= was.a.signups
-      and now.b.visitors >= was.b.visitors
-      and now.b.signups >= was.b.signups
-  })
+  claim result
+    == (kept.size >= 5 and every i in 1..kept.size {
+      (was, now) = (kept[i - 1], kept[i])
+      now.a.visitors + now.b.visitors > was.a.visitors + was.b.visitors
+        and now.a.visitors >= was.a.visitors
+        and now.a.signups >= was.a.signups
+        and now.b.visitors >= was.b.visitors
+        and now.b.signups >= was.b.signups
+    })
 
   running_totals.look_likely(@counted_days())
 }

@@ -5,21 +5,9 @@ import ../rules/diary { Change }
 import ../rules/experiment { Labels }
 import ../rules/plan { Limit, Plan }
 import ../rules/samples { day_of, march }
-import ../steps { enter_day, february, open_days, open_diary, steady }
+import ../steps { enter_day, february, open_days, open_diary, restore_from, steady, take_backup }
 
 with test_tabs
-
-fn take_backup(tab: BrowserTab) -> Text {
-  tab.click("History")
-  tab.click("Download a backup")
-  tab.downloads()[0].text()
-}
-
-fn restore_from(tab: BrowserTab, text: Str) {
-  tab.click("History")
-  tab.add_file("backup.json", "application/json", text.bytes)
-  tab.type(css("input[type=file]"), "backup.json")
-}
 
 test "a backup moves the diary to another browser" {
   text = take_backup(open_days(steady(3, (100, 5), (100, 6))))

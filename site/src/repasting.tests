@@ -1,0 +1,82 @@
+// She may paste the whole sheet every morning, so no row may ever be counted twice.
+import test_tabs { BrowserTab, css, open_blank_tab, role }
+import ./steps { banner, restore_from, saved_in, start_experiment, take_backup }
+
+with test_tabs
+
+fn open_in(language: Str) -> BrowserTab {
+  tab = open_blank_tab()
+  tab.set_language(language)
+  start_experiment(tab, "Headline")
+  tab
+}
+
+// Opens the dialog on a row for each of these dates, with A 640, 27 and B 640, 33.
+fn show_rows(tab: BrowserTab, dates: [Text]) {
+  tab.click("Paste several days")
+  tab.paste("Rows", dates.map(date => "{date},640,27,640,33").join("\n"))
+}
+
+// The first days of December, with the day first.
+fn december(count: Int) -> List<Text> { List.filled_by(count, i => "0{i + 1}/12/2026") }
+
+fn chosen_orders(tab: BrowserTab) -> List<Text> {
+  orders: List<Text> = ["Day first", "Month first"]
+  orders.filter(label => tab.is_checked(label))
+}
+
+fn saved_dates(tab: BrowserTab) -> List<Text> {
+  saved_in(tab).experiments.values()[0].days.map(day => "{day.date}")
+}
+
+type Interlude = reload | backup_delete_and_restore
+
+fn Interlude.happen(self, tab: BrowserTab) {
+  if self == :backup_delete_and_restore {
+    backup = take_backup(tab)
+    for control in ["This morning", "More", "Delete", "Delete it"] { tab.click(control) }
+    restore_from(tab, backup)
+    tab.click("This morning")
+  }
+
+  tab.reload()
+}
+
+test "in any language she's asked for the order of day and month, and the experiment keeps it" {
+  set_time_limit(120s)
+  tab = open_in(each("en-US", "fr", "en-GB"))
+  show_rows(tab, december(6))
+  expect tab.is_disabled(css("dialog button.primary"))
+  expect chosen_orders(tab).is_empty()
+  tab.click("Day first")
+  tab.click("Add 6 days")
+  expect saved_dates(tab) == List.filled_by(6, i => "2026-12-0{i + 1}")
+
+  each(Interlude.all).happen(tab)
+  show_rows(tab, december(7))
+  expect chosen_orders(tab) == ["Day first"]
+  tab.click("Add 1 day")
+  expect banner(tab) == ["Keep going", "Likely range for B against A: −5% to +52%"]
+
+  start_experiment(tab, "Pricing")
+  show_rows(tab, december(6))
+  expect chosen_orders(tab).is_empty()
+}
+
+test "a date that has only one reading asks nothing" {
+  tab = open_in("en-US")
+  (typed, meant) = each(
+    ("2027-02-22", "2027-02-22"),
+    ("22.02.2027", "2027-02-22"),
+    ("01.02.2027", "2027-02-01"),
+    ("02/02/2027", "2027-02-02"),
+  )
+
+  show_rows(tab, [typed])
+  expect not tab.is_visible(role(:radio))
+  tab.click("Add 1 day")
+  expect saved_dates(tab) == [meant]
+
+  show_rows(tab, december(6))
+  expect tab.count(role(:radio)) == 2 and chosen_orders(tab).is_empty()
+}
