@@ -1,5 +1,7 @@
 // She may paste the whole sheet every morning, so no row may ever be counted twice.
+import random
 import test_tabs { BrowserTab, css, open_blank_tab, role }
+import time { Date }
 import ./steps { banner, restore_from, saved_in, start_experiment, take_backup }
 
 with test_tabs
@@ -79,4 +81,49 @@ test "a date that has only one reading asks nothing" {
 
   show_rows(tab, december(6))
   expect tab.count(role(:radio)) == 2 and chosen_orders(tab).is_empty()
+}
+
+table Style   | pattern: Str | answer: Str {
+  british     | "D/M/20Y"    | "Day first"
+  dutch       | "D-M-Y"      | "Day first"
+  american    | "M/D/20Y"    | "Month first"
+  abbreviated | "M-D-Y"      | "Month first"
+}
+
+fn Style.write(self, date: Date) -> Text {
+  @pattern.replace("D", "{date.day}").replace("M", "{date.month}").replace("Y", "{date.year % 100}")
+}
+
+test "however a sheet writes its dates, the diary has just its days, and she's asked only once" {
+  set_time_limit(120s)
+  style = each(Style.all)
+  seed = each(0..3)
+  tab = open_in(["en-US", "fr", "en-GB"][seed])
+  var rng = random.new(3 * Int(style) + seed), sheet = List<Date>(), questions = 0
+  for _ in 0..5 {
+    // Most of these can be read both ways, and some can't.
+    date = Date { year: 2026, month: 1 + rng.below(12), day: 1 + rng.below(15) }
+    if sheet.has(date) { continue }
+    sheet.push(date)
+    show_rows(tab, sheet.map(it => style.write(it)))
+
+    // She's in a hurry, and only answers if she can't go on without.
+    if tab.is_disabled(css("dialog button.primary")) {
+      tab.click(style.answer)
+      questions += 1
+    }
+
+    tab.click(css("dialog button.primary"))
+    expect saved_dates(tab) == sheet.sorted().map(it => "{it}")
+    match rng.below(3) {
+      0 => Interlude.reload.happen(tab)
+      1 => Interlude.backup_delete_and_restore.happen(tab)
+      else => {
+        tab.click(css(".undo"))
+        sheet.pop()
+      }
+    }
+  }
+
+  expect questions == 1
 }
