@@ -1,6 +1,6 @@
 // She may paste the whole sheet every morning, so no row may ever be counted twice.
 import random
-import test_tabs { BrowserTab, css, open_blank_tab, role }
+import test_tabs { BrowserTab, css, open_blank_tab, open_tab, role }
 import time { Date }
 import ./steps { banner, restore_from, saved_in, start_experiment, take_backup }
 
@@ -126,4 +126,43 @@ test "however a sheet writes its dates, the diary has just its days, and she's a
   }
 
   expect questions == 1
+}
+
+test "she can change the order, which is kept once it has added days, even if they're undone" {
+  tab = open_in("en-US")
+  show_rows(tab, december(2))
+  tab.click("Day first")
+  tab.click("Cancel")
+  show_rows(tab, december(2))
+  expect chosen_orders(tab).is_empty()
+  tab.click("Day first")
+  tab.click("Add 2 days")
+
+  show_rows(tab, ["01/02/2027"])
+  tab.click("Month first")
+  tab.click("Add 1 day")
+  expect saved_dates(tab) == ["2026-12-01", "2026-12-02", "2027-01-02"]
+  tab.click("Undo Jan 2")
+
+  // A choice that the rows no longer need isn't kept, and dots don't go by the one that is.
+  show_rows(tab, ["01/02/2027"])
+  expect chosen_orders(tab) == ["Month first"]
+  tab.click("Day first")
+  tab.type("Rows", "01.02.2027,640,27,640,33")
+  tab.click("Add 1 day")
+  show_rows(tab, ["03.02.2027"])
+  tab.click("Add 1 day")
+  expect saved_dates(tab)[2..] == ["2027-02-01", "2027-02-03"]
+  show_rows(tab, ["01/02/2027"])
+  expect chosen_orders(tab) == ["Month first"]
+}
+
+test "a dialog that's open takes up the order that another tab has just pasted with" {
+  tab = open_in("en-US")
+  show_rows(tab, december(7))
+  other = open_tab("/")
+  show_rows(other, december(6))
+  other.click("Day first")
+  other.click("Add 6 days")
+  expect chosen_orders(tab) == ["Day first"] and tab.is_enabled("Add 1 day")
 }

@@ -101,7 +101,7 @@ pub fn open_diary(saved: Diary) -> BrowserTab {
 pub fn take_backup(tab: BrowserTab) -> Text {
   tab.click("History")
   tab.click("Download a backup")
-  tab.downloads()[0].text()
+  tab.downloads().last()?.text() else panic("nothing was downloaded")
 }
 
 pub fn restore_from(tab: BrowserTab, text: Str) {

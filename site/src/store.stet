@@ -8,6 +8,7 @@ import ./rules/day { Day }
 import ./rules/diary { Change, Diary, Entry }
 import ./rules/example
 import ./rules/experiment { Experiment }
+import ./rules/typed_date { DateOrder }
 
 const storage_key = "diary"
 
@@ -68,6 +69,12 @@ pub fn enter(id: Str, days: [Day]) {
   date = refresh_today()
   mark = page.uuid()
   @entries[id] = @saved.change(it => it.enter(id, days, mark, date))
+}
+
+pub fn paste(id: Str, days: [Day], order: DateOrder?) {
+  date = refresh_today()
+  mark = page.uuid()
+  @entries[id] = @saved.change(it => it.paste(id, days, order, mark, date))
 }
 
 pub fn entry_to_undo(id: Str) -> Entry? {

@@ -4,6 +4,7 @@ import time { Date }
 import ./day { Day }
 import ./experiment { Experiment, Labels, Refusal, differs_only_in_days, keeps_its_word }
 import ./plan { Limit, Plan }
+import ./typed_date { DateOrder }
 
 pub type Change =
   | revise(Labels, Plan, Limit?)
@@ -45,8 +46,14 @@ pub type Diary {
       if @experiments.get(id) is some(now) { now.days.size >= was.days.size }
     }
   }
+  // Only a paste can change an experiment's order of day and month, so an Undo leaves it.
+  claim every method except [paste] {
+    every id, was in old @experiments {
+      if @experiments.get(id) is some(now) { now.date_order == was.date_order }
+    }
+  }
   // Only a new entry makes an offer, so one that has ended doesn't come back.
-  claim every method except [enter] {
+  claim every method except [enter, paste] {
     every id, mark in @undoable { (old @undoable).get(id) == mark }
   }
 
@@ -158,6 +165,53 @@ pub fn Diary.enter(edit self, id: Str, days: [Day], mark: Str, today: Date) -> E
   @apply(id, :add_days(days), today)
   @undoable[id] = mark
   Entry { experiment_id: id, mark, added: days, before, days_after: @experiments[id].days }
+}
+
+// Enters a sheet's days. `order` is her choice of day or month first, if they needed one.
+pub fn Diary.paste(
+  edit self,
+  id: Str,
+  days: [Day],
+  order: DateOrder?,
+  mark: Str,
+  today: Date,
+) -> Entry {
+  claim succeeds == ((old @experiments).get(id) is some(was) and can_add(was, days, today))
+  claim if fails { identical(self, old self) }
+  claim if succeeds {
+    is_pasted((old @experiments)[id], @experiments[id], days, order)
+  }
+
+  claim @experiments.size == old @experiments.size
+  claim every other, was in old @experiments { other == id or @experiments.get(other) == was }
+
+  // It can be undone as any other entry can.
+  claim if succeeds {
+    result.experiment_id == id and result.added == days and result.before == (old @experiments)[id]
+  }
+
+  claim if succeeds {
+    @undoable.get(id) == mark and (days.is_empty() or @can_undo(result))
+  }
+
+  claim keeps_other_offers(old self, self, id)
+
+  entry = @enter(id, days, mark, today)
+  if order is some(chosen) and not days.is_empty() { @experiments[id].keep_date_order(chosen) }
+  entry
+}
+
+// The days have been added, and her choice of order kept if there was one. Nothing else has
+// changed.
+pub spec fn is_pasted(was: Experiment, now: Experiment, days: [Day], order: DateOrder?) -> Bool {
+  is_permutation(now.days, was.days + days)
+    and now.date_order == (if order is none or days.is_empty() { was.date_order } else { order })
+    and now.labels == was.labels
+    and now.plan == was.plan
+    and now.finished_on == was.finished_on
+    and now.takeaway == was.takeaway
+    and now.limit == was.limit
+    and now.was_emptied == was.was_emptied
 }
 
 // It doesn't go by the mark alone, so even a diary that was edited by hand can't lose another day.

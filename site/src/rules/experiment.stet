@@ -7,6 +7,7 @@ import ./likely { LikelyRange }
 import ./plan { Limit, Plan }
 import ./running_totals
 import ./split
+import ./typed_date { DateOrder }
 import ./typos { Suspect }
 import ./verdict { Verdict }
 
@@ -32,12 +33,14 @@ pub type Experiment {
   pub readonly finished_on: Date? = none,
   pub readonly takeaway: Text = "",
   pub readonly limit: Limit? = none,
-  pub readonly was_emptied: Bool = false,  // Whether an Undo has ever taken out its only days.
+  pub readonly was_emptied: Bool = false,      // Whether an Undo has ever taken out its only days.
+  pub readonly date_order: DateOrder? = none,  // Her choice in the latest paste that needed one.
 }
   // The days are in order, and no date is there twice.
   claim every i in 1..@days.size { @days[i - 1].date < @days[i].date }
   claim every method { keeps_its_word(old self, self) }
   claim every method except [put_back_days] { @days.size >= old @days.size }
+  claim every method except [keep_date_order] { @date_order == old @date_order }
 
 pub Experiment is Json
 
@@ -79,11 +82,13 @@ pub spec fn differs_only_in_days(was: Experiment, now: Experiment) -> Bool {
     and now.takeaway == was.takeaway
     and now.limit == was.limit
     and now.was_emptied == was.was_emptied
+    and now.date_order == was.date_order
 }
 
 pub fn Experiment.new(take labels: Labels, plan: Plan, limit: Limit? = none) -> Experiment {
   claim result.labels == labels and result.plan == plan and result.limit == limit
   claim result.days.is_empty() and result.is_running() and not result.is_plan_fixed()
+  claim result.date_order is none
 
   Experiment { labels, plan, limit }
 }
@@ -217,6 +222,7 @@ pub fn Experiment.has_all_of(self, other: Experiment) -> Bool {
     and (other.is_running() or other.finished_on == @finished_on)
     and (other.takeaway.is_empty() or other.takeaway == @takeaway)
     and (other.limit is none or other.limit == @limit)
+    and (other.date_order is none or other.date_order == @date_order)
 }
 
 pub fn Experiment.rename(edit self, take labels: Labels) {
@@ -229,6 +235,12 @@ pub fn Experiment.note(edit self, take takeaway: Text) {
   claim identical(self, Experiment { ..old self, takeaway })
 
   @takeaway = takeaway
+}
+
+pub fn Experiment.keep_date_order(edit self, order: DateOrder) {
+  claim identical(self, Experiment { ..old self, date_order: order })
+
+  @date_order = order
 }
 
 pub fn Experiment.replan(edit self, plan: Plan) {

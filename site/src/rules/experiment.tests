@@ -70,3 +70,11 @@ test "the limit can be set, changed and cleared until the experiment is finished
   expect json.try_decode<Experiment>(saved) == headline
   expect json.try_decode<Experiment>(saved.replace(`"limit":7`, `"limit":6`)) is none
 }
+
+test "a copy with an order of day and month has something that one without, or with the other, lacks" {
+  var day_first = with_days([1]), month_first = with_days([1])
+  day_first.keep_date_order(:day_first)
+  month_first.keep_date_order(:month_first)
+  expect day_first.has_all_of(day_first) and day_first.has_all_of(with_days([1]))
+  expect not with_days([1]).has_all_of(day_first) and not month_first.has_all_of(day_first)
+}

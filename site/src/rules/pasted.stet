@@ -6,7 +6,7 @@ import unicode
 import ./day { Day }
 import ./figures { Figures, Mistake, TypedTally }
 import ./headings
-import ./typed_date
+import ./typed_date { DateOrder }
 
 // A day that's in the diary, isn't over or had no visitors is passed by, so that the whole sheet
 // can be pasted every morning.
@@ -33,9 +33,36 @@ pub fn Outcome.is_problem(self) -> Bool {
 
 pub data Line { key number: Int, outcome: Outcome }
 
-pub data Context { days: List<Day>, today: Date, is_day_first: Bool }
+pub data Preview { lines: List<Line>, does_order_matter: Bool }
 
-pub fn read(text: Str, context: Context) -> List<Line> {
+// Where the order of day and month matters, there are no lines until she has chosen one.
+pub fn preview(text: Str, days: [Day], today: Date, choice: DateOrder?) -> Preview {
+  spec day_first = read(text, Context { days, today, order: :day_first })
+  spec month_first = read(text, Context { days, today, order: :month_first })
+
+  claim result.does_order_matter == (day_first != month_first)
+  claim if choice is none and result.does_order_matter { result.lines.is_empty() }
+
+  // Nothing is offered on a guess: the lines are the same in every order that she hasn't ruled out.
+  claim every order: DateOrder {
+    if choice == order or not result.does_order_matter {
+      result.lines == read(text, Context { days, today, order })
+    }
+  }
+
+  order = choice else :day_first
+  other: DateOrder = if order == :day_first { :month_first } else { :day_first }
+  lines = read(text, Context { days, today, order })
+  does_order_matter = lines != read(text, Context { days, today, order: other })
+  Preview {
+    lines: if does_order_matter and choice is none { [] } else { lines },
+    does_order_matter,
+  }
+}
+
+data Context { days: List<Day>, today: Date, order: DateOrder }
+
+fn read(text: Str, context: Context) -> List<Line> {
   // Whatever the text is, a day that's offered is over, isn't in the diary and is offered once.
   claim every line in result { is_fit_to_offer(line.outcome, context) }
   claim has_no_new_date_twice(result)
@@ -82,8 +109,7 @@ spec fn has_no_new_date_twice(lines: [Line]) -> Bool {
 fn is_heading(row: [Text], context: Context) -> Bool {
   not has_four_numbers_running(row.join(" "))
     and row.all(
-      cell => not figures.looks_like_count(cell)
-        and typed_date.read(cell, context.is_day_first) is none
+      cell => not figures.looks_like_count(cell) and typed_date.read(cell, context.order) is none
     )
 }
 
@@ -106,7 +132,7 @@ fn read_heading(row: [Text]) -> Outcome {
 }
 
 fn read_row(row: [Text], context: Context, edit seen: Set<Date>) -> Outcome {
-  date = typed_date.read(row[0], context.is_day_first) else {
+  date = typed_date.read(row[0], context.order) else {
     return if row.size == 5 { :no_date } else { :wrong_columns }
   }
 

@@ -3,7 +3,7 @@ import ./samples { day_of, march }
 
 fn outcomes(text: Str) -> List<Outcome> {
   days: List<Day> = [day_of(1, (100, 5), (110, 6))]
-  read(text, Context { days, today: march(9), is_day_first: false }).map(line => line.outcome)
+  read(text, Context { days, today: march(9), order: :month_first }).map(line => line.outcome)
 }
 
 test "tabs, commas and semicolons all separate cells, and a heading is skipped" {
@@ -155,7 +155,7 @@ test "only figures that can't be true hold back a paste, and only a day with vis
   lines = read("2027-03-02,{a.0},{a.1},{b.0},{b.1}", Context {
     days,
     today: march(9),
-    is_day_first: false,
+    order: :month_first,
   })
 
   is_possible = a.1 <= a.0 and b.1 <= b.0

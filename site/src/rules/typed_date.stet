@@ -1,8 +1,13 @@
 // Reads a date as a spreadsheet or a dashboard writes it.
 import time { Date }
 
-// `is_day_first` only settles a date such as 3/2/2027. One with dots always has the day first.
-pub fn read(typed: Str, is_day_first: Bool) -> Date? {
+pub table DateOrder | label: Str {
+  day_first         | "Day first"
+  month_first       | "Month first"
+}
+
+// `order` only settles a date such as 3/2/2027. One with dots always has the day first.
+pub fn read(typed: Str, order: DateOrder) -> Date? {
   var spaced: Text = typed.lower_ascii()
   for mark in ["/", "-", ".", ","] { spaced = spaced.replace(mark, " ") }
 
@@ -12,7 +17,7 @@ pub fn read(typed: Str, is_day_first: Bool) -> Date? {
     [year, month, day] if year.size == 4 and year.parse_digits(10) is not none =>
       of(year, month, day)
     [month, day, year] if named_month(month) is not none => of(year, month, day)
-    [day, month, year] if is_day_first or typed.has('.') or named_month(month) is not none =>
+    [day, month, year] if order == :day_first or typed.has('.') or named_month(month) is not none =>
       of(year, month, day)
     [month, day, year] => of(year, month, day)
     else => none
@@ -37,17 +42,17 @@ fn named_month(word: Str) -> Int? {
 
 test "the usual ways to write a date are read" {
   for typed in ["2027-02-03", "20270203", "2/3/27", "3.2.2027", "Feb 3, 2027", "3 February 2027"] {
-    expect read(typed, false) == Date.of(2027, 2, 3)
+    expect read(typed, :month_first) == Date.of(2027, 2, 3)
   }
 
-  expect read("3/2/2027", true) == Date.of(2027, 2, 3)
-  expect read("June 3 2027", true) == Date.of(2027, 6, 3)
+  expect read("3/2/2027", :day_first) == Date.of(2027, 2, 3)
+  expect read("June 3 2027", :day_first) == Date.of(2027, 6, 3)
 }
 
 test "anything else isn't a date" {
   for typed in ["", "Date", "2/3", "13/2/2027", "2027-02-30", "2/3/202", "1204", "ééééé"] {
-    expect read(typed, false) is none
+    expect read(typed, :month_first) is none
   }
 }
 
-test "no text makes it panic" (typed: Text, is_day_first: Bool) { _ = read(typed, is_day_first) }
+test "no text makes it panic" (typed: Text, order: DateOrder) { _ = read(typed, order) }

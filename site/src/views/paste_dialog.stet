@@ -3,25 +3,29 @@ import locale
 import widgets/dialog
 import widgets/toasts
 import ../rules/experiment { Experiment }
-import ../rules/pasted { Context, Outcome }
+import ../rules/pasted { Outcome }
+import ../rules/typed_date { DateOrder }
 import ../store
 import ../words
 import ./backup
 
 pub view PasteDialog(id: Str, experiment: Experiment, on.close) {
   var text = ""
-  var is_day_first = not locale.is_month_first()
+  var chosen_here: DateOrder? = none
 
-  live context = Context { days: experiment.days, today: store.today, is_day_first: @is_day_first }
-  live lines = pasted.read(@text, @context)
-  live is_order_unclear =
-    @lines != pasted.read(@text, Context { ..@context, is_day_first: not @is_day_first })
+  live order: DateOrder? = if @chosen_here is none { experiment.date_order } else { @chosen_here }
+  live preview = pasted.preview(@text, experiment.days, store.today, @order)
+  live lines = @preview.lines
   live new_days = pasted.new_days(@lines)
   live problems = @lines.filter(line => line.outcome.is_problem())
 
   fn submit() {
     count = @new_days.size
-    store.enter(id, @new_days) catch refusal {
+    store.paste(
+      id,
+      @new_days,
+      if @preview.does_order_matter { @order } else { none },
+    ) catch refusal {
       toasts.show(words.refusal(refusal), kind: :error)
       return
     }
@@ -43,10 +47,21 @@ pub view PasteDialog(id: Str, experiment: Experiment, on.close) {
         placeholder="2027-01-04, 640, 25, 652, 31"
         value={edit @text}
       ></textarea>
-      if @is_order_unclear {
-        <label>
-          <input type="checkbox" checked={edit @is_day_first}/>"Dates have the day first"
-        </label>
+      if @preview.does_order_matter {
+        <fieldset class="orders">
+          <legend>"Which comes first in these dates?"</legend>
+          for choice in DateOrder.all {
+            <label>
+              <input
+                type="radio"
+                name="date-order"
+                checked={@order == choice}
+                on.change={@chosen_here = choice}
+              />
+              {choice.label}
+            </label>
+          }
+        </fieldset>
       }
       // A problem could be lost among the good rows, so those wait until there are none.
       <ol class="lines" aria-label="How the rows were read">

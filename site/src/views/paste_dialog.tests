@@ -1,4 +1,4 @@
-import test_tabs { css, role }
+import test_tabs { css }
 import ../steps { banner, open_days, steady }
 
 with test_tabs
@@ -46,19 +46,22 @@ test "she can say that the day comes first" {
   tab = open_days([])
   tab.click("Paste several days")
   tab.type("Rows", "2027/1/2,100,5,100,6")
-  expect not tab.is_visible(role(:checkbox))
+  expect not tab.is_visible("Day first")
   tab.type("Rows", "1-2-2027,100,5,100,6")
+  tab.click("Month first")
   expect tab.has_text(css(".lines"), "Jan 2, 2027")
-  tab.click(role(:checkbox))
+  tab.click("Day first")
   tab.click("Add 1 day")
   expect tab.texts(css(".day")) == ["Monday, Feb 1"]
 }
 
-test "Enter doesn't get past a bad row either" {
+test "Enter doesn't get past the question or a bad row either" {
   tab = open_days([])
   tab.click("Paste several days")
   tab.type("Rows", "1/2/2027,100,5,100,6\n2/2/2027,100,5,100")
-  tab.press_in(role(:checkbox), "enter")
+  tab.press_in("Month first", "enter")
+  tab.click("Month first")
+  tab.press_in("Month first", "enter")
   expect tab.is_visible(css("dialog")) and tab.count(css(".day")) == 0
 }
 
