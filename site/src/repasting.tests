@@ -2,7 +2,11 @@
 import random
 import test_tabs { BrowserTab, css, open_blank_tab, open_tab, role }
 import time { Date }
-import ./steps { banner, restore_from, saved_in, start_experiment, take_backup }
+import ./rules/day { Day }
+import ./steps {
+  banner, correct, exclude, february, open_days, paste_days, restore_from, saved_in,
+  start_experiment, stretch, take_backup, type_figures,
+}
 
 with test_tabs
 
@@ -165,4 +169,74 @@ test "a dialog that's open takes up the order that another tab has just pasted w
   other.click("Day first")
   other.click("Add 6 days")
   expect chosen_orders(tab) == ["Day first"] and tab.is_enabled("Add 1 day")
+}
+
+// February 27, with last year's date by mistake.
+const misdated = Day {
+  ..february(27, (640, 25), (640, 38)),
+  date: Date { year: 2026, month: 2, day: 27 },
+}
+
+fn open_misdated() -> BrowserTab {
+  tab = open_days([])
+  paste_days(tab, stretch(22, 26, (640, 27), (640, 33)) + [misdated])
+  tab
+}
+
+fn show_next_mornings_sheet(tab: BrowserTab) {
+  known = List.filled_by(5, i => "2027-02-{22 + i},640,27,640,33\n").join("")
+  tab.click("Paste several days")
+  tab.paste("Rows", known + "2026-02-27,640,25,640,38\n2027-02-28,640,27,640,33")
+}
+
+const was_moved = "Row 6 Feb 27, 2026 was moved to Feb 27, 2027, so it's left out."
+
+test "a row whose date she corrected is left out of the next paste" {
+  tab = open_misdated()
+  correct(tab, "Feb 27", february(27, (640, 25), (640, 38)))
+  each(Interlude.all).happen(tab)
+  show_next_mornings_sheet(tab)
+  expect tab.texts(css(".lines li"))[5] == was_moved
+  tab.click("Add 1 day")
+  expect banner(tab) == ["Keep going", "Likely range for B against A: −2% to +57%"]
+}
+
+type Mending = figures_first | figures_after | both_at_once | moved_twice | excluded
+
+test "it's left out whatever else she has done to the day" {
+  set_time_limit(120s)
+  tab = open_misdated()
+  moved = february(27, (640, 25), (640, 38))
+  refigured = february(27, (640, 25), (640, 39))
+  mending = each(Mending.all)
+  corrections: List<Day> = match mending {
+    :figures_first => [Day { ..refigured, date: misdated.date }, refigured]
+    :figures_after => [moved, refigured]
+    :both_at_once => [refigured]
+    :moved_twice => [Day { ..moved, date: Date { year: 2025, month: 2, day: 27 } }, moved]
+    :excluded => [moved]
+  }
+
+  for wanted in corrections { correct(tab, "Feb 27", wanted) }
+  if mending == :excluded { exclude(tab, "Feb 27") }
+  each(Interlude.all).happen(tab)
+  show_next_mornings_sheet(tab)
+  expect tab.texts(css(".lines li"))[5] == was_moved and tab.is_enabled("Add 1 day")
+}
+
+test "a date that a day has left can be pasted with other figures, or typed with any" {
+  tab = open_misdated()
+  correct(tab, "Feb 27", february(27, (640, 25), (640, 38)))
+  tab.click("Paste several days")
+  tab.paste("Rows", "2026-02-27,640,26,640,38")
+  expect tab.texts(css(".lines span")) == ["Feb 27, 2026: A 26 of 640, B 38 of 640"]
+  tab.click("Add 1 day")
+  tab.click("Undo Feb 27")
+
+  tab.type("Date", "2026-02-27")
+  type_figures(tab, (640, 25), (640, 38))
+  tab.click("Add day")
+  expect saved_dates(tab)[0] == "2026-02-27"
+  show_next_mornings_sheet(tab)
+  expect tab.texts(css(".lines span"))[5] == "Feb 27, 2026 is already in the diary."
 }

@@ -181,3 +181,17 @@ test "deleting an experiment leaves the others as they were" {
   tab.click("Delete it")
   expect saved_in(tab) == before
 }
+
+test "a tab that's behind doesn't paste a row that the other has added and then moved" {
+  tab = open_days([])
+  tab.click("Paste several days")
+  tab.paste("Rows", "2027-02-01,100,5,100,6\n2027-02-03,100,5,100,6")
+  _ = apply_unheard(tab, :add_days(steady(1, (100, 5), (100, 6))))
+  newest = apply_unheard(tab, :correct_day(march(-27), february(2, (100, 5), (100, 6))))
+  tab.click("Add 2 days")
+  expect saved_in(tab) == newest
+  expect tab.is_visible("That day has been moved in another tab.")
+  expect tab.texts(css(".lines span"))[0]
+    == "Feb 1, 2027 was moved to Feb 2, 2027, so it's left out."
+  expect tab.is_enabled("Add 1 day")
+}
