@@ -190,7 +190,7 @@ test "a tab that's behind doesn't paste a row that the other has added and then 
   newest = apply_unheard(tab, :correct_day(march(-27), february(2, (100, 5), (100, 6))))
   tab.click("Add 2 days")
   expect saved_in(tab) == newest
-  expect tab.is_visible("That day has been moved in another tab.")
+  expect tab.is_visible("Feb 1 has been moved in another tab.")
   expect tab.texts(css(".lines span"))[0]
     == "Feb 1, 2027 was moved to Feb 2, 2027, so it's left out."
   expect tab.is_enabled("Add 1 day")

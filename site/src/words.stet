@@ -34,6 +34,7 @@ pub fn refusal(refused: Refusal) -> Text {
     :nothing_entered => "Enter a day before you finish."
     :not_over(date) => "{short_date(date)} isn't over yet. Enter it the morning after."
     :already_entered(date) => "{short_date(date)} is already in the diary."
+    :moved(date) => "{short_date(date)} has been moved in another tab."
     :no_such_day => "That day has been moved in another tab."
     :no_such_experiment => "This experiment has been deleted."
     :nothing_to_undo => "The experiment has changed, so there's nothing to undo."

@@ -46,6 +46,12 @@ pub type Diary {
       if @experiments.get(id) is some(now) { now.days.size >= was.days.size }
     }
   }
+  // Nor to forget a row that has been counted, whatever has become of its day.
+  claim every method except [undo] {
+    every id, was in old @experiments {
+      if @experiments.get(id) is some(now) { experiment.forgets_nothing(was, now) }
+    }
+  }
   // Only a paste can change an experiment's order of day and month, so an Undo leaves it.
   claim every method except [paste] {
     every id, was in old @experiments {
@@ -176,7 +182,7 @@ pub fn Diary.paste(
   mark: Str,
   today: Date,
 ) -> Entry {
-  claim succeeds == ((old @experiments).get(id) is some(was) and can_add(was, days, today))
+  claim succeeds == ((old @experiments).get(id) is some(was) and can_paste(was, days, today))
   claim if fails { identical(self, old self) }
   claim if succeeds {
     is_pasted((old @experiments)[id], @experiments[id], days, order)
@@ -184,6 +190,13 @@ pub fn Diary.paste(
 
   claim @experiments.size == old @experiments.size
   claim every other, was in old @experiments { other == id or @experiments.get(other) == was }
+
+  // Each row is one that the experiment has never had, and now has, so it can't be pasted again.
+  claim if succeeds {
+    every row in days {
+      not (old @experiments)[id].has_had(row.reading()) and @experiments[id].has_had(row.reading())
+    }
+  }
 
   // It can be undone as any other entry can.
   claim if succeeds {
@@ -195,6 +208,12 @@ pub fn Diary.paste(
   }
 
   claim keeps_other_offers(old self, self, id)
+
+  // The preview leaves such rows out, but a tab that's behind may not have heard of the move.
+  now = @experiments.get(id) else fail Refusal.no_such_experiment
+  if days.first_where(row => day.moved_to(now.days, row.reading()) is not none) is some(row) {
+    fail Refusal.moved(row.date)
+  }
 
   entry = @enter(id, days, mark, today)
   if order is some(chosen) and not days.is_empty() { @experiments[id].keep_date_order(chosen) }
@@ -290,6 +309,10 @@ pub spec fn can_add(was: Experiment, days: [Day], today: Date) -> Bool {
   }
 }
 
+pub spec fn can_paste(was: Experiment, days: [Day], today: Date) -> Bool {
+  can_add(was, days, today) and every row in days { not was.has_had(row.reading()) }
+}
+
 // The change has done what it names, and nothing else.
 pub spec fn is_made(was: Experiment, now: Experiment, change: Change, today: Date) -> Bool {
   match change {
@@ -325,7 +348,9 @@ spec fn has_same_test(was: Experiment, now: Experiment) -> Bool {
 fn changed(was: Experiment, change: Change, today: Date) -> Experiment {
   claim succeeds == is_allowed(was, change, today)
   claim if succeeds { is_made(was, result, change, today) }
-  claim if succeeds { keeps_its_word(was, result) }
+  claim if succeeds {
+    keeps_its_word(was, result) and experiment.forgets_nothing(was, result)
+  }
 
   var now = was
   match change {

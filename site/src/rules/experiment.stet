@@ -1,7 +1,7 @@
 // One experiment, and the only ways in which it can change.
 import json { Json }
 import time { Date }
-import ./day { Day }
+import ./day { Day, Reading }
 import ./evidence
 import ./likely { LikelyRange }
 import ./plan { Limit, Plan }
@@ -21,6 +21,7 @@ pub type Refusal =
   | nothing_entered
   | not_over(Date)
   | already_entered(Date)
+  | moved(Date)
   | no_such_day
   | no_such_experiment
   | nothing_to_undo
@@ -40,6 +41,7 @@ pub type Experiment {
   claim every i in 1..@days.size { @days[i - 1].date < @days[i].date }
   claim every method { keeps_its_word(old self, self) }
   claim every method except [put_back_days] { @days.size >= old @days.size }
+  claim every method except [put_back_days] { forgets_nothing(old self, self) }
   claim every method except [keep_date_order] { @date_order == old @date_order }
 
 pub Experiment is Json
@@ -73,6 +75,15 @@ pub proof fn word_is_enough(was: Experiment, now: Experiment) {
   claim if was.finished_on is not none {
     now.is_out_of_time() == was.is_out_of_time() and now.likely_range() == was.likely_range()
   }
+}
+
+// Whether any of its days has, or once had, this date and these figures.
+pub spec fn Experiment.has_had(self, reading: Reading) -> Bool {
+  any day in @days { day.has_been(reading) }
+}
+
+pub spec fn forgets_nothing(was: Experiment, now: Experiment) -> Bool {
+  every reading: Reading { not was.has_had(reading) or now.has_had(reading) }
 }
 
 pub spec fn differs_only_in_days(was: Experiment, now: Experiment) -> Bool {
@@ -218,7 +229,7 @@ pub fn Experiment.latest_day_not_over(self, today: Date) -> Date? {
 pub fn Experiment.has_all_of(self, other: Experiment) -> Bool {
   other.labels == @labels
     and other.plan == @plan
-    and other.days.all(day => @days.has(day))
+    and other.days.all(theirs => @days.any(ours => ours.has_all_of(theirs)))
     and (other.is_running() or other.finished_on == @finished_on)
     and (other.takeaway.is_empty() or other.takeaway == @takeaway)
     and (other.limit is none or other.limit == @limit)
@@ -310,7 +321,7 @@ pub fn Experiment.correct_day(edit self, date: Date, entry: Day, today: Date) {
   if entry.date != date and @has_day(entry.date) { fail Refusal.already_entered(entry.date) }
   prove every i, day in @days { i == position or day.date != date }
   was = @days.remove(position)
-  insert_in_order(edit @days, Day { ..entry, excluded_for: was.excluded_for })
+  insert_in_order(edit @days, was.corrected_to(entry))
 }
 
 // A day that's there may keep its date or move to a free one, which has to be over.
@@ -322,7 +333,7 @@ pub spec fn Experiment.can_correct(self, from: Date, to: Date, today: Date) -> B
 // before. The other days are all still there, and no more have come.
 pub spec fn is_corrected(was: [Day], now: [Day], date: Date, entry: Day) -> Bool {
   now.size == was.size and every day in was {
-    now.has(if day.date == date { Day { ..entry, excluded_for: day.excluded_for } } else { day })
+    now.has(if day.date == date { day.corrected_to(entry) } else { day })
   }
 }
 

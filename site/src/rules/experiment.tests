@@ -29,7 +29,11 @@ test "a correction can move a day, and keeps it excluded" {
   headline.set_exclusion(march(1), "Outage")
   headline.correct_day(march(1), day_of(4, (70, 7), (80, 8)), march(9))
   expect headline.days.map(entry => entry.date.day) == [2, 3, 4]
-  expect headline.days[2] == Day { ..day_of(4, (70, 7), (80, 8)), excluded_for: "Outage" }
+  expect headline.days[2] == Day {
+    ..day_of(4, (70, 7), (80, 8)),
+    excluded_for: "Outage",
+    corrected_from: [day_of(1, (100, 5), (100, 6)).reading()],
+  }
 
   entry = day_of(3, (1, 0), (1, 0))
   expect headline.correct_day(march(2), entry, march(9)) fails :already_entered(_)
@@ -77,4 +81,17 @@ test "a copy with an order of day and month has something that one without, or w
   month_first.keep_date_order(:month_first)
   expect day_first.has_all_of(day_first) and day_first.has_all_of(with_days([1]))
   expect not with_days([1]).has_all_of(day_first) and not month_first.has_all_of(day_first)
+}
+
+test "a copy that remembers a correction has something that one without lacks" {
+  var moved_back = with_days([1])
+  moved_back.correct_day(march(1), day_of(2, (100, 5), (100, 6)), march(9))
+  moved_back.correct_day(march(2), day_of(1, (100, 5), (100, 6)), march(9))
+  expect moved_back.has_all_of(with_days([1])) and not with_days([1]).has_all_of(moved_back)
+}
+
+test "a day that has never been corrected is saved and read as in earlier diaries" {
+  earlier = `{"date":"2027-03-01","a":{"visitors":9,"signups":0},"b":{"visitors":0,"signups":0}}`
+  expect json.encode(day_of(1, (9, 0), (0, 0))) == earlier
+  expect json.try_decode<Day>(earlier) == day_of(1, (9, 0), (0, 0))
 }

@@ -120,5 +120,5 @@ test "one point and then 000 could mean two things, and no other count could" {
 }
 
 test "a day's figures read back as they're shown for correcting" (entry: Day) {
-  expect Figures.of(entry).read(entry.date) == Day { ..entry, excluded_for: none }
+  expect Figures.of(entry).read(entry.date) == Day { date: entry.date, a: entry.a, b: entry.b }
 }

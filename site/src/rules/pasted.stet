@@ -8,12 +8,13 @@ import ./figures { Figures, Mistake, TypedTally }
 import ./headings
 import ./typed_date { DateOrder }
 
-// A day that's in the diary, isn't over or had no visitors is passed by, so that the whole sheet
-// can be pasted every morning.
+// A day that's in the diary, under this date or another, isn't over or had no visitors is passed
+// by, so that the whole sheet can be pasted every morning.
 pub type Outcome =
   | new(Day)
   | known(Date)
   | differs(Date)
+  | moved(from: Date, to: Date)
   | not_over(Date)
   | no_visitors(Date)
   | heading
@@ -26,7 +27,13 @@ pub type Outcome =
 pub fn Outcome.is_problem(self) -> Bool {
   // No row is passed by for any other reason.
   claim result
-    == (self is not :new(_) | :known(_) | :differs(_) | :not_over(_) | :no_visitors(_) | :heading)
+    == (self is not :new(_)
+      | :known(_)
+      | :differs(_)
+      | :moved(_, _)
+      | :not_over(_)
+      | :no_visitors(_)
+      | :heading)
 
   self is :headings_out_of_order | :wrong_columns | :no_date | :repeated(_) | :mistaken(_)
 }
@@ -63,7 +70,8 @@ pub fn preview(text: Str, days: [Day], today: Date, choice: DateOrder?) -> Previ
 data Context { days: List<Day>, today: Date, order: DateOrder }
 
 fn read(text: Str, context: Context) -> List<Line> {
-  // Whatever the text is, a day that's offered is over, isn't in the diary and is offered once.
+  // Whatever the text is, a day that's offered is over, isn't in the diary under this date or
+  // another, and is offered once.
   claim every line in result { is_fit_to_offer(line.outcome, context) }
   claim has_no_new_date_twice(result)
 
@@ -90,9 +98,9 @@ fn read(text: Str, context: Context) -> List<Line> {
 
 spec fn is_fit_to_offer(outcome: Outcome, context: Context) -> Bool {
   if outcome is :new(entry) {
-    entry.date < context.today
-      and entry.excluded_for is none
-      and every kept in context.days { kept.date != entry.date }
+    entry.date < context.today and entry.excluded_for is none and every kept in context.days {
+      kept.date != entry.date and not kept.has_been(entry.reading())
+    }
   }
 }
 
@@ -147,10 +155,12 @@ fn read_row(row: [Text], context: Context, edit seen: Set<Date>) -> Outcome {
     return if mistake == :no_visitors { :no_visitors(date) } else { :mistaken(mistake) }
   }
 
-  match context.days.first_where(it => it.date == date) {
-    none => :new(entry)
-    some(kept) if kept.a == entry.a and kept.b == entry.b => :known(date)
+  reading = entry.reading()
+  match context.days.find_where(it => it.date == date) {
+    some(position) if context.days[position].reading() == reading => :known(date)
     some(_) => :differs(date)
+    none if day.moved_to(context.days, reading) is some(present) => :moved(date, present)
+    none => :new(entry)
   }
 }
 

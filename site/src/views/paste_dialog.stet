@@ -86,7 +86,7 @@ pub view PasteDialog(id: Str, experiment: Experiment, on.close) {
 }
 
 fn is_passed_by(outcome: Outcome) -> Bool {
-  outcome is :known(_) | :not_over(_) | :no_visitors(_) | :heading
+  outcome is :known(_) | :moved(_, _) | :not_over(_) | :no_visitors(_) | :heading
 }
 
 fn describe(outcome: Outcome, trial: Experiment) -> Text {
@@ -94,6 +94,7 @@ fn describe(outcome: Outcome, trial: Experiment) -> Text {
     :new(day) => "{locale.date(day.date)}: A {words.tally(day.a)}, B {words.tally(day.b)}"
     :known(date) => "{locale.date(date)} is already in the diary."
     :differs(date) => "{locale.date(date)} has other figures in the diary, and keeps them."
+    :moved(from, to) => "{locale.date(from)} was moved to {locale.date(to)}, so it's left out."
     :not_over(date) => "{locale.date(date)} isn't over yet, so it's left out."
     :no_visitors(date) => "{locale.date(date)} had no visitors, so it's left out."
       + if trial.has_day(date) {
