@@ -1,7 +1,7 @@
 // The page has to follow the device's date within two seconds.
 import clock { FakeClock }
-import test_tabs { BrowserTab, css, wait }
-import ./steps { open_days, open_experiment, saved_in, stretch, type_figures }
+import test_tabs { BrowserTab, css, open_blank_tab, wait }
+import ./steps { open_days, open_experiment, saved_in, start_experiment, stretch, type_figures }
 
 with test_tabs, Clock = FakeClock()
 
@@ -40,5 +40,20 @@ test "an experiment that was up to date asks for the new day by the same time" {
   expect tab.is_visible("You're up to date")
   wait(12s)
   expect tab.texts(css(".entry h2")) == ["Yesterday's figures"]
+  expect tab.value("Date") == "2027-03-01"
+}
+
+test "whenever it was opened, the form changes in the two seconds after her own midnight" {
+  set_time_limit(120s)
+  ahead = each(1500ms, 7s, 31s, 10m + 300ms)
+  (zone, offset) = each(("UTC", 0m), ("Asia/Kolkata", 330m), ("America/New_York", -300m))
+  set_clock_before_midnight(ahead + offset)
+  tab = open_blank_tab()
+  tab.set_time_zone(zone)
+  start_experiment(tab, "Headline")
+  if each(false, true) { tab.hide() }
+  wait(ahead - 1s)
+  expect tab.value("Date") == "2027-02-28"
+  wait(3s)
   expect tab.value("Date") == "2027-03-01"
 }
