@@ -36,10 +36,12 @@ fn refresh_today() -> Date {
   date
 }
 
-// The tab may well stay open from one morning to the next.
+// The tab may well stay open from one morning to the next. One timer set for midnight wouldn't do,
+// since it stands still while the device sleeps, and knows nothing of a change to its clock. A
+// new time zone can take two looks to show.
 task follow_the_date {
   loop {
-    await sleep(30s)
+    await sleep(500ms)
     @today = local_today()
   }
 }

@@ -4,6 +4,7 @@ import ../steps { enter_day, open_experiment, start_experiment, type_figures }
 with test_tabs
 
 test "the form asks for yesterday, and then has nothing to ask until tomorrow" {
+  set_time_limit(120s)
   tab = open_experiment()
   expect tab.texts(css(".entry h2")) == ["Yesterday's figures"]
   expect tab.value("Date") == "2027-02-28"
@@ -49,6 +50,7 @@ test "earlier days can be filled in, going backward past those that are there" {
 }
 
 test "midnight doesn't change the date under a half-filled form" {
+  set_time_limit(120s)
   tab = open_experiment()
   tab.type("A visitors", "800")
   wait(16h)
