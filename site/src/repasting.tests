@@ -4,7 +4,7 @@ import test_tabs { BrowserTab, css, open_blank_tab, open_tab, role }
 import time { Date }
 import ./rules/day { Day }
 import ./steps {
-  banner, correct, exclude, february, open_days, paste_days, restore_from, saved_in,
+  banner, correct, enter_day, exclude, february, open_days, paste_days, restore_from, saved_in,
   start_experiment, stretch, take_backup, type_figures,
 }
 
@@ -161,6 +161,20 @@ test "she can change the order, which is kept once it has added days, even if th
   expect chosen_orders(tab) == ["Month first"]
 }
 
+test "a typed day, a correction and a paste that needs no order all leave the one that's kept" {
+  tab = open_in("en-US")
+  show_rows(tab, ["01/12/2026"])
+  for control in ["Day first", "Add 1 day"] { tab.click(control) }
+  enter_day(tab, 28, (640, 27), (640, 33))
+  correct(tab, "Feb 28", february(28, (640, 27), (640, 34)))
+  paste_days(tab, [february(27, (640, 27), (640, 33))])
+  tab.reload()
+
+  show_rows(tab, ["02/12/2026"])
+  expect chosen_orders(tab) == ["Day first"]
+  expect tab.texts(css(".lines span")) == ["Dec 2, 2026: A 27 of 640, B 33 of 640"]
+}
+
 test "a dialog that's open takes up the order that another tab has just pasted with" {
   tab = open_in("en-US")
   show_rows(tab, december(7))
@@ -239,4 +253,20 @@ test "a date that a day has left can be pasted with other figures, or typed with
   expect saved_dates(tab)[0] == "2026-02-27"
   show_next_mornings_sheet(tab)
   expect tab.texts(css(".lines span"))[5] == "Feb 27, 2026 is already in the diary."
+}
+
+test "an Undo forgets its own rows, and not one that was moved before it" {
+  tab = open_days([])
+  paste_days(tab, [february(26, (640, 27), (640, 33))])
+  correct(tab, "Feb 26", february(27, (640, 27), (640, 33)))
+  enter_day(tab, 28, (640, 20), (640, 30))
+  tab.click("Undo Feb 28")
+
+  tab.click("Paste several days")
+  tab.paste("Rows", "2027-02-26,640,27,640,33\n2027-02-28,640,20,640,30")
+  expect tab.texts(css(".lines span")) == [
+    "Feb 26, 2027 was moved to Feb 27, 2027, so it's left out.",
+    "Feb 28, 2027: A 20 of 640, B 30 of 640",
+  ]
+  expect tab.is_enabled("Add 1 day")
 }

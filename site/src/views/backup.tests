@@ -29,6 +29,17 @@ test "a backup from before the first day doesn't free the plan" {
   expect tab.is_visible("Fixed since the first day")
 }
 
+test "a restored experiment counts as the newest" {
+  tab = open_tab("/")
+  for name in ["Old", "Young"] { steps.start_experiment(tab, name) }
+  text = take_backup(tab)
+  tab.click("This morning")
+  tab.click(css("[role=tab]", showing: "Old"))
+  for control in ["More", "Delete", "Delete it"] { tab.click(control) }
+  restore_from(tab, text)
+  expect open_tab("/").texts(css("h1")) == ["Old"]
+}
+
 test "any other file is refused" {
   for text in ["", "\{}", `{"name":"package"}`] {
     tab = open_tab("/")

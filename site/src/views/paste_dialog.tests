@@ -1,5 +1,5 @@
 import test_tabs { css }
-import ../steps { banner, open_days, steady }
+import ../steps { banner, exclude, open_days, start_experiment, steady, stretch }
 
 with test_tabs
 
@@ -162,5 +162,53 @@ test "headings hold back a paste just if one names the wrong version for its col
     tab.type("Rows", week_under(headings, "640,25,640,35"))
     expect tab.texts(css(".lines span"))[0] == "This row is taken for a heading, so it's left out."
     expect tab.is_enabled("Add 7 days")
+  }
+}
+
+test "a row that's left out is muted, unless it has visitors and the diary disagrees" {
+  tab = open_days(stretch(27, 28, (640, 27), (640, 33)))
+  tab.click("Paste several days")
+  tab.paste(
+    "Rows",
+    """
+      Date,A,A sign-ups,B,B sign-ups
+      2027-02-25,0,0,0,0
+      2027-02-26,640,27,640,33
+      2027-02-27,640,27,640,33
+      2027-02-28,640,27,640,34
+      2027-03-01,640,27,640,33
+      """,
+  )
+  expect tab.texts(css(".lines .muted small")) == ["Row 1", "Row 2", "Row 4", "Row 6"]
+  expect tab.texts(css(".lines li:not(.muted)")) == [
+    "Row 3 Feb 26, 2027: A 27 of 640, B 33 of 640",
+    "Row 5 Feb 28, 2027 has other figures in the diary, and keeps them.",
+  ]
+  expect tab.is_enabled("Add 1 day")
+
+  // A row of zeros is muted even if the diary disagrees with it.
+  tab.type("Rows", "2027-02-28,0,0,0,0")
+  expect tab.texts(css(".lines .muted small")) == ["Row 1"]
+}
+
+test "the page's own CSV can be pasted back, unless a day is excluded" {
+  tab = open_days(stretch(27, 28, (640, 27), (640, 33)))
+  has_exclusion = each(false, true)
+  if has_exclusion { exclude(tab, "Feb 28") }
+  for control in ["More", "Download as CSV"] { tab.click(control) }
+  sheet = tab.downloads()[0].text()
+
+  start_experiment(tab, "Copy")
+  tab.click("Paste several days")
+  tab.paste("Rows", sheet)
+  if has_exclusion {
+    expect tab.texts(css(".lines li")) == ["Row 3 This row doesn't have five columns."]
+  } else {
+    expect tab.texts(css(".lines span")) == [
+      "This row is taken for a heading, so it's left out.",
+      "Feb 27, 2027: A 27 of 640, B 33 of 640",
+      "Feb 28, 2027: A 27 of 640, B 33 of 640",
+    ]
+    expect tab.is_enabled("Add 2 days")
   }
 }

@@ -1,7 +1,7 @@
 import test_tabs { BrowserTab, css }
 import ../rules/day { Day }
 import ../rules/plan { Plan }
-import ../steps { enter_day, february, open_days, steady }
+import ../steps { banner, enter_day, february, open_days, steady }
 
 with test_tabs
 
@@ -141,6 +141,13 @@ test "a slow drift is flagged, unless it's what she planned" {
   expect detail(open_days(days)).starts_with("B has had 45.0% of all visitors")
   expect detail(open_days(days)).ends_with("it needs a new experiment with that in its plan.")
   expect headline(open_days(days, planned: Plan { lift: 20, share_b: 45 })) == "Keep going"
+}
+
+test "a split of exactly a third is flagged on a busy page, since the nearest plan is 33%" {
+  tab = open_days(steady(13, (12_000, 480), (6000, 252)), planned: Plan { lift: 5, share_b: 33 })
+  expect banner(tab) == ["Keep going", "Likely range for B against A: −1% to +10%"]
+  enter_day(tab, 14, (12_000, 480), (6000, 252))
+  expect headline(tab) == "Check the traffic split"
 }
 
 test "she's warned when a winner rests on an excluded day" {

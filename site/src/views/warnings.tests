@@ -4,7 +4,9 @@ import ../rules/day { Day }
 import ../rules/plan { Plan }
 import ../rules/textbook
 import ../rules/verdict { Verdict }
-import ../steps { banner, correct, enter_day, exclude, february, open_days, paste_days, steady }
+import ../steps {
+  banner, correct, enter_day, exclude, february, open_days, paste_days, steady, stretch,
+}
 
 with test_tabs
 
@@ -138,4 +140,31 @@ test "whatever the days were, five or more of their running totals are marked as
   days = draw_totals(edit rng, count)
   marks = marks_after_filing(days, textbook.ending(Plan { lift: 20 }, days))
   expect marks.has("looks like totals") == (count >= 5)
+}
+
+test "all three warnings can come at once, and the history marks them in an order of its own" {
+  var days = totals_so_far()
+  days[6] = february(28, (4480, 189), (4480, 2170))
+  tab = open_days(days + [Day { ..february(21, (5000, 2500), (5000, 0)), excluded_for: "Odd" }])
+  warnings: List<Text> = [
+    "With the excluded days counted, the path wouldn't be past this line. Be sure of your reasons for leaving them out.",
+    "B's 2,170 of 4,480 on Feb 28 is far from its usual rate. Check it for a typo.",
+    totals_warning,
+  ]
+  expect banner(tab) == ["Stop and switch to B", "Likely range for B against A: +231% to +318%"]
+  expect tab.texts(css(".verdict .warning")) == warnings
+  tab.click("Finish and file it")
+  expect tab.texts(css("dialog .warning")) == warnings
+
+  for control in ["File it", "History"] { tab.click(control) }
+  expect tab.texts(css(".doubt"))
+    == ["unusual figure", "rests on excluded days", "looks like totals"]
+}
+
+test "a winner isn't queried if it took excluding ordinary days to clear the split" {
+  tab = open_days(stretch(15, 28, (672, 26), (628, 36)))
+  expect banner(tab)[0] == "Check the traffic split"
+  for number in 15..=20 { exclude(tab, "Feb {number}") }
+  expect banner(tab) == ["Stop and switch to B", "Likely range for B against A: +18% to +81%"]
+  expect not tab.is_visible(css(".warning"))
 }
