@@ -27,7 +27,6 @@ claim never uses Storage.set except [
   store.add_example,
   store.apply,
   store.enter,
-  store.paste,
   store.undo,
   store.delete,
   store.restore,
@@ -35,8 +34,7 @@ claim never uses Storage.set except [
 
 // Whether a day is over goes by the device's own date, and not by one that a screen passes in.
 claim before Diary.apply(_, _, _, today) { store.local_today returned today }
-claim before Diary.enter(_, _, _, _, today) { store.local_today returned today }
-claim before Diary.paste(_, _, _, _, _, today) { store.local_today returned today }
+claim before Diary.enter(_, _, _, _, _, today) { store.local_today returned today }
 claim before Diary.restore(_, _, today) { store.local_today returned today }
 
 type Screen = welcome | new | history | explainer | experiment(Listed) | plan(Listed) | not_found

@@ -87,7 +87,7 @@ pub fn open_days(
   var saved = Diary()
   labels = Labels { name: "Headline", a: "Long", b: "Short" }
   expect saved.add("one", Experiment(labels, planned, limit: limit))
-  saved.apply("one", :add_days(days), samples.march(1))
+  _ = saved.enter("one", days, :typed, "earlier", samples.march(1))
   open_diary(saved)
 }
 

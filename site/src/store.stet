@@ -5,10 +5,9 @@ import page
 import storage
 import time { Date }
 import ./rules/day { Day }
-import ./rules/diary { Change, Diary, Entry }
+import ./rules/diary { Change, Diary, Entry, Source }
 import ./rules/example
 import ./rules/experiment { Experiment }
-import ./rules/typed_date { DateOrder }
 
 const storage_key = "diary"
 
@@ -67,16 +66,10 @@ pub fn apply(id: Str, change: Change) {
 // This tab's latest entry in each experiment. They aren't saved, so a reload ends the offers.
 var entries = Map<Text, Entry>()
 
-pub fn enter(id: Str, days: [Day]) {
+pub fn enter(id: Str, days: [Day], source: Source) {
   date = refresh_today()
   mark = page.uuid()
-  @entries[id] = @saved.change(it => it.enter(id, days, mark, date))
-}
-
-pub fn paste(id: Str, days: [Day], order: DateOrder?) {
-  date = refresh_today()
-  mark = page.uuid()
-  @entries[id] = @saved.change(it => it.paste(id, days, order, mark, date))
+  @entries[id] = @saved.change(it => it.enter(id, days, source, mark, date))
 }
 
 pub fn entry_to_undo(id: Str) -> Entry? {

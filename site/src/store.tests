@@ -23,11 +23,19 @@ fn apply_unheard(tab: BrowserTab, change: Change) -> Diary {
   })
 }
 
+fn enter_unheard(tab: BrowserTab, days: [Day]) -> Diary {
+  save_unheard(tab, (edit newest) => {
+    _ = newest.enter("one", days, :typed, "theirs", march(1)) catch _ {
+      panic("the other tab was refused")
+    }
+  })
+}
+
 test "a tab that's behind can't move the lines after the first day" {
   tab = open_days([])
   tab.click("Change the plan")
   tab.click("Quick")
-  newest = apply_unheard(tab, :add_days(steady(1, (100, 5), (100, 5))))
+  newest = enter_unheard(tab, steady(1, (100, 5), (100, 5)))
   tab.click("Save")
   expect tab.texts(role(:alert)) == ["The plan was fixed when the first day was entered."]
   expect saved_in(tab) == newest
@@ -39,7 +47,7 @@ test "a tab that's behind can't move the lines after a first day that was undone
   tab.click("Quick")
   newest = save_unheard(tab, (edit it) => {
     {
-      entry = it.enter("one", steady(1, (100, 5), (100, 5)), "theirs", march(1))
+      entry = it.enter("one", steady(1, (100, 5), (100, 5)), :typed, "theirs", march(1))
       it.undo(entry)
     } catch _ {
       panic("the other tab was refused")
@@ -101,25 +109,28 @@ test "a tab that's behind keeps the other's day when it adds its own" {
   tab = open_days(steady(1, (100, 5), (100, 5)))
   type_figures(tab, (200, 8), (200, 9))
   theirs = february(3, (300, 1), (300, 2))
-  _ = apply_unheard(tab, :add_days([theirs]))
+  _ = enter_unheard(tab, [theirs])
   tab.click("Add day")
   expect saved_in(tab).experiments["one"].days
     == [february(1, (100, 5), (100, 5)), february(2, (200, 8), (200, 9)), theirs]
 }
 
+type Unheard = entry | correction | exclusion | exclusion_put_back | finish
+
 test "a tab that's behind undoes nothing if the days have changed, even if they changed back" {
   tab = open_days(steady(2, (100, 5), (100, 5)))
   enter_day(tab, 3, (100, 5), (100, 5))
-  changes: List<Change> = each(
-    [:add_days([february(4, (100, 5), (100, 5))])],
-    [:correct_day(march(-25), february(3, (100, 6), (100, 5)))],
-    [:exclude_day(march(-27), "Outage")],
-    [:exclude_day(march(-27), "Outage"), :count_day(march(-27))],
-    [:finish("")],
-  )
+  newest = match each(Unheard.all) {
+    :entry => enter_unheard(tab, [february(4, (100, 5), (100, 5))])
+    :correction => apply_unheard(tab, :correct_day(march(-25), february(3, (100, 6), (100, 5))))
+    :exclusion => apply_unheard(tab, :exclude_day(march(-27), "Outage"))
+    :exclusion_put_back => {
+      _ = apply_unheard(tab, :exclude_day(march(-27), "Outage"))
+      apply_unheard(tab, :count_day(march(-27)))
+    }
+    :finish => apply_unheard(tab, :finish(""))
+  }
 
-  var newest = Diary()
-  for change in changes { newest = apply_unheard(tab, change) }
   tab.click("Undo Feb 3")
   expect tab.is_visible("The experiment has changed, so there's nothing to undo.")
   expect not tab.is_visible("Undo Feb 3") and not tab.is_visible("Took out Feb 3.")
@@ -153,7 +164,7 @@ test "an undo from a tab that's behind keeps the other's new name and limit" {
 test "undoing an entry from a tab that was behind keeps the day that it hadn't heard of" {
   tab = open_days([])
   theirs = steady(1, (300, 1), (300, 2))
-  _ = apply_unheard(tab, :add_days(theirs))
+  _ = enter_unheard(tab, theirs)
   enter_day(tab, 3, (100, 5), (100, 5))
   tab.click("Undo Feb 3")
   expect saved_in(tab).experiments["one"].days == theirs
@@ -186,7 +197,7 @@ test "a tab that's behind doesn't paste a row that the other has added and then 
   tab = open_days([])
   tab.click("Paste several days")
   tab.paste("Rows", "2027-02-01,100,5,100,6\n2027-02-03,100,5,100,6")
-  _ = apply_unheard(tab, :add_days(steady(1, (100, 5), (100, 6))))
+  _ = enter_unheard(tab, steady(1, (100, 5), (100, 6)))
   newest = apply_unheard(tab, :correct_day(march(-27), february(2, (100, 5), (100, 6))))
   tab.click("Add 2 days")
   expect saved_in(tab) == newest

@@ -39,7 +39,7 @@ fn running(names: [Str]) -> Diary {
   var made = Diary()
   for name in names {
     expect made.add(name, Experiment(Labels { name, a: "Old", b: "New" }, Plan { lift: 20 }))
-    made.apply(name, :add_days(steady(2, (100, 5), (100, 5))), march(1))
+    _ = made.enter(name, steady(2, (100, 5), (100, 5)), :typed, "earlier", march(1))
   }
 
   made

@@ -152,7 +152,7 @@ test "each experiment has its own offer" {
   var both = Diary()
   for name in ["First", "Second"] {
     expect both.add(name, Experiment(Labels { name, a: "Old", b: "New" }, Plan { lift: 20 }))
-    both.apply(name, :add_days(stretch(25, 27, (640, 27), (640, 30))), march(1))
+    _ = both.enter(name, stretch(25, 27, (640, 27), (640, 30)), :typed, "earlier", march(1))
   }
 
   tab = open_diary(both)

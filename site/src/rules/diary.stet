@@ -6,14 +6,17 @@ import ./experiment { Experiment, Labels, Refusal, differs_only_in_days, keeps_i
 import ./plan { Limit, Plan }
 import ./typed_date { DateOrder }
 
+// Anything that she can do to an experiment, except add days, which is for Diary.enter.
 pub type Change =
   | revise(Labels, Plan, Limit?)
-  | add_days(List<Day>)
   | correct_day(Date, Day)
   | exclude_day(date: Date, reason: Text)
   | count_day(Date)
   | finish(takeaway: Text)
   | note(takeaway: Text)
+
+// How days come in. A paste has her choice of day or month first, if its rows needed one.
+pub type Source = typed | pasted(order: DateOrder?)
 
 // A typed day or a paste, as the tab that made it remembers it. Only Diary.enter can make one.
 pub type Entry {
@@ -52,14 +55,14 @@ pub type Diary {
       if @experiments.get(id) is some(now) { experiment.forgets_nothing(was, now) }
     }
   }
-  // Only a paste can change an experiment's order of day and month, so an Undo leaves it.
-  claim every method except [paste] {
+  // Only an entry can change an experiment's order of day and month, so an Undo leaves it.
+  claim every method except [enter] {
     every id, was in old @experiments {
       if @experiments.get(id) is some(now) { now.date_order == was.date_order }
     }
   }
   // Only a new entry makes an offer, so one that has ended doesn't come back.
-  claim every method except [enter, paste] {
+  claim every method except [enter] {
     every id, mark in @undoable { (old @undoable).get(id) == mark }
   }
 
@@ -117,7 +120,7 @@ pub fn Diary.delete(edit self, id: Str) {
   _ = @undoable.swap_remove(id)
 }
 
-// A change is made whole or not at all, so a paste with one bad day adds none.
+// A change is made whole or not at all.
 pub fn Diary.apply(edit self, id: Str, change: Change, today: Date) {
   claim succeeds == ((old @experiments).get(id) is some(was) and is_allowed(was, change, today))
   claim if succeeds {
@@ -132,8 +135,7 @@ pub fn Diary.apply(edit self, id: Str, change: Change, today: Date) {
   claim keeps_other_offers(old self, self, id)
   claim if succeeds {
     match change {
-      :add_days(_) | :correct_day(_, _) | :exclude_day(_, _) | :count_day(_) | :finish(_) =>
-        not @undoable.has(id)
+      :correct_day(_, _) | :exclude_day(_, _) | :count_day(_) | :finish(_) => not @undoable.has(id)
       :revise(_, _, _) | :note(_) => every entry: Entry {
         if (old self).can_undo(entry) and not entry.added.is_empty() { @can_undo(entry) }
       }
@@ -145,16 +147,30 @@ pub fn Diary.apply(edit self, id: Str, change: Change, today: Date) {
   if change is not :revise(_, _, _) | :note(_) { _ = @undoable.swap_remove(id) }
 }
 
-// Adds days in a way that can be undone. No other entry may ever have had this `mark`.
-pub fn Diary.enter(edit self, id: Str, days: [Day], mark: Str, today: Date) -> Entry {
-  claim succeeds == ((old @experiments).get(id) is some(was) and can_add(was, days, today))
+// This is the one way to add days, and it adds all of them or none. No other entry may ever have
+// had this `mark`.
+pub fn Diary.enter(
+  edit self,
+  id: Str,
+  days: [Day],
+  source: Source,
+  mark: Str,
+  today: Date,
+) -> Entry {
+  claim succeeds
+    == ((old @experiments).get(id) is some(was) and can_enter(was, days, source, today))
   claim if fails { identical(self, old self) }
   claim if succeeds {
-    is_made((old @experiments)[id], @experiments[id], :add_days(days), today)
+    is_entered((old @experiments)[id], @experiments[id], days, source)
   }
 
   claim @experiments.size == old @experiments.size
   claim every other, was in old @experiments { other == id or @experiments.get(other) == was }
+
+  // The experiment now has each row, so none can be pasted again.
+  claim if succeeds {
+    every row in days { @experiments[id].has_had(row.reading()) }
+  }
 
   // The entry is a true record, and it takes the place of any earlier offer.
   claim if succeeds {
@@ -168,69 +184,9 @@ pub fn Diary.enter(edit self, id: Str, days: [Day], mark: Str, today: Date) -> E
   claim keeps_other_offers(old self, self, id)
 
   before = copy @experiments.get(id) else fail Refusal.no_such_experiment
-  @apply(id, :add_days(days), today)
+  @experiments[id] = entered(before, days, source, today)
   @undoable[id] = mark
   Entry { experiment_id: id, mark, added: days, before, days_after: @experiments[id].days }
-}
-
-// Enters a sheet's days. `order` is her choice of day or month first, if they needed one.
-pub fn Diary.paste(
-  edit self,
-  id: Str,
-  days: [Day],
-  order: DateOrder?,
-  mark: Str,
-  today: Date,
-) -> Entry {
-  claim succeeds == ((old @experiments).get(id) is some(was) and can_paste(was, days, today))
-  claim if fails { identical(self, old self) }
-  claim if succeeds {
-    is_pasted((old @experiments)[id], @experiments[id], days, order)
-  }
-
-  claim @experiments.size == old @experiments.size
-  claim every other, was in old @experiments { other == id or @experiments.get(other) == was }
-
-  // Each row is one that the experiment has never had, and now has, so it can't be pasted again.
-  claim if succeeds {
-    every row in days {
-      not (old @experiments)[id].has_had(row.reading()) and @experiments[id].has_had(row.reading())
-    }
-  }
-
-  // It can be undone as any other entry can.
-  claim if succeeds {
-    result.experiment_id == id and result.added == days and result.before == (old @experiments)[id]
-  }
-
-  claim if succeeds {
-    @undoable.get(id) == mark and (days.is_empty() or @can_undo(result))
-  }
-
-  claim keeps_other_offers(old self, self, id)
-
-  // The preview leaves such rows out, but a tab that's behind may not have heard of the move.
-  now = @experiments.get(id) else fail Refusal.no_such_experiment
-  if days.first_where(row => day.moved_to(now.days, row.reading()) is not none) is some(row) {
-    fail Refusal.moved(row.date)
-  }
-
-  entry = @enter(id, days, mark, today)
-  if order is some(chosen) and not days.is_empty() { @experiments[id].keep_date_order(chosen) }
-  entry
-}
-
-// The days have been added, and her choice of order kept if there was one. Nothing else has
-// changed.
-pub spec fn is_pasted(was: Experiment, now: Experiment, days: [Day], order: DateOrder?) -> Bool {
-  is_permutation(now.days, was.days + days)
-    and now.date_order == (if order is none or days.is_empty() { was.date_order } else { order })
-    and now.labels == was.labels
-    and now.plan == was.plan
-    and now.finished_on == was.finished_on
-    and now.takeaway == was.takeaway
-    and now.limit == was.limit
-    and now.was_emptied == was.was_emptied
 }
 
 // It doesn't go by the mark alone, so even a diary that was edited by hand can't lose another day.
@@ -291,26 +247,11 @@ pub spec fn is_allowed(was: Experiment, change: Change, today: Date) -> Bool {
   match change {
     :revise(_, plan, limit) =>
       (not was.is_plan_fixed() or plan == was.plan) and (was.is_running() or limit == was.limit)
-    :add_days(days) => can_add(was, days, today)
     :correct_day(date, entry) => was.can_correct(date, entry.date, today)
     :exclude_day(date, _) | :count_day(date) => was.is_running() and was.has_day(date)
     :finish(_) => was.is_running() and not was.days.is_empty()
     :note(_) => true
   }
-}
-
-// Each day is over, and its date is neither in the experiment nor earlier among these.
-pub spec fn can_add(was: Experiment, days: [Day], today: Date) -> Bool {
-  every i, entry in days {
-    was.is_running()
-      and entry.date < today
-      and not was.has_day(entry.date)
-      and every earlier in 0..i { days[earlier].date != entry.date }
-  }
-}
-
-pub spec fn can_paste(was: Experiment, days: [Day], today: Date) -> Bool {
-  can_add(was, days, today) and every row in days { not was.has_had(row.reading()) }
 }
 
 // The change has done what it names, and nothing else.
@@ -323,7 +264,6 @@ pub spec fn is_made(was: Experiment, now: Experiment, change: Change, today: Dat
       and now.finished_on == was.finished_on
       and now.takeaway == was.takeaway
       and now.was_emptied == was.was_emptied
-    :add_days(days) => differs_only_in_days(was, now) and is_permutation(now.days, was.days + days)
     :correct_day(date, entry) =>
       differs_only_in_days(was, now) and experiment.is_corrected(was.days, now.days, date, entry)
     :exclude_day(date, reason) => differs_only_in_days(was, now)
@@ -359,12 +299,6 @@ fn changed(was: Experiment, change: Change, today: Date) -> Experiment {
       now.set_limit(limit)
       now.rename(labels)
     }
-    :add_days(days) => for at, entry in days {
-      invariant differs_only_in_days(was, now) and is_permutation(now.days, was.days + days[..at])
-      invariant can_add(was, days[..at], today)
-
-      now.add_day(entry, today)
-    }
     :correct_day(date, entry) => now.correct_day(date, entry, today)
     :exclude_day(date, reason) => now.set_exclusion(date, reason)
     :count_day(date) => now.set_exclusion(date, none)
@@ -375,5 +309,64 @@ fn changed(was: Experiment, change: Change, today: Date) -> Experiment {
     :note(takeaway) => now.note(takeaway)
   }
 
+  now
+}
+
+// She may type any figures, but may not paste a row that the experiment has ever had.
+pub spec fn can_enter(was: Experiment, days: [Day], source: Source, today: Date) -> Bool {
+  can_add(was, days, today)
+    and (source == :typed or every row in days { not was.has_had(row.reading()) })
+}
+
+// Each day is over, and its date is neither in the experiment nor earlier among these.
+pub spec fn can_add(was: Experiment, days: [Day], today: Date) -> Bool {
+  every i, entry in days {
+    was.is_running()
+      and entry.date < today
+      and not was.has_day(entry.date)
+      and every earlier in 0..i { days[earlier].date != entry.date }
+  }
+}
+
+// The days have been added, and a paste's choice of order kept if it added any. Nothing else has
+// changed.
+pub spec fn is_entered(was: Experiment, now: Experiment, days: [Day], source: Source) -> Bool {
+  date_order: DateOrder? = match source {
+    :pasted(some(chosen)) if not days.is_empty() => chosen
+    else => was.date_order
+  }
+
+  is_permutation(now.days, was.days + days)
+    and now.date_order == date_order
+    and now.labels == was.labels
+    and now.plan == was.plan
+    and now.finished_on == was.finished_on
+    and now.takeaway == was.takeaway
+    and now.limit == was.limit
+    and now.was_emptied == was.was_emptied
+}
+
+fn entered(was: Experiment, days: [Day], source: Source, today: Date) -> Experiment {
+  claim succeeds == can_enter(was, days, source, today)
+  claim if succeeds { is_entered(was, result, days, source) }
+  claim if succeeds {
+    keeps_its_word(was, result) and experiment.forgets_nothing(was, result)
+  }
+
+  // The preview leaves such rows out, but a tab that's behind may not have heard of the move.
+  if source is :pasted(_)
+      and days.first_where(row => day.moved_to(was.days, row.reading()) is not none) is some(row) {
+    fail Refusal.moved(row.date)
+  }
+
+  var now = was
+  for at, day in days {
+    invariant differs_only_in_days(was, now) and is_permutation(now.days, was.days + days[..at])
+    invariant can_add(was, days[..at], today)
+
+    now.add_day(day, today)
+  }
+
+  if source is :pasted(some(chosen)) and not days.is_empty() { now.keep_date_order(chosen) }
   now
 }

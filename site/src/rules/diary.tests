@@ -12,13 +12,13 @@ fn with_two() -> Diary {
 test "a paste with a bad day adds none of its days" {
   var kept = with_two()
   days = [day_of(1, (9, 1), (9, 1)), day_of(2, (9, 1), (9, 1)), day_of(1, (9, 1), (9, 1))]
-  expect kept.apply("first", :add_days(days), march(9)) fails :already_entered(_)
+  expect kept.enter("first", days, :pasted(:day_first), "mark", march(9)) fails :already_entered(_)
   expect kept == with_two()
 }
 
 test "a revision whose plan is refused doesn't rename either" {
   var kept = with_two()
-  kept.apply("first", :add_days([day_of(1, (9, 1), (9, 1))]), march(9))
+  _ = kept.enter("first", [day_of(1, (9, 1), (9, 1))], :typed, "earlier", march(9))
   renamed = Labels { ..labels, name: "Renamed" }
   expect kept.apply("first", :revise(renamed, Plan { lift: 5 }, 14), march(9)) fails :plan_is_fixed
   expect kept.experiments.get("first")?.labels == labels
@@ -36,10 +36,17 @@ test "an id can't be used twice, and a deleted experiment takes no changes" {
   expect kept.apply("first", :finish(""), march(9)) fails :no_such_experiment
 }
 
-test "whatever is done to a diary, it can be saved and read back" (changes: List<Change>) {
+type Step = enter(List<Day>, Source) | apply(Change)
+
+test "whatever is done to a diary, it can be saved and read back" (steps: List<Step>) {
   var kept = with_two()
-  for change in changes {
-    kept.apply("first", change, march(9)) catch _ { continue }
+  for i, step in steps {
+    match step {
+      :enter(days, source) => _ = kept.enter("first", days, source, "{i}", march(9)) catch _ {
+        continue
+      }
+      :apply(change) => kept.apply("first", change, march(9)) catch _ { continue }
+    }
   }
 
   expect json.try_decode<Diary>(json.encode(kept)) == kept
@@ -49,21 +56,21 @@ fn plain_days(numbers: [Int]) -> List<Day> { numbers.map(number => day_of(number
 
 test "an undo takes out just the entry's days, wherever they fall, and only once" {
   var kept = with_two()
-  kept.apply("first", :add_days(plain_days([2, 4])), march(9))
+  _ = kept.enter("first", plain_days([2, 4]), :typed, "earlier", march(9))
   kept.apply("first", :exclude_day(march(4), "Outage"), march(9))
   before = copy kept
-  entry = kept.enter("first", plain_days([5, 1, 3]), "mark", march(9))
+  entry = kept.enter("first", plain_days([5, 1, 3]), :typed, "mark", march(9))
   expect kept.experiments["first"].days.size == 5
   kept.undo(entry)
   expect kept == before
 
-  _ = kept.enter("first", plain_days([5, 1, 3]), "later mark", march(9))
+  _ = kept.enter("first", plain_days([5, 1, 3]), :typed, "later mark", march(9))
   expect kept.undo(entry) fails :nothing_to_undo
 }
 
 test "undoing the first entry doesn't free the plan, even in a backup" {
   var kept = with_two()
-  entry = kept.enter("first", plain_days([1, 2]), "mark", march(9))
+  entry = kept.enter("first", plain_days([1, 2]), :typed, "mark", march(9))
   kept.undo(entry)
   expect kept.experiments["first"].days.is_empty()
 
@@ -79,7 +86,7 @@ type RoundTrip = exclude_and_include | correct_nothing | enter_and_undo | delete
 
 test "a change that leaves the days as they were still ends the offer" {
   var kept = with_two()
-  entry = kept.enter("first", plain_days([1]), "mark", march(9))
+  entry = kept.enter("first", plain_days([1]), :typed, "mark", march(9))
   backup = copy kept
   match each(RoundTrip.all) {
     :exclude_and_include => {
@@ -88,7 +95,7 @@ test "a change that leaves the days as they were still ends the offer" {
     }
     :correct_nothing => kept.apply("first", :correct_day(march(1), entry.added[0]), march(9))
     :enter_and_undo => {
-      later = kept.enter("first", plain_days([2]), "later mark", march(9))
+      later = kept.enter("first", plain_days([2]), :typed, "later mark", march(9))
       kept.undo(later)
     }
     :delete_and_restore => {

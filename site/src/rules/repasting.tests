@@ -46,11 +46,11 @@ test "a row is offered just if its date is free and no day has ever been that ro
   for i, step in steps {
     match step {
       :paste(row) => if not offered(kept, row).is_empty() {
-        latest = kept.paste("one", offered(kept, row), none, "{i}", march(9))
+        latest = kept.enter("one", offered(kept, row), :pasted(none), "{i}", march(9))
         lives.push([row])
       }
       :enter(row) => if position_of(row.number, lives) is none {
-        latest = kept.enter("one", [row.day()], "{i}", march(9))
+        latest = kept.enter("one", [row.day()], :typed, "{i}", march(9))
         lives.push([row])
       }
       :correct(number, row) => if position_of(number, lives) is some(position)

@@ -157,7 +157,6 @@ test "she's told that rescued days weren't restored, and how to get them back" {
 
 const every_kind_of_change: List<Change> = [
   :revise(Labels { name: "Headline", a: "Long", b: "Shorter" }, Plan { lift: 20 }, none),
-  :add_days([february(3, (100, 5), (100, 6))]),
   :correct_day(march(-27), february(1, (100, 5), (100, 7))),
   :exclude_day(march(-27), "A bot"),
   :count_day(march(-26)),
@@ -165,17 +164,18 @@ const every_kind_of_change: List<Change> = [
   :note("Short is better."),
 ]
 
-fn diary_after(changes: [Change]) -> Diary {
+fn diary_after(changes: [Change], days: [Day] = []) -> Diary {
   var made = Diary()
   labels = Labels { name: "Headline", a: "Long", b: "Short" }
   expect made.add("one", Experiment(labels, Plan { lift: 20 }))
+  _ = made.enter("one", days, :typed, "earlier", march(1))
   for change in changes { made.apply("one", change, march(1)) }
   made
 }
 
-fn warns(here: [Change], in_backup: [Change]) -> Bool {
-  tab = open_diary(diary_after(here))
-  restore_from(tab, json.encode(diary_after(in_backup)))
+fn warns(here: Diary, in_backup: Diary) -> Bool {
+  tab = open_diary(here)
+  restore_from(tab, json.encode(in_backup))
   is_warned = tab.screen().contains("“Headline” wasn't restored")
   tab.close()
   is_warned
@@ -184,18 +184,22 @@ fn warns(here: [Change], in_backup: [Change]) -> Bool {
 test "she's warned of any change that only the backup has, and not of a backup that's behind" {
   set_time_limit(120s)
   outage = Day { ..february(2, (100, 5), (100, 6)), excluded_for: "Outage" }
-  start = Change.add_days([february(1, (100, 5), (100, 6)), outage])
+  days: List<Day> = [february(1, (100, 5), (100, 6)), outage]
+  start = diary_after([], days: days)
   for change in every_kind_of_change {
-    expect warns([start], [start, change])
-    expect not warns([start, change], [start, change])
+    changed = diary_after([change], days: days)
+    expect warns(start, changed) and not warns(changed, changed)
 
     // A figure that's been overwritten since is only in the backup, so she's told of that too.
-    expect warns([start, change], [start]) == (change is not :add_days(_) | :finish(_) | :note(_))
+    expect warns(changed, start) == (change is not :finish(_) | :note(_))
   }
+
+  longer = diary_after([], days: days + [february(3, (100, 5), (100, 6))])
+  expect warns(start, longer) and not warns(longer, longer) and not warns(longer, start)
 
   replan =
     Change.revise(Labels { name: "Headline", a: "Long", b: "Short" }, Plan { lift: 35 }, none)
-  expect warns([], [replan])
+  expect warns(diary_after([]), diary_after([replan]))
 }
 
 fn limited_to(limit: Limit?) -> Change {
@@ -204,10 +208,10 @@ fn limited_to(limit: Limit?) -> Change {
 
 test "she's warned of a limit that only the backup has, as she is of a note" {
   set_time_limit(120s)
-  expect warns([], [limited_to(14)])
-  expect warns([limited_to(21)], [limited_to(14)])
-  expect not warns([limited_to(14)], [limited_to(14)])
-  expect not warns([limited_to(14)], [])
+  expect warns(diary_after([]), diary_after([limited_to(14)]))
+  expect warns(diary_after([limited_to(21)]), diary_after([limited_to(14)]))
+  expect not warns(diary_after([limited_to(14)]), diary_after([limited_to(14)]))
+  expect not warns(diary_after([limited_to(14)]), diary_after([]))
 }
 
 test "a backup keeps the limit" {
@@ -266,8 +270,9 @@ fn week_from(first: Int) -> List<Day> {
 fn backup_of(experiments: [(Text, List<Day>)]) -> Text {
   var made = Diary()
   for (name, days) in experiments {
-    expect made.add(name, Experiment(Labels { name, a: "Long", b: "Short" }, Plan { lift: 20 }))
-    made.apply(name, :add_days(days), march(31))
+    var added = Experiment(Labels { name, a: "Long", b: "Short" }, Plan { lift: 20 })
+    for day in days { added.add_day(day, march(31)) }
+    expect made.add(name, added)
   }
 
   json.encode(made)

@@ -60,7 +60,7 @@ fn save(id: Str, entry: Day, corrects: Date?) {
   if corrects is some(date) {
     store.apply(id, :correct_day(date, entry))
   } else {
-    store.enter(id, [entry])
+    store.enter(id, [entry], :typed)
   }
 }
 

@@ -21,7 +21,7 @@ fn file(
     name,
     Experiment(Labels { name, a: "Old", b: "New" }, Plan { lift }, limit: limit),
   )
-  saved.apply(name, :add_days(days), march(1))
+  _ = saved.enter(name, days, :typed, "earlier", march(1))
   if ago is some(count) {
     saved.apply(name, :finish("Note on {name}"), march(1 - count))
   }

@@ -21,11 +21,8 @@ pub view PasteDialog(id: Str, experiment: Experiment, on.close) {
 
   fn submit() {
     count = @new_days.size
-    store.paste(
-      id,
-      @new_days,
-      if @preview.does_order_matter { @order } else { none },
-    ) catch refusal {
+    needed_order = if @preview.does_order_matter { @order } else { none }
+    store.enter(id, @new_days, :pasted(needed_order)) catch refusal {
       toasts.show(words.refusal(refusal), kind: :error)
       return
     }
