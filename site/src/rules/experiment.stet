@@ -4,6 +4,7 @@ import time { Date }
 import ./day { Day, Reading }
 import ./evidence
 import ./likely { LikelyRange }
+import ./overflow
 import ./plan { Limit, Plan }
 import ./running_totals
 import ./split
@@ -124,7 +125,7 @@ pub fn Experiment.totals(self) -> day.Totals {
   claim result.a.signups == kept.sum(it => it.a.signups)
   claim result.b.signups == kept.sum(it => it.b.signups)
 
-  proof calendar_runs_out(@days)
+  proof overflow.calendar_runs_out(@days)
   day.totals(@counted_days())
 }
 
@@ -154,14 +155,14 @@ pub fn Experiment.verdict(self) -> Verdict {
   // Advice to keep A always has a "B against A" figure to end with.
   claim if result == :keep_a { @totals().lift() is not none }
 
-  proof calendar_runs_out(@days)
+  proof overflow.calendar_runs_out(@days)
 
   proof keeping_a_has_a_figure(self)
 
   // These bounds keep the proof that nothing overflows short.
-  prove kept.size <= 4_000_000
-  prove 0 <= kept.sum(it => it.a.visitors) <= 4_000_000 * day.max_count
-  prove 0 <= kept.sum(it => it.b.visitors) <= 4_000_000 * day.max_count
+  prove kept.size <= overflow.most_days
+  prove 0 <= kept.sum(it => it.a.visitors) <= overflow.most_visitors
+  prove 0 <= kept.sum(it => it.b.visitors) <= overflow.most_visitors
   verdict.judge(@plan, @days)
 }
 
@@ -390,24 +391,4 @@ proof fn keeping_a_has_a_figure(trial: Experiment) {
     0 < kept.sum(it => it.a.signups) <= kept.sum(it => it.a.visitors)
       and kept.sum(it => it.b.visitors) > 0
   }
-}
-
-// There are only so many dates, which is why no total can overflow.
-proof fn calendar_runs_out(days: [Day]) {
-  require every i in 1..days.size { days[i - 1].date < days[i].date }
-
-  claim days.size <= 4_000_000
-
-  if days.size > 0 { comes_after_the_others(days, days.size - 1) }
-}
-
-proof fn comes_after_the_others(days: [Day], position: Int) {
-  require every i in 1..days.size { days[i - 1].date < days[i].date }
-  require 0 <= position < days.size
-
-  spec date = days[position].date
-
-  claim position <= 372 * date.year + 31 * date.month + date.day
-
-  if position > 0 { comes_after_the_others(days, position - 1) }
 }

@@ -1,6 +1,7 @@
 // Whether the visitors were split between the versions as planned. If they weren't, something such
 // as a bot, a cache or a broken redirect has picked who sees what, and the comparison is unfair.
 import ./day { Day, totals }
+import ./overflow { most_visitors }
 import ./plan { Share }
 
 // These are limits on the chi-squared statistic. They're far stricter than the usual 5%, since the
@@ -27,9 +28,6 @@ pub spec fn is_past_a_limit(days: [Day], share_b: Int) -> Bool {
     chi_squared_exceeds(day.a.visitors, day.b.visitors, share_b, 16)
   }
 }
-
-// No diary gets to this, even with the largest count on every date that there is.
-const most_visitors = 4_000_000 * day.max_count
 
 fn is_uneven(a: Int, b: Int, share_b: Share, limit: Int) -> Bool {
   require 0 <= a <= most_visitors, 0 <= b <= most_visitors, 0 <= limit <= one_day_limit
