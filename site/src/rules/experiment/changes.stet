@@ -1,0 +1,128 @@
+// The only ways in which an experiment can change.
+part of experiment
+
+pub fn Experiment.rename(edit self, take labels: Labels) {
+  claim identical(self, Experiment { ..old self, labels })
+
+  @labels = labels
+}
+
+pub fn Experiment.note(edit self, take takeaway: Text) {
+  claim identical(self, Experiment { ..old self, takeaway })
+
+  @takeaway = takeaway
+}
+
+pub fn Experiment.keep_date_order(edit self, order: DateOrder) {
+  claim identical(self, Experiment { ..old self, date_order: order })
+
+  @date_order = order
+}
+
+pub fn Experiment.replan(edit self, plan: Plan) {
+  claim succeeds == (not old @is_plan_fixed() or plan == old @plan)
+  claim if fails { identical(self, old self) }
+  claim if succeeds { identical(self, Experiment { ..old self, plan }) }
+
+  if @is_plan_fixed() and plan != @plan { fail Refusal.plan_is_fixed }
+  @plan = plan
+}
+
+// Sets or changes the limit, or with none clears it.
+pub fn Experiment.set_limit(edit self, limit: Limit?) {
+  claim succeeds == (old @is_running() or limit == old @limit)
+  claim if fails { identical(self, old self) }
+  claim if succeeds { identical(self, Experiment { ..old self, limit }) }
+
+  // A limit never moves a line, makes or takes away a winner, or hides a flagged split.
+  claim @plan == old @plan and @verdict() == old @verdict()
+  claim @likely_range() == old @likely_range()
+
+  if not @is_running() and limit != @limit { fail Refusal.limit_is_fixed }
+  @limit = limit
+}
+
+// Only a day that's over can be entered, so a week can't be filled in ahead of time.
+pub fn Experiment.add_day(edit self, take entry: Day, today: Date) {
+  claim succeeds == (old @is_running() and entry.date < today and not old @has_day(entry.date))
+  claim if fails { identical(self, old self) }
+  claim if succeeds { is_permutation(@days, old @days + [entry]) }
+  claim differs_only_in_days(old self, self)
+
+  if not @is_running() { fail Refusal.finished }
+  if not (entry.date < today) { fail Refusal.not_over(entry.date) }
+  if @has_day(entry.date) { fail Refusal.already_entered(entry.date) }
+  insert_in_order(edit @days, entry)
+}
+
+fn insert_in_order(edit days: List<Day>, take entry: Day) {
+  claim days.has(entry) and every day in old days { days.has(day) }
+
+  position = days.find_where(day => entry.date < day.date) else days.size
+  days.insert(position, entry)
+}
+
+// Goes back to the days that it had before an entry. She has seen that entry's path by now, so the
+// plan stays fixed even if no day is left.
+pub fn Experiment.put_back_days(edit self, before: Experiment) {
+  proved require @is_running()
+
+  claim identical(self, Experiment { ..old self, days: before.days, was_emptied: @was_emptied })
+  claim @is_plan_fixed() == (old @is_plan_fixed() or not before.days.is_empty())
+
+  if not @days.is_empty() and before.days.is_empty() { @was_emptied = true }
+  @days = before.days
+}
+
+// Replaces the date and the figures of the day at `date`. If it was excluded, it stays so.
+pub fn Experiment.correct_day(edit self, date: Date, entry: Day, today: Date) {
+  claim succeeds == (old self).can_correct(date, entry.date, today)
+  claim if fails { identical(self, old self) }
+  claim if succeeds { is_corrected(old @days, @days, date, entry) }
+  claim differs_only_in_days(old self, self)
+
+  position = @position_to_change(date)
+  if not (entry.date < today) { fail Refusal.not_over(entry.date) }
+  if entry.date != date and @has_day(entry.date) { fail Refusal.already_entered(entry.date) }
+  prove every i, day in @days { i == position or day.date != date }
+  was = @days.remove(position)
+  insert_in_order(edit @days, was.corrected_to(entry))
+}
+
+// Excludes the day for a reason, or with none counts it again.
+pub fn Experiment.set_exclusion(edit self, date: Date, reason: Text?) {
+  claim succeeds == (old @is_running() and old @has_day(date))
+  claim if fails { identical(self, old self) }
+  claim if succeeds { has_exclusion_set(old @days, @days, date, reason) }
+  claim differs_only_in_days(old self, self)
+
+  position = @position_to_change(date)
+  @days[position].excluded_for = reason
+}
+
+fn Experiment.position_to_change(self, date: Date) -> Size {
+  if not @is_running() { fail Refusal.finished }
+  @days.find_where(day => day.date == date) else fail Refusal.no_such_day
+}
+
+// She can finish at any point, but that doesn't change the verdict, so it can't make a winner.
+pub fn Experiment.finish(edit self, today: Date) {
+  claim succeeds == (old @is_running() and not old @days.is_empty())
+  claim if fails { identical(self, old self) }
+  claim if succeeds {
+    identical(self, Experiment { ..old self, finished_on: today })
+  }
+
+  claim if succeeds { not @is_running() }
+  claim @verdict() == old @verdict()
+  claim @is_out_of_time() == old @is_out_of_time() and @likely_range() == old @likely_range()
+
+  // Nor can it hide a reason to doubt one.
+  claim @unusual_figures() == old @unusual_figures()
+  claim @rests_on_exclusions() == old @rests_on_exclusions()
+  claim @looks_like_totals() == old @looks_like_totals()
+
+  if not @is_running() { fail Refusal.finished }
+  if @days.is_empty() { fail Refusal.nothing_entered }
+  @finished_on = today
+}
