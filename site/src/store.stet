@@ -5,9 +5,9 @@ import page
 import storage
 import time { Date }
 import ./rules/day { Day }
-import ./rules/diary { Change, Diary, Entry, Source }
+import ./rules/diary { Diary, Entry }
 import ./rules/example
-import ./rules/experiment { Experiment }
+import ./rules/experiment { Change, Experiment, Source }
 
 const storage_key = "diary"
 

@@ -2,21 +2,10 @@
 import json { Json }
 import time { Date }
 import ./day { Day }
-import ./experiment { Experiment, Labels, Refusal, differs_only_in_days, keeps_its_word }
-import ./plan { Limit, Plan }
-import ./typed_date { DateOrder }
-
-// Anything that she can do to an experiment, except add days, which is for Diary.enter.
-pub type Change =
-  | revise(Labels, Plan, Limit?)
-  | correct_day(Date, Day)
-  | exclude_day(date: Date, reason: Text)
-  | count_day(Date)
-  | finish(takeaway: Text)
-  | note(takeaway: Text)
-
-// How days come in. A paste has her choice of day or month first, if its rows needed one.
-pub type Source = typed | pasted(order: DateOrder?)
+import ./experiment {
+  Change, Experiment, Refusal, Source, can_enter, changed, entered, forgets_nothing, is_allowed,
+  is_entered, is_made, is_undone, keeps_its_word, loses_just,
+}
 
 // A typed day or a paste, as the tab that made it remembers it. Only Diary.enter can make one.
 pub type Entry {
@@ -52,7 +41,7 @@ pub type Diary {
   // Nor to forget a row that has been counted, whatever has become of its day.
   claim every method except [undo] {
     every id, was in old @experiments {
-      if @experiments.get(id) is some(now) { experiment.forgets_nothing(was, now) }
+      if @experiments.get(id) is some(now) { forgets_nothing(was, now) }
     }
   }
   // Only an entry can change an experiment's order of day and month, so an Undo leaves it.
@@ -205,7 +194,10 @@ pub fn Diary.undo(edit self, entry: Entry) {
 
   claim succeeds == (old self).can_undo(entry)
   claim if fails { identical(self, old self) }
-  claim if succeeds { is_undone((old @experiments)[id], @experiments[id], entry) }
+  claim if succeeds {
+    is_undone((old @experiments)[id], @experiments[id], entry.before)
+  }
+
   claim if succeeds {
     loses_just((old @experiments)[id], @experiments[id], entry.added)
   }
@@ -220,153 +212,6 @@ pub fn Diary.undo(edit self, entry: Entry) {
   _ = @undoable.swap_remove(entry.experiment_id)
 }
 
-// The days, the verdict and the range are those from before the entry, and the rest is as it was
-// just before the Undo.
-pub spec fn is_undone(was: Experiment, now: Experiment, entry: Entry) -> Bool {
-  now.days == entry.before.days
-    and now.verdict() == entry.before.verdict()
-    and now.likely_range() == entry.before.likely_range()
-    and now.labels == was.labels
-    and now.plan == was.plan
-    and now.limit == was.limit
-    and now.takeaway == was.takeaway
-    and now.is_running()
-}
-
-// All of these days have gone, with their dates free again, and every other day is still there.
-pub spec fn loses_just(was: Experiment, now: Experiment, gone: [Day]) -> Bool {
-  is_permutation(was.days, now.days + gone) and every day in gone { not now.has_day(day.date) }
-}
-
 pub spec fn keeps_other_offers(was: Diary, now: Diary, id: Str) -> Bool {
   every other, mark in was.undoable { other == id or now.undoable.get(other) == mark }
-}
-
-// Every change that this allows is accepted, and no other.
-pub spec fn is_allowed(was: Experiment, change: Change, today: Date) -> Bool {
-  match change {
-    :revise(_, plan, limit) =>
-      (not was.is_plan_fixed() or plan == was.plan) and (was.is_running() or limit == was.limit)
-    :correct_day(date, entry) => was.can_correct(date, entry.date, today)
-    :exclude_day(date, _) | :count_day(date) => was.is_running() and was.has_day(date)
-    :finish(_) => was.is_running() and not was.days.is_empty()
-    :note(_) => true
-  }
-}
-
-// The change has done what it names, and nothing else.
-pub spec fn is_made(was: Experiment, now: Experiment, change: Change, today: Date) -> Bool {
-  match change {
-    :revise(labels, plan, limit) => now.labels == labels
-      and now.plan == plan
-      and now.limit == limit
-      and now.days == was.days
-      and now.finished_on == was.finished_on
-      and now.takeaway == was.takeaway
-      and now.was_emptied == was.was_emptied
-    :correct_day(date, entry) =>
-      differs_only_in_days(was, now) and experiment.is_corrected(was.days, now.days, date, entry)
-    :exclude_day(date, reason) => differs_only_in_days(was, now)
-      and experiment.has_exclusion_set(was.days, now.days, date, reason)
-    :count_day(date) => differs_only_in_days(was, now)
-      and experiment.has_exclusion_set(was.days, now.days, date, none)
-    :finish(takeaway) =>
-      has_same_test(was, now) and now.finished_on == today and now.takeaway == takeaway
-    :note(takeaway) =>
-      has_same_test(was, now) and now.finished_on == was.finished_on and now.takeaway == takeaway
-  }
-}
-
-spec fn has_same_test(was: Experiment, now: Experiment) -> Bool {
-  now.labels == was.labels
-    and now.plan == was.plan
-    and now.days == was.days
-    and now.limit == was.limit
-    and now.was_emptied == was.was_emptied
-}
-
-fn changed(was: Experiment, change: Change, today: Date) -> Experiment {
-  claim succeeds == is_allowed(was, change, today)
-  claim if succeeds { is_made(was, result, change, today) }
-  claim if succeeds {
-    keeps_its_word(was, result) and experiment.forgets_nothing(was, result)
-  }
-
-  var now = was
-  match change {
-    :revise(labels, plan, limit) => {
-      now.replan(plan)
-      now.set_limit(limit)
-      now.rename(labels)
-    }
-    :correct_day(date, entry) => now.correct_day(date, entry, today)
-    :exclude_day(date, reason) => now.set_exclusion(date, reason)
-    :count_day(date) => now.set_exclusion(date, none)
-    :finish(takeaway) => {
-      now.finish(today)
-      now.note(takeaway)
-    }
-    :note(takeaway) => now.note(takeaway)
-  }
-
-  now
-}
-
-// She may type any figures, but may not paste a row that the experiment has ever had.
-pub spec fn can_enter(was: Experiment, days: [Day], source: Source, today: Date) -> Bool {
-  can_add(was, days, today)
-    and (source == :typed or every row in days { not was.has_had(row.reading()) })
-}
-
-// Each day is over, and its date is neither in the experiment nor earlier among these.
-pub spec fn can_add(was: Experiment, days: [Day], today: Date) -> Bool {
-  every i, entry in days {
-    was.is_running()
-      and entry.date < today
-      and not was.has_day(entry.date)
-      and every earlier in 0..i { days[earlier].date != entry.date }
-  }
-}
-
-// The days have been added, and a paste's choice of order kept if it added any. Nothing else has
-// changed.
-pub spec fn is_entered(was: Experiment, now: Experiment, days: [Day], source: Source) -> Bool {
-  date_order: DateOrder? = match source {
-    :pasted(some(chosen)) if not days.is_empty() => chosen
-    else => was.date_order
-  }
-
-  is_permutation(now.days, was.days + days)
-    and now.date_order == date_order
-    and now.labels == was.labels
-    and now.plan == was.plan
-    and now.finished_on == was.finished_on
-    and now.takeaway == was.takeaway
-    and now.limit == was.limit
-    and now.was_emptied == was.was_emptied
-}
-
-fn entered(was: Experiment, days: [Day], source: Source, today: Date) -> Experiment {
-  claim succeeds == can_enter(was, days, source, today)
-  claim if succeeds { is_entered(was, result, days, source) }
-  claim if succeeds {
-    keeps_its_word(was, result) and experiment.forgets_nothing(was, result)
-  }
-
-  // The preview leaves such rows out, but a tab that's behind may not have heard of the move.
-  if source is :pasted(_)
-      and days.first_where(row => day.moved_to(was.days, row.reading()) is not none) is some(row) {
-    fail Refusal.moved(row.date)
-  }
-
-  var now = was
-  for at, day in days {
-    invariant differs_only_in_days(was, now) and is_permutation(now.days, was.days + days[..at])
-    invariant can_add(was, days[..at], today)
-
-    now.add_day(day, today)
-  }
-
-  if source is :pasted(some(chosen)) and not days.is_empty() { now.keep_date_order(chosen) }
-  now
 }

@@ -1,3 +1,5 @@
+import ./experiment { Labels }
+import ./plan { Plan }
 import ./samples { day_of, march }
 
 const labels = Labels { name: "Headline", a: "Old", b: "New" }

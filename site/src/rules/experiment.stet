@@ -17,18 +17,6 @@ part experiment/changes, experiment/findings, experiment/specs
 // What the experiment and its two versions are called. These can be changed at any time.
 pub data Labels { name: Text, a: Text, b: Text }
 
-pub type Refusal =
-  | plan_is_fixed
-  | limit_is_fixed
-  | finished
-  | nothing_entered
-  | not_over(Date)
-  | already_entered(Date)
-  | moved(Date)
-  | no_such_day
-  | no_such_experiment
-  | nothing_to_undo
-
 // The verdict isn't stored, so not even a saved file can have a winner that the days don't support.
 pub type Experiment {
   pub readonly labels: Labels,

@@ -1,8 +1,7 @@
 import json
 import test_tabs { BrowserTab, css, open_tab, wait }
 import ../rules/day { Day }
-import ../rules/diary { Change }
-import ../rules/experiment { Labels }
+import ../rules/experiment { Change, Labels }
 import ../rules/plan { Limit, Plan }
 import ../rules/samples { day_of, march }
 import ../steps { enter_day, february, open_days, open_diary, restore_from, steady, take_backup }

@@ -4,8 +4,7 @@ import unicode
 import widgets/dialog
 import widgets/toasts
 import ../advice
-import ../rules/diary { Change }
-import ../rules/experiment { Experiment }
+import ../rules/experiment { Change, Experiment }
 import ../store
 import ../words
 import ./warnings { Warnings }

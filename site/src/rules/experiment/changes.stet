@@ -1,6 +1,79 @@
 // The only ways in which an experiment can change.
 part of experiment
 
+// Anything that she can do to an experiment, except add days, which is for Diary.enter.
+pub type Change =
+  | revise(Labels, Plan, Limit?)
+  | correct_day(Date, Day)
+  | exclude_day(date: Date, reason: Text)
+  | count_day(Date)
+  | finish(takeaway: Text)
+  | note(takeaway: Text)
+
+// How days come in. A paste has her choice of day or month first, if its rows needed one.
+pub type Source = typed | pasted(order: DateOrder?)
+
+pub type Refusal =
+  | plan_is_fixed
+  | limit_is_fixed
+  | finished
+  | nothing_entered
+  | not_over(Date)
+  | already_entered(Date)
+  | moved(Date)
+  | no_such_day
+  | no_such_experiment
+  | nothing_to_undo
+
+// This and `entered` work on a copy, so that a refusal partway leaves nothing half done.
+pub fn changed(was: Experiment, change: Change, today: Date) -> Experiment {
+  claim succeeds == is_allowed(was, change, today)
+  claim if succeeds { is_made(was, result, change, today) }
+  claim if succeeds { keeps_its_word(was, result) and forgets_nothing(was, result) }
+
+  var now = was
+  match change {
+    :revise(labels, plan, limit) => {
+      now.replan(plan)
+      now.set_limit(limit)
+      now.rename(labels)
+    }
+    :correct_day(date, entry) => now.correct_day(date, entry, today)
+    :exclude_day(date, reason) => now.set_exclusion(date, reason)
+    :count_day(date) => now.set_exclusion(date, none)
+    :finish(takeaway) => {
+      now.finish(today)
+      now.note(takeaway)
+    }
+    :note(takeaway) => now.note(takeaway)
+  }
+
+  now
+}
+
+pub fn entered(was: Experiment, days: [Day], source: Source, today: Date) -> Experiment {
+  claim succeeds == can_enter(was, days, source, today)
+  claim if succeeds { is_entered(was, result, days, source) }
+  claim if succeeds { keeps_its_word(was, result) and forgets_nothing(was, result) }
+
+  // The preview leaves such rows out, but a tab that's behind may not have heard of the move.
+  if source is :pasted(_)
+      and days.first_where(row => day.moved_to(was.days, row.reading()) is not none) is some(row) {
+    fail Refusal.moved(row.date)
+  }
+
+  var now = was
+  for at, day in days {
+    invariant differs_only_in_days(was, now) and is_permutation(now.days, was.days + days[..at])
+    invariant can_add(was, days[..at], today)
+
+    now.add_day(day, today)
+  }
+
+  if source is :pasted(some(chosen)) and not days.is_empty() { now.keep_date_order(chosen) }
+  now
+}
+
 pub fn Experiment.rename(edit self, take labels: Labels) {
   claim identical(self, Experiment { ..old self, labels })
 
