@@ -34,23 +34,23 @@ fn sentence_for(figure: Str) -> Text {
   "B's sign-up rate was about the same as A's."
 }
 
-fn expect_agreement(trial: Experiment) {
-  figure = words.lift(trial.totals().lift())
-  said = on(trial).detail
-  if trial.verdict() == :keep_a or said.contains("sign-up rate") {
+fn expect_agreement(experiment: Experiment) {
+  figure = words.lift(experiment.totals().lift())
+  said = on(experiment).detail
+  if experiment.verdict() == :keep_a or said.contains("sign-up rate") {
     expect said.ends_with(sentence_for(figure))
   }
 
   // There's no figure for B's gain over an A that had no sign-ups, but it's still a gain.
   if said.contains("smaller gain") {
-    expect figure.starts_with("+") or trial.totals().a.signups == 0
+    expect figure.starts_with("+") or experiment.totals().a.signups == 0
   }
 
   // The advice explains itself just when the figure goes against the winner.
   size = figure.replace("−", "-").replace("%", "").to_float() else return
-  is_contrary = match trial.verdict() {
+  is_contrary = match experiment.verdict() {
     :switch_to_b => size <= 0.0
-    :keep_a => size >= F64(trial.plan.lift)
+    :keep_a => size >= F64(experiment.plan.lift)
     else => false
   }
 
@@ -58,14 +58,14 @@ fn expect_agreement(trial: Experiment) {
 }
 
 fn expect_agreement_throughout(planned: Plan, traffic: Traffic) {
-  var trial = Experiment(Labels { name: "Headline", a: "Long", b: "Short" }, planned)
+  var experiment = Experiment(Labels { name: "Headline", a: "Long", b: "Short" }, planned)
   for number in 1..=14 {
-    trial.add_day(traffic.day(number), march(15))
-    expect_agreement(trial)
+    experiment.add_day(traffic.day(number), march(15))
+    expect_agreement(experiment)
   }
 
-  trial.finish(march(15))
-  expect_agreement(trial)
+  experiment.finish(march(15))
+  expect_agreement(experiment)
 }
 
 test "what the advice says of B's rate agrees with B against A" (planned: Plan, traffic: Traffic) {
@@ -85,23 +85,28 @@ test "the advice agrees with B against A even where the days and the totals don'
 }
 
 test "with no sign-ups there's no forecast, and no winner however long it runs" {
-  var trial = with_days(Plan { lift: 20 }, same_days(1, (500, 0), (500, 0)))
-  expect on(trial) == Advice { headline: "Keep going", detail: "The first week needs 6 more days." }
+  var experiment = with_days(Plan { lift: 20 }, same_days(1, (500, 0), (500, 0)))
+  expect on(experiment)
+    == Advice { headline: "Keep going", detail: "The first week needs 6 more days." }
 
-  for number in 2..=60 { trial.add_day(day_of(number, (500, 0), (500, 0)), march(99)) }
-  expect on(trial) == Advice { headline: "Keep going", detail: "The path is between the lines." }
+  for number in 2..=60 {
+    experiment.add_day(day_of(number, (500, 0), (500, 0)), march(99))
+  }
+
+  expect on(experiment)
+    == Advice { headline: "Keep going", detail: "The path is between the lines." }
 }
 
 test "more than three lopsided days are counted, and not listed" {
-  var trial = with_days(Plan { lift: 20 }, same_days(4, (900, 9), (100, 1)))
-  trial.add_day(day_of(5, (500, 5), (500, 5)), march(9))
-  expect on(trial).detail.starts_with("The split was lopsided on 4 days, and chance can't")
+  var experiment = with_days(Plan { lift: 20 }, same_days(4, (900, 9), (100, 1)))
+  experiment.add_day(day_of(5, (500, 5), (500, 5)), march(9))
+  expect on(experiment).detail.starts_with("The split was lopsided on 4 days, and chance can't")
 }
 
 fn with_days(planned: Plan, days: [Day]) -> Experiment {
-  var trial = Experiment(Labels { name: "Headline", a: "Long", b: "Short" }, planned)
-  for entry in days { trial.add_day(entry, march(99)) }
-  trial
+  var experiment = Experiment(Labels { name: "Headline", a: "Long", b: "Short" }, planned)
+  for entry in days { experiment.add_day(entry, march(99)) }
+  experiment
 }
 
 test "the risk that the advice quotes is the plan's own" {
@@ -136,8 +141,8 @@ test "an experiment that's filed with no verdict says why, and names neither ver
       "It ended with the path between the lines, so it shows nothing either way.",
     ),
   ] {
-    var trial = with_days(Plan { lift: 20 }, days)
-    trial.finish(march(99))
-    expect on(trial) == Advice { headline: "No verdict", detail }
+    var experiment = with_days(Plan { lift: 20 }, days)
+    experiment.finish(march(99))
+    expect on(experiment) == Advice { headline: "No verdict", detail }
   }
 }

@@ -34,10 +34,10 @@ fn first_week_length(days: [Day]) -> Int {
   claim result > days.size or days[result - 1].excluded_for is none
 
   var length = full_week
-  for i, entry in days {
+  for i, day in days {
     invariant length == 7 + days[..min(length, i)].count(it => it.excluded_for is not none)
 
-    if i < length and not entry.is_counted() { length += 1 }
+    if i < length and not day.is_counted() { length += 1 }
   }
 
   length

@@ -1,4 +1,4 @@
-// One day's entry in the diary.
+// One day in the diary.
 import json { Json }
 import time { Date }
 
@@ -39,17 +39,18 @@ pub fn Day.has_been(self, reading: Reading) -> Bool {
   @reading() == reading or @corrected_from.has(reading)
 }
 
-// It takes the entry's date and figures, stays excluded if it was, and forgets nothing it has been.
-pub fn Day.corrected_to(self, entry: Day) -> Day {
-  claim result.date == entry.date and result.a == entry.a and result.b == entry.b
+// It takes the correction's date and figures, stays excluded if it was, and forgets nothing that
+// it has been.
+pub fn Day.corrected_to(self, correction: Day) -> Day {
+  claim result.date == correction.date and result.a == correction.a and result.b == correction.b
   claim result.excluded_for == @excluded_for
   claim every reading: Reading {
-    result.has_been(reading) == (reading == entry.reading() or @has_been(reading))
+    result.has_been(reading) == (reading == correction.reading() or @has_been(reading))
   }
 
   var corrected_from = @corrected_from
-  if entry.reading() != @reading() { corrected_from.push(@reading()) }
-  Day { ..entry, excluded_for: @excluded_for, corrected_from }
+  if correction.reading() != @reading() { corrected_from.push(@reading()) }
+  Day { ..correction, excluded_for: @excluded_for, corrected_from }
 }
 
 // Whether nothing would be lost if `other`, another copy of this day, were thrown away.

@@ -77,7 +77,7 @@ pub fn Diary.add(edit self, id: Str, take added: Experiment) -> Bool {
 pub fn Diary.restore(edit self, backup: Diary, today: Date) -> Int {
   claim every id, was in old @experiments { @experiments.get(id) == was }
   claim every id, found in backup.experiments {
-    @experiments.has(id) or any entry in found.days { not (entry.date < today) }
+    @experiments.has(id) or any day in found.days { not (day.date < today) }
   }
 
   claim every id, now in @experiments {
@@ -86,7 +86,7 @@ pub fn Diary.restore(edit self, backup: Diary, today: Date) -> Int {
 
   // No day comes in before it's over, whether it's counted or not.
   claim every id, now in @experiments {
-    (old @experiments).has(id) or every entry in now.days { entry.date < today }
+    (old @experiments).has(id) or every day in now.days { day.date < today }
   }
 
   claim result == @experiments.size - old @experiments.size

@@ -119,6 +119,6 @@ test "one point and then 000 could mean two things, and no other count could" {
   expect not looks_like_count("0.000")
 }
 
-test "a day's figures read back as they're shown for correcting" (entry: Day) {
-  expect Figures.of(entry).read(entry.date) == Day { date: entry.date, a: entry.a, b: entry.b }
+test "a day's figures read back as they're shown for correcting" (day: Day) {
+  expect Figures.of(day).read(day.date) == Day { date: day.date, a: day.a, b: day.b }
 }

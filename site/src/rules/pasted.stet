@@ -3,7 +3,7 @@
 import csv
 import time { Date }
 import unicode
-import ./day { Day }
+import ./day { Day, moved_to }
 import ./figures { Figures, Mistake, TypedTally }
 import ./headings
 import ./typed_date { DateOrder }
@@ -83,7 +83,7 @@ fn read(text: Str, context: Context) -> List<Line> {
   var lines = List<Line>(), seen = Set<Date>(), is_at_top = true
   for i, line in text.lines() {
     invariant every found in lines {
-      if found.outcome is :new(entry) { seen.has(entry.date) }
+      if found.outcome is :new(day) { seen.has(day.date) }
     }
 
     row = cells(line)
@@ -97,10 +97,10 @@ fn read(text: Str, context: Context) -> List<Line> {
 }
 
 spec fn is_fit_to_offer(outcome: Outcome, context: Context) -> Bool {
-  if outcome is :new(entry) {
-    entry.date < context.today and entry.excluded_for is none and every kept in context.days {
-      kept.date != entry.date and not kept.has_been(entry.reading())
-    }
+  if outcome is :new(day) {
+    day.date < context.today
+      and day.excluded_for is none
+      and every kept in context.days { kept.date != day.date and not kept.has_been(day.reading()) }
   }
 }
 
@@ -151,29 +151,29 @@ fn read_row(row: [Text], context: Context, edit seen: Set<Date>) -> Outcome {
   if not (date < context.today) { return :not_over(date) }
   if row.size != 5 { return :wrong_columns }
 
-  entry = figures_in(row[1..]).read(date) catch mistake {
+  day = figures_in(row[1..]).read(date) catch mistake {
     return if mistake == :no_visitors { :no_visitors(date) } else { :mistaken(mistake) }
   }
 
-  reading = entry.reading()
+  reading = day.reading()
   match context.days.find_where(it => it.date == date) {
     some(position) if context.days[position].reading() == reading => :known(date)
     some(_) => :differs(date)
-    none if day.moved_to(context.days, reading) is some(present) => :moved(date, present)
-    none => :new(entry)
+    none if moved_to(context.days, reading) is some(present) => :moved(date, present)
+    none => :new(day)
   }
 }
 
 pub fn new_days(lines: [Line]) -> List<Day> {
-  claim every entry in result {
-    any line in lines { line.outcome == :new(entry) }
+  claim every day in result {
+    any line in lines { line.outcome == :new(day) }
   }
 
   claim every line in lines {
-    if line.outcome is :new(entry) { result.has(entry) }
+    if line.outcome is :new(day) { result.has(day) }
   }
 
-  lines.filter_map(line => if line.outcome is :new(entry) { some(entry) } else { none })
+  lines.filter_map(line => if line.outcome is :new(day) { some(day) } else { none })
 }
 
 // The figures, if the text is just four counts: in a row, or with a line for each version.

@@ -117,10 +117,10 @@ fn left_behind(here: Experiment, in_backup: Experiment) -> Text {
     + "If you want the backup's copy instead, delete this one and restore again."
 }
 
-pub fn download_days(trial: Experiment) {
+pub fn download_days(experiment: Experiment) {
   var sheet = csv.Writer.for_people(',')
   sheet.write_row(["Date", "A visitors", "A sign-ups", "B visitors", "B sign-ups", "Excluded for"])
-  for day in trial.days {
+  for day in experiment.days {
     sheet.write_cell("{day.date}")
     for count in [day.a.visitors, day.a.signups, day.b.visitors, day.b.signups] {
       sheet.write_cell("{count}")
@@ -131,5 +131,5 @@ pub fn download_days(trial: Experiment) {
   }
 
   // Excel needs the byte-order mark to read the text as UTF-8.
-  download("\u{feff}{sheet.take_text()}", "{trial.labels.name}.csv")
+  download("\u{feff}{sheet.take_text()}", "{experiment.labels.name}.csv")
 }

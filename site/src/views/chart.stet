@@ -36,22 +36,22 @@ fn summary(drawn: plot.Plot) -> Text {
 }
 
 view Dot(point: Point, plan: Plan, is_latest: Bool) {
-  entry = point.step.day
-  date = words.weekday_and_date(entry.date)
+  day = point.step.day
+  date = words.weekday_and_date(day.date)
 
   <span
     class="dot"
     class.latest={is_latest}
-    class.excluded={not entry.is_counted()}
-    class.lopsided={entry.is_counted() and split.is_lopsided(entry, plan.share_b)}
+    class.excluded={not day.is_counted()}
+    class.lopsided={day.is_counted() and split.is_lopsided(day, plan.share_b)}
     class.above={point.is_off_scale and point.step.so_far > 0.0}
     class.below={point.is_off_scale and point.step.so_far < 0.0}
     style.left="{point.x.round_to(1)}%"
     style.top="{point.y.round_to(1)}%"
-    data-tip="{date}: {if entry.is_counted() { words.odds(point.step.so_far) } else { "excluded" }}"
+    data-tip="{date}: {if day.is_counted() { words.odds(point.step.so_far) } else { "excluded" }}"
   ></span>
   if point.shows_date {
-    <span class="date" style.left="{point.x.round_to(1)}%">{words.short_date(entry.date)}</span>
+    <span class="date" style.left="{point.x.round_to(1)}%">{words.short_date(day.date)}</span>
   }
 }
 

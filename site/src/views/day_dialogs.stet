@@ -9,18 +9,18 @@ import ../store
 import ../words
 import ./day_form { DayForm }
 
-pub view CorrectDialog(id: Str, labels: Labels, entry: Day, on.close) {
-  var date: Date? = entry.date
-  var typed = Figures.of(entry)
+pub view CorrectDialog(id: Str, labels: Labels, day: Day, on.close) {
+  var date: Date? = day.date
+  var typed = Figures.of(day)
 
   <dialog.AlertDialog aria-label="Correct a day" on.close={on.close()}>
-    <h2>"Correct {words.weekday_and_date(entry.date)}"</h2>
+    <h2>"Correct {words.weekday_and_date(day.date)}"</h2>
     <DayForm
       id={id}
       labels={labels}
       date={edit @date}
       typed={edit @typed}
-      corrects={entry.date}
+      corrects={day.date}
       on.saved={on.close()}
     >
       <button class="primary">"Save the correction"</button>
@@ -29,7 +29,7 @@ pub view CorrectDialog(id: Str, labels: Labels, entry: Day, on.close) {
   </dialog.AlertDialog>
 }
 
-pub view ExcludeDialog(id: Str, entry: Day, on.close) {
+pub view ExcludeDialog(id: Str, day: Day, on.close) {
   var reason = ""
   var problem: Text? = none
 
@@ -40,7 +40,7 @@ pub view ExcludeDialog(id: Str, entry: Day, on.close) {
       return
     }
 
-    store.apply(id, :exclude_day(entry.date, given)) catch refusal {
+    store.apply(id, :exclude_day(day.date, given)) catch refusal {
       @problem = words.refusal(refusal)
       return
     }
@@ -49,7 +49,7 @@ pub view ExcludeDialog(id: Str, entry: Day, on.close) {
   }
 
   <dialog.AlertDialog aria-label="Exclude a day" on.close={on.close()}>
-    <h2>"Exclude {words.weekday_and_date(entry.date)}"</h2>
+    <h2>"Exclude {words.weekday_and_date(day.date)}"</h2>
     <form on.submit={submit()} on.input={@problem = none}>
       <p class="muted">
         "This takes the day out of both versions, and you can include it again. Do it for something that went wrong, and never because of who was ahead."

@@ -25,12 +25,12 @@ pub view DayForm(
       return
     }
 
-    entry = @typed.read(chosen) catch mistake {
+    day = @typed.read(chosen) catch mistake {
       @problem = words.mistake(mistake)
       return
     }
 
-    save(id, entry, corrects) catch refusal {
+    save(id, day, corrects) catch refusal {
       @problem = words.refusal(refusal)
       return
     }
@@ -56,11 +56,11 @@ pub view DayForm(
   </form>
 }
 
-fn save(id: Str, entry: Day, corrects: Date?) {
+fn save(id: Str, day: Day, corrects: Date?) {
   if corrects is some(date) {
-    store.apply(id, :correct_day(date, entry))
+    store.apply(id, :correct_day(date, day))
   } else {
-    store.enter(id, [entry], :typed)
+    store.enter(id, [day], :typed)
   }
 }
 

@@ -34,10 +34,14 @@ pub view ExperimentHeader(id: Str, experiment: Experiment, on.finish) {
   </header>
 }
 
-fn dates(trial: Experiment) -> Text {
-  first = trial.days.first() else return "Not started yet"
-  entered = "{words.days(trial.days.size)} from {locale.date(first.date)}"
-  if trial.finished_on is some(date) { "{entered} · finished {locale.date(date)}" } else { entered }
+fn dates(experiment: Experiment) -> Text {
+  first = experiment.days.first() else return "Not started yet"
+  entered = "{words.days(experiment.days.size)} from {locale.date(first.date)}"
+  if experiment.finished_on is some(date) {
+    "{entered} · finished {locale.date(date)}"
+  } else {
+    entered
+  }
 }
 
 action ask_to_delete(id: Text, name: Text) {

@@ -47,22 +47,22 @@ fn Row.of(listed: Listed) -> Row {
   claim result.rests_on_exclusions == verdict.rests_on_exclusions(ended.plan, ended.days)
   claim result.looks_like_totals == ended.looks_like_totals()
 
-  trial = listed.experiment
-  outcome = trial.verdict()
+  experiment = listed.experiment
+  outcome = experiment.verdict()
   Row {
     id: listed.id,
-    name: trial.labels.name,
-    takeaway: trial.takeaway,
+    name: experiment.labels.name,
+    takeaway: experiment.takeaway,
     outcome,
-    is_out_of_time: trial.is_out_of_time(),
-    has_unusual_figure: not trial.unusual_figures().is_empty(),
-    rests_on_exclusions: trial.rests_on_exclusions(),
-    looks_like_totals: trial.looks_like_totals(),
-    measured: if outcome == :check_split { none } else { trial.totals().lift() },
-    ends: trial.likely_range().ends(),
-    planned: trial.plan.lift,
-    days: trial.counted_days().size,
-    finished: trial.finished_on,
+    is_out_of_time: experiment.is_out_of_time(),
+    has_unusual_figure: not experiment.unusual_figures().is_empty(),
+    rests_on_exclusions: experiment.rests_on_exclusions(),
+    looks_like_totals: experiment.looks_like_totals(),
+    measured: if outcome == :check_split { none } else { experiment.totals().lift() },
+    ends: experiment.likely_range().ends(),
+    planned: experiment.plan.lift,
+    days: experiment.counted_days().size,
+    finished: experiment.finished_on,
   }
 }
 

@@ -18,18 +18,18 @@ data Row { date: Date, a: Tally, b: Tally, so_far: F64, is_lopsided: Bool, exclu
 Row is fields.Fields
 
 fn Row.of(step: Step, share_b: Share) -> Row {
-  entry = step.day
+  day = step.day
   Row {
-    date: entry.date,
-    a: entry.a,
-    b: entry.b,
+    date: day.date,
+    a: day.a,
+    b: day.b,
     so_far: step.so_far,
-    is_lopsided: split.is_lopsided(entry, share_b),
-    excluded_for: entry.excluded_for,
+    is_lopsided: split.is_lopsided(day, share_b),
+    excluded_for: day.excluded_for,
   }
 }
 
-fn Row.entry(self) -> Day {
+fn Row.day(self) -> Day {
   Day { date: @date, a: @a, b: @b, excluded_for: @excluded_for }
 }
 
@@ -75,10 +75,10 @@ pub view Log(id: Str, experiment: Experiment) {
       if field == "actions" {
         <Buttons
           row={row}
-          on.correct={@editing = :correcting(row.entry())}
+          on.correct={@editing = :correcting(row.day())}
           on.toggle={
             if row.excluded_for is none {
-              @editing = :excluding(row.entry())
+              @editing = :excluding(row.day())
             } else {
               count_again(row.date)
             }
@@ -90,10 +90,10 @@ pub view Log(id: Str, experiment: Experiment) {
     }
   </data_table.Table>
   if @table.page_count > 1 { <data_table.Footer table={@table}/> }
-  if @editing is :correcting(entry) {
-    <CorrectDialog id={id} labels={experiment.labels} entry={entry} on.close={@editing = :nothing}/>
-  } else if @editing is :excluding(entry) {
-    <ExcludeDialog id={id} entry={entry} on.close={@editing = :nothing}/>
+  if @editing is :correcting(day) {
+    <CorrectDialog id={id} labels={experiment.labels} day={day} on.close={@editing = :nothing}/>
+  } else if @editing is :excluding(day) {
+    <ExcludeDialog id={id} day={day} on.close={@editing = :nothing}/>
   }
 }
 

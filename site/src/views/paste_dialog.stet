@@ -86,7 +86,7 @@ fn is_passed_by(outcome: Outcome) -> Bool {
   outcome is :known(_) | :moved(_, _) | :not_over(_) | :no_visitors(_) | :heading
 }
 
-fn describe(outcome: Outcome, trial: Experiment) -> Text {
+fn describe(outcome: Outcome, experiment: Experiment) -> Text {
   match outcome {
     :new(day) => "{locale.date(day.date)}: A {words.tally(day.a)}, B {words.tally(day.b)}"
     :known(date) => "{locale.date(date)} is already in the diary."
@@ -94,7 +94,7 @@ fn describe(outcome: Outcome, trial: Experiment) -> Text {
     :moved(from, to) => "{locale.date(from)} was moved to {locale.date(to)}, so it's left out."
     :not_over(date) => "{locale.date(date)} isn't over yet, so it's left out."
     :no_visitors(date) => "{locale.date(date)} had no visitors, so it's left out."
-      + if trial.has_day(date) {
+      + if experiment.has_day(date) {
         " The diary has other figures for it, and keeps them."
       } else {
         ""

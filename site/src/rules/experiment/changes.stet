@@ -38,7 +38,7 @@ pub fn changed(was: Experiment, change: Change, today: Date) -> Experiment {
       now.set_limit(limit)
       now.rename(labels)
     }
-    :correct_day(date, entry) => now.correct_day(date, entry, today)
+    :correct_day(date, correction) => now.correct_day(date, correction, today)
     :exclude_day(date, reason) => now.set_exclusion(date, reason)
     :count_day(date) => now.set_exclusion(date, none)
     :finish(takeaway) => {
@@ -116,23 +116,23 @@ pub fn Experiment.set_limit(edit self, limit: Limit?) {
 }
 
 // Only a day that's over can be entered, so a week can't be filled in ahead of time.
-pub fn Experiment.add_day(edit self, take entry: Day, today: Date) {
-  claim succeeds == (old @is_running() and entry.date < today and not old @has_day(entry.date))
+pub fn Experiment.add_day(edit self, take added: Day, today: Date) {
+  claim succeeds == (old @is_running() and added.date < today and not old @has_day(added.date))
   claim if fails { identical(self, old self) }
-  claim if succeeds { is_permutation(@days, old @days + [entry]) }
+  claim if succeeds { is_permutation(@days, old @days + [added]) }
   claim differs_only_in_days(old self, self)
 
   if not @is_running() { fail Refusal.finished }
-  if not (entry.date < today) { fail Refusal.not_over(entry.date) }
-  if @has_day(entry.date) { fail Refusal.already_entered(entry.date) }
-  insert_in_order(edit @days, entry)
+  if not (added.date < today) { fail Refusal.not_over(added.date) }
+  if @has_day(added.date) { fail Refusal.already_entered(added.date) }
+  insert_in_order(edit @days, added)
 }
 
-fn insert_in_order(edit days: List<Day>, take entry: Day) {
-  claim days.has(entry) and every day in old days { days.has(day) }
+fn insert_in_order(edit days: List<Day>, take added: Day) {
+  claim days.has(added) and every day in old days { days.has(day) }
 
-  position = days.find_where(day => entry.date < day.date) else days.size
-  days.insert(position, entry)
+  position = days.find_where(day => added.date < day.date) else days.size
+  days.insert(position, added)
 }
 
 // Goes back to the days that it had before an entry. She has seen that entry's path by now, so the
@@ -148,18 +148,21 @@ pub fn Experiment.put_back_days(edit self, before: Experiment) {
 }
 
 // Replaces the date and the figures of the day at `date`. If it was excluded, it stays so.
-pub fn Experiment.correct_day(edit self, date: Date, entry: Day, today: Date) {
-  claim succeeds == (old self).can_correct(date, entry.date, today)
+pub fn Experiment.correct_day(edit self, date: Date, correction: Day, today: Date) {
+  claim succeeds == (old self).can_correct(date, correction.date, today)
   claim if fails { identical(self, old self) }
-  claim if succeeds { is_corrected(old @days, @days, date, entry) }
+  claim if succeeds { is_corrected(old @days, @days, date, correction) }
   claim differs_only_in_days(old self, self)
 
   position = @position_to_change(date)
-  if not (entry.date < today) { fail Refusal.not_over(entry.date) }
-  if entry.date != date and @has_day(entry.date) { fail Refusal.already_entered(entry.date) }
+  if not (correction.date < today) { fail Refusal.not_over(correction.date) }
+  if correction.date != date and @has_day(correction.date) {
+    fail Refusal.already_entered(correction.date)
+  }
+
   prove every i, day in @days { i == position or day.date != date }
   was = @days.remove(position)
-  insert_in_order(edit @days, was.corrected_to(entry))
+  insert_in_order(edit @days, was.corrected_to(correction))
 }
 
 // Excludes the day for a reason, or with none counts it again.

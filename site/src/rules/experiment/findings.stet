@@ -53,10 +53,10 @@ pub fn Experiment.verdict(self) -> Verdict {
 }
 
 // The lower line is below even odds, and the path can't get there without what the figure needs.
-proof fn keeping_a_has_a_figure(trial: Experiment) {
-  spec kept = trial.days.filter(it => it.excluded_for is none)
+proof fn keeping_a_has_a_figure(experiment: Experiment) {
+  spec kept = experiment.days.filter(it => it.excluded_for is none)
 
-  claim if evidence.added_up(trial.plan, kept) <= trial.plan.lower_line() {
+  claim if evidence.added_up(experiment.plan, kept) <= experiment.plan.lower_line() {
     0 < kept.sum(it => it.a.signups) <= kept.sum(it => it.a.visitors)
       and kept.sum(it => it.b.visitors) > 0
   }

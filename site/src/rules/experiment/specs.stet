@@ -21,11 +21,11 @@ spec fn Experiment.can_correct(self, from: Date, to: Date, today: Date) -> Bool 
   @is_running() and @has_day(from) and to < today and (to == from or not @has_day(to))
 }
 
-// The day that was at `date` has the entry's date and figures, and is excluded just if it was
+// The day that was at `date` has the correction's date and figures, and is excluded just if it was
 // before. The other days are all still there, and no more have come.
-spec fn is_corrected(was: [Day], now: [Day], date: Date, entry: Day) -> Bool {
+spec fn is_corrected(was: [Day], now: [Day], date: Date, correction: Day) -> Bool {
   now.size == was.size and every day in was {
-    now.has(if day.date == date { day.corrected_to(entry) } else { day })
+    now.has(if day.date == date { day.corrected_to(correction) } else { day })
   }
 }
 
@@ -41,7 +41,7 @@ pub spec fn is_allowed(was: Experiment, change: Change, today: Date) -> Bool {
   match change {
     :revise(_, plan, limit) =>
       (not was.is_plan_fixed() or plan == was.plan) and (was.is_running() or limit == was.limit)
-    :correct_day(date, entry) => was.can_correct(date, entry.date, today)
+    :correct_day(date, correction) => was.can_correct(date, correction.date, today)
     :exclude_day(date, _) | :count_day(date) => was.is_running() and was.has_day(date)
     :finish(_) => was.is_running() and not was.days.is_empty()
     :note(_) => true
@@ -52,8 +52,8 @@ pub spec fn is_allowed(was: Experiment, change: Change, today: Date) -> Bool {
 pub spec fn is_made(was: Experiment, now: Experiment, change: Change, today: Date) -> Bool {
   match change {
     :revise(labels, plan, limit) => now == Experiment { ..was, labels, plan, limit }
-    :correct_day(date, entry) =>
-      differs_only_in_days(was, now) and is_corrected(was.days, now.days, date, entry)
+    :correct_day(date, correction) =>
+      differs_only_in_days(was, now) and is_corrected(was.days, now.days, date, correction)
     :exclude_day(date, reason) =>
       differs_only_in_days(was, now) and has_exclusion_set(was.days, now.days, date, reason)
     :count_day(date) =>
@@ -71,11 +71,11 @@ pub spec fn can_enter(was: Experiment, days: [Day], source: Source, today: Date)
 
 // Each day is over, and its date is neither in the experiment nor earlier among these.
 spec fn can_add(was: Experiment, days: [Day], today: Date) -> Bool {
-  every i, entry in days {
+  every i, day in days {
     was.is_running()
-      and entry.date < today
-      and not was.has_day(entry.date)
-      and every earlier in 0..i { days[earlier].date != entry.date }
+      and day.date < today
+      and not was.has_day(day.date)
+      and every earlier in 0..i { days[earlier].date != day.date }
   }
 }
 
