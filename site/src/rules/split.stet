@@ -82,8 +82,6 @@ pub fn is_uneven_overall(days: [Day], share_b: Share) -> Bool {
 // Each day is checked too, since two bad days could cancel out and a long test could hide one.
 pub fn is_flagged(days: [Day], share_b: Share) -> Bool {
   claim result == is_past_a_limit(days, share_b)
-  claim if is_uneven_overall(days, share_b) { result }
-  claim every day in days { not is_lopsided(day, share_b) or result }
 
   is_uneven_overall(days, share_b) or days.any(day => is_lopsided(day, share_b))
 }

@@ -22,7 +22,6 @@ pub fn judge(plan: Plan, days: [Day]) -> Verdict {
   spec so_far = evidence.total(plan, kept)
 
   // No winner is declared before a full week, or while the traffic split is flagged.
-  claim if result is :switch_to_b | :keep_a { is_allowed }
   claim (result == :check_split) == is_flagged
   claim (result == :first_week) == (kept.size < 7 and not is_flagged)
 

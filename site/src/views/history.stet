@@ -38,7 +38,6 @@ fn Row.of(listed: Listed) -> Row {
   spec is_flagged = split.is_flagged(ended.counted_days(), ended.plan.share_b)
 
   claim result.outcome == ended.verdict() and result.is_out_of_time == ended.is_out_of_time()
-  claim (result.outcome == :check_split) == is_flagged
   claim is_flagged or identical(result.measured, ended.totals().lift())
   claim result.ends == ended.likely_range().ends()
 

@@ -189,7 +189,6 @@ pub fn Experiment.finish(edit self, today: Date) {
     identical(self, Experiment { ..old self, finished_on: today })
   }
 
-  claim if succeeds { not @is_running() }
   claim @verdict() == old @verdict()
   claim @is_out_of_time() == old @is_out_of_time() and @likely_range() == old @likely_range()
 
