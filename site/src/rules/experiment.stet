@@ -2,14 +2,13 @@
 import json { Json }
 import time { Date }
 import ./day { Day, Reading }
+import ./doubts { Doubt }
 import ./evidence
 import ./likely { LikelyRange }
 import ./overflow
 import ./plan { Limit, Plan }
-import ./running_totals
 import ./split
 import ./typed_date { DateOrder }
-import ./typos { Suspect }
 import ./verdict { Verdict }
 
 part experiment/changes, experiment/findings, experiment/specs

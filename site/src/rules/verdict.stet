@@ -50,26 +50,6 @@ fn judge_counted(plan: Plan, days: [Day]) -> Verdict {
   :keep_going
 }
 
-// Whether the winner would go, or change, if the path counted the excluded days too. Leaving days
-// out until a line is crossed would be another way to make a false winner.
-pub fn rests_on_exclusions(plan: Plan, days: [Day]) -> Bool {
-  spec with_all = evidence.added_up(plan, days)
-
-  claim if judge(plan, days) == :switch_to_b { result == (with_all < plan.upper_line()) }
-  claim if judge(plan, days) == :keep_a { result == (with_all > plan.lower_line()) }
-
-  // She's never warned about a winner that she doesn't have, or days that she didn't exclude.
-  claim if result {
-    judge(plan, days).names_winner() and any day in days { not day.is_counted() }
-  }
-
-  match judge(plan, days) {
-    :switch_to_b => evidence.total(plan, days) < plan.upper_line()
-    :keep_a => evidence.total(plan, days) > plan.lower_line()
-    else => false
-  }
-}
-
 // An excluded day is gone from both versions: the totals, the path and the verdict are those of a
 // diary that never had it.
 pub proof fn excluded_day_is_gone(plan: Plan, before: [Day], left_out: Day, after: [Day]) {

@@ -1,4 +1,5 @@
 import random
+import ./doubts { rests_on_exclusions }
 import ./samples { day_of, same_days }
 import ./textbook
 
@@ -35,17 +36,6 @@ test "a flagged split holds back a winner until its day is excluded" {
   days[7].excluded_for = "A bot"
   expect judge(twenty, days) == :switch_to_b
   expect not rests_on_exclusions(twenty, days)
-}
-
-test "a winner that needs a day left out is marked as such" {
-  var days = same_days(14, (500, 25), (500, 30))
-  days.push(Day { ..day_of(15, (500, 40), (500, 20)), excluded_for: "I didn't like it" })
-  expect rests_on_exclusions(twenty, days)
-
-  days = same_days(12, (500, 25), (500, 25))
-  expect not rests_on_exclusions(twenty, days)
-  days.push(Day { ..day_of(13, (500, 20), (500, 40)), excluded_for: "I didn't like it" })
-  expect rests_on_exclusions(twenty, days)
 }
 
 test "B never wins with no more sign-ups than A from the same traffic" (

@@ -3,7 +3,6 @@
 .name small { overflow: hidden; white-space: nowrap; text-overflow: ellipsis; color: var(--muted-foreground) }
 
 .ending { display: inline-flex; flex-wrap: wrap; align-items: center; gap: 0.25rem 0.6rem }
-.doubt { display: inline-flex; align-items: center; gap: 0.25rem; white-space: normal; color: var(--warning) }
 
 .against { display: inline-grid }
 .ends { white-space: nowrap; color: var(--muted-foreground) }

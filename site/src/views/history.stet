@@ -6,12 +6,14 @@ import time { Date }
 import extra/data_table
 import ../advice
 import ../plot
+import ../rules/doubts { Doubt }
 import ../rules/likely { Ends }
 import ../rules/split
 import ../rules/verdict { Verdict }
 import ../store { Listed }
 import ../words
 import ./backup { Backup }
+import ./warnings { Marks }
 
 type Row {
   id: Text,
@@ -19,9 +21,7 @@ type Row {
   takeaway: Text,
   outcome: Verdict,
   is_out_of_time: Bool,
-  has_unusual_figure: Bool,
-  rests_on_exclusions: Bool,
-  looks_like_totals: Bool,
+  doubts: List<Doubt>,
   measured: F64?,
   ends: Ends?,
   planned: Int,
@@ -42,9 +42,7 @@ fn Row.of(listed: Listed) -> Row {
   claim result.ends == ended.likely_range().ends()
 
   // Whatever the outcome, the row has a mark for each warning that the experiment's screen has.
-  claim result.has_unusual_figure == (ended.unusual_figures().size > 0)
-  claim result.rests_on_exclusions == verdict.rests_on_exclusions(ended.plan, ended.days)
-  claim result.looks_like_totals == ended.looks_like_totals()
+  claim result.doubts == doubts.about(ended.plan, ended.days)
 
   experiment = listed.experiment
   outcome = experiment.verdict()
@@ -54,9 +52,7 @@ fn Row.of(listed: Listed) -> Row {
     takeaway: experiment.takeaway,
     outcome,
     is_out_of_time: experiment.is_out_of_time(),
-    has_unusual_figure: not experiment.unusual_figures().is_empty(),
-    rests_on_exclusions: experiment.rests_on_exclusions(),
-    looks_like_totals: experiment.looks_like_totals(),
+    doubts: experiment.doubts(),
     measured: if outcome == :check_split { none } else { experiment.totals().lift() },
     ends: experiment.likely_range().ends(),
     planned: experiment.plan.lift,
@@ -122,9 +118,7 @@ view Cell(row: Row, field: Str) {
       <span class="outcome" data-verdict={row.outcome.name}>
         {advice.outcome(row.outcome, row.is_out_of_time)}
       </span>
-      if row.has_unusual_figure { <Doubt>"unusual figure"</Doubt> }
-      if row.rests_on_exclusions { <Doubt>"rests on excluded days"</Doubt> }
-      if row.looks_like_totals { <Doubt>"looks like totals"</Doubt> }
+      <Marks doubts={row.doubts}/>
     </span>
     "path" => for it in store.finished if it.id == row.id { <Sparkline listed={it}/> }
     "measured" => <span class="against">
@@ -137,11 +131,6 @@ view Cell(row: Row, field: Str) {
     "days" => <span class="days">"{row.days}"</span>
     else => if row.finished is some(date) { <span class="finished">{locale.date(date)}</span> }
   }
-}
-
-view Doubt(children: view()) {
-  " "
-  <small class="doubt"><Icon name={icons.triangle_alert}/>children()</small>
 }
 
 view Sparkline(listed: Listed) {

@@ -193,9 +193,7 @@ pub fn Experiment.finish(edit self, today: Date) {
   claim @is_out_of_time() == old @is_out_of_time() and @likely_range() == old @likely_range()
 
   // Nor can it hide a reason to doubt one.
-  claim @unusual_figures() == old @unusual_figures()
-  claim @rests_on_exclusions() == old @rests_on_exclusions()
-  claim @looks_like_totals() == old @looks_like_totals()
+  claim @doubts() == old @doubts()
 
   if not @is_running() { fail Refusal.finished }
   if @days.is_empty() { fail Refusal.nothing_entered }

@@ -86,23 +86,4 @@ pub fn Experiment.is_out_of_time(self) -> Bool {
 // In counted days. It's negative once she has gone past the limit.
 pub fn Experiment.days_to_limit(self) -> Int? { (try @limit) - @counted_days().size }
 
-// These are the three warnings that come with a verdict. None holds it back.
-pub fn Experiment.unusual_figures(self) -> List<Suspect> { typos.suspects(@counted_days()) }
-
-pub fn Experiment.rests_on_exclusions(self) -> Bool { verdict.rests_on_exclusions(@plan, @days) }
-
-pub fn Experiment.looks_like_totals(self) -> Bool {
-  spec kept = @days.filter(it => it.excluded_for is none)
-
-  claim result
-    == (kept.size >= 5 and every i in 1..kept.size {
-      (was, now) = (kept[i - 1], kept[i])
-      now.a.visitors + now.b.visitors > was.a.visitors + was.b.visitors
-        and now.a.visitors >= was.a.visitors
-        and now.a.signups >= was.a.signups
-        and now.b.visitors >= was.b.visitors
-        and now.b.signups >= was.b.signups
-    })
-
-  running_totals.look_likely(@counted_days())
-}
+pub fn Experiment.doubts(self) -> List<Doubt> { doubts.about(@plan, @days) }
