@@ -61,6 +61,8 @@ pub fn paste_days(tab: BrowserTab, days: [Day]) {
   tab.click(css("dialog button.primary"))
 }
 
+pub fn headline(tab: BrowserTab) -> Text { tab.texts(css(".verdict h2")).join("") }
+
 // The headline and the range.
 pub fn banner(tab: BrowserTab) -> List<Text> { tab.texts(css(".verdict h2, .verdict .range")) }
 

@@ -1,11 +1,9 @@
 import test_tabs { BrowserTab, css }
 import ../rules/day { Day }
 import ../rules/plan { Plan }
-import ../steps { banner, enter_day, february, open_days, steady }
+import ../steps { banner, enter_day, february, headline, open_days, steady }
 
 with test_tabs
-
-fn headline(tab: BrowserTab) -> Text { tab.texts(css(".verdict h2")).join("") }
 
 fn detail(tab: BrowserTab) -> Text { tab.texts(css(".verdict [role=status] p")).join("") }
 
@@ -150,13 +148,6 @@ test "a split of exactly a third is flagged on a busy page, since the nearest pl
   expect headline(tab) == "Check the traffic split"
 }
 
-test "she's warned when a winner rests on an excluded day" {
-  days = steady(14, (500, 25), (500, 30))
-  expect not open_days(days).is_visible(css(".verdict .warning"))
-  unwanted = Day { ..february(15, (500, 40), (500, 20)), excluded_for: "A bad day" }
-  expect open_days(days + [unwanted]).is_visible(css(".verdict .warning"))
-}
-
 test "the scoreboard adds up the counted days of each version" {
   outage = Day { ..february(2, (900, 90), (700, 7)), excluded_for: "Outage" }
   tab = open_days([february(1, (1000, 40), (1050, 60)), outage, february(3, (200, 8), (200, 5))])
@@ -166,18 +157,6 @@ test "the scoreboard adds up the counted days of each version" {
     "+30.0%", "The bar was set at +20%",
   ]
   expect gates(tab)[..2] == ["2 of 7 days", "51.0% saw B"]
-}
-
-test "a win that comes from a slipped digit is queried until it's corrected" {
-  tab = open_days(steady(7, (500, 25), (500, 27)))
-  enter_day(tab, 8, (500, 25), (500, 270))
-  expect tab.texts(css(".typo"))
-    == ["B's 270 of 500 on Feb 8 is far from its usual rate. Check it for a typo."]
-
-  tab.click("Correct Feb 8")
-  tab.type(css("dialog [aria-label='B sign-ups']"), "27")
-  tab.click("Save the correction")
-  expect headline(tab) == "Keep going" and not tab.is_visible(css(".typo"))
 }
 
 test "an excluded day has no part in anything that the banner says" {
@@ -215,11 +194,4 @@ test "nothing on the screen speaks of a verdict until there's a winner" {
     tab.click("Finish")
     expect tab.is_visible("Finish without a verdict?") == not is_won
   }
-}
-
-test "of several figures that look mistyped, the latest is named" {
-  slips = [february(6, (500, 250), (500, 27)), february(7, (500, 25), (500, 270))]
-  expect open_days(steady(5, (500, 25), (500, 27)) + slips).texts(css(".typo")) == [
-    "B's 270 of 500 on Feb 7 is far from its usual rate. Check it for a typo. That's one of 2 such figures.",
-  ]
 }

@@ -1,11 +1,11 @@
 import random { Rng }
-import test_tabs { css }
+import test_tabs { BrowserTab, css }
 import ../rules/day { Day }
 import ../rules/plan { Plan }
 import ../rules/textbook
 import ../rules/verdict { Verdict }
 import ../steps {
-  banner, correct, enter_day, exclude, february, open_days, paste_days, steady, stretch,
+  banner, correct, enter_day, exclude, february, headline, open_days, paste_days, steady, stretch,
 }
 
 with test_tabs
@@ -142,6 +142,83 @@ test "whatever the days were, five or more of their running totals are marked as
   expect marks.has("looks like totals") == (count >= 5)
 }
 
+test "a win that comes from a slipped digit is queried until it's corrected" {
+  tab = open_days(steady(7, (500, 25), (500, 27)))
+  enter_day(tab, 8, (500, 25), (500, 270))
+  expect tab.texts(css(".typo"))
+    == ["B's 270 of 500 on Feb 8 is far from its usual rate. Check it for a typo."]
+
+  tab.click("Correct Feb 8")
+  tab.type(css("dialog [aria-label='B sign-ups']"), "27")
+  tab.click("Save the correction")
+  expect headline(tab) == "Keep going" and not tab.is_visible(css(".typo"))
+}
+
+test "of several figures that look mistyped, the latest is named" {
+  slips = [february(6, (500, 250), (500, 27)), february(7, (500, 25), (500, 270))]
+  expect open_days(steady(5, (500, 25), (500, 27)) + slips).texts(css(".typo")) == [
+    "B's 270 of 500 on Feb 7 is far from its usual rate. Check it for a typo. That's one of 2 such figures.",
+  ]
+}
+
+test "a win from a mistyped figure is queried as it's filed, and for good" {
+  var days = steady(7, (640, 27), (640, 27))
+  days[3] = february(4, (640, 27), (640, 270))
+  tab = open_days(days)
+  tab.click("Finish and file it")
+  expect tab.texts(css("dialog .warning"))
+    == ["B's 270 of 640 on Feb 4 is far from its usual rate. Check it for a typo."]
+
+  tab.click("File it")
+  expect headline(tab) == "B won"
+  expect tab.texts(css(".verdict .warning"))
+    == ["B's 270 of 640 on Feb 4 is far from its usual rate."]
+
+  tab.click("History")
+  expect tab.texts(css(".outcome, .doubt, .measured")) == ["B won", "unusual figure", "+128.6%"]
+}
+
+test "she's warned when a winner rests on an excluded day" {
+  days = steady(14, (500, 25), (500, 30))
+  expect not open_days(days).is_visible(css(".verdict .warning"))
+  unwanted = Day { ..february(15, (500, 40), (500, 20)), excluded_for: "A bad day" }
+  expect open_days(days + [unwanted]).is_visible(css(".verdict .warning"))
+}
+
+fn open_win_without(a: (day.Count, day.Count), b: (day.Count, day.Count)) -> BrowserTab {
+  open_days(steady(7, (640, 25), (640, 35)) + [Day { ..february(8, a, b), excluded_for: "Odd" }])
+}
+
+test "a win that rests on an excluded day is queried as it's filed, and marked in the history" {
+  tab = open_win_without((640, 45), (640, 20))
+  tab.click("Finish and file it")
+  expect tab.texts(css("dialog .warning")) == [
+    "With the excluded days counted, the path wouldn't be past this line. Be sure of your reasons for leaving them out.",
+  ]
+
+  tab.click("File it")
+  tab.click("History")
+  expect tab.texts(css(".outcome, .doubt, .measured"))
+    == ["B won", "rests on excluded days", "+40.0%"]
+}
+
+test "a mistyped day that's excluded casts no doubt on a win that doesn't need it gone" {
+  tab = open_win_without((640, 25), (640, 350))
+  tab.click("Finish and file it")
+  expect not tab.is_visible(css("dialog .warning"))
+  tab.click("File it")
+  tab.click("History")
+  expect tab.texts(css(".outcome, .doubt, .measured")) == ["B won", "+40.0%"]
+}
+
+test "a winner isn't queried if it took excluding ordinary days to clear the split" {
+  tab = open_days(stretch(15, 28, (672, 26), (628, 36)))
+  expect banner(tab)[0] == "Check the traffic split"
+  for number in 15..=20 { exclude(tab, "Feb {number}") }
+  expect banner(tab) == ["Stop and switch to B", "Likely range for B against A: +18% to +81%"]
+  expect not tab.is_visible(css(".warning"))
+}
+
 test "all three warnings can come at once, and the history marks them in an order of its own" {
   var days = totals_so_far()
   days[6] = february(28, (4480, 189), (4480, 2170))
@@ -159,12 +236,4 @@ test "all three warnings can come at once, and the history marks them in an orde
   for control in ["File it", "History"] { tab.click(control) }
   expect tab.texts(css(".doubt"))
     == ["unusual figure", "rests on excluded days", "looks like totals"]
-}
-
-test "a winner isn't queried if it took excluding ordinary days to clear the split" {
-  tab = open_days(stretch(15, 28, (672, 26), (628, 36)))
-  expect banner(tab)[0] == "Check the traffic split"
-  for number in 15..=20 { exclude(tab, "Feb {number}") }
-  expect banner(tab) == ["Stop and switch to B", "Likely range for B against A: +18% to +81%"]
-  expect not tab.is_visible(css(".warning"))
 }
