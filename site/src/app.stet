@@ -8,10 +8,10 @@ import widgets/toasts
 import widgets/tooltips
 import ./rules/diary { Diary }
 import ./store { Listed }
-import ./views/backup { StorageTrouble }
 import ./views/explainer { Explainer }
 import ./views/history { History }
 import ./views/plan_form { PlanForm }
+import ./views/storage_trouble { StorageTrouble }
 import ./views/switcher { Switcher }
 import ./views/welcome { Welcome }
 

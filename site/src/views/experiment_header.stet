@@ -8,7 +8,7 @@ import widgets/menus
 import ../rules/experiment { Experiment }
 import ../store
 import ../words
-import ./backup
+import ./downloads
 
 pub view ExperimentHeader(id: Str, experiment: Experiment, on.finish) {
   <header>
@@ -23,7 +23,7 @@ pub view ExperimentHeader(id: Str, experiment: Experiment, on.finish) {
       <menus.Menu aria-label="More" class="icon" placement={floating.Placement { align: :end }}>
         view label() { <Icon name={icons.ellipsis}/> }
         <menus.MenuLink href="?experiment={id}&show=plan">"Edit"</menus.MenuLink>
-        <menus.MenuItem on.click={backup.download_days(experiment)}>
+        <menus.MenuItem on.click={downloads.days_as_csv(experiment)}>
           "Download as CSV"
         </menus.MenuItem>
         <menus.MenuItem class="danger" on.click={ask_to_delete(id, experiment.labels.name)}>

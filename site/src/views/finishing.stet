@@ -2,11 +2,10 @@
 import router
 import unicode
 import widgets/dialog
-import widgets/toasts
 import ../advice
 import ../rules/experiment { Change, Experiment }
 import ../store
-import ../words
+import ./notices
 import ./warnings { Warnings }
 
 pub view FinishDialog(id: Str, experiment: Experiment, on.close) {
@@ -66,7 +65,7 @@ pub view Takeaway(id: Str, takeaway: Str) {
 // Returns whether the change was made.
 fn apply(id: Str, change: Change) -> Bool {
   store.apply(id, change) catch refusal {
-    toasts.show(words.refusal(refusal), kind: :error)
+    notices.refuse(refusal)
     return false
   }
 

@@ -3,7 +3,6 @@ import fields
 import icons { Icon }
 import time { Date }
 import extra/data_table
-import widgets/toasts
 import ../rules/day { Day, Tally }
 import ../rules/evidence { Step }
 import ../rules/experiment { Experiment }
@@ -12,6 +11,7 @@ import ../rules/split
 import ../store
 import ../words
 import ./day_dialogs { CorrectDialog, ExcludeDialog }
+import ./notices
 
 data Row { date: Date, a: Tally, b: Tally, so_far: F64, is_lopsided: Bool, excluded_for: Text? }
 
@@ -65,9 +65,7 @@ pub view Log(id: Str, experiment: Experiment) {
   )
 
   fn count_again(date: Date) {
-    store.apply(id, :count_day(date)) catch refusal {
-      toasts.show(words.refusal(refusal), kind: :error)
-    }
+    store.apply(id, :count_day(date)) catch refusal { notices.refuse(refusal) }
   }
 
   <data_table.Table table={@table} label="Days" empty="No days have been entered yet." class="log">

@@ -1,15 +1,14 @@
 // The card that asks for the next day's figures, and offers to undo the latest entry.
 import icons { Icon }
 import time { Date }
-import widgets/toasts
 import ../rules/calendar
 import ../rules/diary { Entry }
 import ../rules/experiment { Experiment }
 import ../rules/figures { Figures }
 import ../store
 import ../words
-import ./backup
 import ./day_form { DayForm }
+import ./notices
 
 pub view MorningEntry(id: Str, experiment: Experiment) {
   var date: Date? = none
@@ -43,7 +42,7 @@ pub view MorningEntry(id: Str, experiment: Experiment) {
   fn saved(entered: Date) {
     clear()
     Window.focus_match(".entry .tally input", 0)
-    backup.announce("{words.weekday_and_date(entered)} is in the diary.", duration: 3s)
+    notices.announce("{words.weekday_and_date(entered)} is in the diary.", duration: 3s)
   }
 
   <section class="card stack entry" aria-label="Enter a day" tabindex="-1">
@@ -104,11 +103,11 @@ view UndoButton(entry: Entry, on.undone) {
 
   fn undo() {
     store.undo(entry) catch refusal {
-      toasts.show(words.refusal(refusal), kind: :error)
+      notices.refuse(refusal)
       return
     }
 
-    backup.announce("Took out {@added}.", duration: 3s)
+    notices.announce("Took out {@added}.", duration: 3s)
     on.undone()
   }
 

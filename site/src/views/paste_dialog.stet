@@ -1,13 +1,12 @@
 // Adds several days at once, after showing how each row was read.
 import locale
 import widgets/dialog
-import widgets/toasts
 import ../rules/experiment { Experiment }
 import ../rules/pasted { Outcome }
 import ../rules/typed_date { DateOrder }
 import ../store
 import ../words
-import ./backup
+import ./notices
 
 pub view PasteDialog(id: Str, experiment: Experiment, on.close) {
   var text = ""
@@ -23,11 +22,11 @@ pub view PasteDialog(id: Str, experiment: Experiment, on.close) {
     count = @new_days.size
     needed_order = if @preview.does_order_matter { @order } else { none }
     store.enter(id, @new_days, :pasted(needed_order)) catch refusal {
-      toasts.show(words.refusal(refusal), kind: :error)
+      notices.refuse(refusal)
       return
     }
 
-    backup.announce("Added {words.days(count)}.", duration: 3s)
+    notices.announce("Added {words.days(count)}.", duration: 3s)
     on.close()
   }
 
