@@ -8,16 +8,19 @@ import ./figures { Figures, Mistake, TypedTally }
 import ./headings
 import ./typed_date { DateOrder }
 
-// A day that's in the diary, under this date or another, isn't over or had no visitors is passed
-// by, so that the whole sheet can be pasted every morning.
+// What becomes of a row.
 pub type Outcome =
+  // It's offered.
   | new(Day)
+  // It's passed by, so that the whole sheet can be pasted every morning.
   | known(Date)
   | differs(Date)
   | moved(from: Date, to: Date)
   | not_over(Date)
   | no_visitors(Date)
+  | no_visitors_and_differs(Date)
   | heading
+  // It's a problem, which holds back the whole paste.
   | headings_out_of_order
   | wrong_columns
   | no_date
@@ -33,6 +36,7 @@ pub fn Outcome.is_problem(self) -> Bool {
       | :moved(_, _)
       | :not_over(_)
       | :no_visitors(_)
+      | :no_visitors_and_differs(_)
       | :heading)
 
   self is :headings_out_of_order | :wrong_columns | :no_date | :repeated(_) | :mistaken(_)
@@ -41,6 +45,10 @@ pub fn Outcome.is_problem(self) -> Bool {
 pub data Line { key number: Int, outcome: Outcome }
 
 pub data Preview { lines: List<Line>, does_order_matter: Bool }
+
+pub fn Preview.can_be_added(self) -> Bool {
+  @lines.any(line => line.outcome is :new(_)) and not @lines.any(line => line.outcome.is_problem())
+}
 
 // Where the order of day and month matters, there are no lines until she has chosen one.
 pub fn preview(text: Str, days: [Day], today: Date, choice: DateOrder?) -> Preview {
@@ -151,13 +159,17 @@ fn read_row(row: [Text], context: Context, edit seen: Set<Date>) -> Outcome {
   if not (date < context.today) { return :not_over(date) }
   if row.size != 5 { return :wrong_columns }
 
+  in_diary: read Day? = context.days.first_where(it => it.date == date)
   day = figures_in(row[1..]).read(date) catch mistake {
-    return if mistake == :no_visitors { :no_visitors(date) } else { :mistaken(mistake) }
+    if mistake != :no_visitors { return :mistaken(mistake) }
+
+    // Every day in the diary has a visitor, so none agrees with a row of zeros.
+    return if in_diary is none { :no_visitors(date) } else { :no_visitors_and_differs(date) }
   }
 
   reading = day.reading()
-  match context.days.find_where(it => it.date == date) {
-    some(position) if context.days[position].reading() == reading => :known(date)
+  match in_diary {
+    some(kept) if kept.reading() == reading => :known(date)
     some(_) => :differs(date)
     none if moved_to(context.days, reading) is some(present) => :moved(date, present)
     none => :new(day)

@@ -20,6 +20,11 @@ test "days that are known or not over are passed by" {
   expect outcomes("2027-03-09,0,0,0,0") == [:not_over(march(9))]
 }
 
+test "a row of zeros is passed by, and differs just if the diary has its date" {
+  expect outcomes("2027-03-01,0,0,0,0\n2027-03-02,0,0,0,0")
+    == [:no_visitors_and_differs(march(1)), :no_visitors(march(2))]
+}
+
 test "a row that can't be read is a problem, even if it's the first" {
   expect outcomes("2027-03-02,1,204,50,1190,61") == [:wrong_columns]
   expect outcomes("Tuesday,100,5,100,5") == [:no_date]

@@ -62,14 +62,14 @@ pub view PasteDialog(id: Str, experiment: Experiment, on.close) {
       // A problem could be lost among the good rows, so those wait until there are none.
       <ol class="lines" aria-label="How the rows were read">
         for line in if @problems.is_empty() { @lines } else { @problems } {
-          <li class.danger={line.outcome.is_problem()} class.muted={is_passed_by(line.outcome)}>
+          <li class.danger={line.outcome.is_problem()} class.muted={is_muted(line.outcome)}>
             <small>"Row {line.number}"</small>
-            <span>{describe(line.outcome, experiment)}</span>
+            <span>{describe(line.outcome)}</span>
           </li>
         }
       </ol>
       <div class="row">
-        <button class="primary" disabled={@new_days.is_empty() or not @problems.is_empty()}>
+        <button class="primary" disabled={not @preview.can_be_added()}>
           if @new_days.is_empty() { "Add days" } else { "Add {words.days(@new_days.size)}" }
         </button>
         <button type="button" class="ghost" on.click={on.close()}>"Cancel"</button>
@@ -81,11 +81,13 @@ pub view PasteDialog(id: Str, experiment: Experiment, on.close) {
   </dialog.AlertDialog>
 }
 
-fn is_passed_by(outcome: Outcome) -> Bool {
-  outcome is :known(_) | :moved(_, _) | :not_over(_) | :no_visitors(_) | :heading
+// This is only how a row looks. One that `:differs` is passed by too, but stands out, since either
+// its figures or the diary's need correcting. A row of zeros is muted whatever the diary has.
+fn is_muted(outcome: Outcome) -> Bool {
+  not outcome.is_problem() and outcome is not :new(_) | :differs(_)
 }
 
-fn describe(outcome: Outcome, experiment: Experiment) -> Text {
+fn describe(outcome: Outcome) -> Text {
   match outcome {
     :new(day) => "{locale.date(day.date)}: A {words.tally(day.a)}, B {words.tally(day.b)}"
     :known(date) => "{locale.date(date)} is already in the diary."
@@ -93,11 +95,7 @@ fn describe(outcome: Outcome, experiment: Experiment) -> Text {
     :moved(from, to) => "{locale.date(from)} was moved to {locale.date(to)}, so it's left out."
     :not_over(date) => "{locale.date(date)} isn't over yet, so it's left out."
     :no_visitors(date) => "{locale.date(date)} had no visitors, so it's left out."
-      + if experiment.has_day(date) {
-        " The diary has other figures for it, and keeps them."
-      } else {
-        ""
-      }
+    :no_visitors_and_differs(date) => "{locale.date(date)} had no visitors, so it's left out. The diary has other figures for it, and keeps them."
     :heading => "This row is taken for a heading, so it's left out."
     :headings_out_of_order => "These headings aren't in order. Put A's two columns before B's."
     :wrong_columns => "This row doesn't have five columns."
