@@ -1,12 +1,11 @@
 // The limit on the wait, from the advice to the history.
 import test_tabs { BrowserTab, css }
-import ./steps { enter_day, february, open_days, steady, stretch }
+import ./steps {
+  banner, correct, detail, enter_day, exclude, february, finish_experiment, open_days, steady,
+  stretch,
+}
 
 with test_tabs
-
-fn banner(tab: BrowserTab) -> List<Text> { tab.texts(css(".verdict h2, .verdict .range")) }
-
-fn detail(tab: BrowserTab) -> Text { tab.texts(css(".verdict [role=status] p")).join("") }
 
 fn change_limit(tab: BrowserTab, typed: Str) {
   tab.click("Change the limit")
@@ -59,9 +58,7 @@ test "the up-to-date card only mentions the limit while time's up" {
 
 test "an excluded day doesn't count toward the limit" {
   tab = open_days(close_days, limit: 14)
-  tab.click("Exclude Feb {each(1, 8, 14)}")
-  tab.type("What went wrong?", "Outage")
-  tab.click("Exclude from both")
+  exclude(tab, "Feb {each(1, 8, 14)}")
   expect banner(tab) == ["Keep going", "Likely range for B against A: −8% to +31%"]
   expect detail(tab).ends_with("Your limit is 1 day away.")
 }
@@ -87,7 +84,7 @@ test "filed while time's up, it's out of time for good" {
 
 test "filed before the limit, it has no verdict" {
   tab = open_days(close_days, limit: 15)
-  for control in ["Finish", "File it"] { tab.click(control) }
+  finish_experiment(tab)
   expect banner(tab)[0] == "No verdict"
   expect detail(tab) == "It ended with the path between the lines, so it shows nothing either way."
 }
@@ -107,9 +104,7 @@ test "she can go on past the limit or move it, and a line that's reached later s
   expect tab.attribute(css(".chart polyline"), "points") == chart
 
   change_limit(tab, "14")
-  tab.click("Correct Feb 15")
-  tab.type(css("dialog [aria-label='B sign-ups']"), "51")
-  tab.click("Save the correction")
+  correct(tab, "Feb 15", february(15, (640, 20), (640, 51)))
   expect banner(tab) == ["Stop and switch to B", "Likely range for B against A: 0% to +38%"]
 }
 
@@ -118,7 +113,8 @@ test "a limit doesn't hide a flagged split" {
   expect banner(tab) == ["Check the traffic split", "No range while the split is flagged."]
   expect not tab.is_visible("Finish and file it")
 
-  for control in ["Finish", "File it", "History"] { tab.click(control) }
+  finish_experiment(tab)
+  tab.click("History")
   expect tab.texts(css(".outcome, .measured, .ends")) == ["No verdict", "split flagged"]
 }
 

@@ -1,16 +1,16 @@
 // The likely range, from the verdict to the history.
 import test_tabs { BrowserTab, css }
 import ./rules/plan { Plan }
-import ./steps { enter_day, february, open_days, steady }
+import ./steps {
+  banner, detail, enter_day, exclude, february, finish_experiment, open_days, steady,
+}
 
 with test_tabs
-
-fn banner(tab: BrowserTab) -> List<Text> { tab.texts(css(".verdict h2, .verdict .range")) }
 
 // Files the experiment, checks that its screen keeps the range, and returns its row in the history.
 fn filed_row(tab: BrowserTab) -> List<Text> {
   range = tab.texts(css(".range"))
-  for control in ["Finish", "File it"] { tab.click(control) }
+  finish_experiment(tab)
   expect tab.texts(css(".range")) == range
   tab.click("History")
   tab.texts(css(".outcome, .measured, .ends"))
@@ -39,9 +39,7 @@ test "A is kept when the range comes down to the stated improvement" {
   expect banner(tab) == ["Keep going", "Likely range for B against A: −20% to +21%"]
   enter_day(tab, 11, (640, 27), (640, 27))
   expect banner(tab) == ["Stop and keep A", "Likely range for B against A: −19% to +20%"]
-  expect tab.texts(css(".verdict [role=status] p"))
-    .join("")
-    .ends_with("B's sign-up rate was about the same as A's.")
+  expect detail(tab).ends_with("B's sign-up rate was about the same as A's.")
 }
 
 test "there's no range while the split is flagged" {
@@ -51,9 +49,7 @@ test "there's no range while the split is flagged" {
   expect filed_row(filed) == ["No verdict", "split flagged"]
 
   mended = open_days(days)
-  mended.click("Exclude Feb 8")
-  mended.type("What went wrong?", "A bot")
-  mended.click("Exclude from both")
+  exclude(mended, "Feb 8")
   expect banner(mended) == ["Stop and switch to B", "Likely range for B against A: +9% to +74%"]
 }
 

@@ -4,8 +4,8 @@ import test_tabs { BrowserTab, css, open_blank_tab, open_tab, role }
 import time { Date }
 import ./rules/day { Day }
 import ./steps {
-  banner, correct, enter_day, exclude, february, open_days, paste_days, restore_from, saved_in,
-  start_experiment, stretch, take_backup, type_figures,
+  banner, correct, delete_experiment, enter_day, exclude, february, open_days, paste_days,
+  preview_paste, restore_from, saved_in, start_experiment, stretch, take_backup, type_figures,
 }
 
 with test_tabs
@@ -19,8 +19,7 @@ fn open_in(language: Str) -> BrowserTab {
 
 // Opens the dialog on a row for each of these dates, with A 640, 27 and B 640, 33.
 fn show_rows(tab: BrowserTab, dates: [Text]) {
-  tab.click("Paste several days")
-  tab.paste("Rows", dates.map(date => "{date},640,27,640,33").join("\n"))
+  preview_paste(tab, dates.map(date => "{date},640,27,640,33").join("\n"))
 }
 
 // The first days of December, with the day first.
@@ -40,7 +39,8 @@ type Interlude = reload | backup_delete_and_restore
 fn Interlude.happen(self, tab: BrowserTab) {
   if self == :backup_delete_and_restore {
     backup = take_backup(tab)
-    for control in ["This morning", "More", "Delete", "Delete it"] { tab.click(control) }
+    tab.click("This morning")
+    delete_experiment(tab)
     restore_from(tab, backup)
     tab.click("This morning")
   }
@@ -199,8 +199,7 @@ fn open_misdated() -> BrowserTab {
 
 fn show_next_mornings_sheet(tab: BrowserTab) {
   known = List.filled_by(5, i => "2027-02-{22 + i},640,27,640,33\n").join("")
-  tab.click("Paste several days")
-  tab.paste("Rows", known + "2026-02-27,640,25,640,38\n2027-02-28,640,27,640,33")
+  preview_paste(tab, known + "2026-02-27,640,25,640,38\n2027-02-28,640,27,640,33")
 }
 
 const was_moved = "Row 6 Feb 27, 2026 was moved to Feb 27, 2027, so it's left out."
@@ -241,8 +240,7 @@ test "it's left out whatever else she has done to the day" {
 test "a date that a day has left can be pasted with other figures, or typed with any" {
   tab = open_misdated()
   correct(tab, "Feb 27", february(27, (640, 25), (640, 38)))
-  tab.click("Paste several days")
-  tab.paste("Rows", "2026-02-27,640,26,640,38")
+  preview_paste(tab, "2026-02-27,640,26,640,38")
   expect tab.texts(css(".lines span")) == ["Feb 27, 2026: A 26 of 640, B 38 of 640"]
   tab.click("Add 1 day")
   tab.click("Undo Feb 27")
@@ -262,8 +260,7 @@ test "an Undo forgets its own rows, and not one that was moved before it" {
   enter_day(tab, 28, (640, 20), (640, 30))
   tab.click("Undo Feb 28")
 
-  tab.click("Paste several days")
-  tab.paste("Rows", "2027-02-26,640,27,640,33\n2027-02-28,640,20,640,30")
+  preview_paste(tab, "2027-02-26,640,27,640,33\n2027-02-28,640,20,640,30")
   expect tab.texts(css(".lines span")) == [
     "Feb 26, 2027 was moved to Feb 27, 2027, so it's left out.",
     "Feb 28, 2027: A 20 of 640, B 30 of 640",

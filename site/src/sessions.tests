@@ -6,7 +6,9 @@ import ./rules/day { Day }
 import ./rules/plan { Caution, Limit, Plan }
 import ./rules/textbook
 import ./rules/verdict { Verdict }
-import ./steps { correct, enter_day, exclude, february, open_days, paste_days }
+import ./steps {
+  correct, enter_day, exclude, february, finish_experiment, headline, open_days, paste_days, scores,
+}
 
 with test_tabs
 
@@ -98,7 +100,7 @@ fn range_for(planned: Plan, model: [Day]) -> Text {
 
 fn expect_shown(tab: BrowserTab, planned: Plan, model: [Day]) {
   kept = model.filter(it => it.excluded_for is none)
-  expect tab.texts(css(".scores dd", showing: "signed up")) == [
+  expect scores(tab) == [
     "{kept.sum(it => it.a.signups).with_commas()} of {kept.sum(it => it.a.visitors).with_commas()} signed up",
     "{kept.sum(it => it.b.signups).with_commas()} of {kept.sum(it => it.b.visitors).with_commas()} signed up",
   ]
@@ -147,16 +149,15 @@ fn run_session(seed: Int, limit: Limit?) -> List<(Verdict, Text)> {
     drawn = draw_day(edit rng, 1 + rng.below(dates), planned, extra)
     take_step(acting, edit rng, edit model, drawn)
     reached = textbook.ending(planned, model)
-    headline: Text = headlines_for(planned, model, limit).0
-    expect watching.texts(css(".verdict h2")) == [headline]
+    wanted: Text = headlines_for(planned, model, limit).0
+    expect headline(watching) == wanted
     expect_shown(watching, planned, model)
-    seen.push((reached, headline))
+    seen.push((reached, wanted))
   }
 
-  tabs[0].click("Finish")
-  tabs[0].click("File it")
+  finish_experiment(tabs[0])
   tabs[1].visit("/?experiment=one")
-  expect tabs[1].texts(css(".verdict h2")) == [headlines_for(planned, model, limit).1]
+  expect headline(tabs[1]) == headlines_for(planned, model, limit).1
   expect_shown(tabs[1], planned, model)
   for tab in tabs { tab.close() }
   seen
@@ -223,7 +224,7 @@ fn run_undoing_session(seed: Int) -> List<Text> {
       expect tab.texts(css(".undo")).join("|") == wanted
     }
 
-    expect tabs[1 - acting].texts(css(".verdict h2")) == [headlines_for(planned, model, none).0]
+    expect headline(tabs[1 - acting]) == headlines_for(planned, model, none).0
     expect_shown(tabs[1 - acting], planned, model)
   }
 

@@ -48,20 +48,38 @@ pub fn correct(tab: BrowserTab, label: Str, wanted: Day) {
   tab.click("Save the correction")
 }
 
-pub fn exclude(tab: BrowserTab, label: Str) {
+pub fn exclude(tab: BrowserTab, label: Str, reason: Str = "Outage") {
   tab.click("Exclude {label}")
-  tab.type("What went wrong?", "Outage")
+  tab.type("What went wrong?", reason)
   tab.click("Exclude from both")
+}
+
+// Leaves the dialog open on these rows.
+pub fn preview_paste(tab: BrowserTab, rows: Str) {
+  tab.click("Paste several days")
+  tab.paste("Rows", rows)
 }
 
 pub fn paste_days(tab: BrowserTab, days: [Day]) {
   rows = days.map(it => "{it.date},{it.a.visitors},{it.a.signups},{it.b.visitors},{it.b.signups}")
-  tab.click("Paste several days")
-  tab.paste("Rows", rows.join("\n"))
+  preview_paste(tab, rows.join("\n"))
   tab.click(css("dialog button.primary"))
 }
 
+pub fn finish_experiment(tab: BrowserTab) {
+  for control in ["Finish", "File it"] { tab.click(control) }
+}
+
+pub fn delete_experiment(tab: BrowserTab) {
+  for control in ["More", "Delete", "Delete it"] { tab.click(control) }
+}
+
 pub fn headline(tab: BrowserTab) -> Text { tab.texts(css(".verdict h2")).join("") }
+
+pub fn detail(tab: BrowserTab) -> Text { tab.texts(css(".verdict [role=status] p")).join("") }
+
+// A's total and B's, as in "18 of 300 signed up".
+pub fn scores(tab: BrowserTab) -> List<Text> { tab.texts(css(".scores dd", showing: "signed up")) }
 
 // The headline and the range.
 pub fn banner(tab: BrowserTab) -> List<Text> { tab.texts(css(".verdict h2, .verdict .range")) }

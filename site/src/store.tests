@@ -4,7 +4,10 @@ import json
 import test_tabs { BrowserTab, css, role }
 import ./rules/day { Day }
 import ./rules/samples { march }
-import ./steps { enter_day, february, open_days, saved_in, steady, type_figures }
+import ./steps {
+  delete_experiment, enter_day, february, headline, open_days, preview_paste, saved_in,
+  start_experiment, steady, type_figures,
+}
 import ./rules/plan
 
 with test_tabs
@@ -76,7 +79,7 @@ test "a tab that's behind can't add a day to a finished experiment" {
   tab.click("Add day")
   expect saved_in(tab) == newest
   tab.visit("/?experiment=one")
-  expect tab.texts(css(".verdict h2")) == ["No verdict"]
+  expect headline(tab) == "No verdict"
 }
 
 test "a tab that's behind can't include a day in a finished experiment" {
@@ -177,7 +180,7 @@ test "starting an experiment, or the example, keeps what another tab has saved" 
   theirs = Experiment(experiment.Labels { name: "Theirs", a: "A", b: "B" }, plan.Plan { lift: 5 })
   _ = save_unheard(tab, (edit newest) => { _ = newest.add("theirs", theirs) })
   tab.click("Try an example")
-  steps.start_experiment(tab, "Mine")
+  start_experiment(tab, "Mine")
   expect saved_in(tab).experiments.values().map(it => it.labels.name)
     == ["Theirs", "Example: a plainer headline", "Mine"]
 }
@@ -185,18 +188,15 @@ test "starting an experiment, or the example, keeps what another tab has saved" 
 test "deleting an experiment leaves the others as they were" {
   tab = open_days(steady(3, (100, 5), (100, 6)))
   before = saved_in(tab)
-  steps.start_experiment(tab, "Pricing")
+  start_experiment(tab, "Pricing")
   expect saved_in(tab).experiments.size == 2
-  tab.click("More")
-  tab.click("Delete")
-  tab.click("Delete it")
+  delete_experiment(tab)
   expect saved_in(tab) == before
 }
 
 test "a tab that's behind doesn't paste a row that the other has added and then moved" {
   tab = open_days([])
-  tab.click("Paste several days")
-  tab.paste("Rows", "2027-02-01,100,5,100,6\n2027-02-03,100,5,100,6")
+  preview_paste(tab, "2027-02-01,100,5,100,6\n2027-02-03,100,5,100,6")
   _ = enter_unheard(tab, steady(1, (100, 5), (100, 6)))
   newest = apply_unheard(tab, :correct_day(march(-27), february(2, (100, 5), (100, 6))))
   tab.click("Add 2 days")

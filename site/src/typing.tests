@@ -5,7 +5,10 @@ import ./rules/diary { Diary }
 import ./rules/experiment { Experiment, Labels }
 import ./rules/plan { Plan }
 import ./rules/samples { march }
-import ./steps { enter_day, open_diary, start_experiment, steady }
+import ./steps {
+  correct, delete_experiment, enter_day, february, finish_experiment, open_diary, start_experiment,
+  steady,
+}
 
 with test_tabs
 
@@ -24,14 +27,10 @@ fn Elsewhere.happen(self, tab: BrowserTab) {
   tab.visit(if self is :finish_another | :delete_another { "/?experiment=Older" } else { "/" })
   match self {
     :start_another => start_experiment(tab, "Newer")
-    :finish_another => for control in ["Finish", "File it"] { tab.click(control) }
-    :delete_another => for control in ["More", "Delete", "Delete it"] { tab.click(control) }
+    :finish_another => finish_experiment(tab)
+    :delete_another => delete_experiment(tab)
     :add_a_day => enter_day(tab, 3, (100, 5), (100, 5))
-    :move_the_day => {
-      tab.click("Correct Feb 1")
-      tab.type(css("dialog [type=date]"), "2027-02-09")
-      tab.click("Save the correction")
-    }
+    :move_the_day => correct(tab, "Feb 1", february(9, (100, 5), (100, 5)))
   }
 }
 

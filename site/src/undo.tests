@@ -7,7 +7,8 @@ import ./rules/experiment { Experiment, Labels }
 import ./rules/plan { Plan }
 import ./rules/samples { march }
 import ./steps {
-  banner, enter_day, february, open_days, open_diary, paste_days, stretch, type_figures,
+  banner, correct, detail, enter_day, exclude, february, finish_experiment, open_days, open_diary,
+  paste_days, scores, stretch, type_figures,
 }
 
 with test_tabs
@@ -52,8 +53,7 @@ test "undoing a paste leaves the days that it skipped" {
   tab.click("Undo 6 days")
   expect tab.is_visible("Took out 6 days.")
   expect logged(tab) == [20, 21, 22]
-  expect tab.texts(css(".scores dd", showing: "signed up"))
-    == ["81 of 1,920 signed up", "90 of 1,920 signed up"]
+  expect scores(tab) == ["81 of 1,920 signed up", "90 of 1,920 signed up"]
 
   paste_days(tab, stretch(20, 28, (640, 27), (640, 30)))
   expect offers(tab) == ["Undo 6 days"]
@@ -83,7 +83,7 @@ test "the offer outlasts a new name, a new limit and another screen, and Undo ke
   tab.type("What are you testing?", "Renamed")
   tab.type(css("#limit"), "21")
   for control in ["Save", "History", "This morning", "Undo Feb 28"] { tab.click(control) }
-  expect tab.texts(css(".verdict [role=status] p"))[0].ends_with("Your limit is 8 days away.")
+  expect detail(tab).ends_with("Your limit is 8 days away.")
   expect banner(tab) == ["Keep going", "Likely range for B against A: −8% to +31%"]
   expect tab.texts(css("h1")) == ["Renamed"]
 }
@@ -117,7 +117,7 @@ test "figures that were refused for a taken date can be added once it's undone" 
   tab.click("Undo Feb 28")
   expect tab.texts(role(:alert)).is_empty()
   tab.click("Add day")
-  expect tab.texts(css(".scores dd", showing: "signed up"))[0] == "176 of 4,480 signed up"
+  expect scores(tab)[0] == "176 of 4,480 signed up"
 }
 
 type Ending = correct | exclude | file | add_elsewhere | reload
@@ -126,17 +126,9 @@ test "a reload, or any change to the days in any tab, ends the offer" {
   tab = open_with_offer()
   match each(Ending.all) {
     :reload => tab.reload()
-    :correct => {
-      tab.click("Correct Feb 22")
-      tab.type(css("dialog [aria-label='A sign-ups']"), "26")
-      tab.click("Save the correction")
-    }
-    :exclude => {
-      tab.click("Exclude Feb 23")
-      tab.type("What went wrong?", "Outage")
-      tab.click("Exclude from both")
-    }
-    :file => for control in ["Finish", "File it"] { tab.click(control) }
+    :correct => correct(tab, "Feb 22", february(22, (640, 26), (640, 35)))
+    :exclude => exclude(tab, "Feb 23")
+    :file => finish_experiment(tab)
     :add_elsewhere => {
       other = open_tab("/")
       expect offers(other).is_empty()

@@ -1,5 +1,5 @@
 import random
-import ./day { Count }
+import ./day
 import ./rehearsal
 import ./samples { day_of, same_days }
 import ./textbook

@@ -4,7 +4,10 @@ import ../rules/day { Day }
 import ../rules/experiment { Change, Labels }
 import ../rules/plan { Limit, Plan }
 import ../rules/samples { day_of, march }
-import ../steps { enter_day, february, open_days, open_diary, restore_from, steady, take_backup }
+import ../steps {
+  delete_experiment, enter_day, february, open_days, open_diary, paste_days, restore_from,
+  start_experiment, steady, take_backup,
+}
 
 with test_tabs
 
@@ -30,11 +33,11 @@ test "a backup from before the first day doesn't free the plan" {
 
 test "a restored experiment counts as the newest" {
   tab = open_tab("/")
-  for name in ["Old", "Young"] { steps.start_experiment(tab, name) }
+  for name in ["Old", "Young"] { start_experiment(tab, name) }
   text = take_backup(tab)
   tab.click("This morning")
   tab.click(css("[role=tab]", showing: "Old"))
-  for control in ["More", "Delete", "Delete it"] { tab.click(control) }
+  delete_experiment(tab)
   restore_from(tab, text)
   expect open_tab("/").texts(css("h1")) == ["Old"]
 }
@@ -84,7 +87,7 @@ test "whatever she does next, every tab offers the latest damaged text, unchange
     match step {
       :nothing => {}
       :example | :failed_save => tab.click("Try an example")
-      :new_experiment => steps.start_experiment(tab, "Pricing")
+      :new_experiment => start_experiment(tab, "Pricing")
       :restore => restore_from(tab, json.encode(diary_after([])))
     }
 
@@ -138,7 +141,7 @@ test "she's told that rescued days weren't restored, and how to get them back" {
   )
 
   tab.click("This morning")
-  for control in ["More", "Delete", "Delete it"] { tab.click(control) }
+  delete_experiment(tab)
   restore_from(tab, rescued)
   tab.click("This morning")
   expect tab.is_visible("18 of 300 signed up")
@@ -205,10 +208,8 @@ test "she's warned of a limit that only the backup has, as she is of a note" {
 
 test "a backup keeps the limit" {
   tab = open_diary(diary_after([limited_to(14)]))
-  for control in ["History", "Download a backup"] { tab.click(control) }
-
   phone = open_tab("/", browser: "phone")
-  restore_from(phone, tab.downloads()[0].text())
+  restore_from(phone, take_backup(tab))
   phone.click("This morning")
   expect phone.is_visible("Longest you'll wait: 14 counted days.")
 }
@@ -236,9 +237,7 @@ test "whatever adds to the diary is announced if it's saved, and offered for res
       "Sunday, Feb 28 is in the diary."
     }
     :pasted_day => {
-      tab.click("Paste several days")
-      tab.paste("Rows", "2027-02-28,100,5,100,6")
-      tab.click("Add 1 day")
+      paste_days(tab, [february(28, (100, 5), (100, 6))])
       "Added 1 day."
     }
     :restored_experiment => {

@@ -1,5 +1,7 @@
-import test_tabs { BrowserTab, css, open_tab, role }
-import ../steps { february, headline, open_days, open_experiment, steady, type_figures }
+import test_tabs { css, open_tab, role }
+import ../steps {
+  february, finish_experiment, headline, open_days, open_experiment, steady, type_figures,
+}
 
 with test_tabs
 
@@ -45,8 +47,7 @@ test "finishing in one tab closes the entry form in another" {
   tab = open_days(steady(2, (100, 3), (100, 6)))
   other = open_tab("/?experiment=one")
   type_figures(other, (100, 5), (100, 5))
-  tab.click("Finish")
-  tab.click("File it")
+  finish_experiment(tab)
   expect headline(other) == "No verdict" and not other.is_visible("Add day")
 }
 

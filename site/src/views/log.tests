@@ -1,6 +1,6 @@
 import test_tabs { BrowserTab, css, open_tab, role }
 import ../rules/plan { Plan }
-import ../steps { february, open_days, steady }
+import ../steps { correct, enter_day, exclude, february, headline, open_days, scores, steady }
 
 with test_tabs
 
@@ -12,15 +12,7 @@ fn open_three_days() -> BrowserTab {
   ])
 }
 
-fn exclude(tab: BrowserTab, date: Str, reason: Str) {
-  tab.click("Exclude {date}")
-  tab.type("What went wrong?", reason)
-  tab.click("Exclude from both")
-}
-
 fn in_dialog(label: Str) -> Text { css("dialog [aria-label='{label}']") }
-
-fn totals(tab: BrowserTab) -> List<Text> { tab.texts(css(".scores dd", showing: "signed up")) }
 
 test "the log shows each day, newest first" {
   tab = open_three_days()
@@ -37,21 +29,21 @@ test "the log shows each day, newest first" {
 
 test "excluding a day takes it from both versions, and including it brings it back" {
   tab = open_three_days()
-  exclude(tab, "Feb 2", "A bot")
+  exclude(tab, "Feb 2", reason: "A bot")
   tab.reload()
-  expect totals(tab) == ["110 of 2,000 signed up", "110 of 2,000 signed up"]
+  expect scores(tab) == ["110 of 2,000 signed up", "110 of 2,000 signed up"]
   expect tab.texts(css(".reason")) == ["Excluded: A bot"]
   expect tab.texts(css(".so-far")) == ["2.4 to 1 against B", "–", "1.5 to 1 for B"]
-  expect tab.texts(css(".verdict h2")) == ["Keep going"]
+  expect headline(tab) == "Keep going"
 
   tab.click("Include Feb 2")
-  expect totals(tab) == ["155 of 5,000 signed up", "160 of 3,000 signed up"]
-  expect tab.texts(css(".verdict h2")) == ["Check the traffic split"]
+  expect scores(tab) == ["155 of 5,000 signed up", "160 of 3,000 signed up"]
+  expect headline(tab) == "Check the traffic split"
 }
 
 test "an exclusion needs a reason, and one that's canceled leaves no trace" {
   tab = open_three_days()
-  exclude(tab, "Feb 2", "  ")
+  exclude(tab, "Feb 2", reason: "  ")
   expect tab.texts(role(:alert)) == ["Say what went wrong that day."]
   tab.type("What went wrong?", "A bot")
   tab.press("escape")
@@ -67,7 +59,7 @@ test "a typo can be corrected" {
   tab.type(in_dialog("A visitors"), "1,030")
   tab.click("Save the correction")
   expect not tab.is_visible(role(:dialog))
-  expect totals(tab) == ["155 of 3,030 signed up", "160 of 3,000 signed up"]
+  expect scores(tab) == ["155 of 3,030 signed up", "160 of 3,000 signed up"]
 }
 
 test "a day can be moved to a free date, but not onto another" {
@@ -81,14 +73,14 @@ test "a day can be moved to a free date, but not onto another" {
   expect tab.texts(css(".day")) == ["Thursday, Feb 4", "Wednesday, Feb 3", "Tuesday, Feb 2"]
 
   // Its old date is free again, and no dialog is waiting there.
-  steps.enter_day(tab, 1, (100, 5), (100, 5))
+  enter_day(tab, 1, (100, 5), (100, 5))
   expect not tab.is_visible(css("dialog"))
 }
 
 test "a correction doesn't undo an exclusion that another tab made meanwhile" {
   tab = open_three_days()
   tab.click("Correct Feb 2")
-  exclude(open_tab("/"), "Feb 2", "A bot")
+  exclude(open_tab("/"), "Feb 2", reason: "A bot")
   tab.click("Save the correction")
   expect tab.texts(css(".reason")) == ["Excluded: A bot"]
 }
@@ -115,7 +107,7 @@ test "under an uneven plan, it's the even day that's lopsided, in the log and on
 test "an excluded day is struck out for both versions, and is no longer called lopsided" {
   tab = open_three_days()
   expect (tab.count(css(".struck")), tab.count(css(".dot.lopsided"))) == (0, 1)
-  exclude(tab, "Feb 2", "A bot")
+  exclude(tab, "Feb 2", reason: "A bot")
   expect tab.texts(css(".struck")) == ["45 of 3,000 1.50%", "50 of 1,000 5.00%", "25.0%"]
   expect tab.count(css(".dot.lopsided")) == 0
   expect tab.texts(css(".legend span")) == ["excluded"]
@@ -127,9 +119,7 @@ test "a dialog for a day that another tab has moved stays open, and says so" {
   tab.type("What went wrong?", "A bot")
 
   other = open_tab("/")
-  other.click("Correct Feb 1")
-  other.type(css("dialog [type=date]"), "2027-02-04")
-  other.click("Save the correction")
+  correct(other, "Feb 1", february(4, (1000, 50), (1000, 60)))
 
   expect tab.is_visible(css("dialog"))
   tab.click("Exclude from both")

@@ -1,5 +1,7 @@
 import test_tabs { css, open_blank_tab, open_tab, role, wait }
-import ../steps { enter_day, open_experiment, start_experiment, type_figures }
+import ../steps {
+  enter_day, open_experiment, preview_paste, scores, start_experiment, type_figures,
+}
 
 with test_tabs
 
@@ -98,8 +100,7 @@ test "four figures that are pasted into one field fill them all" {
   tab = open_experiment()
   tab.paste("A visitors", "1,204\t50\t1,190\t61")
   tab.click("Add day")
-  expect tab.texts(css(".scores dd", showing: "signed up"))
-    == ["50 of 1,204 signed up", "61 of 1,190 signed up"]
+  expect scores(tab) == ["50 of 1,204 signed up", "61 of 1,190 signed up"]
 }
 
 test "two counts that are pasted into a field aren't torn into four at their commas" {
@@ -125,9 +126,8 @@ test "640.000 is refused in the form, in a correction and in a pasted row" {
   expect tab.texts(css("dialog .alert")) == [refusal]
   tab.click("Cancel")
 
-  tab.click("Paste several days")
-  tab.paste("Rows", "2027-02-02,640.000,27,640,27\n2027-02-03,640,27,640,27")
+  preview_paste(tab, "2027-02-02,640.000,27,640,27\n2027-02-03,640,27,640,27")
   expect tab.texts(css(".lines span")) == [refusal] and tab.is_disabled("Add 1 day")
   tab.click("Cancel")
-  expect tab.texts(css(".scores dd", showing: "signed up"))[0] == "27 of 640 signed up"
+  expect scores(tab)[0] == "27 of 640 signed up"
 }

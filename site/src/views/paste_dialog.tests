@@ -1,22 +1,20 @@
 import test_tabs { css }
-import ../steps { banner, exclude, open_days, start_experiment, steady, stretch }
+import ../steps {
+  banner, exclude, open_days, preview_paste, scores, start_experiment, steady, stretch,
+}
 
 with test_tabs
 
 test "pasting the whole sheet adds only the new days" {
   tab = open_days(steady(2, (100, 5), (100, 6)))
-  tab.click("Paste several days")
-  tab.type(
-    "Rows",
-    """
-      Date,A,A sign-ups,B,B sign-ups
-      2027-02-01,100,5,100,6
-      2027-02-02,999,5,100,6
-      2027-02-04,300,20,310,30
-      2027-02-03,200,10,190,12
-      2027-03-01,7,0,9,1
-      """,
-  )
+  preview_paste(tab, """
+    Date,A,A sign-ups,B,B sign-ups
+    2027-02-01,100,5,100,6
+    2027-02-02,999,5,100,6
+    2027-02-04,300,20,310,30
+    2027-02-03,200,10,190,12
+    2027-03-01,7,0,9,1
+    """)
   expect tab.texts(css(".lines span")) == [
     "This row is taken for a heading, so it's left out.",
     "Feb 1, 2027 is already in the diary.",
@@ -27,8 +25,7 @@ test "pasting the whole sheet adds only the new days" {
   ]
   tab.click("Add 2 days")
   expect not tab.is_visible(css("dialog"))
-  expect tab.texts(css(".scores dd", showing: "signed up"))
-    == ["40 of 700 signed up", "54 of 700 signed up"]
+  expect scores(tab) == ["40 of 700 signed up", "54 of 700 signed up"]
   expect tab.value("Date") == "2027-02-05"
 }
 
@@ -44,8 +41,7 @@ test "one bad row holds back the rest, and is pointed out" {
 
 test "she can say that the day comes first" {
   tab = open_days([])
-  tab.click("Paste several days")
-  tab.type("Rows", "2027/1/2,100,5,100,6")
+  preview_paste(tab, "2027/1/2,100,5,100,6")
   expect not tab.is_visible("Day first")
   tab.type("Rows", "1-2-2027,100,5,100,6")
   tab.click("Month first")
@@ -57,8 +53,7 @@ test "she can say that the day comes first" {
 
 test "Enter doesn't get past the question or a bad row either" {
   tab = open_days([])
-  tab.click("Paste several days")
-  tab.type("Rows", "1/2/2027,100,5,100,6\n2/2/2027,100,5,100")
+  preview_paste(tab, "1/2/2027,100,5,100,6\n2/2/2027,100,5,100")
   tab.press_in("Month first", "enter")
   tab.click("Month first")
   tab.press_in("Month first", "enter")
@@ -67,16 +62,14 @@ test "Enter doesn't get past the question or a bad row either" {
 
 test "an unreadable row at the top holds back the rest, as it would further down" {
   tab = open_days([])
-  tab.click("Paste several days")
-  tab.type("Rows", "2027-02-01 640 25 652 31\n2027-02-02,640,25,652,31")
+  preview_paste(tab, "2027-02-01 640 25 652 31\n2027-02-02,640,25,652,31")
   expect tab.texts(css(".lines li")) == ["Row 1 This row doesn't have five columns."]
   expect tab.is_disabled("Add 1 day")
 }
 
 test "a sheet whose dates are filled in ahead can be pasted whole" {
   tab = open_days([])
-  tab.click("Paste several days")
-  tab.paste("Rows", "2027-02-28\t640\t25\t652\t31\n2027-03-01\t\t\t\t\n2027-03-02\t\t\t\t\n")
+  preview_paste(tab, "2027-02-28\t640\t25\t652\t31\n2027-03-01\t\t\t\t\n2027-03-02\t\t\t\t\n")
   expect tab.texts(css(".lines span")) == [
     "Feb 28, 2027: A 25 of 640, B 31 of 652",
     "Mar 1, 2027 isn't over yet, so it's left out.",
@@ -90,16 +83,14 @@ test "a paste that couldn't be saved isn't announced as added" {
   tab = open_days([])
   is_full = each(false, true)
   tab.set_storage_full(is_full)
-  tab.click("Paste several days")
-  tab.paste("Rows", "2027-02-28,640,25,652,31")
+  preview_paste(tab, "2027-02-28,640,25,652,31")
   tab.click("Add 1 day")
   expect tab.is_visible("Added 1 day.") == not is_full
 }
 
 test "a day with no visitors is left out of a paste, unless it has sign-ups" {
   tab = open_days([])
-  tab.click("Paste several days")
-  tab.type("Rows", "2027-02-01,40,2,38,3\n2027-02-02,0,1,0,0\n2027-02-03,41,1,44,2")
+  preview_paste(tab, "2027-02-01,40,2,38,3\n2027-02-02,0,1,0,0\n2027-02-03,41,1,44,2")
   expect tab.texts(css(".lines li")) == ["Row 2 A has more sign-ups than visitors."]
   expect tab.is_disabled("Add 2 days")
 
@@ -116,8 +107,7 @@ test "a day with no visitors is left out of a paste, unless it has sign-ups" {
 
 test "a row of zeros doesn't erase a day, and she's told that the diary disagrees" {
   tab = open_days(steady(1, (100, 5), (100, 6)))
-  tab.click("Paste several days")
-  tab.type("Rows", "2027-02-01,0,0,0,0\n2027-02-02,41,1,44,2")
+  preview_paste(tab, "2027-02-01,0,0,0,0\n2027-02-02,41,1,44,2")
   expect tab.texts(css(".lines span"))[0]
     == "Feb 1, 2027 had no visitors, so it's left out. The diary has other figures for it, and keeps them."
   tab.click("Add 1 day")
@@ -132,8 +122,10 @@ fn week_under(headings: Str, figures: Str) -> Text {
 
 test "headings that put B first hold back the paste, until the columns are put right" {
   tab = open_days([])
-  tab.click("Paste several days")
-  tab.paste("Rows", week_under("Date,B visitors,B sign-ups,A visitors,A sign-ups", "640,25,640,35"))
+  preview_paste(
+    tab,
+    week_under("Date,B visitors,B sign-ups,A visitors,A sign-ups", "640,25,640,35"),
+  )
   expect tab.texts(css(".lines li")) == ["Row 1 {out_of_order}"]
   expect tab.is_disabled("Add 7 days")
 
@@ -167,18 +159,14 @@ test "headings hold back a paste just if one names the wrong version for its col
 
 test "a row that's left out is muted, unless it has visitors and the diary disagrees" {
   tab = open_days(stretch(27, 28, (640, 27), (640, 33)))
-  tab.click("Paste several days")
-  tab.paste(
-    "Rows",
-    """
-      Date,A,A sign-ups,B,B sign-ups
-      2027-02-25,0,0,0,0
-      2027-02-26,640,27,640,33
-      2027-02-27,640,27,640,33
-      2027-02-28,640,27,640,34
-      2027-03-01,640,27,640,33
-      """,
-  )
+  preview_paste(tab, """
+    Date,A,A sign-ups,B,B sign-ups
+    2027-02-25,0,0,0,0
+    2027-02-26,640,27,640,33
+    2027-02-27,640,27,640,33
+    2027-02-28,640,27,640,34
+    2027-03-01,640,27,640,33
+    """)
   expect tab.texts(css(".lines .muted small")) == ["Row 1", "Row 2", "Row 4", "Row 6"]
   expect tab.texts(css(".lines li:not(.muted)")) == [
     "Row 3 Feb 26, 2027: A 27 of 640, B 33 of 640",
@@ -199,8 +187,7 @@ test "the page's own CSV can be pasted back, unless a day is excluded" {
   sheet = tab.downloads()[0].text()
 
   start_experiment(tab, "Copy")
-  tab.click("Paste several days")
-  tab.paste("Rows", sheet)
+  preview_paste(tab, sheet)
   if has_exclusion {
     expect tab.texts(css(".lines li")) == ["Row 3 This row doesn't have five columns."]
   } else {

@@ -1,6 +1,6 @@
 import test_tabs { css, open_tab, role }
 import ../rules/plan { Share }
-import ../steps { enter_day, open_experiment }
+import ../steps { enter_day, exclude, finish_experiment, headline, open_experiment }
 
 with test_tabs
 
@@ -88,9 +88,7 @@ test "each version's name stays with its letter" {
 test "excluding the only day doesn't offer the plan for changing again" {
   tab = open_experiment()
   enter_day(tab, 28, (100, 5), (100, 6))
-  tab.click("Exclude Feb 28")
-  tab.type("What went wrong?", "To free the plan")
-  tab.click("Exclude from both")
+  exclude(tab, "Feb 28")
   expect tab.is_visible("Fixed since the first day") and not tab.is_visible("Change the plan")
   tab.visit("{tab.address()}&show=plan")
   expect tab.is_visible(css(".fixed")) and not tab.is_visible(css("#lift"))
@@ -111,7 +109,7 @@ test "a test that sends a third of the visitors to B can be planned as it's run"
   tab.type(css("#share"), "33")
   tab.click("Save")
   for number in 1..=10 { enter_day(tab, number, (667, 25), (333, 14)) }
-  expect tab.texts(css(".verdict h2")) == ["Keep going"]
+  expect headline(tab) == "Keep going"
 }
 
 test "every split that a plan can have can be chosen" {
@@ -184,7 +182,7 @@ test "finishing in another tab fixes the limit under an open form, but not the n
   tab.type("What are you testing?", "Renamed")
   tab.type(css("#limit"), each("21", "", "6"))
   other = open_tab("/")
-  for control in ["Finish", "File it"] { other.click(control) }
+  finish_experiment(other)
   expect not tab.is_visible(css("#limit"))
 
   tab.click("Save")

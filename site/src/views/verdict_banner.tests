@@ -1,11 +1,9 @@
 import test_tabs { BrowserTab, css }
 import ../rules/day { Day }
 import ../rules/plan { Plan }
-import ../steps { banner, enter_day, february, headline, open_days, steady }
+import ../steps { banner, detail, enter_day, february, headline, open_days, steady }
 
 with test_tabs
-
-fn detail(tab: BrowserTab) -> Text { tab.texts(css(".verdict [role=status] p")).join("") }
 
 fn b_against_a(tab: BrowserTab) -> Text { tab.texts(css(".scores .figure"))[2] }
 

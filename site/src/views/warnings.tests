@@ -148,9 +148,7 @@ test "a win that comes from a slipped digit is queried until it's corrected" {
   expect tab.texts(css(".typo"))
     == ["B's 270 of 500 on Feb 8 is far from its usual rate. Check it for a typo."]
 
-  tab.click("Correct Feb 8")
-  tab.type(css("dialog [aria-label='B sign-ups']"), "27")
-  tab.click("Save the correction")
+  correct(tab, "Feb 8", february(8, (500, 25), (500, 27)))
   expect headline(tab) == "Keep going" and not tab.is_visible(css(".typo"))
 }
 

@@ -1,5 +1,5 @@
 import test_tabs { css, open_tab }
-import ../steps { type_figures }
+import ../steps { exclude, finish_experiment, headline, type_figures }
 
 with test_tabs
 
@@ -8,17 +8,15 @@ test "following the example's hint leads to the picture on the welcome screen" {
   pictured = tab.attribute(css("polyline"), "points")
   expect tab.is_visible("An example, decided on day 13")
   tab.click("Try an example")
-  expect tab.texts(css(".verdict h2")) == ["Check the traffic split"]
+  expect headline(tab) == "Check the traffic split"
   expect tab.has_text(css(".hint"), "689 visitors and 25 sign-ups for A, 702 and 38 for B")
 
-  tab.click("Exclude Feb 21")
-  tab.type("What went wrong?", "A bot")
-  tab.click("Exclude from both")
-  expect tab.texts(css(".verdict h2")) == ["Keep going"]
+  exclude(tab, "Feb 21")
+  expect headline(tab) == "Keep going"
 
   type_figures(tab, (689, 25), (702, 38))
   tab.click("Add day")
-  expect tab.texts(css(".verdict h2")) == ["Stop and switch to B"]
+  expect headline(tab) == "Stop and switch to B"
   expect tab.attribute(css("polyline"), "points") == pictured
   expect not tab.is_visible(css(".hint"))
 }
@@ -26,9 +24,8 @@ test "following the example's hint leads to the picture on the welcome screen" {
 test "trying the example again opens the one that's there" {
   tab = open_tab("/")
   tab.click("Try an example")
-  tab.click("Finish")
-  tab.click("File it")
+  finish_experiment(tab)
   tab.click("This morning")
   tab.click("Try an example")
-  expect tab.texts(css(".verdict h2")) == ["No verdict"]
+  expect headline(tab) == "No verdict"
 }
