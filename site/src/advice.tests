@@ -1,7 +1,10 @@
 import ./rules/day { Day }
 import ./rules/experiment { Labels }
 import ./rules/plan { Caution, Plan }
-import ./rules/samples { day_of, march, same_days }
+import ./rules/samples { date_of, day_of, february, march, steady }
+
+// Every day here is over by then.
+const later = date_of(2027, 6, 7)
 
 type Percent = Int where 0 <= it <= 100
 type Visitors = Int where 30 <= it <= 100_000
@@ -20,7 +23,7 @@ data Traffic {
 fn Traffic.day(self, number: Int) -> Day {
   (few, many) = (@visitors, @visitors + @tilt)
   (a, b, rates) = if number % 2 == 1 { (many, few, @first) } else { (few, many, @second) }
-  day_of(number, (a, a * rates.0 / 100), (b, b * rates.1 / 100))
+  day_of(march(number), (a, a * rates.0 / 100), (b, b * rates.1 / 100))
 }
 
 // The sentence that goes with a figure such as "−50.0%".
@@ -85,27 +88,25 @@ test "the advice agrees with B against A even where the days and the totals don'
 }
 
 test "with no sign-ups there's no forecast, and no winner however long it runs" {
-  var experiment = with_days(Plan { lift: 20 }, same_days(1, (500, 0), (500, 0)))
+  var experiment = with_days(Plan { lift: 20 }, steady(1, (500, 0), (500, 0)))
   expect on(experiment)
     == Advice { headline: "Keep going", detail: "The first week needs 6 more days." }
 
-  for number in 2..=60 {
-    experiment.add_day(day_of(number, (500, 0), (500, 0)), march(99))
-  }
+  for day in steady(59, (500, 0), (500, 0), from: february(2)) { experiment.add_day(day, later) }
 
   expect on(experiment)
     == Advice { headline: "Keep going", detail: "The path is between the lines." }
 }
 
 test "more than three lopsided days are counted, and not listed" {
-  var experiment = with_days(Plan { lift: 20 }, same_days(4, (900, 9), (100, 1)))
-  experiment.add_day(day_of(5, (500, 5), (500, 5)), march(9))
+  var experiment = with_days(Plan { lift: 20 }, steady(4, (900, 9), (100, 1)))
+  experiment.add_day(day_of(february(5), (500, 5), (500, 5)), march(9))
   expect on(experiment).detail.starts_with("The split was lopsided on 4 days, and chance can't")
 }
 
 fn with_days(planned: Plan, days: [Day]) -> Experiment {
   var experiment = Experiment(Labels { name: "Headline", a: "Long", b: "Short" }, planned)
-  for entry in days { experiment.add_day(entry, march(99)) }
+  for entry in days { experiment.add_day(entry, later) }
   experiment
 }
 
@@ -115,9 +116,9 @@ test "the risk that the advice quotes is the plan's own" {
     (:standard, 20, 10),
     (:careful, 100, 20),
   ] {
-    won = with_days(Plan { lift: 35, caution }, same_days(7, (1000, 30), (1000, 60)))
+    won = with_days(Plan { lift: 35, caution }, steady(7, (1000, 30), (1000, 60)))
     expect on(won).detail.contains("at most 1 test in {false_win}. ")
-    lost = with_days(Plan { lift: 35, caution }, same_days(7, (1000, 60), (1000, 30)))
+    lost = with_days(Plan { lift: 35, caution }, steady(7, (1000, 60), (1000, 30)))
     expect on(lost).detail.contains("at most 1 test in {miss}. ")
     expect on(lost).detail.starts_with("“Short” doesn't bring the 35% ")
   }
@@ -125,24 +126,24 @@ test "the risk that the advice quotes is the plan's own" {
 
 test "in the first week, a path that's past either line is told to wait" {
   (a, b): (day.Count, day.Count) = each((30, 60), (60, 30))
-  expect on(with_days(Plan { lift: 20 }, same_days(5, (1000, a), (1000, b)))).detail
+  expect on(with_days(Plan { lift: 20 }, steady(5, (1000, a), (1000, b)))).detail
     == "The path is past a line, but no winner is declared before a full week, since weekends and weekdays bring different people. That needs 2 more days."
 }
 
 test "an experiment that's filed with no verdict says why, and names neither version" {
   for (days, detail) in [
-    (same_days(6, (1000, 30), (1000, 60)), "It ended before a full week had been counted."),
+    (steady(6, (1000, 30), (1000, 60)), "It ended before a full week had been counted."),
     (
-      same_days(7, (3000, 30), (1000, 60)),
+      steady(7, (3000, 30), (1000, 60)),
       "It ended with the traffic split flagged, so its figures can't be trusted.",
     ),
     (
-      same_days(13, (500, 25), (500, 30)),
+      steady(13, (500, 25), (500, 30)),
       "It ended with the path between the lines, so it shows nothing either way.",
     ),
   ] {
     var experiment = with_days(Plan { lift: 20 }, days)
-    experiment.finish(march(99))
+    experiment.finish(later)
     expect on(experiment) == Advice { headline: "No verdict", detail }
   }
 }

@@ -1,5 +1,6 @@
 import test_tabs { css, open_tab }
-import ./steps { open_days, open_experiment, start_experiment, steady }
+import ./rules/samples { steady }
+import ./steps { open_days, open_experiment, start_experiment }
 
 with test_tabs
 

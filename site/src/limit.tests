@@ -1,9 +1,7 @@
 // The limit on the wait, from the advice to the history.
 import test_tabs { BrowserTab, css }
-import ./steps {
-  banner, correct, detail, enter_day, exclude, february, finish_experiment, open_days, steady,
-  stretch,
-}
+import ./rules/samples { day_of, february, steady }
+import ./steps { banner, correct, detail, enter_day, exclude, finish_experiment, open_days }
 
 with test_tabs
 
@@ -29,13 +27,13 @@ test "time's up on the day that the limit is reached" {
 }
 
 test "when time's up, she's only told to weigh a range if there is one" {
-  tab = open_days(stretch(22, 28, (40, 1), (40, 1)), limit: 7)
+  tab = open_days(steady(7, (40, 1), (40, 1), from: february(22)), limit: 7)
   expect banner(tab) == ["Time's up", "Too few sign-ups for a range."]
   expect detail(tab) == "There's no winner after 7 days. Try a bolder change."
   expect tab.texts(css(".entry p")) == ["You've reached your limit. Finish, or go on tomorrow."]
   tab.close()
 
-  busier = open_days(stretch(22, 28, (40, 1), (40, 3)), limit: 7)
+  busier = open_days(steady(7, (40, 1), (40, 3), from: february(22)), limit: 7)
   expect banner(busier)[1].starts_with("Likely range for B against A: ")
   expect detail(busier)
     == "There's no winner after 7 days. Weigh the range and choose, or try a bolder change."
@@ -50,7 +48,7 @@ test "the up-to-date card only mentions the limit while time's up" {
     (22, (640, 50), "You have a verdict, so there's no need for more days."),
     (22, (300, 12), tomorrow),
   ] {
-    tab = open_days(stretch(first, 28, (640, 25), b), limit: 7)
+    tab = open_days(steady(29 - first, (640, 25), b, from: february(first)), limit: 7)
     expect tab.texts(css(".entry p")) == [wanted]
     tab.close()
   }
@@ -104,12 +102,15 @@ test "she can go on past the limit or move it, and a line that's reached later s
   expect tab.attribute(css(".chart polyline"), "points") == chart
 
   change_limit(tab, "14")
-  correct(tab, "Feb 15", february(15, (640, 20), (640, 51)))
+  correct(tab, "Feb 15", day_of(february(15), (640, 20), (640, 51)))
   expect banner(tab) == ["Stop and switch to B", "Likely range for B against A: 0% to +38%"]
 }
 
 test "a limit doesn't hide a flagged split" {
-  tab = open_days(steady(7, (640, 25), (640, 35)) + [february(8, (900, 30), (300, 15))], limit: 7)
+  tab = open_days(
+    steady(7, (640, 25), (640, 35)) + [day_of(february(8), (900, 30), (300, 15))],
+    limit: 7,
+  )
   expect banner(tab) == ["Check the traffic split", "No range while the split is flagged."]
   expect not tab.is_visible("Finish and file it")
 

@@ -1,7 +1,8 @@
 // The page has to follow the device's date within two seconds.
 import clock { FakeClock }
 import test_tabs { BrowserTab, css, open_blank_tab, wait }
-import ./steps { open_days, open_experiment, saved_in, start_experiment, stretch, type_figures }
+import ./rules/samples { february, steady }
+import ./steps { open_days, open_experiment, saved_in, start_experiment, type_figures }
 
 with test_tabs, Clock = FakeClock()
 
@@ -36,7 +37,7 @@ test "figures that she began typing before midnight keep their date" {
 
 test "an experiment that was up to date asks for the new day by the same time" {
   set_clock_before_midnight(10s)
-  tab = open_days(stretch(27, 28, (640, 27), (640, 31)))
+  tab = open_days(steady(2, (640, 27), (640, 31), from: february(27)))
   expect tab.is_visible("You're up to date")
   wait(12s)
   expect tab.texts(css(".entry h2")) == ["Yesterday's figures"]

@@ -1,9 +1,8 @@
 // The likely range, from the verdict to the history.
 import test_tabs { BrowserTab, css }
 import ./rules/plan { Plan }
-import ./steps {
-  banner, detail, enter_day, exclude, february, finish_experiment, open_days, steady,
-}
+import ./rules/samples { day_of, february, steady }
+import ./steps { banner, detail, enter_day, exclude, finish_experiment, open_days }
 
 with test_tabs
 
@@ -43,7 +42,7 @@ test "A is kept when the range comes down to the stated improvement" {
 }
 
 test "there's no range while the split is flagged" {
-  days = steady(7, (640, 25), (640, 35)) + [february(8, (900, 30), (300, 15))]
+  days = steady(7, (640, 25), (640, 35)) + [day_of(february(8), (900, 30), (300, 15))]
   filed = open_days(days)
   expect banner(filed) == ["Check the traffic split", "No range while the split is flagged."]
   expect filed_row(filed) == ["No verdict", "split flagged"]
@@ -77,9 +76,9 @@ test "the range allows for an uneven split" {
 test "the range goes day by day, so the totals' figure can fall outside it" {
   days = List.filled_by(8, i => {
     if i % 2 == 0 {
-      february(i + 1, (555, 333), (445, 295))
+      day_of(february(i + 1), (555, 333), (445, 295))
     } else {
-      february(i + 1, (445, 9), (555, 12))
+      day_of(february(i + 1), (445, 9), (555, 12))
     }
   })
 

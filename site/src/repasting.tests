@@ -3,9 +3,10 @@ import random
 import test_tabs { BrowserTab, css, open_blank_tab, open_tab, role }
 import time { Date }
 import ./rules/day { Day }
+import ./rules/samples { date_of, day_of, february, steady }
 import ./steps {
-  banner, correct, delete_experiment, enter_day, exclude, february, open_days, paste_days,
-  preview_paste, restore_from, saved_in, start_experiment, stretch, take_backup, type_figures,
+  banner, correct, delete_experiment, enter_day, exclude, open_days, paste_days, preview_paste,
+  restore_from, saved_in, start_experiment, take_backup, type_figures,
 }
 
 with test_tabs
@@ -166,8 +167,8 @@ test "a typed day, a correction and a paste that needs no order all leave the on
   show_rows(tab, ["01/12/2026"])
   for control in ["Day first", "Add 1 day"] { tab.click(control) }
   enter_day(tab, 28, (640, 27), (640, 33))
-  correct(tab, "Feb 28", february(28, (640, 27), (640, 34)))
-  paste_days(tab, [february(27, (640, 27), (640, 33))])
+  correct(tab, "Feb 28", day_of(february(28), (640, 27), (640, 34)))
+  paste_days(tab, [day_of(february(27), (640, 27), (640, 33))])
   tab.reload()
 
   show_rows(tab, ["02/12/2026"])
@@ -186,14 +187,11 @@ test "a dialog that's open takes up the order that another tab has just pasted w
 }
 
 // February 27, with last year's date by mistake.
-const misdated = Day {
-  ..february(27, (640, 25), (640, 38)),
-  date: Date { year: 2026, month: 2, day: 27 },
-}
+const misdated = day_of(date_of(2026, 2, 27), (640, 25), (640, 38))
 
 fn open_misdated() -> BrowserTab {
   tab = open_days([])
-  paste_days(tab, stretch(22, 26, (640, 27), (640, 33)) + [misdated])
+  paste_days(tab, steady(5, (640, 27), (640, 33), from: february(22)) + [misdated])
   tab
 }
 
@@ -206,7 +204,7 @@ const was_moved = "Row 6 Feb 27, 2026 was moved to Feb 27, 2027, so it's left ou
 
 test "a row whose date she corrected is left out of the next paste" {
   tab = open_misdated()
-  correct(tab, "Feb 27", february(27, (640, 25), (640, 38)))
+  correct(tab, "Feb 27", day_of(february(27), (640, 25), (640, 38)))
   each(Interlude.all).happen(tab)
   show_next_mornings_sheet(tab)
   expect tab.texts(css(".lines li"))[5] == was_moved
@@ -219,14 +217,14 @@ type Mending = figures_first | figures_after | both_at_once | moved_twice | excl
 test "it's left out whatever else she has done to the day" {
   set_time_limit(120s)
   tab = open_misdated()
-  moved = february(27, (640, 25), (640, 38))
-  refigured = february(27, (640, 25), (640, 39))
+  moved = day_of(february(27), (640, 25), (640, 38))
+  refigured = day_of(february(27), (640, 25), (640, 39))
   mending = each(Mending.all)
   corrections: List<Day> = match mending {
     :figures_first => [Day { ..refigured, date: misdated.date }, refigured]
     :figures_after => [moved, refigured]
     :both_at_once => [refigured]
-    :moved_twice => [Day { ..moved, date: Date { year: 2025, month: 2, day: 27 } }, moved]
+    :moved_twice => [Day { ..moved, date: date_of(2025, 2, 27) }, moved]
     :excluded => [moved]
   }
 
@@ -239,7 +237,7 @@ test "it's left out whatever else she has done to the day" {
 
 test "a date that a day has left can be pasted with other figures, or typed with any" {
   tab = open_misdated()
-  correct(tab, "Feb 27", february(27, (640, 25), (640, 38)))
+  correct(tab, "Feb 27", day_of(february(27), (640, 25), (640, 38)))
   preview_paste(tab, "2026-02-27,640,26,640,38")
   expect tab.texts(css(".lines span")) == ["Feb 27, 2026: A 26 of 640, B 38 of 640"]
   tab.click("Add 1 day")
@@ -255,8 +253,8 @@ test "a date that a day has left can be pasted with other figures, or typed with
 
 test "an Undo forgets its own rows, and not one that was moved before it" {
   tab = open_days([])
-  paste_days(tab, [february(26, (640, 27), (640, 33))])
-  correct(tab, "Feb 26", february(27, (640, 27), (640, 33)))
+  paste_days(tab, [day_of(february(26), (640, 27), (640, 33))])
+  correct(tab, "Feb 26", day_of(february(27), (640, 27), (640, 33)))
   enter_day(tab, 28, (640, 20), (640, 30))
   tab.click("Undo Feb 28")
 

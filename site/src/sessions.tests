@@ -4,10 +4,11 @@ import random { Rng }
 import test_tabs { BrowserTab, css, open_tab }
 import ./rules/day { Day }
 import ./rules/plan { Caution, Limit, Plan }
+import ./rules/samples { day_of, february }
 import ./rules/textbook
 import ./rules/verdict { Verdict }
 import ./steps {
-  correct, enter_day, exclude, february, finish_experiment, headline, open_days, paste_days, scores,
+  correct, enter_day, exclude, finish_experiment, headline, open_days, paste_days, scores,
 }
 
 with test_tabs
@@ -33,7 +34,7 @@ fn headlines_for(planned: Plan, model: [Day], limit: Limit?) -> (Str, Str) {
 fn draw_day(edit rng: Rng, number: Int, planned: Plan, extra: Int) -> Day {
   b = 20 * planned.share_b + if rng.below(40) == 0 { 200 } else { rng.below(21) - 10 }
   a = 2000 - b
-  february(number, (a, a / 20 + rng.below(10)), (b, b / 20 + rng.below(10) + extra))
+  day_of(february(number), (a, a / 20 + rng.below(10)), (b, b / 20 + rng.below(10) + extra))
 }
 
 fn toggle(tab: BrowserTab, edit entry: Day) {

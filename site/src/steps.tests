@@ -1,11 +1,11 @@
 // Steps that several page tests take. In a test, today is Monday, March 1, 2027.
 import json
 import test_tabs { BrowserTab, css, open_tab }
-import ./rules/day { Count, Day }
+import ./rules/day { Day }
 import ./rules/diary { Diary }
 import ./rules/experiment { Experiment, Labels }
 import ./rules/plan { Limit, Plan }
-import ./rules/samples
+import ./rules/samples { march }
 
 // Starts an experiment with the usual plan: a 20% lift, an even split and standard caution.
 pub fn start_experiment(tab: BrowserTab, name: Str) {
@@ -84,20 +84,6 @@ pub fn scores(tab: BrowserTab) -> List<Text> { tab.texts(css(".scores dd", showi
 // The headline and the range.
 pub fn banner(tab: BrowserTab) -> List<Text> { tab.texts(css(".verdict h2, .verdict .range")) }
 
-pub fn february(number: Int, a: (Count, Count), b: (Count, Count)) -> Day {
-  samples.day_of(number - 28, a, b)
-}
-
-// The same figures on each day from February 1.
-pub fn steady(count: Int, a: (Count, Count), b: (Count, Count)) -> List<Day> {
-  List.filled_by(count, i => february(i + 1, a, b))
-}
-
-// The same figures on each day of February from `first` to `last`.
-pub fn stretch(first: Int, last: Int, a: (Count, Count), b: (Count, Count)) -> List<Day> {
-  steady(last, a, b)[first - 1..]
-}
-
 // Opens the page on a saved experiment that has these days.
 pub fn open_days(
   days: [Day],
@@ -107,7 +93,7 @@ pub fn open_days(
   var saved = Diary()
   labels = Labels { name: "Headline", a: "Long", b: "Short" }
   expect saved.add("one", Experiment(labels, planned, limit: limit))
-  _ = saved.enter("one", days, :typed, "earlier", samples.march(1))
+  _ = saved.enter("one", days, :typed, "earlier", march(1))
   open_diary(saved)
 }
 

@@ -3,10 +3,10 @@
 import json
 import test_tabs { BrowserTab, css, role }
 import ./rules/day { Day }
-import ./rules/samples { march }
+import ./rules/samples { day_of, february, march, steady }
 import ./steps {
-  delete_experiment, enter_day, february, headline, open_days, preview_paste, saved_in,
-  start_experiment, steady, type_figures,
+  delete_experiment, enter_day, headline, open_days, preview_paste, saved_in, start_experiment,
+  type_figures,
 }
 import ./rules/plan
 
@@ -83,7 +83,7 @@ test "a tab that's behind can't add a day to a finished experiment" {
 }
 
 test "a tab that's behind can't include a day in a finished experiment" {
-  tab = open_days([Day { ..february(1, (100, 5), (100, 5)), excluded_for: "Outage" }])
+  tab = open_days([Day { ..day_of(february(1), (100, 5), (100, 5)), excluded_for: "Outage" }])
   newest = apply_unheard(tab, :finish(""))
   tab.click("Include Feb 1")
   expect tab.is_visible("This experiment has finished, so its days can't change.")
@@ -91,9 +91,9 @@ test "a tab that's behind can't include a day in a finished experiment" {
 }
 
 test "a tab that's behind doesn't include another day in place of one that has moved" {
-  tab = open_days([Day { ..february(1, (100, 5), (100, 5)), excluded_for: "Outage" }])
-  moved = february(2, (100, 5), (100, 5))
-  newest = apply_unheard(tab, :correct_day(march(-27), moved))
+  tab = open_days([Day { ..day_of(february(1), (100, 5), (100, 5)), excluded_for: "Outage" }])
+  moved = day_of(february(2), (100, 5), (100, 5))
+  newest = apply_unheard(tab, :correct_day(february(1), moved))
   tab.click("Include Feb 1")
   expect tab.is_visible("That day has been moved in another tab.")
   expect saved_in(tab) == newest
@@ -111,11 +111,11 @@ test "a tab that's behind doesn't bring back a deleted experiment" {
 test "a tab that's behind keeps the other's day when it adds its own" {
   tab = open_days(steady(1, (100, 5), (100, 5)))
   type_figures(tab, (200, 8), (200, 9))
-  theirs = february(3, (300, 1), (300, 2))
+  theirs = day_of(february(3), (300, 1), (300, 2))
   _ = enter_unheard(tab, [theirs])
   tab.click("Add day")
   expect saved_in(tab).experiments["one"].days
-    == [february(1, (100, 5), (100, 5)), february(2, (200, 8), (200, 9)), theirs]
+    == [day_of(february(1), (100, 5), (100, 5)), day_of(february(2), (200, 8), (200, 9)), theirs]
 }
 
 type Unheard = entry | correction | exclusion | exclusion_put_back | finish
@@ -124,12 +124,13 @@ test "a tab that's behind undoes nothing if the days have changed, even if they 
   tab = open_days(steady(2, (100, 5), (100, 5)))
   enter_day(tab, 3, (100, 5), (100, 5))
   newest = match each(Unheard.all) {
-    :entry => enter_unheard(tab, [february(4, (100, 5), (100, 5))])
-    :correction => apply_unheard(tab, :correct_day(march(-25), february(3, (100, 6), (100, 5))))
-    :exclusion => apply_unheard(tab, :exclude_day(march(-27), "Outage"))
+    :entry => enter_unheard(tab, [day_of(february(4), (100, 5), (100, 5))])
+    :correction =>
+      apply_unheard(tab, :correct_day(february(3), day_of(february(3), (100, 6), (100, 5))))
+    :exclusion => apply_unheard(tab, :exclude_day(february(1), "Outage"))
     :exclusion_put_back => {
-      _ = apply_unheard(tab, :exclude_day(march(-27), "Outage"))
-      apply_unheard(tab, :count_day(march(-27)))
+      _ = apply_unheard(tab, :exclude_day(february(1), "Outage"))
+      apply_unheard(tab, :count_day(february(1)))
     }
     :finish => apply_unheard(tab, :finish(""))
   }
@@ -198,7 +199,7 @@ test "a tab that's behind doesn't paste a row that the other has added and then 
   tab = open_days([])
   preview_paste(tab, "2027-02-01,100,5,100,6\n2027-02-03,100,5,100,6")
   _ = enter_unheard(tab, steady(1, (100, 5), (100, 6)))
-  newest = apply_unheard(tab, :correct_day(march(-27), february(2, (100, 5), (100, 6))))
+  newest = apply_unheard(tab, :correct_day(february(1), day_of(february(2), (100, 5), (100, 6))))
   tab.click("Add 2 days")
   expect saved_in(tab) == newest
   expect tab.is_visible("Feb 1 has been moved in another tab.")

@@ -4,10 +4,9 @@ import test_tabs { BrowserTab, css, open_tab }
 import ./rules/diary { Diary }
 import ./rules/experiment { Experiment, Labels }
 import ./rules/plan { Plan }
-import ./rules/samples { march }
+import ./rules/samples { day_of, february, march, steady }
 import ./steps {
-  correct, delete_experiment, enter_day, february, finish_experiment, open_diary, start_experiment,
-  steady,
+  correct, delete_experiment, enter_day, finish_experiment, open_diary, start_experiment,
 }
 
 with test_tabs
@@ -30,7 +29,7 @@ fn Elsewhere.happen(self, tab: BrowserTab) {
     :finish_another => finish_experiment(tab)
     :delete_another => delete_experiment(tab)
     :add_a_day => enter_day(tab, 3, (100, 5), (100, 5))
-    :move_the_day => correct(tab, "Feb 1", february(9, (100, 5), (100, 5)))
+    :move_the_day => correct(tab, "Feb 1", day_of(february(9), (100, 5), (100, 5)))
   }
 }
 

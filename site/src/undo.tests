@@ -5,10 +5,10 @@ import ./rules/day { Day }
 import ./rules/diary { Diary }
 import ./rules/experiment { Experiment, Labels }
 import ./rules/plan { Plan }
-import ./rules/samples { march }
+import ./rules/samples { day_of, february, march, steady }
 import ./steps {
-  banner, correct, detail, enter_day, exclude, february, finish_experiment, open_days, open_diary,
-  paste_days, scores, stretch, type_figures,
+  banner, correct, detail, enter_day, exclude, finish_experiment, open_days, open_diary, paste_days,
+  scores, type_figures,
 }
 
 with test_tabs
@@ -24,7 +24,7 @@ const b_wins: List<Text> = ["Stop and switch to B", "Likely range for B against 
 
 // February 28 is the day that makes B the winner.
 fn open_with_offer() -> BrowserTab {
-  tab = open_days(stretch(22, 27, (640, 25), (640, 35)))
+  tab = open_days(steady(6, (640, 25), (640, 35), from: february(22)))
   expect offers(tab).is_empty()
   enter_day(tab, 28, (640, 25), (640, 35))
   expect offers(tab) == ["Undo Feb 28"]
@@ -48,22 +48,22 @@ test "a typed day can be undone, and entered again" {
 }
 
 test "undoing a paste leaves the days that it skipped" {
-  tab = open_days(stretch(20, 22, (640, 27), (640, 30)))
-  paste_days(tab, stretch(20, 28, (640, 30), (640, 27)))
+  tab = open_days(steady(3, (640, 27), (640, 30), from: february(20)))
+  paste_days(tab, steady(9, (640, 30), (640, 27), from: february(20)))
   tab.click("Undo 6 days")
   expect tab.is_visible("Took out 6 days.")
   expect logged(tab) == [20, 21, 22]
   expect scores(tab) == ["81 of 1,920 signed up", "90 of 1,920 signed up"]
 
-  paste_days(tab, stretch(20, 28, (640, 27), (640, 30)))
+  paste_days(tab, steady(9, (640, 27), (640, 30), from: february(20)))
   expect offers(tab) == ["Undo 6 days"]
   expect banner(tab)[1] == "Likely range for B against A: −11% to +35%"
 }
 
 test "an undone day is gone from the verdict, the CSV and a backup" {
-  week = stretch(21, 27, (640, 25), (640, 35))
+  week = steady(7, (640, 25), (640, 35), from: february(21))
   tab = open_days(week)
-  paste_days(tab, [february(28, (900, 30), (300, 15))])
+  paste_days(tab, [day_of(february(28), (900, 30), (300, 15))])
   expect banner(tab)[0] == "Check the traffic split"
   tab.click("Undo Feb 28")
   expect banner(tab) == b_wins
@@ -76,7 +76,7 @@ test "an undone day is gone from the verdict, the CSV and a backup" {
 }
 
 test "the offer outlasts a new name, a new limit and another screen, and Undo keeps them" {
-  tab = open_days(stretch(15, 27, (640, 27), (640, 30)), limit: 14)
+  tab = open_days(steady(13, (640, 27), (640, 30), from: february(15)), limit: 14)
   enter_day(tab, 28, (640, 27), (640, 30))
   expect banner(tab)[0] == "Time's up"
   tab.click("Change the limit")
@@ -89,8 +89,12 @@ test "the offer outlasts a new name, a new limit and another screen, and Undo ke
 }
 
 test "only the latest entry is offered, whatever its date, and only once" {
-  excluded = Day { ..february(24, (640, 27), (640, 30)), excluded_for: "Outage" }
-  tab = open_days([february(23, (640, 27), (640, 30)), excluded, february(27, (9, 1), (9, 1))])
+  excluded = Day { ..day_of(february(24), (640, 27), (640, 30)), excluded_for: "Outage" }
+  tab = open_days([
+    day_of(february(23), (640, 27), (640, 30)),
+    excluded,
+    day_of(february(27), (9, 1), (9, 1)),
+  ])
   for number in [28, 25] { enter_day(tab, number, (640, 27), (640, 30)) }
   expect offers(tab) == ["Undo Feb 25"]
   tab.click("Undo Feb 25")
@@ -126,7 +130,7 @@ test "a reload, or any change to the days in any tab, ends the offer" {
   tab = open_with_offer()
   match each(Ending.all) {
     :reload => tab.reload()
-    :correct => correct(tab, "Feb 22", february(22, (640, 26), (640, 35)))
+    :correct => correct(tab, "Feb 22", day_of(february(22), (640, 26), (640, 35)))
     :exclude => exclude(tab, "Feb 23")
     :file => finish_experiment(tab)
     :add_elsewhere => {
@@ -144,7 +148,13 @@ test "each experiment has its own offer" {
   var both = Diary()
   for name in ["First", "Second"] {
     expect both.add(name, Experiment(Labels { name, a: "Old", b: "New" }, Plan { lift: 20 }))
-    _ = both.enter(name, stretch(25, 27, (640, 27), (640, 30)), :typed, "earlier", march(1))
+    _ = both.enter(
+      name,
+      steady(3, (640, 27), (640, 30), from: february(25)),
+      :typed,
+      "earlier",
+      march(1),
+    )
   }
 
   tab = open_diary(both)
@@ -164,7 +174,7 @@ test "the first entry can be undone, but the plan stays fixed" {
   fixes = "The first day fixes the plan and its stopping lines."
   tab = open_days([])
   expect tab.is_visible("Change the plan") and tab.is_visible(fixes)
-  paste_days(tab, stretch(15, 28, (640, 35), (640, 25)))
+  paste_days(tab, steady(14, (640, 35), (640, 25), from: february(15)))
   tab.click("Undo 14 days")
   if each(false, true) { tab.reload() }
   expect banner(tab) == ["Ready for the first day", "No range before a full week."]
@@ -180,7 +190,7 @@ test "the first entry can be undone, but the plan stays fixed" {
   expect not tab.is_visible(css("#lift")) and tab.is_visible(css(".alert.fixed"))
   tab.type(css("#limit"), "21")
   tab.click("Save")
-  paste_days(tab, stretch(22, 28, (640, 25), (640, 35)))
+  paste_days(tab, steady(7, (640, 25), (640, 35), from: february(22)))
   expect banner(tab) == b_wins and tab.is_visible("Longest you'll wait: 21 counted days.")
   expect tab.count(css(".plan > .muted")) == 0
 }

@@ -1,10 +1,10 @@
-import ./samples { day_of }
+import ./samples { day_of, march }
 
 test "totals, rates and the lift leave out an excluded day" {
   days = [
-    day_of(1, (100, 5), (110, 11)),
-    Day { ..day_of(2, (900, 90), (700, 7)), excluded_for: "Outage" },
-    day_of(3, (300, 15), (290, 19)),
+    day_of(march(1), (100, 5), (110, 11)),
+    Day { ..day_of(march(2), (900, 90), (700, 7)), excluded_for: "Outage" },
+    day_of(march(3), (300, 15), (290, 19)),
   ]
   sums = totals(counted(days))
   expect sums.a == Total { visitors: 400, signups: 20 }
@@ -15,6 +15,6 @@ test "totals, rates and the lift leave out an excluded day" {
 
 test "there's no lift over a version that has no sign-ups" {
   expect totals([]).lift() is none
-  expect totals([day_of(1, (10, 0), (10, 5))]).lift() is none
-  expect totals([day_of(1, (10, 5), (0, 0))]).lift() is none
+  expect totals([day_of(march(1), (10, 0), (10, 5))]).lift() is none
+  expect totals([day_of(march(1), (10, 5), (0, 0))]).lift() is none
 }

@@ -13,14 +13,17 @@ fn with_two() -> Diary {
 
 test "a paste with a bad day adds none of its days" {
   var kept = with_two()
-  days = [day_of(1, (9, 1), (9, 1)), day_of(2, (9, 1), (9, 1)), day_of(1, (9, 1), (9, 1))]
+  days = [
+    day_of(march(1), (9, 1), (9, 1)), day_of(march(2), (9, 1), (9, 1)),
+    day_of(march(1), (9, 1), (9, 1)),
+  ]
   expect kept.enter("first", days, :pasted(:day_first), "mark", march(9)) fails :already_entered(_)
   expect kept == with_two()
 }
 
 test "a revision whose plan is refused doesn't rename either" {
   var kept = with_two()
-  _ = kept.enter("first", [day_of(1, (9, 1), (9, 1))], :typed, "earlier", march(9))
+  _ = kept.enter("first", [day_of(march(1), (9, 1), (9, 1))], :typed, "earlier", march(9))
   renamed = Labels { ..labels, name: "Renamed" }
   expect kept.apply("first", :revise(renamed, Plan { lift: 5 }, 14), march(9)) fails :plan_is_fixed
   expect kept.experiments.get("first")?.labels == labels
@@ -54,7 +57,9 @@ test "whatever is done to a diary, it can be saved and read back" (steps: List<S
   expect json.try_decode<Diary>(json.encode(kept)) == kept
 }
 
-fn plain_days(numbers: [Int]) -> List<Day> { numbers.map(number => day_of(number, (9, 1), (9, 2))) }
+fn plain_days(numbers: [Int]) -> List<Day> {
+  numbers.map(number => day_of(march(number), (9, 1), (9, 2)))
+}
 
 test "an undo takes out just the entry's days, wherever they fall, and only once" {
   var kept = with_two()

@@ -1,14 +1,14 @@
-import ./samples { day_of }
+import ./samples { day_of, march }
 import ./textbook
 
 const twenty = Plan { lift: 20 }
 
 test "a day's evidence matches the formula worked by hand" {
   // 60 ln 1.2 − 110 ln 1.1
-  expect of_day(twenty, day_of(1, (1000, 50), (1000, 60))).is_near(0.455174, 1e-6)
+  expect of_day(twenty, day_of(march(1), (1000, 50), (1000, 60))).is_near(0.455174, 1e-6)
 
   // B had a quarter of the visitors: 20 ln 1.2 − 65 ln 1.05
-  expect of_day(twenty, day_of(1, (900, 45), (300, 20))).is_near(0.475070, 1e-6)
+  expect of_day(twenty, day_of(march(1), (900, 45), (300, 20))).is_near(0.475070, 1e-6)
 }
 
 test "any day's evidence is the textbook's likelihood ratio" (any_plan: Plan, drawn: Day) {
@@ -20,13 +20,13 @@ test "any day's evidence is the textbook's likelihood ratio" (any_plan: Plan, dr
 }
 
 test "a day with no sign-ups, or with one version only, says nothing" {
-  expect of_day(twenty, day_of(1, (500, 0), (500, 0))) == 0.0
-  expect of_day(twenty, day_of(1, (500, 40), (0, 0))) == 0.0
-  expect of_day(twenty, day_of(1, (0, 0), (500, 40))) == 0.0
+  expect of_day(twenty, day_of(march(1), (500, 0), (500, 0))) == 0.0
+  expect of_day(twenty, day_of(march(1), (500, 40), (0, 0))) == 0.0
+  expect of_day(twenty, day_of(march(1), (0, 0), (500, 40))) == 0.0
 }
 
 test "the path adds up the days" {
-  days = [day_of(1, (1000, 50), (1000, 60)), day_of(2, (1000, 50), (1000, 50))]
+  days = [day_of(march(1), (1000, 50), (1000, 60)), day_of(march(2), (1000, 50), (1000, 50))]
   expect path(twenty, days).map(point => point.to_fixed(4)) == ["0.4552", "0.0402"]
   expect total(twenty, days).to_fixed(4) == "0.0402"
   expect total(twenty, []) == 0.0
@@ -65,7 +65,7 @@ fn expected(visitors: (Int, Int), rates: (F64, F64), value: fn(Day) -> F64) -> F
   for a in 0..=visitors.0 {
     for b in 0..=visitors.1 {
       chance = binomial(visitors.0, a, rates.0) * binomial(visitors.1, b, rates.1)
-      sum += chance * value(day_of(1, (visitors.0, a), (visitors.1, b)))
+      sum += chance * value(day_of(march(1), (visitors.0, a), (visitors.1, b)))
     }
   }
 

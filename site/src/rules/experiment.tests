@@ -2,14 +2,17 @@ import ./samples { day_of, march }
 
 fn with_days(numbers: [Int]) -> Experiment {
   var made = Experiment(Labels { name: "Headline", a: "Old", b: "New" }, Plan { lift: 20 })
-  for number in numbers { made.add_day(day_of(number, (100, 5), (100, 6)), march(30)) }
+  for number in numbers {
+    made.add_day(day_of(march(number), (100, 5), (100, 6)), march(30))
+  }
+
   made
 }
 
 test "the plan can change until the first day is entered" {
   var headline = with_days([])
   headline.replan(Plan { lift: 10 })
-  headline.add_day(day_of(1, (100, 5), (100, 6)), march(2))
+  headline.add_day(day_of(march(1), (100, 5), (100, 6)), march(2))
   expect headline.replan(Plan { lift: 20 }) fails :plan_is_fixed
   expect headline.replan(Plan { lift: 10, caution: :quick }) fails :plan_is_fixed
 
@@ -20,22 +23,22 @@ test "the plan can change until the first day is entered" {
 test "days are kept in order, once each, and only when they're over" {
   var headline = with_days([3, 1, 2])
   expect headline.days.map(entry => entry.date.day) == [1, 2, 3]
-  expect headline.add_day(day_of(2, (1, 0), (1, 0)), march(5)) fails :already_entered(_)
-  expect headline.add_day(day_of(5, (1, 0), (1, 0)), march(5)) fails :not_over(_)
+  expect headline.add_day(day_of(march(2), (1, 0), (1, 0)), march(5)) fails :already_entered(_)
+  expect headline.add_day(day_of(march(5), (1, 0), (1, 0)), march(5)) fails :not_over(_)
 }
 
 test "a correction can move a day, and keeps it excluded" {
   var headline = with_days([1, 2, 3])
   headline.set_exclusion(march(1), "Outage")
-  headline.correct_day(march(1), day_of(4, (70, 7), (80, 8)), march(9))
+  headline.correct_day(march(1), day_of(march(4), (70, 7), (80, 8)), march(9))
   expect headline.days.map(entry => entry.date.day) == [2, 3, 4]
   expect headline.days[2] == Day {
-    ..day_of(4, (70, 7), (80, 8)),
+    ..day_of(march(4), (70, 7), (80, 8)),
     excluded_for: "Outage",
-    corrected_from: [day_of(1, (100, 5), (100, 6)).reading()],
+    corrected_from: [day_of(march(1), (100, 5), (100, 6)).reading()],
   }
 
-  entry = day_of(3, (1, 0), (1, 0))
+  entry = day_of(march(3), (1, 0), (1, 0))
   expect headline.correct_day(march(2), entry, march(9)) fails :already_entered(_)
   expect headline.correct_day(march(3), entry, march(3)) fails :not_over(_)
   expect headline.correct_day(march(8), entry, march(9)) fails :no_such_day
@@ -44,8 +47,8 @@ test "a correction can move a day, and keeps it excluded" {
 test "a finished experiment takes no more changes to its days" {
   var headline = with_days([1])
   headline.finish(march(2))
-  expect headline.add_day(day_of(2, (1, 0), (1, 0)), march(9)) fails :finished
-  expect headline.correct_day(march(1), day_of(1, (1, 0), (1, 0)), march(9)) fails :finished
+  expect headline.add_day(day_of(march(2), (1, 0), (1, 0)), march(9)) fails :finished
+  expect headline.correct_day(march(1), day_of(march(1), (1, 0), (1, 0)), march(9)) fails :finished
   expect headline.set_exclusion(march(1), "Outage") fails :finished
   expect headline.finish(march(3)) fails :finished
 }
@@ -85,13 +88,13 @@ test "a copy with an order of day and month has something that one without, or w
 
 test "a copy that remembers a correction has something that one without lacks" {
   var moved_back = with_days([1])
-  moved_back.correct_day(march(1), day_of(2, (100, 5), (100, 6)), march(9))
-  moved_back.correct_day(march(2), day_of(1, (100, 5), (100, 6)), march(9))
+  moved_back.correct_day(march(1), day_of(march(2), (100, 5), (100, 6)), march(9))
+  moved_back.correct_day(march(2), day_of(march(1), (100, 5), (100, 6)), march(9))
   expect moved_back.has_all_of(with_days([1])) and not with_days([1]).has_all_of(moved_back)
 }
 
 test "a day that has never been corrected is saved and read as in earlier diaries" {
   earlier = `{"date":"2027-03-01","a":{"visitors":9,"signups":0},"b":{"visitors":0,"signups":0}}`
-  expect json.encode(day_of(1, (9, 0), (0, 0))) == earlier
-  expect json.try_decode<Day>(earlier) == day_of(1, (9, 0), (0, 0))
+  expect json.encode(day_of(march(1), (9, 0), (0, 0))) == earlier
+  expect json.try_decode<Day>(earlier) == day_of(march(1), (9, 0), (0, 0))
 }

@@ -1,7 +1,7 @@
 import random
 import ./day
 import ./rehearsal
-import ./samples { day_of, same_days }
+import ./samples { day_of, february, steady }
 import ./textbook
 
 const twenty = Plan { lift: 20 }
@@ -9,19 +9,19 @@ const twenty = Plan { lift: 20 }
 fn from(low: Int, high: Int?) -> LikelyRange { :between(Ends { low, high }) }
 
 test "a win's range starts at 0% or above, and is wider for a more careful plan" {
-  days = same_days(7, (640, 25), (640, 35))
+  days = steady(7, (640, 25), (640, 35))
   expect range(twenty, days) == from(9, 74)
   expect range(Plan { lift: 20, caution: :careful }, days) == from(0, 81)
 }
 
 test "the high end comes down to the stated improvement on the day that A is kept" {
-  expect range(twenty, same_days(10, (640, 27), (640, 27))) == from(-20, 21)
-  expect range(twenty, same_days(11, (640, 27), (640, 27))) == from(-19, 20)
+  expect range(twenty, steady(10, (640, 27), (640, 27))) == from(-20, 21)
+  expect range(twenty, steady(11, (640, 27), (640, 27))) == from(-19, 20)
 }
 
 test "a flagged split comes first, and then the week" {
-  lopsided = day_of(8, (900, 30), (300, 15))
-  week = same_days(7, (640, 25), (640, 35))
+  lopsided = day_of(february(8), (900, 30), (300, 15))
+  week = steady(7, (640, 25), (640, 35))
   expect range(twenty, []) == :first_week
   expect range(twenty, week[..6]) == :first_week
   expect range(twenty, week[..2] + [lopsided]) == :split_flagged
@@ -30,30 +30,30 @@ test "a flagged split comes first, and then the week" {
 }
 
 test "with few sign-ups, either end may be missing, or both" {
-  expect range(twenty, same_days(7, (40, 0), (40, 0))) == :too_few_signups
-  expect range(twenty, same_days(7, (40, 1), (40, 1))) == :too_few_signups
-  expect range(twenty, same_days(7, (40, 1), (40, 3))) == from(-83, none)
-  expect range(twenty, same_days(7, (40, 3), (40, 1))) == from(-100, 158)
-  expect range(twenty, same_days(7, (40, 0), (40, 9))) == from(158, none)
+  expect range(twenty, steady(7, (40, 0), (40, 0))) == :too_few_signups
+  expect range(twenty, steady(7, (40, 1), (40, 1))) == :too_few_signups
+  expect range(twenty, steady(7, (40, 1), (40, 3))) == from(-83, none)
+  expect range(twenty, steady(7, (40, 3), (40, 1))) == from(-100, 158)
+  expect range(twenty, steady(7, (40, 0), (40, 9))) == from(158, none)
 }
 
 test "an uneven plan has a range too" {
-  expect range(Plan { lift: 20, share_b: 10 }, same_days(7, (900, 36), (100, 6))) == from(-22, 125)
+  expect range(Plan { lift: 20, share_b: 10 }, steady(7, (900, 36), (100, 6))) == from(-22, 125)
 }
 
 test "the ends stop at the first and the last percentage that are tried" {
   all = day.max_count
-  expect range(twenty, same_days(7, (all, all), (all, 0))) == from(-100, -99)
-  expect range(twenty, same_days(7, (all, 0), (all, all))) == from(1000, none)
-  expect range(twenty, same_days(7, (all, all), (all, all / 90))) == from(-99, -98)
-  expect range(twenty, same_days(7, (all, 50_000_000), (all, 501_300_000))) == from(816, 1000)
-  expect range(twenty, same_days(7, (all, 50_000_000), (all, 501_800_000))) == from(817, none)
+  expect range(twenty, steady(7, (all, all), (all, 0))) == from(-100, -99)
+  expect range(twenty, steady(7, (all, 0), (all, all))) == from(1000, none)
+  expect range(twenty, steady(7, (all, all), (all, all / 90))) == from(-99, -98)
+  expect range(twenty, steady(7, (all, 50_000_000), (all, 501_300_000))) == from(816, 1000)
+  expect range(twenty, steady(7, (all, 50_000_000), (all, 501_800_000))) == from(817, none)
 }
 
 test "no amount of traffic makes it much narrower than the stated improvement" {
   all = day.max_count
-  expect range(twenty, same_days(7, (all, 40_000_000), (all, 44_000_000))) == from(0, 21)
-  expect range(twenty, same_days(7, (all, 40_000_000), (all, 20_000_000))) == from(-55, -45)
+  expect range(twenty, steady(7, (all, 40_000_000), (all, 44_000_000))) == from(0, 21)
+  expect range(twenty, steady(7, (all, 40_000_000), (all, 20_000_000))) == from(-55, -45)
 }
 
 type Digits = Int where 0 <= it <= 9
@@ -70,7 +70,7 @@ fn draw_days(seed: Int, planned: Plan, digits: Digits) -> List<Day> {
     swing = 0.5 + rng.float() / 2.0
     signups_a = (F64(a) * rate_a * swing + rng.float()).floor().to_int_clamped(0, a)
     signups_b = (F64(b) * rate_b * swing + rng.float()).floor().to_int_clamped(0, b)
-    entry = day_of(number, (a, signups_a), (b, signups_b))
+    entry = day_of(february(number), (a, signups_a), (b, signups_b))
     days.push(if number == 4 { Day { ..entry, excluded_for: "Outage" } } else { entry })
   }
 

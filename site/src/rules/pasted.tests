@@ -2,12 +2,12 @@ import ./day
 import ./samples { day_of, march }
 
 fn outcomes(text: Str) -> List<Outcome> {
-  days: List<Day> = [day_of(1, (100, 5), (110, 6))]
+  days: List<Day> = [day_of(march(1), (100, 5), (110, 6))]
   read(text, Context { days, today: march(9), order: :month_first }).map(line => line.outcome)
 }
 
 test "tabs, commas and semicolons all separate cells, and a heading is skipped" {
-  wanted = Outcome.new(day_of(2, (1204, 50), (1190, 61)))
+  wanted = Outcome.new(day_of(march(2), (1204, 50), (1190, 61)))
   expect outcomes("Day\tv1\ts1\tv2\ts2\r\n3/2/2027\t1,204\t50\t1,190\t61\t\r\n\r\n")
     == [:heading, wanted]
   expect outcomes(`"Mar 2, 2027","1,204",50,1190,61`) == [wanted]
@@ -33,7 +33,7 @@ test "a row that can't be read is a problem, even if it's the first" {
 }
 
 test "four figures may be in a row or in a square" {
-  wanted = Figures.of(day_of(1, (100, 5), (110, 6)))
+  wanted = Figures.of(day_of(march(1), (100, 5), (110, 6)))
   expect four_figures("100\t5\t110\t6") == wanted
   expect four_figures("100\t5\n110\t6\n") == wanted
   expect four_figures("1,204") is none
@@ -129,7 +129,7 @@ test "a sheet's count is read as itself or not at all, however many decimals it 
     row[column] = cell
     outcome = outcomes("2027-03-02\t" + row.join("\t"))[0]
     if decimals.is_empty() {
-      expect outcome == :new(day_of(2, (counts[0], counts[1]), (counts[2], counts[3])))
+      expect outcome == :new(day_of(march(2), (counts[0], counts[1]), (counts[2], counts[3])))
     } else {
       expect outcome.is_problem()
     }
@@ -144,7 +144,7 @@ test "points still mark thousands, unless the count could be a whole number with
   if count % 1000 == 0 and 0 < count < 1_000_000 {
     expect outcome.is_problem()
   } else {
-    expect outcome == :new(day_of(2, (count, 0), (9, 1)))
+    expect outcome == :new(day_of(march(2), (count, 0), (9, 1)))
   }
 }
 
@@ -156,7 +156,7 @@ test "only figures that can't be true hold back a paste, and only a day with vis
   a = (each(0..=2), each(0..=2))
   b = (each(0..=2), each(0..=2))
   is_known = each(false, true)
-  days: List<Day> = if is_known { [day_of(2, (100, 5), (110, 6))] } else { [] }
+  days: List<Day> = if is_known { [day_of(march(2), (100, 5), (110, 6))] } else { [] }
   lines = read("2027-03-02,{a.0},{a.1},{b.0},{b.1}", Context {
     days,
     today: march(9),
@@ -198,5 +198,5 @@ test "a paste goes ahead just if no figure would go to a version that its headin
   }
 
   expect found.count(it => it.is_problem()) == if is_misread { 1 } else { 0 }
-  expect found.last() == :new(day_of(2, (100, 5), (110, 6)))
+  expect found.last() == :new(day_of(march(2), (100, 5), (110, 6)))
 }

@@ -1,4 +1,4 @@
-import ./samples { day_of }
+import ./samples { day_of, march }
 
 // How many of 1,000 two-month experiments end this way, when they're checked every morning.
 fn endings(rate_b: F64, wanted: Verdict, follow: fn([Day]) -> Run) -> Int {
@@ -25,7 +25,9 @@ test "a B that has the planned lift is turned down under 1 time in 10, and mostl
 
 test "the calculator is the usual z-test" {
   // 0.02 ÷ √(0.06 × 0.94 × 0.002)
-  run = follow_a_calculator([day_of(1, (1000, 50), (1000, 70)), day_of(2, (9, 9), (9, 0))])
+  run = follow_a_calculator([
+    day_of(march(1), (1000, 50), (1000, 70)), day_of(march(2), (9, 9), (9, 0)),
+  ])
   expect run.path.map(score => score.to_fixed(3)) == ["1.883"]
   expect run.ending == :switch_to_b
 }

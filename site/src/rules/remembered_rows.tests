@@ -15,11 +15,11 @@ data Row { number: Number, slip: Slip }
 
 fn Row.day(self) -> Day {
   match @slip {
-    :nothing => day_of(@number, (9, 1), (9, 1))
-    :a_visitors => day_of(@number, (8, 1), (9, 1))
-    :a_signups => day_of(@number, (9, 2), (9, 1))
-    :b_visitors => day_of(@number, (9, 1), (8, 1))
-    :b_signups => day_of(@number, (9, 1), (9, 2))
+    :nothing => day_of(march(@number), (9, 1), (9, 1))
+    :a_visitors => day_of(march(@number), (8, 1), (9, 1))
+    :a_signups => day_of(march(@number), (9, 2), (9, 1))
+    :b_visitors => day_of(march(@number), (9, 1), (8, 1))
+    :b_signups => day_of(march(@number), (9, 1), (9, 2))
   }
 }
 

@@ -1,21 +1,30 @@
-// Days for the tests of the rules.
+// Made-up data for all the tests. In a page test, today is Monday, March 1, 2027.
 import time { Date }
 import ./day { Count, Day, Tally }
 
-// Day 1 is March 1, 2027.
-pub fn march(number: Int) -> Date {
-  Date { year: 2027, month: 3, day: 1 }.plus_days(number - 1) else panic("that's out of range")
+pub fn date_of(year: Int, month: Int, number: Int) -> Date {
+  Date.of(year, month, number) else panic("there's no such date")
+}
+
+pub fn february(number: Int) -> Date { date_of(2027, 2, number) }
+
+pub fn march(number: Int) -> Date { date_of(2027, 3, number) }
+
+pub fn days_after(date: Date, count: Int) -> Date {
+  date.plus_days(count) else panic("there's no such date")
 }
 
 // Each version is given as its visitors and then its sign-ups.
-pub fn day_of(number: Int, a: (Count, Count), b: (Count, Count)) -> Day {
-  Day {
-    date: march(number),
-    a: Tally { visitors: a.0, signups: a.1 },
-    b: Tally { visitors: b.0, signups: b.1 },
-  }
+pub fn day_of(date: Date, a: (Count, Count), b: (Count, Count)) -> Day {
+  Day { date, a: Tally { visitors: a.0, signups: a.1 }, b: Tally { visitors: b.0, signups: b.1 } }
 }
 
-pub fn same_days(count: Int, a: (Count, Count), b: (Count, Count)) -> List<Day> {
-  List.filled_by(count, i => day_of(i + 1, a, b))
+// A run of days that all have the same figures.
+pub fn steady(
+  count: Int,
+  a: (Count, Count),
+  b: (Count, Count),
+  from: Date = february(1),
+) -> List<Day> {
+  List.filled_by(count, i => day_of(days_after(from, i), a, b))
 }

@@ -3,10 +3,10 @@ import test_tabs { BrowserTab, css, open_tab, wait }
 import ../rules/day { Day }
 import ../rules/experiment { Change, Labels }
 import ../rules/plan { Limit, Plan }
-import ../rules/samples { day_of, march }
+import ../rules/samples { day_of, february, march, steady }
 import ../steps {
-  delete_experiment, enter_day, february, open_days, open_diary, paste_days, restore_from,
-  start_experiment, steady, take_backup,
+  delete_experiment, enter_day, open_days, open_diary, paste_days, restore_from, start_experiment,
+  take_backup,
 }
 
 with test_tabs
@@ -149,9 +149,9 @@ test "she's told that rescued days weren't restored, and how to get them back" {
 
 const every_kind_of_change: List<Change> = [
   :revise(Labels { name: "Headline", a: "Long", b: "Shorter" }, Plan { lift: 20 }, none),
-  :correct_day(march(-27), february(1, (100, 5), (100, 7))),
-  :exclude_day(march(-27), "A bot"),
-  :count_day(march(-26)),
+  :correct_day(february(1), day_of(february(1), (100, 5), (100, 7))),
+  :exclude_day(february(1), "A bot"),
+  :count_day(february(2)),
   :finish(""),
   :note("Short is better."),
 ]
@@ -175,8 +175,8 @@ fn warns(here: Diary, in_backup: Diary) -> Bool {
 
 test "she's warned of any change that only the backup has, and not of a backup that's behind" {
   set_time_limit(120s)
-  outage = Day { ..february(2, (100, 5), (100, 6)), excluded_for: "Outage" }
-  days: List<Day> = [february(1, (100, 5), (100, 6)), outage]
+  outage = Day { ..day_of(february(2), (100, 5), (100, 6)), excluded_for: "Outage" }
+  days: List<Day> = [day_of(february(1), (100, 5), (100, 6)), outage]
   start = diary_after([], days: days)
   for change in every_kind_of_change {
     changed = diary_after([change], days: days)
@@ -186,7 +186,7 @@ test "she's warned of any change that only the backup has, and not of a backup t
     expect warns(changed, start) == (change is not :finish(_) | :note(_))
   }
 
-  longer = diary_after([], days: days + [february(3, (100, 5), (100, 6))])
+  longer = diary_after([], days: days + [day_of(february(3), (100, 5), (100, 6))])
   expect warns(start, longer) and not warns(longer, longer) and not warns(longer, start)
 
   replan =
@@ -237,7 +237,7 @@ test "whatever adds to the diary is announced if it's saved, and offered for res
       "Sunday, Feb 28 is in the diary."
     }
     :pasted_day => {
-      paste_days(tab, [february(28, (100, 5), (100, 6))])
+      paste_days(tab, [day_of(february(28), (100, 5), (100, 6))])
       "Added 1 day."
     }
     :restored_experiment => {
@@ -249,10 +249,10 @@ test "whatever adds to the diary is announced if it's saved, and offered for res
   expect (tab.is_visible(announcement), tab.is_visible("Download them")) == (not is_full, is_full)
 }
 
-// A week that B wins, from this day of March.
-fn week_from(first: Int) -> List<Day> {
-  List.filled_by(7, i => day_of(first + i, (640, 25), (640, 35)))
-}
+// B wins each of these.
+const last_week = steady(7, (640, 25), (640, 35), from: february(22))
+const week_to_today = steady(7, (640, 25), (640, 35), from: february(23))
+const next_week = steady(7, (640, 25), (640, 35), from: march(2))
 
 // A backup of experiments with these names and days, from a device whose date is ahead.
 fn backup_of(experiments: [(Text, List<Day>)]) -> Text {
@@ -268,9 +268,9 @@ fn backup_of(experiments: [(Text, List<Day>)]) -> Text {
 
 test "an experiment whose week is still to come isn't restored, and the others are" {
   tab = open_tab("/")
-  restore_from(tab, backup_of([("Pricing", week_from(-6)), ("Headline", week_from(2))]))
+  restore_from(tab, backup_of([("Pricing", last_week), ("Headline", next_week)]))
   expect tab.is_visible("Restored 1 experiment.") and not tab.screen().contains("already here")
-  expect tab.stored(:unsent, "diary") == backup_of([("Pricing", week_from(-6))])
+  expect tab.stored(:unsent, "diary") == backup_of([("Pricing", last_week)])
 
   warning =
     "“Headline” wasn't restored, since Mar 8, 2027 isn't over yet. Check this device's date."
@@ -282,8 +282,10 @@ test "an experiment whose week is still to come isn't restored, and the others a
 }
 
 test "she isn't told to delete her copy for one with an excluded day that isn't over" {
-  here: List<Day> = [february(27, (100, 5), (100, 6)), february(28, (100, 5), (100, 6))]
-  early = Day { ..day_of(1, (100, 5), (100, 6)), excluded_for: "Outage" }
+  here: List<Day> = [
+    day_of(february(27), (100, 5), (100, 6)), day_of(february(28), (100, 5), (100, 6)),
+  ]
+  early = Day { ..day_of(march(1), (100, 5), (100, 6)), excluded_for: "Outage" }
   (hers, ahead) = (backup_of([("Headline", here)]), backup_of([("Headline", here + [early])]))
   tab = open_tab("/")
   tab.store(:unsent, "diary", hers)
@@ -303,14 +305,14 @@ test "she isn't told to delete her copy for one with an excluded day that isn't 
 
 test "a saved diary with days still to come opens, and each such experiment gets its own warning" {
   tab = open_tab("/")
-  tab.store(:unsent, "diary", backup_of([("Old", week_from(-6)), ("Ahead", week_from(2))]))
+  tab.store(:unsent, "diary", backup_of([("Old", last_week), ("Ahead", next_week)]))
   tab.reload()
   expect tab.texts(css("h1, .verdict h2")) == ["Ahead", "Stop and switch to B"]
 
   restore_from(tab, backup_of([
-    ("Old", week_from(-6)),
-    ("Ahead", week_from(2)),
-    ("Today", week_from(-5)),
+    ("Old", last_week),
+    ("Ahead", next_week),
+    ("Today", week_to_today),
     ("Empty", []),
   ]))
   expect tab.is_visible("Restored 1 experiment. Left 1 that was already here.")

@@ -2,7 +2,8 @@ import random
 import test_tabs { BrowserTab, css, open_tab, role, wait }
 import ../rules/day { Day }
 import ../rules/plan { Caution, Plan }
-import ../steps { february, open_days, steady }
+import ../rules/samples { date_of, day_of, days_after, february, steady }
+import ../steps { open_days }
 
 with test_tabs
 
@@ -14,9 +15,9 @@ fn style(tab: BrowserTab, selector: Str) -> Text {
 // chart runs from 4.3203 down to −3.6272, and one unit of evidence is 12.583% of its height.
 test "the path and the lines are drawn to one scale" {
   tab = open_days([
-    february(1, (1000, 50), (1000, 60)),  // +0.4552
-    Day { ..february(2, (1000, 0), (1000, 90)), excluded_for: "A's form was broken" },
-    february(3, (1000, 60), (1000, 50)),  // −1.3680
+    day_of(february(1), (1000, 50), (1000, 60)),  // +0.4552
+    Day { ..day_of(february(2), (1000, 0), (1000, 90)), excluded_for: "A's form was broken" },
+    day_of(february(3), (1000, 60), (1000, 50)),  // −1.3680
   ])
   expect style(tab, ".upper").contains("height: 16.7%")
   expect style(tab, ".even").contains("top: 54.4%")
@@ -43,7 +44,7 @@ test "the lines are labeled from the plan" {
 }
 
 test "a lopsided day is marked, and one far off the chart is pinned to its edge" {
-  tab = open_days(steady(2, (500, 25), (500, 30)) + [february(3, (9000, 25), (1000, 900))])
+  tab = open_days(steady(2, (500, 25), (500, 30)) + [day_of(february(3), (9000, 25), (1000, 900))])
   expect tab.count(css(".dot.lopsided")) == 1
   expect style(tab, ".dot.lopsided.above").contains("top: 2%")
   expect tab.texts(css(".legend span")) == ["lopsided split"]
@@ -85,7 +86,13 @@ test "both lines' labels are clear wherever the path goes" {
   most_signups = 1 + rng.below(100)
   var days = List<Day>()
   for i in 0..rng.below(61) {
-    days.push(february(-i, (100, rng.below(most_signups)), (100, rng.below(most_signups))))
+    days.push(
+      day_of(
+        days_after(date_of(2027, 1, 31), -i),
+        (100, rng.below(most_signups)),
+        (100, rng.below(most_signups)),
+      )
+    )
   }
 
   tab = open_days(days, planned: planned)
@@ -103,7 +110,10 @@ test "the labels are clear before the first day" {
 
 test "the labels are clear of a path that's pinned to both edges, and on the welcome screen" {
   // The first two days swing from one edge to the other, close to the left, where the labels are.
-  swing = [february(-29, (900, 0), (900, 300)), february(-28, (900, 900), (900, 0))]
+  swing = [
+    day_of(date_of(2027, 1, 2), (900, 0), (900, 300)),
+    day_of(date_of(2027, 1, 3), (900, 900), (900, 0)),
+  ]
   tab = open_days(swing + steady(28, (900, 30), (900, 30)), planned: Plan {
     lift: 20,
     caution: :careful,

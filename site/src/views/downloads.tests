@@ -1,12 +1,13 @@
 import test_tabs
 import ../rules/day { Day }
-import ../steps { february, open_days }
+import ../rules/samples { day_of, february }
+import ../steps { open_days }
 
 with test_tabs
 
 test "an experiment's days can be downloaded for a spreadsheet" {
-  outage = Day { ..february(2, (900, 90), (700, 7)), excluded_for: "=Outage, all day" }
-  tab = open_days([february(1, (1000, 40), (1050, 60)), outage])
+  outage = Day { ..day_of(february(2), (900, 90), (700, 7)), excluded_for: "=Outage, all day" }
+  tab = open_days([day_of(february(1), (1000, 40), (1050, 60)), outage])
   tab.click("More")
   tab.click("Download as CSV")
   expect tab.downloads()[0].name == "Headline.csv"

@@ -1,7 +1,6 @@
 import test_tabs { css, open_tab, role }
-import ../steps {
-  february, finish_experiment, headline, open_days, open_experiment, steady, type_figures,
-}
+import ../rules/samples { day_of, february, steady }
+import ../steps { finish_experiment, headline, open_days, open_experiment, type_figures }
 
 with test_tabs
 
@@ -26,7 +25,7 @@ test "a winner is filed with a note, and its days are closed" {
 
 test "finishing early, or with a flagged split, doesn't make a winner" {
   early = steady(6, (1000, 30), (1000, 60))
-  for days in [early, early + [february(7, (3000, 30), (1000, 60))]] {
+  for days in [early, early + [day_of(february(7), (3000, 30), (1000, 60))]] {
     tab = open_days(days)
     expect not tab.is_visible("Finish and file it")
     tab.click("Finish")

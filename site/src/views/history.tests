@@ -3,8 +3,8 @@ import ../rules/day { Day }
 import ../rules/diary { Diary }
 import ../rules/experiment { Experiment, Labels }
 import ../rules/plan { Plan }
-import ../rules/samples { march }
-import ../steps { february, open_diary, steady }
+import ../rules/samples { day_of, days_after, february, march, steady }
+import ../steps { open_diary }
 
 with test_tabs
 
@@ -23,13 +23,13 @@ fn file(
   )
   _ = saved.enter(name, days, :typed, "earlier", march(1))
   if ago is some(count) {
-    saved.apply(name, :finish("Note on {name}"), march(1 - count))
+    saved.apply(name, :finish("Note on {name}"), days_after(march(1), -count))
   }
 }
 
 test "the history has each finished experiment, latest first" {
   var saved = Diary()
-  outage = Day { ..february(8, (1000, 90), (1000, 0)), excluded_for: "Outage" }
+  outage = Day { ..day_of(february(8), (1000, 90), (1000, 0)), excluded_for: "Outage" }
   file(edit saved, "Video", 30, steady(9, (1000, 50), (1000, 45)), 2)
   file(edit saved, "Headline", 20, steady(7, (1000, 40), (1000, 60)) + [outage], 10)
   file(edit saved, "Running", 20, steady(7, (1000, 40), (1000, 60)), none)
@@ -56,7 +56,7 @@ test "the history has each finished experiment, latest first" {
 
 test "an experiment that ended with its split flagged says so in place of a gain" {
   var saved = Diary()
-  bot = Day { ..february(4, (900, 20), (470, 60)), excluded_for: "A bot" }
+  bot = Day { ..day_of(february(4), (900, 20), (470, 60)), excluded_for: "A bot" }
   file(edit saved, "Flagged", 20, steady(3, (900, 20), (470, 60)), 1)
   file(edit saved, "Early", 20, steady(3, (600, 20), (600, 32)), 2)
   file(edit saved, "Mended", 20, steady(3, (600, 20), (600, 22)) + [bot], 3)
@@ -99,8 +99,8 @@ test "a full week that ended flagged, or between the lines, isn't counted as kee
 }
 
 test "the marks of earlier experiments show on a phone, and change no number and no order" {
-  slip = february(8, (40, 2), (40, 25))
-  unwanted = Day { ..february(9, (1000, 900), (1000, 0)), excluded_for: "Odd" }
+  slip = day_of(february(8), (40, 2), (40, 25))
+  unwanted = Day { ..day_of(february(9), (1000, 900), (1000, 0)), excluded_for: "Odd" }
   var saved = Diary()
   file(edit saved, "Plain", 20, steady(7, (1000, 40), (1000, 80)), 1)
   file(edit saved, "Doubtful", 20, steady(7, (1000, 40), (1000, 60)) + [slip, unwanted], 2)

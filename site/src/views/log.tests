@@ -1,14 +1,15 @@
 import test_tabs { BrowserTab, css, open_tab, role }
 import ../rules/plan { Plan }
-import ../steps { correct, enter_day, exclude, february, headline, open_days, scores, steady }
+import ../rules/samples { date_of, day_of, february, steady }
+import ../steps { correct, enter_day, exclude, headline, open_days, scores }
 
 with test_tabs
 
 fn open_three_days() -> BrowserTab {
   open_days([
-    february(1, (1000, 50), (1000, 60)),
-    february(2, (3000, 45), (1000, 50)),
-    february(3, (1000, 60), (1000, 50)),
+    day_of(february(1), (1000, 50), (1000, 60)),
+    day_of(february(2), (3000, 45), (1000, 50)),
+    day_of(february(3), (1000, 60), (1000, 50)),
   ])
 }
 
@@ -93,12 +94,12 @@ test "a long log is shown a page at a time" {
 }
 
 test "a day from another year says so" {
-  tab = open_days([february(-31, (100, 5), (100, 5)), february(-30, (100, 5), (100, 5))])
+  tab = open_days(steady(2, (100, 5), (100, 5), from: date_of(2026, 12, 31)))
   expect tab.texts(css(".day")) == ["Friday, Jan 1", "Thursday, Dec 31, 2026"]
 }
 
 test "under an uneven plan, it's the even day that's lopsided, in the log and on the chart" {
-  days = steady(2, (800, 40), (200, 10)) + [february(3, (500, 25), (500, 25))]
+  days = steady(2, (800, 40), (200, 10)) + [day_of(february(3), (500, 25), (500, 25))]
   tab = open_days(days, planned: Plan { lift: 20, share_b: 20 })
   expect tab.texts(css(".share")) == ["lopsided 50.0%", "20.0%", "20.0%"]
   expect (tab.count(css(".dot.lopsided")), tab.count(css(".dot.lopsided.latest"))) == (1, 1)
@@ -119,7 +120,7 @@ test "a dialog for a day that another tab has moved stays open, and says so" {
   tab.type("What went wrong?", "A bot")
 
   other = open_tab("/")
-  correct(other, "Feb 1", february(4, (1000, 50), (1000, 60)))
+  correct(other, "Feb 1", day_of(february(4), (1000, 50), (1000, 60)))
 
   expect tab.is_visible(css("dialog"))
   tab.click("Exclude from both")

@@ -1,7 +1,6 @@
 import test_tabs { css }
-import ../steps {
-  banner, exclude, open_days, preview_paste, scores, start_experiment, steady, stretch,
-}
+import ../rules/samples { february, steady }
+import ../steps { banner, exclude, open_days, preview_paste, scores, start_experiment }
 
 with test_tabs
 
@@ -158,7 +157,7 @@ test "headings hold back a paste just if one names the wrong version for its col
 }
 
 test "a row that's left out is muted, unless it has visitors and the diary disagrees" {
-  tab = open_days(stretch(27, 28, (640, 27), (640, 33)))
+  tab = open_days(steady(2, (640, 27), (640, 33), from: february(27)))
   preview_paste(tab, """
     Date,A,A sign-ups,B,B sign-ups
     2027-02-25,0,0,0,0
@@ -180,7 +179,7 @@ test "a row that's left out is muted, unless it has visitors and the diary disag
 }
 
 test "the page's own CSV can be pasted back, unless a day is excluded" {
-  tab = open_days(stretch(27, 28, (640, 27), (640, 33)))
+  tab = open_days(steady(2, (640, 27), (640, 33), from: february(27)))
   has_exclusion = each(false, true)
   if has_exclusion { exclude(tab, "Feb 28") }
   for control in ["More", "Download as CSV"] { tab.click(control) }

@@ -1,7 +1,8 @@
 import test_tabs { BrowserTab, css }
 import ../rules/day { Day }
 import ../rules/plan { Plan }
-import ../steps { banner, detail, enter_day, february, headline, open_days, steady }
+import ../rules/samples { day_of, february, steady }
+import ../steps { banner, detail, enter_day, headline, open_days }
 
 with test_tabs
 
@@ -65,7 +66,7 @@ test "the advice to keep A ends with what was measured, before and after it's fi
 }
 
 test "the advice to keep A says lower, higher or about the same, as B against A does" {
-  left_out = Day { ..february(8, (600, 0), (600, 60)), excluded_for: "A's form was broken" }
+  left_out = Day { ..day_of(february(8), (600, 0), (600, 60)), excluded_for: "A's form was broken" }
   for (days, figure, comparison) in [
     (steady(7, (600, 10), (600, 0)), "−100.0%", "100.0% lower than"),
     (steady(7, (2000, 80), (2000, 80)), "0.0%", "about the same as"),
@@ -97,9 +98,9 @@ test "the advice to switch says to expect a smaller gain, even if A had no sign-
 test "the advice to switch doesn't speak of a measured gain when the totals show a loss" {
   tab = open_days(List.filled_by(8, i => {
     if i % 2 == 0 {
-      february(i + 1, (60, 54), (30, 30))
+      day_of(february(i + 1), (60, 54), (30, 30))
     } else {
-      february(i + 1, (30, 0), (60, 18))
+      day_of(february(i + 1), (30, 0), (60, 18))
     }
   }))
 
@@ -112,7 +113,11 @@ test "the advice to switch doesn't speak of a measured gain when the totals show
 // A does better on every day, but has most of its visitors on the days when few sign up.
 test "the advice to keep A explains itself when the totals show the gain that she wanted" {
   tab = open_days(List.filled_by(8, i => {
-    if i % 2 == 0 { february(i + 1, (30, 30), (60, 50)) } else { february(i + 1, (60, 6), (30, 0)) }
+    if i % 2 == 0 {
+      day_of(february(i + 1), (30, 30), (60, 50))
+    } else {
+      day_of(february(i + 1), (60, 6), (30, 0))
+    }
   }))
 
   expect (headline(tab), b_against_a(tab)) == ("Stop and keep A", "+38.9%")
@@ -147,8 +152,12 @@ test "a split of exactly a third is flagged on a busy page, since the nearest pl
 }
 
 test "the scoreboard adds up the counted days of each version" {
-  outage = Day { ..february(2, (900, 90), (700, 7)), excluded_for: "Outage" }
-  tab = open_days([february(1, (1000, 40), (1050, 60)), outage, february(3, (200, 8), (200, 5))])
+  outage = Day { ..day_of(february(2), (900, 90), (700, 7)), excluded_for: "Outage" }
+  tab = open_days([
+    day_of(february(1), (1000, 40), (1050, 60)),
+    outage,
+    day_of(february(3), (200, 8), (200, 5)),
+  ])
   expect tab.texts(css(".scores dd")) == [
     "4.00%", "48 of 1,200 signed up",
     "5.20%", "65 of 1,250 signed up",
@@ -158,7 +167,7 @@ test "the scoreboard adds up the counted days of each version" {
 }
 
 test "an excluded day has no part in anything that the banner says" {
-  wild = Day { ..february(5, (3000, 25), (500, 300)), excluded_for: "Everything" }
+  wild = Day { ..day_of(february(5), (3000, 25), (500, 300)), excluded_for: "Everything" }
   tab = open_days(steady(4, (500, 25), (500, 30)) + [wild])
   expect gates(tab) == ["4 of 7 days", "50.0% saw B", "2.4 to 1 for B"]
   expect detail(tab)
@@ -169,20 +178,16 @@ test "an excluded day has no part in anything that the banner says" {
   expect detail(tab).starts_with("On Feb 6, B had 80.0% of the visitors")
 }
 
-// The last of these days is yesterday, so the entry card has nothing to ask.
-fn up_to_date(count: Int, a: (day.Count, day.Count), b: (day.Count, day.Count)) -> List<Day> {
-  List.filled_by(count, i => february(28 - i, a, b))
-}
-
 test "nothing on the screen speaks of a verdict until there's a winner" {
-  for (days, reached, is_won) in [
-    (up_to_date(6, (1000, 30), (1000, 60)), "first_week", false),
-    (up_to_date(7, (3000, 30), (1000, 60)), "check_split", false),
-    (up_to_date(13, (500, 25), (500, 30)), "keep_going", false),
-    (up_to_date(7, (1000, 30), (1000, 60)), "switch_to_b", true),
-    (up_to_date(7, (1000, 60), (1000, 30)), "keep_a", true),
+  for (count, a, b, reached, is_won) in [
+    (6, (1000, 30), (1000, 60), "first_week", false),
+    (7, (3000, 30), (1000, 60), "check_split", false),
+    (13, (500, 25), (500, 30), "keep_going", false),
+    (7, (1000, 30), (1000, 60), "switch_to_b", true),
+    (7, (1000, 60), (1000, 30), "keep_a", true),
   ] {
-    tab = open_days(days)
+    // The last day is yesterday, so the entry card has nothing to ask.
+    tab = open_days(steady(count, a, b, from: february(29 - count)))
 
     // The banner takes its color from this.
     expect tab.attribute(css(".verdict"), "data-verdict") == reached

@@ -2,11 +2,10 @@ import random { Rng }
 import test_tabs { BrowserTab, css }
 import ../rules/day { Day }
 import ../rules/plan { Plan }
+import ../rules/samples { day_of, february, steady }
 import ../rules/textbook
 import ../rules/verdict { Verdict }
-import ../steps {
-  banner, correct, enter_day, exclude, february, headline, open_days, paste_days, steady, stretch,
-}
+import ../steps { banner, correct, enter_day, exclude, headline, open_days, paste_days }
 
 with test_tabs
 
@@ -48,11 +47,11 @@ test "whatever the outcome, each warning is repeated, outlasts filing and is mar
   has_exclusion = each(false, true)
 
   // The slips are too small to change the verdict, and the excluded day would undo either win.
-  slips = [february(8, (40, 2), (40, 25)), february(9, (40, 25), (40, 2))]
+  slips = [day_of(february(8), (40, 2), (40, 25)), day_of(february(9), (40, 25), (40, 2))]
   var days = days_for(reached) + slips[..slip_count]
   if has_exclusion {
     (a, b) = if reached == :keep_a { (0, 900) } else { (900, 0) }
-    days.push(Day { ..february(10, (1000, a), (1000, b)), excluded_for: "Odd" })
+    days.push(Day { ..day_of(february(10), (1000, a), (1000, b)), excluded_for: "Odd" })
   }
 
   marks = marks_after_filing(days, reached)
@@ -67,7 +66,7 @@ const totals_warning = "These look like running totals. Enter each day's own fig
 fn totals_so_far() -> List<Day> {
   List.filled_by(
     7,
-    i => february(22 + i, (640 * (i + 1), 27 * (i + 1)), (640 * (i + 1), 31 * (i + 1))),
+    i => day_of(february(22 + i), (640 * (i + 1), 27 * (i + 1)), (640 * (i + 1), 31 * (i + 1))),
   )
 }
 
@@ -98,7 +97,7 @@ test "the warning goes once each day has its own figures" {
   tab = open_days(totals_so_far())
   expect tab.texts(css(".verdict .warning")) == [totals_warning]
   for number in 22..=28 {
-    correct(tab, "Feb {number}", february(number, (640, 27), (640, 31)))
+    correct(tab, "Feb {number}", day_of(february(number), (640, 27), (640, 31)))
   }
 
   expect banner(tab) == ["Keep going", "Likely range for B against A: −11% to +43%"]
@@ -107,7 +106,7 @@ test "the warning goes once each day has its own figures" {
 
 test "one figure that falls ends the warning, unless its day is excluded" {
   tab = open_days(totals_so_far())
-  correct(tab, "Feb 25", february(25, (2560, 80), (2560, 124)))
+  correct(tab, "Feb 25", day_of(february(25), (2560, 80), (2560, 124)))
   expect not tab.is_visible(totals_warning)
   exclude(tab, "Feb 25")
   expect tab.is_visible(totals_warning)
@@ -120,14 +119,14 @@ fn draw_totals(edit rng: Rng, count: Int) -> List<Day> {
   (a_rate, b_rate) = (rng.below(10), rng.below(10))
   for number in 1..=count {
     if rng.below(3) == 0 {
-      days.push(Day { ..february(2 * number - 1, (9, 1), (9, 1)), excluded_for: "Odd" })
+      days.push(Day { ..day_of(february(2 * number - 1), (9, 1), (9, 1)), excluded_for: "Odd" })
     }
 
     visitors = if rng.below(3) == 0 { 1 } else { rng.below(2000) + 1 }
     to_b = (visitors + rng.below(2)) / 2
     a = (a.0 + visitors - to_b, a.1 + (visitors - to_b) * a_rate / 100)
     b = (b.0 + to_b, b.1 + to_b * b_rate / 100)
-    days.push(february(2 * number, a, b))
+    days.push(day_of(february(2 * number), a, b))
   }
 
   days
@@ -148,12 +147,12 @@ test "a win that comes from a slipped digit is queried until it's corrected" {
   expect tab.texts(css(".typo"))
     == ["B's 270 of 500 on Feb 8 is far from its usual rate. Check it for a typo."]
 
-  correct(tab, "Feb 8", february(8, (500, 25), (500, 27)))
+  correct(tab, "Feb 8", day_of(february(8), (500, 25), (500, 27)))
   expect headline(tab) == "Keep going" and not tab.is_visible(css(".typo"))
 }
 
 test "of several figures that look mistyped, the latest is named" {
-  slips = [february(6, (500, 250), (500, 27)), february(7, (500, 25), (500, 270))]
+  slips = [day_of(february(6), (500, 250), (500, 27)), day_of(february(7), (500, 25), (500, 270))]
   expect open_days(steady(5, (500, 25), (500, 27)) + slips).texts(css(".typo")) == [
     "B's 270 of 500 on Feb 7 is far from its usual rate. Check it for a typo. That's one of 2 such figures.",
   ]
@@ -161,7 +160,7 @@ test "of several figures that look mistyped, the latest is named" {
 
 test "a win from a mistyped figure is queried as it's filed, and for good" {
   var days = steady(7, (640, 27), (640, 27))
-  days[3] = february(4, (640, 27), (640, 270))
+  days[3] = day_of(february(4), (640, 27), (640, 270))
   tab = open_days(days)
   tab.click("Finish and file it")
   expect tab.texts(css("dialog .warning"))
@@ -179,12 +178,14 @@ test "a win from a mistyped figure is queried as it's filed, and for good" {
 test "she's warned when a winner rests on an excluded day" {
   days = steady(14, (500, 25), (500, 30))
   expect not open_days(days).is_visible(css(".verdict .warning"))
-  unwanted = Day { ..february(15, (500, 40), (500, 20)), excluded_for: "A bad day" }
+  unwanted = Day { ..day_of(february(15), (500, 40), (500, 20)), excluded_for: "A bad day" }
   expect open_days(days + [unwanted]).is_visible(css(".verdict .warning"))
 }
 
 fn open_win_without(a: (day.Count, day.Count), b: (day.Count, day.Count)) -> BrowserTab {
-  open_days(steady(7, (640, 25), (640, 35)) + [Day { ..february(8, a, b), excluded_for: "Odd" }])
+  open_days(
+    steady(7, (640, 25), (640, 35)) + [Day { ..day_of(february(8), a, b), excluded_for: "Odd" }]
+  )
 }
 
 test "a win that rests on an excluded day is queried as it's filed, and marked in the history" {
@@ -210,7 +211,7 @@ test "a mistyped day that's excluded casts no doubt on a win that doesn't need i
 }
 
 test "a winner isn't queried if it took excluding ordinary days to clear the split" {
-  tab = open_days(stretch(15, 28, (672, 26), (628, 36)))
+  tab = open_days(steady(14, (672, 26), (628, 36), from: february(15)))
   expect banner(tab)[0] == "Check the traffic split"
   for number in 15..=20 { exclude(tab, "Feb {number}") }
   expect banner(tab) == ["Stop and switch to B", "Likely range for B against A: +18% to +81%"]
@@ -219,8 +220,10 @@ test "a winner isn't queried if it took excluding ordinary days to clear the spl
 
 test "all three warnings can come at once, and the history marks them in an order of its own" {
   var days = totals_so_far()
-  days[6] = february(28, (4480, 189), (4480, 2170))
-  tab = open_days(days + [Day { ..february(21, (5000, 2500), (5000, 0)), excluded_for: "Odd" }])
+  days[6] = day_of(february(28), (4480, 189), (4480, 2170))
+  tab = open_days(
+    days + [Day { ..day_of(february(21), (5000, 2500), (5000, 0)), excluded_for: "Odd" }]
+  )
   warnings: List<Text> = [
     "With the excluded days counted, the path wouldn't be past this line. Be sure of your reasons for leaving them out.",
     "B's 2,170 of 4,480 on Feb 28 is far from its usual rate. Check it for a typo.",
