@@ -1,7 +1,7 @@
 import ./rules/day { Day }
-import ./rules/experiment { Labels }
+import ./rules/experiment
 import ./rules/plan { Caution, Plan }
-import ./rules/samples { date_of, day_of, february, march, steady }
+import ./rules/samples { date_of, day_of, experiment_of, february, march, steady }
 
 // Every day here is over by then.
 const later = date_of(2027, 6, 7)
@@ -61,7 +61,7 @@ fn expect_agreement(experiment: Experiment) {
 }
 
 fn expect_agreement_throughout(planned: Plan, traffic: Traffic) {
-  var experiment = Experiment(Labels { name: "Headline", a: "Long", b: "Short" }, planned)
+  var experiment = experiment_of([], planned: planned)
   for number in 1..=14 {
     experiment.add_day(traffic.day(number), march(15))
     expect_agreement(experiment)
@@ -88,7 +88,7 @@ test "the advice agrees with B against A even where the days and the totals don'
 }
 
 test "with no sign-ups there's no forecast, and no winner however long it runs" {
-  var experiment = with_days(Plan { lift: 20 }, steady(1, (500, 0), (500, 0)))
+  var experiment = experiment_of(steady(1, (500, 0), (500, 0)))
   expect on(experiment)
     == Advice { headline: "Keep going", detail: "The first week needs 6 more days." }
 
@@ -99,15 +99,9 @@ test "with no sign-ups there's no forecast, and no winner however long it runs" 
 }
 
 test "more than three lopsided days are counted, and not listed" {
-  var experiment = with_days(Plan { lift: 20 }, steady(4, (900, 9), (100, 1)))
+  var experiment = experiment_of(steady(4, (900, 9), (100, 1)))
   experiment.add_day(day_of(february(5), (500, 5), (500, 5)), march(9))
   expect on(experiment).detail.starts_with("The split was lopsided on 4 days, and chance can't")
-}
-
-fn with_days(planned: Plan, days: [Day]) -> Experiment {
-  var experiment = Experiment(Labels { name: "Headline", a: "Long", b: "Short" }, planned)
-  for entry in days { experiment.add_day(entry, later) }
-  experiment
 }
 
 test "the risk that the advice quotes is the plan's own" {
@@ -116,9 +110,9 @@ test "the risk that the advice quotes is the plan's own" {
     (:standard, 20, 10),
     (:careful, 100, 20),
   ] {
-    won = with_days(Plan { lift: 35, caution }, steady(7, (1000, 30), (1000, 60)))
+    won = experiment_of(steady(7, (1000, 30), (1000, 60)), planned: Plan { lift: 35, caution })
     expect on(won).detail.contains("at most 1 test in {false_win}. ")
-    lost = with_days(Plan { lift: 35, caution }, steady(7, (1000, 60), (1000, 30)))
+    lost = experiment_of(steady(7, (1000, 60), (1000, 30)), planned: Plan { lift: 35, caution })
     expect on(lost).detail.contains("at most 1 test in {miss}. ")
     expect on(lost).detail.starts_with("“Short” doesn't bring the 35% ")
   }
@@ -126,7 +120,7 @@ test "the risk that the advice quotes is the plan's own" {
 
 test "in the first week, a path that's past either line is told to wait" {
   (a, b): (day.Count, day.Count) = each((30, 60), (60, 30))
-  expect on(with_days(Plan { lift: 20 }, steady(5, (1000, a), (1000, b)))).detail
+  expect on(experiment_of(steady(5, (1000, a), (1000, b)))).detail
     == "The path is past a line, but no winner is declared before a full week, since weekends and weekdays bring different people. That needs 2 more days."
 }
 
@@ -142,7 +136,7 @@ test "an experiment that's filed with no verdict says why, and names neither ver
       "It ended with the path between the lines, so it shows nothing either way.",
     ),
   ] {
-    var experiment = with_days(Plan { lift: 20 }, days)
+    var experiment = experiment_of(days)
     experiment.finish(later)
     expect on(experiment) == Advice { headline: "No verdict", detail }
   }

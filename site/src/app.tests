@@ -20,14 +20,14 @@ test "every screen fits a phone, even with long names and huge counts" {
   set_time_limit(120s)
   tab = open_days(steady(8, (900_000_000, 80_000_000), (900_000_000, 99_000_000)))
   tab.resize(360, 700)
-  tab.visit("/?experiment=one&show=plan")
+  tab.visit("/?experiment=headline&show=plan")
   tab.type("What are you testing?", "W".repeat(80))
   tab.type("Version B, the challenger", "W".repeat(40))
   tab.click("Save")
   tab.click("Finish")
   tab.type("What did you learn?", "W".repeat(200))
   tab.click("File it")
-  for query in ["", "experiment=one", "show=history", "show=how", "show=new"] {
+  for query in ["", "experiment=headline", "show=history", "show=how", "show=new"] {
     tab.visit("/?{query}")
     expect not tab.overflows_horizontally(css("html"))
   }

@@ -157,7 +157,7 @@ fn run_session(seed: Int, limit: Limit?) -> List<(Verdict, Text)> {
   }
 
   finish_experiment(tabs[0])
-  tabs[1].visit("/?experiment=one")
+  tabs[1].visit("/?experiment=headline")
   expect headline(tabs[1]) == headlines_for(planned, model, limit).1
   expect_shown(tabs[1], planned, model)
   for tab in tabs { tab.close() }

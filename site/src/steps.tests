@@ -3,9 +3,8 @@ import json
 import test_tabs { BrowserTab, css, open_tab }
 import ./rules/day { Day }
 import ./rules/diary { Diary }
-import ./rules/experiment { Experiment, Labels }
 import ./rules/plan { Limit, Plan }
-import ./rules/samples { march }
+import ./rules/samples { diary_of, experiment_of }
 
 // Starts an experiment with the usual plan: a 20% lift, an even split and standard caution.
 pub fn start_experiment(tab: BrowserTab, name: Str) {
@@ -84,17 +83,13 @@ pub fn scores(tab: BrowserTab) -> List<Text> { tab.texts(css(".scores dd", showi
 // The headline and the range.
 pub fn banner(tab: BrowserTab) -> List<Text> { tab.texts(css(".verdict h2, .verdict .range")) }
 
-// Opens the page on a saved experiment that has these days.
+// Opens the page on a saved experiment that has these days. Its id is "headline".
 pub fn open_days(
   days: [Day],
   planned: Plan = Plan { lift: 20 },
   limit: Limit? = none,
 ) -> BrowserTab {
-  var saved = Diary()
-  labels = Labels { name: "Headline", a: "Long", b: "Short" }
-  expect saved.add("one", Experiment(labels, planned, limit: limit))
-  _ = saved.enter("one", days, :typed, "earlier", march(1))
-  open_diary(saved)
+  open_diary(diary_of([experiment_of(days, planned: planned, limit: limit)]))
 }
 
 pub fn open_diary(saved: Diary) -> BrowserTab {

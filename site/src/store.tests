@@ -22,13 +22,13 @@ fn save_unheard(tab: BrowserTab, change: fn(edit Diary)) -> Diary {
 
 fn apply_unheard(tab: BrowserTab, change: Change) -> Diary {
   save_unheard(tab, (edit newest) => {
-    newest.apply("one", change, march(1)) catch _ { panic("the other tab was refused") }
+    newest.apply("headline", change, march(1)) catch _ { panic("the other tab was refused") }
   })
 }
 
 fn enter_unheard(tab: BrowserTab, days: [Day]) -> Diary {
   save_unheard(tab, (edit newest) => {
-    _ = newest.enter("one", days, :typed, "theirs", march(1)) catch _ {
+    _ = newest.enter("headline", days, :typed, "theirs", march(1)) catch _ {
       panic("the other tab was refused")
     }
   })
@@ -50,7 +50,7 @@ test "a tab that's behind can't move the lines after a first day that was undone
   tab.click("Quick")
   newest = save_unheard(tab, (edit it) => {
     {
-      entry = it.enter("one", steady(1, (100, 5), (100, 5)), :typed, "theirs", march(1))
+      entry = it.enter("headline", steady(1, (100, 5), (100, 5)), :typed, "theirs", march(1))
       it.undo(entry)
     } catch _ {
       panic("the other tab was refused")
@@ -78,7 +78,7 @@ test "a tab that's behind can't add a day to a finished experiment" {
   newest = apply_unheard(tab, :finish(""))
   tab.click("Add day")
   expect saved_in(tab) == newest
-  tab.visit("/?experiment=one")
+  tab.visit("/?experiment=headline")
   expect headline(tab) == "No verdict"
 }
 
@@ -102,7 +102,7 @@ test "a tab that's behind doesn't include another day in place of one that has m
 test "a tab that's behind doesn't bring back a deleted experiment" {
   tab = open_days(steady(1, (100, 5), (100, 5)))
   tab.click("Finish")
-  _ = save_unheard(tab, (edit newest) => newest.delete("one"))
+  _ = save_unheard(tab, (edit newest) => newest.delete("headline"))
   tab.click("File it")
   expect tab.is_visible("This experiment has been deleted.")
   expect saved_in(tab) == Diary()
@@ -114,7 +114,7 @@ test "a tab that's behind keeps the other's day when it adds its own" {
   theirs = day_of(february(3), (300, 1), (300, 2))
   _ = enter_unheard(tab, [theirs])
   tab.click("Add day")
-  expect saved_in(tab).experiments["one"].days
+  expect saved_in(tab).experiments["headline"].days
     == [day_of(february(1), (100, 5), (100, 5)), day_of(february(2), (200, 8), (200, 9)), theirs]
 }
 
@@ -146,7 +146,7 @@ test "a tab that's behind undoes nothing in an experiment that was deleted, or d
   enter_day(tab, 3, (100, 5), (100, 5))
   backup = each(Diary(), saved_in(tab))
   newest = save_unheard(tab, (edit it) => {
-    it.delete("one")
+    it.delete("headline")
     _ = it.restore(backup, march(1))
   })
 
@@ -161,7 +161,7 @@ test "an undo from a tab that's behind keeps the other's new name and limit" {
   labels = experiment.Labels { name: "Renamed", a: "A", b: "B" }
   _ = apply_unheard(tab, :revise(labels, plan.Plan { lift: 20 }, 21))
   tab.click("Undo Feb 3")
-  now = saved_in(tab).experiments["one"]
+  now = saved_in(tab).experiments["headline"]
   expect now.labels == labels and now.limit == 21 and now.days == steady(2, (100, 5), (100, 5))
 }
 
@@ -171,12 +171,12 @@ test "undoing an entry from a tab that was behind keeps the day that it hadn't h
   _ = enter_unheard(tab, theirs)
   enter_day(tab, 3, (100, 5), (100, 5))
   tab.click("Undo Feb 3")
-  expect saved_in(tab).experiments["one"].days == theirs
+  expect saved_in(tab).experiments["headline"].days == theirs
 }
 
 test "starting an experiment, or the example, keeps what another tab has saved" {
   tab = open_days([])
-  _ = save_unheard(tab, (edit newest) => newest.delete("one"))
+  _ = save_unheard(tab, (edit newest) => newest.delete("headline"))
   tab.reload()
   theirs = Experiment(experiment.Labels { name: "Theirs", a: "A", b: "B" }, plan.Plan { lift: 5 })
   _ = save_unheard(tab, (edit newest) => { _ = newest.add("theirs", theirs) })

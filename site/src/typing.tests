@@ -1,10 +1,7 @@
 // What she's typing in one tab has to outlast whatever another tab does, short of finishing or
 // deleting the experiment that she's typing into.
 import test_tabs { BrowserTab, css, open_tab }
-import ./rules/diary { Diary }
-import ./rules/experiment { Experiment, Labels }
-import ./rules/plan { Plan }
-import ./rules/samples { day_of, february, march, steady }
+import ./rules/samples { day_of, diary_of, experiment_of, february, steady }
 import ./steps {
   correct, delete_experiment, enter_day, finish_experiment, open_diary, start_experiment,
 }
@@ -23,7 +20,7 @@ table Form   | opener: Str?         | field: Str {
 type Elsewhere = start_another | finish_another | delete_another | add_a_day | move_the_day
 
 fn Elsewhere.happen(self, tab: BrowserTab) {
-  tab.visit(if self is :finish_another | :delete_another { "/?experiment=Older" } else { "/" })
+  tab.visit(if self is :finish_another | :delete_another { "/?experiment=older" } else { "/" })
   match self {
     :start_another => start_experiment(tab, "Newer")
     :finish_another => finish_experiment(tab)
@@ -33,21 +30,12 @@ fn Elsewhere.happen(self, tab: BrowserTab) {
   }
 }
 
-fn running(names: [Str]) -> Diary {
-  var made = Diary()
-  for name in names {
-    expect made.add(name, Experiment(Labels { name, a: "Old", b: "New" }, Plan { lift: 20 }))
-    _ = made.enter(name, steady(2, (100, 5), (100, 5)), :typed, "earlier", march(1))
-  }
-
-  made
-}
-
 test "what she's typing stays, under the same experiment, whatever another tab does" {
   set_time_limit(5m)
   (form, elsewhere) = (each(Form.all), each(Elsewhere.all))
-  tab = open_diary(running(["Older", "Hers"]))
-  tab.visit(each("/", "/?experiment=Hers"))
+  days = steady(2, (100, 5), (100, 5))
+  tab = open_diary(diary_of(["Older", "Hers"].map(name => experiment_of(days, name: name))))
+  tab.visit(each("/", "/?experiment=hers"))
   if form.opener is some(button) { tab.click(button) }
   tab.type(css(form.field), "812")
 

@@ -3,9 +3,7 @@ import json
 import test_tabs { BrowserTab, css, open_tab, role }
 import ./rules/day { Day }
 import ./rules/diary { Diary }
-import ./rules/experiment { Experiment, Labels }
-import ./rules/plan { Plan }
-import ./rules/samples { day_of, february, march, steady }
+import ./rules/samples { day_of, diary_of, experiment_of, february, steady }
 import ./steps {
   banner, correct, detail, enter_day, exclude, finish_experiment, open_days, open_diary, paste_days,
   scores, type_figures,
@@ -72,7 +70,7 @@ test "an undone day is gone from the verdict, the CSV and a backup" {
   for control in ["More", "Download as CSV", "History", "Download a backup"] { tab.click(control) }
   expect tab.downloads()[0].text().lines()[1..].join(" ")
     == week.map(it => "{it.date},640,25,640,35,").join(" ")
-  expect json.decode<Diary>(tab.downloads()[1].text()).experiments["one"].days == week
+  expect json.decode<Diary>(tab.downloads()[1].text()).experiments["headline"].days == week
 }
 
 test "the offer outlasts a new name, a new limit and another screen, and Undo keeps them" {
@@ -145,19 +143,8 @@ test "a reload, or any change to the days in any tab, ends the offer" {
 }
 
 test "each experiment has its own offer" {
-  var both = Diary()
-  for name in ["First", "Second"] {
-    expect both.add(name, Experiment(Labels { name, a: "Old", b: "New" }, Plan { lift: 20 }))
-    _ = both.enter(
-      name,
-      steady(3, (640, 27), (640, 30), from: february(25)),
-      :typed,
-      "earlier",
-      march(1),
-    )
-  }
-
-  tab = open_diary(both)
+  days = steady(3, (640, 27), (640, 30), from: february(25))
+  tab = open_diary(diary_of(["First", "Second"].map(name => experiment_of(days, name: name))))
   for name in ["First", "Second"] {
     tab.click(css("[role=tab]", showing: name))
     enter_day(tab, 28, (640, 27), (640, 30))

@@ -1,28 +1,26 @@
 import ./experiment { Labels }
 import ./plan { Plan }
-import ./samples { day_of, march }
+import ./samples { day_of, diary_of, experiment_of, march }
 
-const labels = Labels { name: "Headline", a: "Old", b: "New" }
+const both: List<Experiment> = [
+  experiment_of([], name: "First"),
+  experiment_of([], name: "Second", planned: Plan { lift: 5 }),
+]
 
-fn with_two() -> Diary {
-  var made = Diary()
-  expect made.add("first", Experiment(labels, Plan { lift: 20 }))
-  expect made.add("second", Experiment(labels, Plan { lift: 5 }))
-  made
-}
+const labels = both[0].labels
 
 test "a paste with a bad day adds none of its days" {
-  var kept = with_two()
+  var kept = diary_of(both)
   days = [
     day_of(march(1), (9, 1), (9, 1)), day_of(march(2), (9, 1), (9, 1)),
     day_of(march(1), (9, 1), (9, 1)),
   ]
   expect kept.enter("first", days, :pasted(:day_first), "mark", march(9)) fails :already_entered(_)
-  expect kept == with_two()
+  expect kept == diary_of(both)
 }
 
 test "a revision whose plan is refused doesn't rename either" {
-  var kept = with_two()
+  var kept = diary_of(both)
   _ = kept.enter("first", [day_of(march(1), (9, 1), (9, 1))], :typed, "earlier", march(9))
   renamed = Labels { ..labels, name: "Renamed" }
   expect kept.apply("first", :revise(renamed, Plan { lift: 5 }, 14), march(9)) fails :plan_is_fixed
@@ -34,7 +32,7 @@ test "a revision whose plan is refused doesn't rename either" {
 }
 
 test "an id can't be used twice, and a deleted experiment takes no changes" {
-  var kept = with_two()
+  var kept = diary_of(both)
   expect not kept.add("first", Experiment(labels, Plan { lift: 1 }))
   kept.delete("first")
   expect kept.experiments.keys() == ["second"]
@@ -44,7 +42,7 @@ test "an id can't be used twice, and a deleted experiment takes no changes" {
 type Step = enter(List<Day>, Source) | apply(Change)
 
 test "whatever is done to a diary, it can be saved and read back" (steps: List<Step>) {
-  var kept = with_two()
+  var kept = diary_of(both)
   for i, step in steps {
     match step {
       :enter(days, source) => _ = kept.enter("first", days, source, "{i}", march(9)) catch _ {
@@ -62,7 +60,7 @@ fn plain_days(numbers: [Int]) -> List<Day> {
 }
 
 test "an undo takes out just the entry's days, wherever they fall, and only once" {
-  var kept = with_two()
+  var kept = diary_of(both)
   _ = kept.enter("first", plain_days([2, 4]), :typed, "earlier", march(9))
   kept.apply("first", :exclude_day(march(4), "Outage"), march(9))
   before = copy kept
@@ -76,7 +74,7 @@ test "an undo takes out just the entry's days, wherever they fall, and only once
 }
 
 test "undoing the first entry doesn't free the plan, even in a backup" {
-  var kept = with_two()
+  var kept = diary_of(both)
   entry = kept.enter("first", plain_days([1, 2]), :typed, "mark", march(9))
   kept.undo(entry)
   expect kept.experiments["first"].days.is_empty()
@@ -92,7 +90,7 @@ test "undoing the first entry doesn't free the plan, even in a backup" {
 type RoundTrip = exclude_and_include | correct_nothing | enter_and_undo | delete_and_restore
 
 test "a change that leaves the days as they were still ends the offer" {
-  var kept = with_two()
+  var kept = diary_of(both)
   entry = kept.enter("first", plain_days([1]), :typed, "mark", march(9))
   backup = copy kept
   match each(RoundTrip.all) {
@@ -117,8 +115,8 @@ test "a change that leaves the days as they were still ends the offer" {
 }
 
 test "a diary that was saved before there was an Undo opens, with its plans as fixed as they were" {
-  saved = json.encode(with_two())
+  saved = json.encode(diary_of(both))
   earlier = saved.replace(`,"was_emptied":false`, "").replace(`,"undoable":{}`, "")
   expect not earlier.contains("was_emptied") and not earlier.contains("undoable")
-  expect json.try_decode<Diary>(earlier) == with_two()
+  expect json.try_decode<Diary>(earlier) == diary_of(both)
 }

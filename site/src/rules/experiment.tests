@@ -1,12 +1,7 @@
-import ./samples { day_of, march }
+import ./samples { day_of, experiment_of, march }
 
 fn with_days(numbers: [Int]) -> Experiment {
-  var made = Experiment(Labels { name: "Headline", a: "Old", b: "New" }, Plan { lift: 20 })
-  for number in numbers {
-    made.add_day(day_of(march(number), (100, 5), (100, 6)), march(30))
-  }
-
-  made
+  experiment_of(numbers.map(number => day_of(march(number), (100, 5), (100, 6))))
 }
 
 test "the plan can change until the first day is entered" {

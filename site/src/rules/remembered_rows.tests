@@ -3,10 +3,8 @@
 import json
 import ./day { Day }
 import ./diary { Diary, Entry }
-import ./experiment { Experiment, Labels }
 import ./pasted
-import ./plan { Plan }
-import ./samples { day_of, march }
+import ./samples { day_of, diary_of, experiment_of, march }
 
 // There are few dates and figures, so that the steps often meet.
 type Number = Int where 1 <= it <= 3
@@ -32,7 +30,9 @@ type Step = paste(Row) | enter(Row) | correct(Number, Row) | exclude(Number) | u
 type Steps = List<Step> where it.size <= 30
 
 fn offered(kept: Diary, row: Row) -> List<Day> {
-  pasted.new_days(pasted.preview(row.text(), kept.experiments["one"].days, march(9), none).lines)
+  pasted.new_days(
+    pasted.preview(row.text(), kept.experiments["headline"].days, march(9), none).lines
+  )
 }
 
 // Each day's list ends with the row that it is now.
@@ -41,25 +41,24 @@ fn position_of(number: Number, lives: [List<Row>]) -> Size? {
 }
 
 test "a row is offered just if its date is free and no day has ever been that row" (steps: Steps) {
-  var kept = Diary(), lives = List<List<Row>>(), latest: Entry? = none
-  expect kept.add("one", Experiment(Labels { name: "Headline", a: "A", b: "B" }, Plan { lift: 20 }))
+  var kept = diary_of([experiment_of([])]), lives = List<List<Row>>(), latest: Entry? = none
   for i, step in steps {
     match step {
       :paste(row) => if not offered(kept, row).is_empty() {
-        latest = kept.enter("one", offered(kept, row), :pasted(none), "{i}", march(9))
+        latest = kept.enter("headline", offered(kept, row), :pasted(none), "{i}", march(9))
         lives.push([row])
       }
       :enter(row) => if position_of(row.number, lives) is none {
-        latest = kept.enter("one", [row.day()], :typed, "{i}", march(9))
+        latest = kept.enter("headline", [row.day()], :typed, "{i}", march(9))
         lives.push([row])
       }
       :correct(number, row) => if position_of(number, lives) is some(position)
           and (row.number == number or position_of(row.number, lives) is none) {
-        kept.apply("one", :correct_day(march(number), row.day()), march(9))
+        kept.apply("headline", :correct_day(march(number), row.day()), march(9))
         lives[position].push(row)
       }
       :exclude(number) => if position_of(number, lives) is not none {
-        kept.apply("one", :exclude_day(march(number), "Outage"), march(9))
+        kept.apply("headline", :exclude_day(march(number), "Outage"), march(9))
       }
       :undo => if latest is some(entry) and kept.can_undo(entry) {
         kept.undo(entry)
@@ -67,7 +66,7 @@ test "a row is offered just if its date is free and no day has ever been that ro
       }
       :restore => {
         backup = json.decode<Diary>(json.encode(kept))
-        kept.delete("one")
+        kept.delete("headline")
         expect kept.restore(backup, march(9)) == 1
       }
     }

@@ -1,9 +1,9 @@
 import json
 import test_tabs { BrowserTab, css, open_tab, wait }
 import ../rules/day { Day }
-import ../rules/experiment { Change, Labels }
-import ../rules/plan { Limit, Plan }
-import ../rules/samples { day_of, february, march, steady }
+import ../rules/experiment { Change, Labels, changed }
+import ../rules/plan { Plan }
+import ../rules/samples { day_of, diary_of, experiment_of, february, march, steady }
 import ../steps {
   delete_experiment, enter_day, open_days, open_diary, paste_days, restore_from, start_experiment,
   take_backup,
@@ -88,7 +88,7 @@ test "whatever she does next, every tab offers the latest damaged text, unchange
       :nothing => {}
       :example | :failed_save => tab.click("Try an example")
       :new_experiment => start_experiment(tab, "Pricing")
-      :restore => restore_from(tab, json.encode(diary_after([])))
+      :restore => restore_from(tab, json.encode(diary_of([experiment_of([])])))
     }
 
     tab.click("History")
@@ -156,18 +156,9 @@ const every_kind_of_change: List<Change> = [
   :note("Short is better."),
 ]
 
-fn diary_after(changes: [Change], days: [Day] = []) -> Diary {
-  var made = Diary()
-  labels = Labels { name: "Headline", a: "Long", b: "Short" }
-  expect made.add("one", Experiment(labels, Plan { lift: 20 }))
-  _ = made.enter("one", days, :typed, "earlier", march(1))
-  for change in changes { made.apply("one", change, march(1)) }
-  made
-}
-
-fn warns(here: Diary, in_backup: Diary) -> Bool {
-  tab = open_diary(here)
-  restore_from(tab, json.encode(in_backup))
+fn warns(here: Experiment, in_backup: Experiment) -> Bool {
+  tab = open_diary(diary_of([here]))
+  restore_from(tab, json.encode(diary_of([in_backup])))
   is_warned = tab.screen().contains("“Headline” wasn't restored")
   tab.close()
   is_warned
@@ -177,37 +168,31 @@ test "she's warned of any change that only the backup has, and not of a backup t
   set_time_limit(120s)
   outage = Day { ..day_of(february(2), (100, 5), (100, 6)), excluded_for: "Outage" }
   days: List<Day> = [day_of(february(1), (100, 5), (100, 6)), outage]
-  start = diary_after([], days: days)
+  start = experiment_of(days)
   for change in every_kind_of_change {
-    changed = diary_after([change], days: days)
-    expect warns(start, changed) and not warns(changed, changed)
+    later = changed(start, change, march(1))
+    expect warns(start, later) and not warns(later, later)
 
     // A figure that's been overwritten since is only in the backup, so she's told of that too.
-    expect warns(changed, start) == (change is not :finish(_) | :note(_))
+    expect warns(later, start) == (change is not :finish(_) | :note(_))
   }
 
-  longer = diary_after([], days: days + [day_of(february(3), (100, 5), (100, 6))])
+  longer = experiment_of(days + [day_of(february(3), (100, 5), (100, 6))])
   expect warns(start, longer) and not warns(longer, longer) and not warns(longer, start)
 
-  replan =
-    Change.revise(Labels { name: "Headline", a: "Long", b: "Short" }, Plan { lift: 35 }, none)
-  expect warns(diary_after([]), diary_after([replan]))
-}
-
-fn limited_to(limit: Limit?) -> Change {
-  :revise(Labels { name: "Headline", a: "Long", b: "Short" }, Plan { lift: 20 }, limit)
+  expect warns(experiment_of([]), experiment_of([], planned: Plan { lift: 35 }))
 }
 
 test "she's warned of a limit that only the backup has, as she is of a note" {
   set_time_limit(120s)
-  expect warns(diary_after([]), diary_after([limited_to(14)]))
-  expect warns(diary_after([limited_to(21)]), diary_after([limited_to(14)]))
-  expect not warns(diary_after([limited_to(14)]), diary_after([limited_to(14)]))
-  expect not warns(diary_after([limited_to(14)]), diary_after([]))
+  expect warns(experiment_of([]), experiment_of([], limit: 14))
+  expect warns(experiment_of([], limit: 21), experiment_of([], limit: 14))
+  expect not warns(experiment_of([], limit: 14), experiment_of([], limit: 14))
+  expect not warns(experiment_of([], limit: 14), experiment_of([]))
 }
 
 test "a backup keeps the limit" {
-  tab = open_diary(diary_after([limited_to(14)]))
+  tab = open_days([], limit: 14)
   phone = open_tab("/", browser: "phone")
   restore_from(phone, take_backup(tab))
   phone.click("This morning")
@@ -241,7 +226,7 @@ test "whatever adds to the diary is announced if it's saved, and offered for res
       "Added 1 day."
     }
     :restored_experiment => {
-      restore_from(tab, json.encode(diary_after([])).replace(`"one"`, `"two"`))
+      restore_from(tab, json.encode(diary_of([experiment_of([], name: "Pricing")])))
       "Restored 1 experiment."
     }
   }
@@ -254,23 +239,12 @@ const last_week = steady(7, (640, 25), (640, 35), from: february(22))
 const week_to_today = steady(7, (640, 25), (640, 35), from: february(23))
 const next_week = steady(7, (640, 25), (640, 35), from: march(2))
 
-// A backup of experiments with these names and days, from a device whose date is ahead.
-fn backup_of(experiments: [(Text, List<Day>)]) -> Text {
-  var made = Diary()
-  for (name, days) in experiments {
-    var added = Experiment(Labels { name, a: "Long", b: "Short" }, Plan { lift: 20 })
-    for day in days { added.add_day(day, march(31)) }
-    expect made.add(name, added)
-  }
-
-  json.encode(made)
-}
-
 test "an experiment whose week is still to come isn't restored, and the others are" {
   tab = open_tab("/")
-  restore_from(tab, backup_of([("Pricing", last_week), ("Headline", next_week)]))
+  pricing = experiment_of(last_week, name: "Pricing")
+  restore_from(tab, json.encode(diary_of([pricing, experiment_of(next_week)])))
   expect tab.is_visible("Restored 1 experiment.") and not tab.screen().contains("already here")
-  expect tab.stored(:unsent, "diary") == backup_of([("Pricing", last_week)])
+  expect tab.stored(:unsent, "diary") == json.encode(diary_of([pricing]))
 
   warning =
     "“Headline” wasn't restored, since Mar 8, 2027 isn't over yet. Check this device's date."
@@ -286,7 +260,8 @@ test "she isn't told to delete her copy for one with an excluded day that isn't 
     day_of(february(27), (100, 5), (100, 6)), day_of(february(28), (100, 5), (100, 6)),
   ]
   early = Day { ..day_of(march(1), (100, 5), (100, 6)), excluded_for: "Outage" }
-  (hers, ahead) = (backup_of([("Headline", here)]), backup_of([("Headline", here + [early])]))
+  hers = json.encode(diary_of([experiment_of(here)]))
+  ahead = json.encode(diary_of([experiment_of(here + [early])]))
   tab = open_tab("/")
   tab.store(:unsent, "diary", hers)
   restore_from(tab, ahead)
@@ -304,17 +279,15 @@ test "she isn't told to delete her copy for one with an excluded day that isn't 
 }
 
 test "a saved diary with days still to come opens, and each such experiment gets its own warning" {
-  tab = open_tab("/")
-  tab.store(:unsent, "diary", backup_of([("Old", last_week), ("Ahead", next_week)]))
-  tab.reload()
+  here: List<Experiment> = [
+    experiment_of(last_week, name: "Old"),
+    experiment_of(next_week, name: "Ahead"),
+  ]
+  tab = open_diary(diary_of(here))
   expect tab.texts(css("h1, .verdict h2")) == ["Ahead", "Stop and switch to B"]
 
-  restore_from(tab, backup_of([
-    ("Old", last_week),
-    ("Ahead", next_week),
-    ("Today", week_to_today),
-    ("Empty", []),
-  ]))
+  others = [experiment_of(week_to_today, name: "Today"), experiment_of([], name: "Empty")]
+  restore_from(tab, json.encode(diary_of(here + others)))
   expect tab.is_visible("Restored 1 experiment. Left 1 that was already here.")
   for (name, date) in [("Ahead", "Mar 8, 2027"), ("Today", "Mar 1, 2027")] {
     expect tab.is_visible(

@@ -44,7 +44,7 @@ test "she can think better of finishing" {
 
 test "finishing in one tab closes the entry form in another" {
   tab = open_days(steady(2, (100, 3), (100, 6)))
-  other = open_tab("/?experiment=one")
+  other = open_tab("/?experiment=headline")
   type_figures(other, (100, 5), (100, 5))
   finish_experiment(tab)
   expect headline(other) == "No verdict" and not other.is_visible("Add day")

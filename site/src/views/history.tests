@@ -1,41 +1,32 @@
 import test_tabs { css, open_tab }
 import ../rules/day { Day }
-import ../rules/diary { Diary }
-import ../rules/experiment { Experiment, Labels }
+import ../rules/experiment { Experiment, changed }
 import ../rules/plan { Plan }
-import ../rules/samples { day_of, days_after, february, march, steady }
+import ../rules/samples { day_of, days_after, diary_of, experiment_of, february, march, steady }
 import ../steps { open_diary }
 
 with test_tabs
 
-// It's finished `ago` days before today, or with none it's still running.
-fn file(
-  edit saved: Diary,
-  name: Str,
-  lift: plan.Lift,
-  days: [Day],
-  ago: Int?,
-  limit: plan.Limit? = none,
-) {
-  expect saved.add(
-    name,
-    Experiment(Labels { name, a: "Old", b: "New" }, Plan { lift }, limit: limit),
-  )
-  _ = saved.enter(name, days, :typed, "earlier", march(1))
-  if ago is some(count) {
-    saved.apply(name, :finish("Note on {name}"), days_after(march(1), -count))
-  }
+// Finishes it this many days before today.
+fn filed(ago: Int, running: Experiment) -> Experiment {
+  changed(running, :finish("Note on {running.labels.name}"), days_after(march(1), -ago))
 }
 
 test "the history has each finished experiment, latest first" {
-  var saved = Diary()
   outage = Day { ..day_of(february(8), (1000, 90), (1000, 0)), excluded_for: "Outage" }
-  file(edit saved, "Video", 30, steady(9, (1000, 50), (1000, 45)), 2)
-  file(edit saved, "Headline", 20, steady(7, (1000, 40), (1000, 60)) + [outage], 10)
-  file(edit saved, "Running", 20, steady(7, (1000, 40), (1000, 60)), none)
-  file(edit saved, "Color", 10, steady(3, (100, 0), (100, 1)), 5)
-  file(edit saved, "Price", 25, steady(8, (1000, 50), (1000, 50)), 6)
-  tab = open_diary(saved)
+  tab = open_diary(diary_of([
+    filed(2, experiment_of(steady(9, (1000, 50), (1000, 45)), name: "Video", planned: Plan {
+      lift: 30,
+    })),
+    filed(10, experiment_of(steady(7, (1000, 40), (1000, 60)) + [outage], name: "Headline")),
+    experiment_of(steady(7, (1000, 40), (1000, 60)), name: "Running"),
+    filed(5, experiment_of(steady(3, (100, 0), (100, 1)), name: "Color", planned: Plan {
+      lift: 10,
+    })),
+    filed(6, experiment_of(steady(8, (1000, 50), (1000, 50)), name: "Price", planned: Plan {
+      lift: 25,
+    })),
+  ]))
   tab.click("History")
 
   expect tab.is_visible("4 finished experiments: 1 won by B, 2 that kept A, and 1 with no verdict.")
@@ -55,13 +46,13 @@ test "the history has each finished experiment, latest first" {
 }
 
 test "an experiment that ended with its split flagged says so in place of a gain" {
-  var saved = Diary()
   bot = Day { ..day_of(february(4), (900, 20), (470, 60)), excluded_for: "A bot" }
-  file(edit saved, "Flagged", 20, steady(3, (900, 20), (470, 60)), 1)
-  file(edit saved, "Early", 20, steady(3, (600, 20), (600, 32)), 2)
-  file(edit saved, "Mended", 20, steady(3, (600, 20), (600, 22)) + [bot], 3)
-  file(edit saved, "No sign-ups", 20, steady(3, (900, 0), (470, 60)), 4)
-  tab = open_diary(saved)
+  tab = open_diary(diary_of([
+    filed(1, experiment_of(steady(3, (900, 20), (470, 60)), name: "Flagged")),
+    filed(2, experiment_of(steady(3, (600, 20), (600, 32)), name: "Early")),
+    filed(3, experiment_of(steady(3, (600, 20), (600, 22)) + [bot], name: "Mended")),
+    filed(4, experiment_of(steady(3, (900, 0), (470, 60)), name: "No sign-ups")),
+  ]))
   tab.click("History")
 
   expect tab.texts(css(".outcome")) == List.filled(4, Text("No verdict"))
@@ -70,13 +61,13 @@ test "an experiment that ended with its split flagged says so in place of a gain
 }
 
 test "a flagged experiment sorts with those that have no figure" {
-  var saved = Diary()
-  file(edit saved, "Flagged gain", 20, steady(3, (900, 20), (470, 60)), 1)
-  file(edit saved, "Gain", 20, steady(3, (600, 20), (600, 32)), 2)
-  file(edit saved, "No figure", 20, steady(3, (600, 0), (600, 1)), 3)
-  file(edit saved, "Loss", 20, steady(3, (600, 30), (600, 15)), 4)
-  file(edit saved, "Flagged loss", 20, steady(3, (900, 90), (470, 1)), 5)
-  tab = open_diary(saved)
+  tab = open_diary(diary_of([
+    filed(1, experiment_of(steady(3, (900, 20), (470, 60)), name: "Flagged gain")),
+    filed(2, experiment_of(steady(3, (600, 20), (600, 32)), name: "Gain")),
+    filed(3, experiment_of(steady(3, (600, 0), (600, 1)), name: "No figure")),
+    filed(4, experiment_of(steady(3, (600, 30), (600, 15)), name: "Loss")),
+    filed(5, experiment_of(steady(3, (900, 90), (470, 1)), name: "Flagged loss")),
+  ]))
   tab.click("History")
 
   tab.click("B against A")
@@ -90,10 +81,10 @@ test "an empty history says what it's for" {
 }
 
 test "a full week that ended flagged, or between the lines, isn't counted as keeping A" {
-  var saved = Diary()
-  file(edit saved, "Flagged", 20, steady(7, (900, 90), (470, 1)), 1)
-  file(edit saved, "Between", 20, steady(11, (500, 25), (500, 25)), 2)
-  tab = open_diary(saved)
+  tab = open_diary(diary_of([
+    filed(1, experiment_of(steady(7, (900, 90), (470, 1)), name: "Flagged")),
+    filed(2, experiment_of(steady(11, (500, 25), (500, 25)), name: "Between")),
+  ]))
   tab.click("History")
   expect tab.is_visible("2 finished experiments: 2 with no verdict.")
 }
@@ -101,11 +92,11 @@ test "a full week that ended flagged, or between the lines, isn't counted as kee
 test "the marks of earlier experiments show on a phone, and change no number and no order" {
   slip = day_of(february(8), (40, 2), (40, 25))
   unwanted = Day { ..day_of(february(9), (1000, 900), (1000, 0)), excluded_for: "Odd" }
-  var saved = Diary()
-  file(edit saved, "Plain", 20, steady(7, (1000, 40), (1000, 80)), 1)
-  file(edit saved, "Doubtful", 20, steady(7, (1000, 40), (1000, 60)) + [slip, unwanted], 2)
-  file(edit saved, "Modest", 20, steady(7, (1000, 40), (1000, 56)), 3)
-  tab = open_diary(saved)
+  tab = open_diary(diary_of([
+    filed(1, experiment_of(steady(7, (1000, 40), (1000, 80)), name: "Plain")),
+    filed(2, experiment_of(steady(7, (1000, 40), (1000, 60)) + [slip, unwanted], name: "Doubtful")),
+    filed(3, experiment_of(steady(7, (1000, 40), (1000, 56)), name: "Modest")),
+  ]))
   tab.click("History")
 
   // Doubtful has 445 sign-ups against 282.
@@ -124,15 +115,15 @@ test "the marks of earlier experiments show on a phone, and change no number and
 
 test "an experiment that ran out of time is counted and sorted with those that have no verdict" {
   between = steady(14, (640, 27), (640, 30))
-  var saved = Diary()
-  file(edit saved, "Between", 20, between, 1)
-  file(edit saved, "Won", 20, steady(7, (640, 25), (640, 35)), 2, limit: 7)
-  file(edit saved, "Late", 20, between, 3, limit: 14)
-  file(edit saved, "Kept", 20, steady(11, (640, 27), (640, 27)), 4, limit: 7)
-  file(edit saved, "Short of its limit", 20, between, 5, limit: 15)
-  file(edit saved, "Flagged", 20, steady(7, (900, 20), (470, 60)), 6, limit: 7)
-  file(edit saved, "Early", 20, between[..3], 7, limit: 7)
-  tab = open_diary(saved)
+  tab = open_diary(diary_of([
+    filed(1, experiment_of(between, name: "Between")),
+    filed(2, experiment_of(steady(7, (640, 25), (640, 35)), name: "Won", limit: 7)),
+    filed(3, experiment_of(between, name: "Late", limit: 14)),
+    filed(4, experiment_of(steady(11, (640, 27), (640, 27)), name: "Kept", limit: 7)),
+    filed(5, experiment_of(between, name: "Short of its limit", limit: 15)),
+    filed(6, experiment_of(steady(7, (900, 20), (470, 60)), name: "Flagged", limit: 7)),
+    filed(7, experiment_of(between[..3], name: "Early", limit: 7)),
+  ]))
   tab.click("History")
   expect tab.is_visible("7 finished experiments: 1 won by B, 1 that kept A, and 5 with no verdict.")
 
