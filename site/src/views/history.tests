@@ -14,18 +14,13 @@ fn filed(ago: Int, running: Experiment) -> Experiment {
 
 test "the history has each finished experiment, latest first" {
   outage = Day { ..day_of(february(8), (1000, 90), (1000, 0)), excluded_for: "Outage" }
+  (ten, quarter, thirty) = (Plan { lift: 10 }, Plan { lift: 25 }, Plan { lift: 30 })
   tab = open_diary(diary_of([
-    filed(2, experiment_of(steady(9, (1000, 50), (1000, 45)), name: "Video", planned: Plan {
-      lift: 30,
-    })),
+    filed(2, experiment_of(steady(9, (1000, 50), (1000, 45)), name: "Video", planned: thirty)),
     filed(10, experiment_of(steady(7, (1000, 40), (1000, 60)) + [outage], name: "Headline")),
     experiment_of(steady(7, (1000, 40), (1000, 60)), name: "Running"),
-    filed(5, experiment_of(steady(3, (100, 0), (100, 1)), name: "Color", planned: Plan {
-      lift: 10,
-    })),
-    filed(6, experiment_of(steady(8, (1000, 50), (1000, 50)), name: "Price", planned: Plan {
-      lift: 25,
-    })),
+    filed(5, experiment_of(steady(3, (100, 0), (100, 1)), name: "Color", planned: ten)),
+    filed(6, experiment_of(steady(8, (1000, 50), (1000, 50)), name: "Price", planned: quarter)),
   ]))
   tab.click("History")
 
