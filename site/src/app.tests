@@ -1,6 +1,6 @@
 import test_tabs { css, open_tab }
 import ./rules/samples { steady }
-import ./steps { open_days, open_experiment, start_experiment }
+import ./steps { banner, open_days, open_experiment, preview_paste, start_experiment }
 
 with test_tabs
 
@@ -59,4 +59,17 @@ test "clicking and typing at random never breaks the page" {
   tab.run_random_steps(150)
   tab.visit("/")
   expect tab.count(css("h1")) == 1
+}
+
+test "the example in README.md gets its verdict" {
+  tab = open_tab("/")
+  tab.click("Start an experiment")
+  tab.type("What are you testing?", "Headline")
+  tab.click("Start the diary")
+  rows = List.filled_by(7, i => "2027-01-0{i + 1},640,25,640,35")
+  preview_paste(tab, "Date,A visitors,A sign-ups,B visitors,B sign-ups\n" + rows.join("\n"))
+  tab.click("Add 7 days")
+  expect banner(tab) == ["Stop and switch to B", "Likely range for B against A: +9% to +74%"]
+  for control in ["Finish and file it", "File it", "History"] { tab.click(control) }
+  expect tab.texts(css(".outcome, .doubt")) == ["B won"]
 }
