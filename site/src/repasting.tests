@@ -4,7 +4,10 @@ import test_tabs { BrowserTab, css, open_blank_tab, open_tab, role }
 import time { Date }
 import ./rules/day { Day }
 import ./rules/samples { date_of, day_of, february, steady }
-import ./steps { banner, correct, delete_experiment, enter_day, exclude, open_days, paste_days, preview_paste, restore_from, saved_in, start_experiment, take_backup, type_figures }
+import ./steps {
+  banner, correct, delete_experiment, enter_day, exclude, open_days, paste_days, preview_paste,
+  restore_from, saved_in, start_experiment, take_backup, type_figures,
+}
 
 with test_tabs
 

@@ -7,7 +7,9 @@ import ./rules/plan { Caution, Limit, Plan }
 import ./rules/samples { day_of, february }
 import ./rules/textbook
 import ./rules/verdict { Verdict }
-import ./steps { correct, enter_day, exclude, finish_experiment, headline, open_days, paste_days, scores }
+import ./steps {
+  correct, enter_day, exclude, finish_experiment, headline, open_days, paste_days, scores,
+}
 
 with test_tabs
 

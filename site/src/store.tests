@@ -4,7 +4,10 @@ import json
 import test_tabs { BrowserTab, css, role }
 import ./rules/day { Day }
 import ./rules/samples { day_of, february, march, steady }
-import ./steps { delete_experiment, enter_day, headline, open_days, preview_paste, saved_in, start_experiment, type_figures }
+import ./steps {
+  delete_experiment, enter_day, headline, open_days, preview_paste, saved_in, start_experiment,
+  type_figures,
+}
 import ./rules/plan
 
 with test_tabs

@@ -2,7 +2,9 @@
 // deleting the experiment that she's typing into.
 import test_tabs { BrowserTab, css, open_tab }
 import ./rules/samples { day_of, diary_of, experiment_of, february, steady }
-import ./steps { correct, delete_experiment, enter_day, finish_experiment, open_diary, start_experiment }
+import ./steps {
+  correct, delete_experiment, enter_day, finish_experiment, open_diary, start_experiment,
+}
 
 with test_tabs
 

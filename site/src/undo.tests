@@ -4,7 +4,10 @@ import test_tabs { BrowserTab, css, open_tab, role }
 import ./rules/day { Day }
 import ./rules/diary { Diary }
 import ./rules/samples { day_of, diary_of, experiment_of, february, steady }
-import ./steps { banner, correct, detail, enter_day, exclude, finish_experiment, open_days, open_diary, paste_days, scores, type_figures }
+import ./steps {
+  banner, correct, detail, enter_day, exclude, finish_experiment, open_days, open_diary, paste_days,
+  scores, type_figures,
+}
 
 with test_tabs
 

@@ -4,7 +4,9 @@ import ../rules/day { Day }
 import ../rules/experiment { Change, Labels, changed }
 import ../rules/plan { Plan }
 import ../rules/samples { day_of, diary_of, experiment_of, february, march, steady }
-import ../steps { delete_experiment, enter_day, open_days, open_diary, restore_from, start_experiment, take_backup }
+import ../steps {
+  delete_experiment, enter_day, open_days, open_diary, restore_from, start_experiment, take_backup,
+}
 
 with test_tabs
 

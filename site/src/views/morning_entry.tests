@@ -1,5 +1,7 @@
 import test_tabs { css, open_blank_tab, open_tab, role, wait }
-import ../steps { enter_day, open_experiment, preview_paste, scores, start_experiment, type_figures }
+import ../steps {
+  enter_day, open_experiment, preview_paste, scores, start_experiment, type_figures,
+}
 
 with test_tabs
 
